@@ -1,0 +1,40 @@
+fn inked(artwork: Artwork) -> List<Pixel> {
+  var pixels = List<Pixel>()
+  for y in -1..=height {
+    for x in -1..=width {
+      if artwork.has_ink(Pixel { x, y }) { pixels.push(Pixel { x, y }) }
+    }
+  }
+
+  pixels
+}
+
+test "a dot sets one bit" {
+  var artwork = Artwork.new()
+  artwork.draw(:dot(Pixel { x: 9, y: 2 }))
+  expect artwork.bytes[81] == 0b10 and artwork.ink_count() == 1
+  expect inked(artwork) == [Pixel { x: 9, y: 2 }]
+}
+
+test "ink outside the artwork doesn't wrap into another row" {
+  var artwork = Artwork.new()
+  artwork.draw(:line(Pixel { x: -9, y: 5 }, Pixel { x: 0, y: 5 }))
+  artwork.draw(:line(Pixel { x: 319, y: 239 }, Pixel { x: 330, y: 250 }))
+  artwork.draw(:dot(Pixel { x: 320, y: 0 }))
+  expect inked(artwork) == [Pixel { x: 0, y: 5 }, Pixel { x: 319, y: 239 }]
+}
+
+type Offset = Int where -40 <= it <= 40
+
+test "a line has both ends, no gap, and stays within half a pixel" (across: Offset, down: Offset) {
+  from = Pixel { x: 100, y: 100 }
+  to = Pixel { x: 100 + across, y: 100 + down }
+  var artwork = Artwork.new()
+  artwork.draw(:line(from, to))
+
+  steps = max(across.abs(), down.abs())
+  expect artwork.has_ink(from) and artwork.has_ink(to) and artwork.ink_count() == steps + 1
+  for pixel in inked(artwork) {
+    expect 2 * ((pixel.x - 100) * down - (pixel.y - 100) * across).abs() <= steps
+  }
+}
