@@ -18,6 +18,17 @@ pub fn Artwork.has_ink(self, pixel: Pixel) -> Bool {
   is_inside(pixel) and (@bytes[byte_index(pixel)] & bit(pixel)) != 0
 }
 
+// Returns the ink of 24 pixels from `first` rightward, with `first` in the lowest bit.
+pub fn Artwork.ink_bits(self, first: Pixel) -> u32 {
+  if not (0 <= first.y < height and -24 < first.x < width) { return 0 }
+
+  // The four bytes that are loaded have to be in this row, so near its ends they're off center.
+  byte = (first.x >> 3).clamp(0, bytes_per_row - 4)
+  word = @bytes.load_le32(first.y * bytes_per_row + byte)
+  skipped = first.x - 8 * byte
+  (if skipped >= 0 { word >> skipped } else { word <<% -skipped }) & 0xff_ffff
+}
+
 pub fn Artwork.ink_count(self) -> Int { @bytes.sum(byte => Int(byte.count_ones())) }
 
 // Any part of the mark that's outside the artwork is left out.

@@ -38,3 +38,16 @@ test "a line has both ends, no gap, and stays within half a pixel" (across: Offs
     expect 2 * ((pixel.x - 100) * down - (pixel.y - 100) * across).abs() <= steps
   }
 }
+
+test "ink_bits agrees with has_ink, at and beyond every edge" {
+  var artwork = Artwork.new()
+  for index, edit byte in artwork.bytes { byte = u8.wrap(index * index / 7 + 1) }
+  for y in [-1, 0, 1, height - 1, height] {
+    for x in -40..width + 40 {
+      bits = artwork.ink_bits(Pixel { x, y })
+      for k in 0..32 {
+        expect ((bits >> k) & 1 == 1) == (k < 24 and artwork.has_ink(Pixel { x: x + k, y }))
+      }
+    }
+  }
+}

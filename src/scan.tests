@@ -1,0 +1,137 @@
+import random
+import ./pen { Pose }
+import ./raster { Rectangle }
+
+// The plain version shares only the machine's constants with `scan`, and the overlay's shapes.
+
+// Returns how hard the beam strikes a pixel.
+fn plain_drive(artwork: Artwork, overlay: Overlay, pixel: Pixel) -> Int {
+  if overlay.run(pixel.y) is some(run) and run.left <= pixel.x <= run.right { return 8 }
+  if artwork.has_ink(pixel) { 1 } else { 0 }
+}
+
+// Returns the glow of a pixel that was struck on one dot, as it is on another.
+fn plain_glow(struck: Int, now: Int) -> Int {
+  if now < struck { return 0 }
+  if now - struck < 10 { return 65536 >> (now - struck) }
+  afterglow.get(now / 448 - struck / 448) else 0
+}
+
+data Seen { struck: Int, strength: Int }
+
+// Searches the whole screen for the lit pixels that the pen can see.
+fn plain_view(screen: [(Pixel, Int)], pose: Pose) -> List<Seen> {
+  var view = List<Seen>()
+  if pose.is_covered { return view }
+  for (pixel, drive) in screen {
+    across = pixel.x * 8 - pose.point.x
+    down = pixel.y * 8 - pose.point.y
+    sensitivity = min((7424 - across * across - down * down) / 128, 16)
+    struck = (pixel.y + 16) * 448 + pixel.x + 64
+    if sensitivity > 0 { view.push(Seen { struck, strength: sensitivity * drive }) }
+  }
+
+  view
+}
+
+fn plain_scan(artwork: Artwork, overlay: Overlay, poses: Poses, delay: Delay) -> List<Pulse> {
+  var screen = List<(Pixel, Int)>()
+  for y in -16..256 {
+    for x in -16..336 {
+      drive = plain_drive(artwork, overlay, Pixel { x, y })
+      if drive > 0 { screen.push((Pixel { x, y }, drive)) }
+    }
+  }
+
+  // The trigger's output on each dot, as it comes out of the delay.
+  var signal = List.filled(delay, false), level = 0, is_on = false
+  for ms, pose in poses {
+    view = plain_view(screen, pose)
+    for now in ms * 7168..(ms + 1) * 7168 {
+      light = view.sum(seen => seen.strength * plain_glow(seen.struck, now)) / 4096
+      level += (light - level).floor_div(4)
+      is_on = level >= if is_on { 819 } else { 1024 }
+      signal.push(is_on)
+    }
+  }
+
+  var pulses = List<Pulse>(), rise = 0
+  for now in 1..143_360 {
+    if signal[now] and not signal[now - 1] { rise = now }
+    if signal[now - 1] and not signal[now] { pulses.push(Pulse { rise, fall: now }) }
+  }
+
+  pulses
+}
+
+fn resting_at(x: Int, y: Int) -> Poses { [Pose { point: Pixel { x, y }.center() }; 20] }
+
+// Half of the places are close to an edge of the tube or the artwork.
+fn random_place(edit rng: random.Rng, size: Int) -> Int {
+  match rng.below(4) {
+    0 => rng.between(-30, 12)
+    1 => size + rng.between(-12, 30)
+    else => rng.below(size)
+  }
+}
+
+test "light near the pen gives the same pulses as the whole screen" {
+  set_time_limit(120s)
+  var rng = random.new(1), frames_with_pulses = 0
+  for _ in 0..60 {
+    center = Pixel { x: random_place(edit rng, 320), y: random_place(edit rng, 240) }
+    near = [0; 40].map(_ => Pixel {
+      x: center.x + rng.between(-14, 14),
+      y: center.y + rng.between(-14, 14),
+    })
+
+    var artwork = Artwork.new()
+    for i in 0..rng.below(39) { artwork.draw(:line(near[i], near[i + 1])) }
+    overlays: List<Overlay> = [
+      :dash(near[0]),
+      :cross(near[0]),
+      :cross(center),
+      :flash(Rectangle { left: near[0].x, top: near[0].y, right: 400, bottom: near[0].y + 20 }),
+      :flash(tube),
+    ]
+    overlay = overlays[rng.below(overlays.size)]
+
+    // The pen shakes from one millisecond to the next, and is sometimes covered.
+    var poses = resting_at(center.x, center.y)
+    shake = [0, 4, 60][rng.below(3)]
+    for edit pose in poses {
+      pose.point.x += rng.between(-shake, shake)
+      pose.point.y += rng.between(-shake, shake)
+      pose.is_covered = rng.chance(0.1)
+    }
+
+    delay = rng.below(20_001)
+    pulses = scan(artwork, overlay, poses, delay)
+    expect pulses == plain_scan(artwork, overlay, poses, delay)
+    if not pulses.is_empty() { frames_with_pulses += 1 }
+  }
+
+  expect frames_with_pulses >= 30
+}
+
+test "the longest delay still latches the tube's last pixels within the frame" {
+  poses = resting_at(335, 255)
+  pulses = scan(Artwork.new(), :flash(tube), poses, 20_000)
+  expect pulses.size == 10 and pulses == plain_scan(Artwork.new(), :flash(tube), poses, 20_000)
+}
+
+test "the pen sees a flash on each line of its view" {
+  pulses = scan(Artwork.new(), :flash(tube), resting_at(100, 50), 0)
+  expect pulses.map(pulse => pulse.rise / 448 - 16) == List.filled_by(21, i => 40 + i)
+}
+
+test "even solid ink is too dim to trigger the sensor" {
+  var artwork = Artwork.new()
+  for y in 0..100 { artwork.draw(:line(Pixel { x: 0, y }, Pixel { x: 200, y })) }
+  expect scan(artwork, :dark, resting_at(100, 50), 0) == []
+}
+
+test "a pen that's far off the screen sees nothing" {
+  poses = resting_at(each(-(1 << 40), 100, 1 << 40), each(-(1 << 40), 1 << 40))
+  expect scan(Artwork.new(), :flash(tube), poses, 0) == []
+}
