@@ -1,0 +1,58 @@
+import ./artwork { Artwork }
+import ./overlay { Overlay }
+import ./pen { Pose }
+import ./raster { tube }
+import ./scan { scan }
+import ./sensor { Delay }
+
+const center = Pixel { x: 100, y: 80 }
+const lag_without_delay = Lag { half_dots: 9 }
+
+fn seen_from(point: Point, overlay: Overlay, delay: Delay = 0) -> List<Pulse> {
+  scan(Artwork.new(), overlay, [Pose { point }; 20], delay)
+}
+
+test "the dash gives the same lag wherever the pen sees all of it" (delay: Delay) {
+  for x in 95..=105 {
+    for y in 77..=83 {
+      pulses = seen_from(Pixel { x, y }.center(), :dash(center), delay)
+      expect lag_of_dash(pulses, center) == Lag { half_dots: 2 * delay + 9 }
+    }
+  }
+
+  expect lag_of_dash([], center) is none
+}
+
+test "a flash finds the pen anywhere on the artwork" (x: u16, y: u16, delay: Delay) {
+  point = Point { x: x % (320 * 8), y: y % (240 * 8) }
+  found = in_flash(seen_from(point, :flash(tube), delay), Lag { half_dots: 2 * delay + 9 })
+  expect found is some(place) and place.distance_to(point) <= 1.0
+}
+
+test "the cross finds a pen within 8 pixels, and is never a pixel out, on bare glass or ink" {
+  var artwork = Artwork.new()
+  last_inked_column = each(0, 100, 200)
+  for y in 0..200 {
+    artwork.draw(:line(Pixel { x: 0, y }, Pixel { x: last_inked_column, y }))
+  }
+
+  for y in 66 * 8..=94 * 8 by 3 {
+    for x in 86 * 8..=114 * 8 by 3 {
+      point = Point { x, y }
+      pulses = scan(artwork, :cross(center), [Pose { point }; 20], 0)
+      match on_cross(pulses, lag_without_delay, center) {
+        some(found) => expect found.distance_to(point) <= 1.0
+        none => expect point.distance_to(center.center()) > 8.0
+      }
+    }
+  }
+}
+
+test "a view of the cross that's cut short isn't trusted" {
+  // The beam is on lines 80 to 95 in millisecond 6, so the pen misses the bottom of its view.
+  cross = Pixel { x: 100, y: 76 }
+  var poses = [Pose { point: cross.center() }; 20]
+  poses[6].is_covered = true
+  pulses = scan(Artwork.new(), :cross(cross), poses, 0)
+  expect pulses.size > 10 and on_cross(pulses, lag_without_delay, cross) is none
+}
