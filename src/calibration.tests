@@ -1,0 +1,53 @@
+import ./artwork { Artwork }
+import ./pen { Pose }
+import ./scan { scan }
+import ./sensor { Delay }
+
+// Runs a frame with the pen at each of these places, until the calibration ends.
+fn calibrate(places: [Pixel], delay: Delay) -> Calibrated? {
+  var calibration = Calibration()
+  for place in places {
+    pulses = scan(Artwork.new(), calibration.overlay(), [Pose { point: place.center() }; 20], delay)
+    if calibration.read(pulses) is some(calibrated) { return calibrated }
+  }
+
+  none
+}
+
+test "a pen on the target is calibrated in four frames" (delay: Delay) {
+  expect calibrate([target; 3], delay) is none
+  calibrated = calibrate([target; 4], delay) else panic("it should be calibrated")
+  expect calibrated.lag == Lag { half_dots: 2 * delay + 9 }
+
+  // The latch counts whole dots, so a pulse's middle is only known to half a pixel.
+  expect calibrated.pen.distance_to(target.center()) <= 0.5
+}
+
+test "a badly aimed pen learns the same lag, or none" {
+  for y in 104..=136 {
+    for x in 144..=176 {
+      place = Pixel { x, y }
+      match calibrate([place; 8], 1000) {
+        some(calibrated) => expect calibrated.lag == Lag { half_dots: 2009 }
+        none => expect place.center().distance_to(target.center()) > 9.0
+      }
+    }
+  }
+}
+
+test "a pen that passes over the target never teaches a wrong lag" {
+  for speed in 1..=12 {
+    for start in 130..160 {
+      places = List.filled_by(20, frame => Pixel { x: start + speed * frame, y: 120 })
+      if calibrate(places, 0) is some(calibrated) { expect calibrated.lag.half_dots == 9 }
+    }
+  }
+}
+
+test "the dash goes back to the target when the pen leaves" {
+  aside = Pixel { x: 169, y: 120 }
+  away = Pixel { x: 0, y: 0 }
+  across = Pixel { x: 151, y: 120 }
+  first_frames = each([aside, away, away], [aside, aside, away])
+  expect calibrate(List.filled_by(11, i => first_frames.get(i) else across), 0) is not none
+}

@@ -1,0 +1,82 @@
+// Keeps the cross under the pen, and searches for the pen when the cross loses it.
+import ./latch { Reading }
+import ./overlay { Overlay, flash_around }
+import ./raster { Pixel, Point, tube }
+import ./sighting { Lag }
+
+// A search flashes a small square, a large one, and then the whole screen.
+const near_reach = 40
+const wide_reach = 96
+
+// After that, the pen has probably been put down, and the screen flashes only once in this many
+// frames, which is under three times a second.
+const idle_flash_frames = 20
+
+// Sightings with more than this many frames between them say nothing about the pen's speed.
+const longest_gap_for_speed = 2
+
+// What one frame showed of the pen.
+pub type Contact =
+  | tracked(Point)  // It saw the cross.
+  | found(Point)    // It saw a search flash.
+  | lost
+
+pub type Tracker {
+  pub readonly lag: Lag,
+  last_seen: Point,
+  velocity: Point = Point { x: 0, y: 0 },  // Per frame.
+  missed_frames: Int = 0,                  // Since `last_seen`.
+  is_tip_held: Bool = false,
+}
+
+pub fn Tracker.new(lag: Lag, pen: Point) -> Tracker { Tracker { lag, last_seen: pen } }
+
+// Returns what to show in the next frame.
+pub fn Tracker.overlay(self) -> Overlay {
+  match @missed_frames {
+    0 => :cross(@expected())
+    1 => flash_around(@expected(), near_reach)
+    2 => flash_around(@expected(), wide_reach)
+
+    // Someone who's pressing the pen shouldn't have to wait for a flash.
+    missed if @is_tip_held or (missed - 3) % idle_flash_frames == 0 => :flash(tube)
+    else => :dark
+  }
+}
+
+// Takes the reading of a frame that showed `overlay()`.
+pub fn Tracker.read(edit self, reading: Reading) -> Contact {
+  contact = @locate(reading)
+  match contact {
+    :tracked(point) | :found(point) => @move_to(point)
+    :lost => @missed_frames += 1
+  }
+
+  @is_tip_held = reading.is_tip_held
+  contact
+}
+
+fn Tracker.locate(self, reading: Reading) -> Contact {
+  match @overlay() {
+    :cross(center) => :tracked(sighting.on_cross(reading.pulses, @lag, center) else return :lost)
+    :flash(_) => :found(sighting.in_flash(reading.pulses, @lag) else return :lost)
+    :dark | :dash(_) => :lost
+  }
+}
+
+fn Tracker.move_to(edit self, point: Point) {
+  frames = @missed_frames + 1
+  @velocity = if @missed_frames <= longest_gap_for_speed {
+    Point { x: (point.x - @last_seen.x) / frames, y: (point.y - @last_seen.y) / frames }
+  } else {
+    Point { x: 0, y: 0 }
+  }
+
+  @last_seen = point
+  @missed_frames = 0
+}
+
+// Returns where the pen should be a frame after it was last seen.
+fn Tracker.expected(self) -> Pixel {
+  Point { x: @last_seen.x + @velocity.x, y: @last_seen.y + @velocity.y }.nearest_pixel()
+}
