@@ -1,0 +1,38 @@
+import ./artwork { Artwork }
+import ./pen { Pose }
+import ./scan { scan }
+
+// Runs a frame with the pen at this x on the target's row, and returns what it draws.
+fn Controller.mark_at(edit self, x: Int, is_tip_held: Bool = true) -> Mark? {
+  pulses = scan(Artwork.new(), @overlay(), [Pose { point: at(x).center() }; 20], 700)
+  @read(Reading { pulses, is_tip_held }).mark
+}
+
+fn at(x: Int) -> Pixel { Pixel { x, y: 120 } }
+
+fn calibrated() -> Controller {
+  var controller = Controller()
+  for _ in 0..4 {
+    expect controller.lag() is none
+    expect controller.mark_at(160) is none
+  }
+
+  expect controller.lag() == Lag { half_dots: 1409 }
+  controller
+}
+
+test "a stroke starts with a dot, and lifting the tip for one frame ends it" {
+  var controller = calibrated()
+  expect controller.mark_at(160) == :dot(at(160))
+  expect controller.mark_at(164) == :line(at(160), at(164))
+  expect controller.mark_at(168, is_tip_held: false) is none
+  expect controller.mark_at(172) == :dot(at(172))
+}
+
+test "a pen that's lost while pressed starts a new stroke where it's found" {
+  var controller = calibrated()
+  expect controller.mark_at(160) == :dot(at(160))
+  expect controller.mark_at(180) is none  // The cross misses it.
+  expect controller.mark_at(180) is none  // A flash finds it.
+  expect controller.mark_at(190) == :dot(at(190))
+}
