@@ -1,0 +1,48 @@
+fn motions(text: Str) -> List<Motion> {
+  var script = Script()
+  for line in text.lines() { script.add_line(line) }
+  script.motions
+}
+
+test "each motion starts where the last one ended, and the first at the target" {
+  expect motions(
+    "move 10 -2 30\n\n  # a comment\ncurve 1 2 3 4 0\narc\t3 0 -90 7 # another\nwait 5"
+  )
+    == [
+      Motion { from: Pose { point: point(160, 120) }, shape: :line(point(10, -2)), ms: 30 },
+      Motion {
+        from: Pose { point: point(10, -2) },
+        shape: :curve(point(1, 2), point(3, 4)),
+        ms: 0,
+      },
+      Motion { from: Pose { point: point(3, 4) }, shape: :arc(point(3, 0), -90), ms: 7 },
+      Motion { from: Pose { point: point(7, 0) }, shape: :rest, ms: 5 },
+    ]
+}
+
+test "the switch changes halfway through down and up, and covering takes no time" {
+  states = motions("down\ncover\nup\nuncover\nwait 1")
+    .map(motion => { (motion.ms, motion.from.is_pressed, motion.from.is_covered) })
+
+  expect states == [
+    (50, false, false),
+    (50, true, false),
+    (50, true, true),
+    (50, false, true),
+    (1, false, false),
+  ]
+}
+
+test "mistakes" {
+  expect motions(each("jump 1", "MOVE 1 2 3", "12")) fails :unknown_command
+  expect motions(each("move 1 2", "move 1 2 3 4")) fails :wrong_operands(:move)
+  expect motions("down 1") fails :wrong_operands(:down)
+  expect motions(each("wait soon", "wait 1.5", "wait 2147483648")) fails :bad_number
+  expect motions("wait -1") fails :bad_time
+  expect motions("arc 2147483647 0 180 1") fails :out_of_range
+}
+
+test "any bytes are read or refused" (line: List<u8>) {
+  var script = Script()
+  script.add_line(line) catch mistake { expect not mistake.message().is_empty() }
+}
