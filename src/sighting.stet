@@ -4,8 +4,8 @@
 // is one pulse, whose middle gives x. An upright chord is a pulse on each of several lines, whose
 // middle gives y.
 import ./latch { Pulse }
-import ./pen { view_radius }
-import ./raster { Pixel, Point, dots_per_line, fine, first_x, first_y }
+import ./pen { view_radius, view_reach }
+import ./raster { Pixel, Point, dots_per_line, fine, first_x, first_y, tube }
 
 // How long after the beam passes the middle of a light the latch has the middle of its pulse. It
 // includes the fading of the screen and the slowness of the photocell.
@@ -43,11 +43,18 @@ pub fn on_cross(pulses: [Pulse], lag: Lag, center: Pixel) -> Point? {
 
   flat_arm = source(pulses[(cross.y - top.y) / fine], lag)
   point = Point { x: flat_arm.x, y: (top.y + bottom.y) / 2 }
+  if not is_view_on_tube(point.nearest_pixel()) { return none }
 
   // The upright chord has to reach the rim. It doesn't if the pen was covered or jerked away while
   // the beam was passing, and then its middle means nothing.
   to_end = point.distance_to(Point { x: cross.x, y: top.y - fine / 2 })
   if (to_end - F64(view_radius)).abs() <= rim_tolerance { point } else { none }
+}
+
+// Near the tube's edge, a chord can end there and not at the rim of the view.
+fn is_view_on_tube(pen: Pixel) -> Bool {
+  tube.has(Pixel { x: pen.x - view_reach, y: pen.y - view_reach })
+    and tube.has(Pixel { x: pen.x + view_reach, y: pen.y + view_reach })
 }
 
 // Returns where the beam was at the middle of the light that made this pulse.

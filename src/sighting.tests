@@ -56,3 +56,13 @@ test "a view of the cross that's cut short isn't trusted" {
   pulses = scan(Artwork.new(), :cross(cross), poses, 0)
   expect pulses.size > 10 and on_cross(pulses, lag_without_delay, cross) is none
 }
+
+test "a cross that's cut off by the tube's edge isn't trusted" {
+  (cross, pen) = each(
+    (Pixel { x: 331, y: 40 }, Pixel { x: 335, y: 39 }),
+    (Pixel { x: -13, y: 97 }, Pixel { x: -17, y: 96 }),
+  )
+
+  pulses = seen_from(pen.center(), :cross(cross))
+  expect pulses.size > 10 and on_cross(pulses, lag_without_delay, cross) is none
+}

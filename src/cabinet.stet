@@ -1,0 +1,46 @@
+// The whole machine. The pen's true place goes to the screen and the sensor, and only the latch's
+// reading comes back to the controller.
+import ./artwork { Artwork, Mark }
+import ./controller { Controller }
+import ./latch { Reading }
+import ./overlay { Overlay }
+import ./pen { Poses }
+import ./scan { scan }
+import ./sensor { Delay }
+import ./tracker { Contact }
+
+pub type Cabinet {
+  delay: Delay,
+  pub readonly artwork: Artwork,
+  pub readonly controller: Controller,
+}
+
+pub data Frame { overlay: Overlay, is_tip_held: Bool, contact: Contact?, mark: Mark? }
+
+pub fn Cabinet.new(delay: Delay) -> Cabinet {
+  Cabinet { delay, artwork: Artwork(), controller: Controller() }
+}
+
+pub fn Cabinet.run_frame(edit self, poses: Poses) -> Frame {
+  // Whatever overlay is showing, the controller's mark is the only change to the artwork.
+  claim identical(@artwork, marked(old @artwork, result.mark))
+
+  // The dash and the flashes change no byte, and nor does a cross under a pen that isn't pressed.
+  claim if not identical(@artwork, old @artwork) {
+    (old @controller).overlay() is :cross(_) and every pose in poses { pose.is_pressed }
+  }
+
+  overlay = @controller.overlay()
+  is_tip_held = poses.all(pose => pose.is_pressed)
+  decision =
+    @controller.read(Reading { pulses: scan(@artwork, overlay, poses, @delay), is_tip_held })
+  if decision.mark is some(mark) { @artwork.draw(mark) }
+  Frame { overlay, is_tip_held, contact: decision.contact, mark: decision.mark }
+}
+
+// Only the claim above uses this.
+fn marked(artwork: Artwork, mark: Mark?) -> Artwork {
+  var changed = copy artwork
+  if mark is some(made) { changed.draw(made) }
+  changed
+}

@@ -1,0 +1,122 @@
+import random
+import ./hand { Hand }
+import ./pen { Pose }
+import ./raster { Pixel, Point }
+import ./script { Script }
+
+data Played { artwork: Artwork, frames: List<Frame>, poses: List<Pose> }
+
+fn play(text: Str, delay: Delay = 1000) -> Played {
+  var script = Script()
+  for line in text.lines() { script.add_line(line) }
+  var hand = Hand(script.motions), cabinet = Cabinet(delay)
+  var frames = List<Frame>(), all_poses = List<Pose>()
+  while hand.next_frame() is some(poses) {
+    frames.push(cabinet.run_frame(poses))
+    all_poses.extend(poses)
+  }
+
+  Played { artwork: cabinet.artwork, frames, poses: all_poses }
+}
+
+fn inked(artwork: Artwork) -> List<Pixel> {
+  List
+    .filled_by(320 * 240, i => Pixel { x: i % 320, y: i / 320 })
+    .filter(pixel => artwork.has_ink(pixel))
+}
+
+fn has_ink_near(ink: [Pixel], point: Point) -> Bool {
+  ink.any(pixel => pixel.center().distance_to(point) <= 1.5)
+}
+
+const circle = "wait 100\nmove 160 40 600\ndown\narc 160 120 360 3000\nup"
+
+test "a circle is inked all the way round, and nowhere else" {
+  played = play(circle)
+  ink = inked(played.artwork)
+  center = Pixel { x: 160, y: 120 }.center()
+  expect ink.all(pixel => (pixel.center().distance_to(center) - 80.0).abs() <= 1.5)
+  expect played.poses.all(pose => not pose.is_pressed or has_ink_near(ink, pose.point))
+}
+
+test "the drawing is the same, however late the sensor is" (delay: Delay) {
+  expect play(circle, delay) == play(circle, 0)
+}
+
+test "the pen can ink the very edges of the artwork" {
+  played = play(
+    "wait 100\nmove 0 0 900\ndown\nmove 319 0 900\nmove 319 239 900\nmove 0 239 900\nmove 0 0 900\nup"
+  )
+  ink = inked(played.artwork)
+  expect played.poses.all(pose => not pose.is_pressed or has_ink_near(ink, pose.point))
+}
+
+test "down and up leave a dot, at any moment of a frame" {
+  expect inked(play("wait {each(100..120)}\ndown\nup").artwork) == [Pixel { x: 160, y: 120 }]
+}
+
+test "a pen that's lost while pressed leaves a gap, and not a line" {
+  getaway = each(
+    "move 260 120 0",
+    "move 260 120 30",
+    "cover\nmove 260 120 25\nuncover",
+    "cover\nmove 260 120 2000\nuncover",
+    "move 160 -900 0\nwait 500\nmove 260 120 0",
+  )
+
+  ink = inked(play("wait {each(100..120)}\ndown\n{getaway}\nwait 200\nup").artwork)
+  expect ink.has(Pixel { x: 160, y: 120 }) and ink.has(Pixel { x: 260, y: 120 })
+  expect ink.all(pixel => pixel.x < 172 or pixel.x > 248)
+}
+
+test "the cross and the flashes pass over a drawing and leave it as it was" {
+  drawn = play(circle)
+  chased = play(circle + "\narc 160 120 360 2000\nmove 240 120 0\nwait 200\ncover\ndown\nwait 500")
+  later = chased.frames[drawn.frames.size..]
+  expect later.any(frame => frame.contact is some(:tracked(_)))
+  expect later.any(frame => frame.contact is some(:found(_)))
+  expect chased.artwork == drawn.artwork
+}
+
+// A hand that mixes strokes, jerks and covering the pen, on and off the screen.
+fn random_script(seed: Int) -> Text {
+  var rng = random.new(seed), text = "wait 100\ndown\n"
+  for _ in 0..30 {
+    place = "{rng.between(-40, 360)} {rng.between(-40, 280)}"
+    ms = rng.below([3, 60, 600, 1500][rng.below(4)])
+    text += match rng.below(10) {
+      0 => "down"
+      1 => "up\nmove {place} {ms}\ndown"
+      2 => "cover\nmove {place} {ms}\nuncover"
+      3 => "wait {ms}"
+      4 => "arc {place} {rng.between(-90, 90)} {ms}"
+      5 => "curve {rng.below(320)} {rng.below(240)} {place} {ms}"
+      else => "move {place} {ms}"
+    }
+
+    text += "\n"
+  }
+
+  text
+}
+
+// Whether the pen was pressed and uncovered near this pixel, at some time in the frame.
+fn Played.touched(self, frame: Int, pixel: Pixel) -> Bool {
+  @poses[20 * frame..20 * frame + 20].any(pose => {
+    pose.is_pressed and not pose.is_covered and pose.point.distance_to(pixel.center()) <= 4.0
+  })
+}
+
+test "however wild the hand, marks only join places that it pressed in two frames running" {
+  for seed in 0..300 {
+    played = play(random_script(seed))
+    for index, frame in played.frames {
+      match frame.mark {
+        some(:dot(pixel)) => expect played.touched(index, pixel)
+        some(:line(from, to)) =>
+          expect played.touched(index - 1, from) and played.touched(index, to)
+        none => {}
+      }
+    }
+  }
+}
