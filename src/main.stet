@@ -1,4 +1,4 @@
-// lightpen [SCRIPT] [--delay DOTS]
+// lightpen [SCRIPT] [--delay DOTS] [--drawing FILE.png] [--errors FILE.csv]
 //
 // Plays a script of hand movements on the cabinet, and prints the drawing and the tracking errors.
 import cli
@@ -8,6 +8,7 @@ import ./cabinet { Cabinet }
 import ./calibration { target }
 import ./errors { Sample, Tally }
 import ./hand { Hand }
+import ./png
 import ./preview { preview }
 import ./script { Mistake, Script }
 import ./sensor { Delay }
@@ -17,12 +18,19 @@ import ./sensor { Delay }
 data Options {
   script: cli.File?,
   delay: Delay = 300,  // how late the sensor is, which the controller has to learn
+  drawing: cli.File?,  // save the drawing as a PNG picture
+  errors: cli.File?,   // save each frame's tracking error as CSV
 }
 
-Options is cli.Cli { script as "SCRIPT", delay as "--delay DOTS" }
+Options is cli.Cli {
+  script as "SCRIPT",
+  delay as "--delay DOTS",
+  drawing as "--drawing FILE",
+  errors as "--errors FILE"
+}
 
 // The ways that a run can fail. Each one holds the message for the user.
-type Failure = bad_script(Text) | read_failed(Text) | write_failed(Text)
+type Failure = bad_script(Text) | bad_file(Text) | write_failed(Text)
 
 fn read_hand(file: cli.File?) -> Hand {
   var script = Script(), line_number = 0
@@ -32,29 +40,64 @@ fn read_hand(file: cli.File?) -> Hand {
   }) catch e {
     fail match e {
       Mistake(mistake) => Failure.bad_script("line {line_number}: {mistake.message()}")
-      io.Error(error) => Failure.read_failed("{error}")
+      io.Error(error) => Failure.bad_file("{error}")
     }
   }
 
   Hand(script.motions)
 }
 
-// Runs the cabinet until the hand is done.
-fn play(edit hand: Hand, edit cabinet: Cabinet) -> Tally {
+// Runs the cabinet until the hand is done. A long table is saved as it goes, and never held whole.
+fn play(take hand: Hand, edit cabinet: Cabinet, table_file: cli.File?) -> Tally {
+  file = table_file else return each_sample(hand, edit cabinet, _ => {})
+
   var tally = Tally()
-  while hand.next_frame() is some(poses) {
-    tally.add(Sample(tally.frames, cabinet.run_frame(poses), poses))
+  io.save_or_print(file.path(), add => {
+    add(errors.table_header)
+    tally = each_sample(hand, edit cabinet, sample => add(sample.table_row()))
+  }) catch e {
+    fail Failure.write_failed("{e}")
   }
 
   tally
 }
 
+fn each_sample<E>(take hand: Hand, edit cabinet: Cabinet, visit: fn(Sample) fails E) -> Tally {
+  var tally = Tally()
+  while hand.next_frame() is some(poses) {
+    sample = Sample(tally.frames, cabinet.run_frame(poses), poses)
+    tally.add(sample)
+    visit(sample)
+  }
+
+  tally
+}
+
+fn refuse_to_overwrite(kept: cli.File?, output: cli.File?) {
+  (some(first), some(second)) = (kept, output) else return
+  is_same = io.is_same_file(first.path(), second.path()) catch e { fail Failure.bad_file("{e}") }
+  if is_same {
+    fail Failure.bad_file("the script, the drawing and the errors each need a file of their own")
+  }
+}
+
 fn run(options: Options) {
-  var hand = read_hand(options.script), cabinet = Cabinet(options.delay)
-  tally = play(edit hand, edit cabinet)
+  hand = read_hand(options.script)
+  refuse_to_overwrite(options.script, options.errors)
+  refuse_to_overwrite(options.script, options.drawing)
+
+  var cabinet = Cabinet(options.delay)
+  tally = play(hand, edit cabinet, options.errors)
   lag = cabinet.controller.lag() else fail Failure.bad_script(
     "the pen never rested on the target at ({target.x}, {target.y}), so it wasn't calibrated. Begin with `wait 100`"
   )
+
+  if options.drawing is some(file) {
+    refuse_to_overwrite(options.errors, file)  // Until now, the table's file may not have existed.
+    io.save_or_print(file.path(), add => add(png.encode(cabinet.artwork))) catch e {
+      fail Failure.write_failed("{e}")
+    }
+  }
 
   learned = "Lag      {F64(lag.half_dots) / 2.0} dots learned, for a delay of {options.delay}\n"
   io.with_stdout(add => add(preview(cabinet.artwork) + learned + tally.summary())) catch e {
@@ -72,7 +115,7 @@ fn main() -> u8 {
   run(options) catch failure {
     return match failure {
       :bad_script(message) => report_error(1, message)
-      :read_failed(message) => report_error(2, message)
+      :bad_file(message) => report_error(2, message)
       :write_failed(message) => report_error(3, message)
     }
   }

@@ -1,5 +1,5 @@
 // These tests run the real main on a simulated machine.
-import server/scenarios { CommandResult, run_command, start_command }
+import server/scenarios { CommandResult, read_file, read_file_bytes, run_command, start_command }
 
 const stroke = "wait 100\ndown\nmove 200 120 400\nup\n"
 
@@ -22,6 +22,37 @@ test "it prints the drawing and the errors" with scenarios {
     expect lines[33] == "Frames   35 in 0.70 s: 4 calibrating, 31 on the cross, 0 searching"
     expect lines[35] == "Ink      1 stroke, and 0 frames pressed without ink"
     expect run_command("--delay 1234", input: stroke.replace("\n", "\r\n")) == result
+  })
+}
+
+test "it saves the drawing and the table of frames" with scenarios {
+  with_tool(() => {
+    expect run_command("stroke.pen --drawing a.png --errors a.csv") == run_command("stroke.pen")
+    expect read_file_bytes("a.png") is some(picture) and picture[1..4] == "PNG".bytes
+
+    csv = read_file("a.csv") else panic("the table should be saved")
+    rows = csv.lines()
+    expect rows.size == 36 and rows[0].starts_with("ms,showing,state,")
+    expect rows[1] == "0,dash,calibrating,160,120,,,,0,"
+    expect rows[9] == "160,cross,tracked,160,120,160,120,0.00,1,dot"
+  })
+}
+
+test "no output overwrites the script or the other output" with scenarios {
+  with_tool(() => {
+    for outputs in ["--drawing stroke.pen", "--errors ./stroke.pen", "--drawing a --errors a"] {
+      expect run_command("stroke.pen {outputs}")
+        == failure(2, "the script, the drawing and the errors each need a file of their own")
+    }
+
+    expect read_file("stroke.pen") == stroke
+  })
+}
+
+test "an output that can't be saved" with scenarios {
+  with_tool(() => {
+    expect run_command("stroke.pen {each("--drawing", "--errors")} no/a")
+      == failure(3, "\"no/a\": no such file or folder")
   })
 }
 

@@ -1,0 +1,82 @@
+// Writes the artwork as a PNG picture, green on black, with one bit for each pixel.
+import crc
+import ./artwork { Artwork }
+import ./raster { Pixel, height, width }
+
+// Each pixel of the artwork is a square of this size.
+const scale = 3
+
+const signature: [u8] = [0x89, 'P', 'N', 'G', '\r', '\n', 0x1a, '\n']
+const palette: [u8] = [0x07, 0x12, 0x0b, 0x7d, 0xff, 0x9c]
+
+// The most that one uncompressed block of DEFLATE can hold.
+const max_block_size = 65_535
+
+pub fn encode(artwork: Artwork) -> List<u8> {
+  var header = List<u8>()
+  header.put_be32(width * scale)
+  header.put_be32(height * scale)
+  header.extend([1, 3, 0, 0, 0])  // One bit a pixel, with a palette, and not interlaced.
+
+  concat([
+    signature,
+    chunk("IHDR", header),
+    chunk("PLTE", palette),
+    chunk("IDAT", zlib_stored(scanlines(artwork))),
+    chunk("IEND", []),
+  ])
+}
+
+fn scanlines(artwork: Artwork) -> List<u8> {
+  var all = List<u8>()
+  for y in 0..height {
+    // The first byte is 0, for no filter. In the others, the highest bit is the leftmost pixel.
+    var line = [u8(0); 1 + width * scale / 8]
+    for x in 0..width * scale {
+      if artwork.has_ink(Pixel { x: x / scale, y }) { line[1 + x / 8] |= u8(0x80) >> (x % 8) }
+    }
+
+    for _ in 0..scale { all.extend(line) }
+  }
+
+  all
+}
+
+fn chunk(name: Str, contents: [u8]) -> List<u8> {
+  var bytes = List<u8>()
+  bytes.put_be32(u32(contents.size))
+  bytes.extend(name)
+  bytes.extend(contents)
+  bytes.put_be32(crc.crc32(0, bytes[4..]))
+  bytes
+}
+
+// Wraps the bytes as a zlib stream, without compressing them.
+fn zlib_stored(bytes: [u8]) -> List<u8> {
+  require not bytes.is_empty()
+
+  var stream: List<u8> = [0x78, 0x01]
+  for start in 0..bytes.size by max_block_size {
+    end = min(start + max_block_size, bytes.size)
+    stream.push(if end == bytes.size { 1 } else { 0 })
+    stream.put_le16(u16(end - start))
+    stream.put_le16(~u16(end - start))
+    stream.extend(bytes[start..end])
+  }
+
+  stream.put_be32(adler32(bytes))
+  stream
+}
+
+fn adler32(bytes: [u8]) -> u32 {
+  var low: u32 = 1, high: u32 = 0
+  for byte in bytes {
+    low = (low + byte) % 65_521
+    high = (high + low) % 65_521
+  }
+
+  (high << 16) | low
+}
+
+expect adler32("Wikipedia") == 0x11e6_0398
+expect chunk("IEND", []) == [0, 0, 0, 0, 'I', 'E', 'N', 'D', 0xae, 0x42, 0x60, 0x82]
