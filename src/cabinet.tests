@@ -120,3 +120,17 @@ test "however wild the hand, marks only join places that it pressed in two frame
     }
   }
 }
+
+const boat: [u8] = embed "../examples/boat.pen"
+
+test "the example's boat is inked wherever the pen was pressed, but for the covered wave" {
+  played = play(boat.utf8_lossy())
+  ink = inked(played.artwork)
+  pressed = played.poses.filter(pose => pose.is_pressed)
+  expect ink.all(pixel => pressed.any(pose => pose.point.distance_to(pixel.center()) <= 1.5))
+  expect not ink.any(pixel => 222 <= pixel.x <= 248 and pixel.y > 200)
+  for pose in pressed {
+    is_in_gap = 220 * 8 <= pose.point.x <= 250 * 8 and pose.point.y > 200 * 8
+    expect is_in_gap or has_ink_near(ink, pose.point)
+  }
+}
