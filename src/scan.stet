@@ -12,18 +12,25 @@ import ./raster { Pixel, Point, fine, first_x, first_y, lines_per_ms, tube }
 import ./sensor { Delay, Sensor }
 
 const window_rows = 2 * view_reach + 1
-const window_columns = 24  // A whole number of vectors.
+const window_columns = 2 * view_reach + 1
+
+// A row is padded to a whole number of vectors.
+const lanes = 32
 
 // A fully lit screen gives the sensor its full light: sensitivity 16, times drive 8, times twice
 // the peak, is 2^24.
 const light_shift = 12
 
+// How far a Point is from the center of its nearest pixel.
+type Offset = Int where -fine / 2 <= it < fine / 2
+
 // The pixels around the pen. Each holds its drive times the pen's sensitivity to it.
 type Window {
   left: Int,
   top: Int,
-  rows: [[u8; window_columns]; window_rows] = [[0; window_columns]; window_rows],
+  rows: [[u8; lanes]; window_rows] = [[0; lanes]; window_rows],
   row_totals: [u16; window_rows] = [0; window_rows],
+  lit_columns: [u32; window_rows] = [0; window_rows],  // A bit for each pixel that's struck.
 }
 
 pub fn scan(artwork: Artwork, overlay: Overlay, poses: Poses, delay: Delay) -> List<Pulse> {
@@ -60,10 +67,11 @@ simd fn window_at(
 ) -> Window {
   center = point.nearest_pixel()
   var window = Window { left: center.x - view_reach, top: center.y - view_reach }
+  off_center = Offset(point.x - center.x * fine)
 
-  var across_squared = [u16(0); window_columns]
-  for column in 0..window_columns {
-    across = (window.left + column) * fine - point.x
+  var across_squared = [u16(0); lanes]
+  for column in 0..lanes {
+    across = (column - view_reach) * fine - off_center
     across_squared[column] = u16(across * across)
   }
 
@@ -77,7 +85,7 @@ simd fn window_at(
     down = y * fine - point.y
     down_squared = u16(down * down)
     var total = u16(0)
-    for column in 0..window_columns {
+    for column in 0..lanes {
       bit = u32(1) << column
       dim_drive: i32 = if inked & bit != 0 { phosphor.ink_drive } else { 0 }
       drive: i32 = if bright & bit != 0 { phosphor.overlay_drive } else { dim_drive }
@@ -87,6 +95,7 @@ simd fn window_at(
     }
 
     window.row_totals[row] = total
+    window.lit_columns[row] = bright | inked
   }
 
   window
@@ -99,7 +108,7 @@ fn run_bits(run: Run, left: Int) -> u32 {
   (u32(1) << end) - (u32(1) << first)
 }
 
-// Runs the sensor through line y. The light is steady except while the beam crosses the window.
+// Runs the sensor through line y. The light is steady except while lit pixels are flashing.
 inline fn Window.sweep_line(self, y: Int, edit sensor: Sensor) {
   row = y - @top
   var steady = 0
@@ -108,12 +117,13 @@ inline fn Window.sweep_line(self, y: Int, edit sensor: Sensor) {
   }
 
   if 0 <= row < window_rows and @row_totals[row] > 0 {
-    sensor.hold(steady >> light_shift, Pixel { x: @left, y }.dot())
+    first = @lit_columns[row].trailing_zeros()
+    sensor.hold(steady >> light_shift, Pixel { x: @left + first, y }.dot())
 
     // Every flashing pixel halves with each dot, so their sum does too.
     var flashing = 0
-    for column in 0..window_columns + flash_dots {
-      struck = if column < window_columns { Int(@rows[row][column]) } else { 0 }
+    for column in first..@lit_columns[row].bit_width() + flash_dots {
+      struck = if column < lanes { Int(@rows[row][column]) } else { 0 }
       faded = if column >= flash_dots { Int(@rows[row][column - flash_dots]) } else { 0 }
       flashing = (flashing >> 1) + struck * phosphor.peak - faded * afterglow[0]
       steady += faded * afterglow[0]
