@@ -30,6 +30,16 @@ pub fn Cabinet.run_frame(edit self, poses: Poses) -> Frame {
     (old @controller).overlay() is :cross(_) and every pose in poses { pose.is_pressed }
   }
 
+  // A frame that didn't have the pen on the cross ends the stroke, and a line needs a stroke to
+  // join.
+  claim if result.contact is not some(:tracked(_)) {
+    result.mark is none and @controller.stroke_end is none
+  }
+
+  claim if result.mark is some(:line(from, to)) {
+    old @controller.stroke_end == from and @controller.stroke_end == to
+  }
+
   overlay = @controller.overlay()
   is_tip_held = poses.all(pose => pose.is_pressed)
   decision =
@@ -38,7 +48,7 @@ pub fn Cabinet.run_frame(edit self, poses: Poses) -> Frame {
   Frame { overlay, is_tip_held, contact: decision.contact, mark: decision.mark }
 }
 
-// Only the claim above uses this.
+// Only `run_frame`'s first claim uses this.
 fn marked(artwork: Artwork, mark: Mark?) -> Artwork {
   var changed = copy artwork
   if mark is some(made) { changed.draw(made) }
