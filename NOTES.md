@@ -13,3 +13,18 @@
 4. Ink only flows while I press the pen down.
 5. The ink lands under my pen, however late the sensor is.
 6. Calculating light only near the pen gives just the timing that the whole screen would.
+
+## Other rules
+- The pen counts as lost as soon as one frame's cross fails to place it. A cover or a detour that
+  falls wholly between two passes of the beam can't be noticed, and doesn't break the stroke.
+- A flash only places the next cross. Ink starts again, with a dot, once the cross has the pen.
+- The pen is tracked up to about 5 pixels outside the artwork, where it leaves no ink. Farther out,
+  it counts as lost, since the tube's edge cuts off its view.
+- The lag is learned once. The pen has to see the target, from within about 9 pixels, for four to
+  six frames, and draws nothing until then.
+- The hand moves once a millisecond, in eighths of a pixel. The tip's switch changes halfway through
+  `down` and `up`. A script that ends within a frame rests until that frame is over.
+- The summary's errors cover frames on the cross, and compare with where the pen was as the beam
+  passed it. It lists only the first ten losses.
+- A pen that's never calibrated gives no drawing and no summary, but the table of frames is saved.
+- An output may not be the script, or the other output.
