@@ -29,8 +29,6 @@ pub fn Artwork.ink_bits(self, first: Pixel) -> u32 {
   (if skipped >= 0 { word >> skipped } else { word <<% -skipped }) & 0xff_ffff
 }
 
-pub fn Artwork.ink_count(self) -> Int { @bytes.sum(byte => Int(byte.count_ones())) }
-
 // Any part of the mark that's outside the artwork is left out.
 pub fn Artwork.draw(edit self, mark: Mark) {
   match mark {

@@ -1,3 +1,5 @@
+fn Artwork.ink_count(self) -> Int { @bytes.sum(byte => Int(byte.count_ones())) }
+
 fn inked(artwork: Artwork) -> List<Pixel> {
   var pixels = List<Pixel>()
   for y in -1..=height {

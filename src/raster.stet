@@ -8,7 +8,6 @@ pub const dots_per_line = 448
 pub const lines_per_frame = 320
 pub const lines_per_ms = 16
 pub const ms_per_frame = lines_per_frame / lines_per_ms
-pub const dots_per_frame = dots_per_line * lines_per_frame
 
 // The size of the artwork.
 pub const width = 320
