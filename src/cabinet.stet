@@ -40,6 +40,11 @@ pub fn Cabinet.run_frame(edit self, poses: Poses) -> Frame {
     old @controller.stroke_end == from and @controller.stroke_end == to
   }
 
+  // A cabinet that never drew would meet all of those.
+  claim if result.contact is some(:tracked(point)) and poses.all(pose => pose.is_pressed) {
+    result.mark is some(:dot(end) | :line(_, end)) and end == point.nearest_pixel()
+  }
+
   overlay = @controller.overlay()
   is_tip_held = poses.all(pose => pose.is_pressed)
   decision =
