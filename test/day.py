@@ -1,0 +1,88 @@
+#!/usr/bin/env python3
+# Plays ten-hour days at the exhibit, and checks every byte that the program writes. The digests came
+# from the program as it was before it was tuned. `test/day.py SEED [wide]` prints a day, for timing.
+import hashlib
+import math
+import os
+import random
+import subprocess
+import sys
+
+
+def day(seed, has_wide_arcs):
+    """Returns a script of about 60,000 lines. Wide arcs often swing off the screen."""
+    rng = random.Random(seed)
+    lines, elapsed, x, y = ["wait 200"], 200, 160, 120
+
+    def between(low, high):
+        return low + int(rng.random() * (high - low + 1))
+
+    def place():
+        return between(0, 319), between(0, 239)
+
+    def add(command, shortest, longest):
+        nonlocal elapsed
+        ms = between(shortest, longest)
+        lines.append(f"{command} {ms}")
+        elapsed += ms
+
+    while elapsed < 36_000_000:
+        x, y = place()
+        add(f"move {x} {y}", 300, 900)
+        lines.append("down")
+        for _ in range(between(1, 5)):
+            shape = between(0, 2)
+            if shape == 2:
+                cx, cy = place() if has_wide_arcs else (x + between(-40, 40), y + between(-40, 40))
+                degrees = between(-360, 360)
+                sin, cos = math.sin(math.radians(degrees)), math.cos(math.radians(degrees))
+                x, y = (int(cx + (x - cx) * cos - (y - cy) * sin + 0.49),
+                        int(cy + (x - cx) * sin + (y - cy) * cos + 0.49))
+                add(f"arc {cx} {cy} {degrees}", 200, 1500)
+            else:
+                x, y = place()
+                add(("move" if shape == 0 else "curve %d %d" % place()) + f" {x} {y}", 200, 1500)
+
+        mishap = between(0, 32)
+        if mishap == 0:
+            add("move %d %d" % place(), 0, 40)
+        lines.append("up")
+        elapsed += 200
+        if mishap == 1:
+            lines.append("cover")
+            add("wait", 1000, 5000)
+            lines.append("uncover")
+        if mishap == 2:
+            add("move 400 300", 500, 500)
+            add("wait", 2000, 8000)
+
+    return "\n".join(lines) + "\n"
+
+
+def play(*options):
+    return subprocess.run([os.environ["PROGRAM"], "day.pen", *options], check=True,
+                          stdout=subprocess.PIPE).stdout
+
+
+def take(name):
+    with open(name, "rb") as file:
+        contents = file.read()
+    os.remove(name)
+    return contents
+
+
+def check(script, delay, expected):
+    with open("day.pen", "w") as file:
+        file.write(script)
+    printed = play("--delay", delay)
+    assert play("--delay", delay, "--drawing", "day.png", "--errors", "day.csv") == printed
+    outputs = [printed, take("day.png"), take("day.csv")]
+    digests = [hashlib.sha256(output).hexdigest()[:16] for output in outputs]
+    assert digests == expected, digests
+
+
+if len(sys.argv) > 1:
+    print(day(int(sys.argv[1]), sys.argv[2:] == ["wide"]), end="")
+else:
+    check(day(1, False), "300", ["41b13060efab4b24", "d10cc3c588a6b073", "30435ee73b84fde8"])
+    check(day(2, True), "19999", ["f0d0d72e89c2c59f", "6bce66d812975525", "a8b9647e5acc8bfa"])
