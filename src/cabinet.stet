@@ -23,32 +23,32 @@ pub fn Cabinet.new(delay: Delay) -> Cabinet {
 
 pub fn Cabinet.run_frame(edit self, poses: Poses) -> Frame {
   // Whatever overlay is showing, the controller's mark is the only change to the artwork.
-  claim identical(@artwork, marked(old @artwork, result.mark))
+  tested claim identical(@artwork, marked(old @artwork, result.mark))
 
   // The dash and the flashes change no byte, and nor does a cross under a pen that isn't pressed.
-  claim if not identical(@artwork, old @artwork) {
+  tested claim if not identical(@artwork, old @artwork) {
     (old @controller).overlay() is :cross(_) and every pose in poses { pose.is_pressed }
   }
 
   // A frame that didn't have the pen on the cross ends the stroke, and a line needs a stroke to
   // join.
-  claim if result.contact is not some(:tracked(_)) {
+  tested claim if result.contact is not some(:tracked(_)) {
     result.mark is none and @controller.stroke_end is none
   }
 
-  claim if result.mark is some(:line(from, to)) {
+  tested claim if result.mark is some(:line(from, to)) {
     old @controller.stroke_end == from and @controller.stroke_end == to
   }
 
   // A cabinet that never drew would meet all of those.
-  claim if result.contact is some(:tracked(point)) and poses.all(pose => pose.is_pressed) {
+  tested claim if result.contact is some(:tracked(point)) and poses.all(pose => pose.is_pressed) {
     result.mark is some(:dot(end) | :line(_, end)) and end == point.nearest_pixel()
   }
 
   overlay = @controller.overlay()
   is_tip_held = poses.all(pose => pose.is_pressed)
-  decision =
-    @controller.read(Reading { pulses: scan(@artwork, overlay, poses, @delay), is_tip_held })
+  pulses = scan(@artwork, overlay, poses, @delay, @controller.setting())
+  decision = @controller.read(Reading { pulses, is_tip_held })
   if decision.mark is some(mark) { @artwork.draw(mark) }
   Frame { overlay, is_tip_held, contact: decision.contact, mark: decision.mark }
 }

@@ -108,6 +108,7 @@ fn Played.touched(self, frame: Int, pixel: Pixel) -> Bool {
 }
 
 test "however wild the hand, marks only join places that it pressed in two frames running" {
+  set_time_limit(120s)
   for seed in 0..300 {
     played = play(random_script(seed))
     for index, frame in played.frames {

@@ -3,10 +3,10 @@
 // A round takes two frames. The first times a dash. That's off by a dot or two if the pen saw only
 // an end of it, so the second flashes the area to see whether the dash was under the pen, and moves
 // it there. The lag is trusted once two such rounds in a row agree.
-import ./latch { Pulse }
+import ./latch { Lag, Pulses, Setting }
 import ./overlay { Overlay, flash_around }
 import ./raster { Pixel, Point, height, width }
-import ./sighting { Lag }
+import ./sighting
 
 pub const target = Pixel { x: width / 2, y: height / 2 }
 
@@ -30,15 +30,24 @@ pub fn Calibration.overlay(self) -> Overlay {
   if @unchecked is none { :dash(@dash) } else { flash_around(@dash, flash_reach) }
 }
 
+pub fn Calibration.setting(self) -> Setting {
+  Setting { lag: @unchecked else Lag { half_dots: 0 } }
+}
+
 // Takes the pulses of a frame that showed `overlay()`. If there are none, it starts again.
-pub fn Calibration.read(edit self, pulses: [Pulse]) -> Calibrated? {
-  if @unchecked is some(lag) { return @check(pulses, lag) }
-  @unchecked = sighting.lag_of_dash(pulses, @dash)
+pub fn Calibration.read(edit self, pulses: Pulses?) -> Calibrated? {
+  seen = pulses else {
+    self = Calibration()
+    return none
+  }
+
+  if @unchecked is some(lag) { return @check(seen, lag) }
+  @unchecked = sighting.lag_of_dash(seen, @dash)
   if @unchecked is none { self = Calibration() }
   none
 }
 
-fn Calibration.check(edit self, pulses: [Pulse], lag: Lag) -> Calibrated? {
+fn Calibration.check(edit self, pulses: Pulses, lag: Lag) -> Calibrated? {
   pen = sighting.in_flash(pulses, lag) else {
     self = Calibration()
     return none

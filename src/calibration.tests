@@ -1,13 +1,12 @@
-import ./artwork { Artwork }
-import ./pen { Pose }
-import ./scan { scan }
+import ./bench { latched, resting_at }
 import ./sensor { Delay }
 
 // Runs a frame with the pen at each of these places, until the calibration ends.
 fn calibrate(places: [Pixel], delay: Delay) -> Calibrated? {
   var calibration = Calibration()
   for place in places {
-    pulses = scan(Artwork.new(), calibration.overlay(), [Pose { point: place.center() }; 20], delay)
+    pulses =
+      latched(resting_at(place.center()), calibration.overlay(), calibration.setting(), delay)
     if calibration.read(pulses) is some(calibrated) { return calibrated }
   }
 

@@ -2,10 +2,9 @@
 // A Reading is all that it's ever given, so it knows the pen only by the sensor's timing.
 import ./artwork { Mark }
 import ./calibration { Calibration }
-import ./latch { Reading }
+import ./latch { Lag, Reading, Setting }
 import ./overlay { Overlay }
 import ./raster { Pixel }
-import ./sighting { Lag }
 import ./tracker { Contact, Tracker }
 
 type Phase = calibrating(Calibration) | tracking(Tracker)
@@ -34,21 +33,29 @@ pub fn Controller.overlay(self) -> Overlay {
   }
 }
 
+// Returns how to set the latch for the next frame.
+pub fn Controller.setting(self) -> Setting {
+  match @phase {
+    :calibrating(calibration) => calibration.setting()
+    :tracking(tracker) => tracker.setting()
+  }
+}
+
 // Takes the reading of a frame that showed `overlay()`.
 pub fn Controller.read(edit self, reading: Reading) -> Decision {
   // The pen inks exactly when it's pressed and on the cross, and it inks the pixel it was seen at.
-  claim if result.contact is some(:tracked(point)) and reading.is_tip_held {
+  tested claim if result.contact is some(:tracked(point)) and reading.is_tip_held {
     @stroke_end == point.nearest_pixel()
   } else {
     @stroke_end is none
   }
 
-  claim if result.contact is some(:tracked(_)) {
-    (old self).overlay() is :cross(_) and not reading.pulses.is_empty()
+  tested claim if result.contact is some(:tracked(_)) {
+    (old self).overlay() is :cross(_) and reading.pulses is not none
   }
 
   // A line only ever joins the ink of two frames in a row.
-  claim match result.mark {
+  tested claim match result.mark {
     some(:line(from, to)) => old @stroke_end == from and @stroke_end == to
     some(:dot(pixel)) => old @stroke_end is none and @stroke_end == pixel
     none => @stroke_end is none
@@ -78,9 +85,9 @@ fn Phase.read(edit self, reading: Reading) -> Contact? {
 // The harm that must never happen, for any controller and any readings: a frame in which the sensor
 // saw nothing, or the cross wasn't showing, draws nothing, and no line leads out of it.
 pub fn lost_pen_draws_no_line(start: Controller, lost: Reading, next: Reading) -> Bool {
-  claim result
+  tested claim result
 
-  if start.overlay() is :cross(_) and not lost.pulses.is_empty() { return true }
+  if start.overlay() is :cross(_) and lost.pulses is not none { return true }
   var controller = start
   while_lost = controller.read(lost)
   afterward = controller.read(next)

@@ -1,10 +1,8 @@
-import ./artwork { Artwork }
-import ./pen { Pose }
-import ./scan { scan }
+import ./bench { latched, resting_at }
 
 // Runs a frame with the pen at this x on the target's row, and returns what it draws.
 fn Controller.mark_at(edit self, x: Int, is_tip_held: Bool = true) -> Mark? {
-  pulses = scan(Artwork.new(), @overlay(), [Pose { point: at(x).center() }; 20], 700)
+  pulses = latched(resting_at(at(x).center()), @overlay(), @setting(), 700)
   @read(Reading { pulses, is_tip_held }).mark
 }
 

@@ -1,10 +1,10 @@
-// Sweeps the beam over one frame, and returns the sensor's pulses.
+// Sweeps the beam over one frame, and latches the sensor's pulses.
 //
 // A frame has 143,360 dots, but the pen sees only a small window of the screen. So light is worked
 // out just for that window, and only while it glows. The pulses are exactly those of the plain
 // version in scan.tests, which lights the whole screen and visits every dot.
 import ./artwork { Artwork }
-import ./latch { Pulse }
+import ./latch { Pulse, Pulses, Setting }
 import ./overlay { Overlay, Run }
 import ./pen { Poses, view_reach }
 import ./phosphor { afterglow, flash_dots }
@@ -33,7 +33,19 @@ type Window {
   lit_columns: [u32; window_rows] = [0; window_rows],  // A bit for each pixel that's struck.
 }
 
-pub fn scan(artwork: Artwork, overlay: Overlay, poses: Poses, delay: Delay) -> List<Pulse> {
+pub fn scan(
+  artwork: Artwork,
+  overlay: Overlay,
+  poses: Poses,
+  delay: Delay,
+  setting: Setting,
+) -> Pulses? {
+  var latched: Pulses? = none
+  for pulse in every_pulse(artwork, overlay, poses, delay) { setting.latch(edit latched, pulse) }
+  latched
+}
+
+fn every_pulse(artwork: Artwork, overlay: Overlay, poses: Poses, delay: Delay) -> List<Pulse> {
   var sensor = Sensor(delay)
   for ms, pose in poses {
     first_line = first_y + ms * lines_per_ms

@@ -106,7 +106,7 @@ test "light near the pen gives the same pulses as the whole screen" {
     }
 
     delay = rng.below(20_001)
-    pulses = scan(artwork, overlay, poses, delay)
+    pulses = every_pulse(artwork, overlay, poses, delay)
     expect pulses == plain_scan(artwork, overlay, poses, delay)
     if not pulses.is_empty() { frames_with_pulses += 1 }
   }
@@ -116,22 +116,22 @@ test "light near the pen gives the same pulses as the whole screen" {
 
 test "the longest delay still latches the tube's last pixels within the frame" {
   poses = resting_at(335, 255)
-  pulses = scan(Artwork.new(), :flash(tube), poses, 20_000)
+  pulses = every_pulse(Artwork.new(), :flash(tube), poses, 20_000)
   expect pulses.size == 10 and pulses == plain_scan(Artwork.new(), :flash(tube), poses, 20_000)
 }
 
 test "the pen sees a flash on each line of its view" {
-  pulses = scan(Artwork.new(), :flash(tube), resting_at(100, 50), 0)
+  pulses = every_pulse(Artwork.new(), :flash(tube), resting_at(100, 50), 0)
   expect pulses.map(pulse => pulse.rise / 448 - 16) == List.filled_by(21, i => 40 + i)
 }
 
 test "even solid ink is too dim to trigger the sensor" {
   var artwork = Artwork.new()
   for y in 0..100 { artwork.draw(:line(Pixel { x: 0, y }, Pixel { x: 200, y })) }
-  expect scan(artwork, :dark, resting_at(100, 50), 0) == []
+  expect every_pulse(artwork, :dark, resting_at(100, 50), 0) == []
 }
 
 test "a pen that's far off the screen sees nothing" {
   poses = resting_at(each(-(1 << 40), 100, 1 << 40), each(-(1 << 40), 1 << 40))
-  expect scan(Artwork.new(), :flash(tube), poses, 0) == []
+  expect every_pulse(Artwork.new(), :flash(tube), poses, 0) == []
 }

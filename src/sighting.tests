@@ -1,15 +1,21 @@
 import ./artwork { Artwork }
+import ./bench { latched, resting_at }
+import ./latch { Setting }
 import ./overlay { Overlay }
-import ./pen { Pose }
+import ./pen { Poses }
 import ./raster { tube }
-import ./scan { scan }
 import ./sensor { Delay }
 
 const center = Pixel { x: 100, y: 80 }
 const lag_without_delay = Lag { half_dots: 9 }
 
-fn seen_from(point: Point, overlay: Overlay, delay: Delay = 0) -> List<Pulse> {
-  scan(Artwork.new(), overlay, [Pose { point }; 20], delay)
+fn seen_from(point: Point, overlay: Overlay, delay: Delay) -> Pulses {
+  setting = Setting { lag: Lag { half_dots: 2 * delay + 9 } }
+  latched(resting_at(point), overlay, setting, delay) else panic("the pen should see it")
+}
+
+fn seen_of_cross(poses: Poses, cross: Pixel, artwork: Artwork = Artwork.new()) -> Pulses? {
+  latched(poses, :cross(cross), Setting { lag: lag_without_delay, timed_line: cross.y }, 0, artwork)
 }
 
 test "the dash gives the same lag wherever the pen sees all of it" (delay: Delay) {
@@ -20,7 +26,7 @@ test "the dash gives the same lag wherever the pen sees all of it" (delay: Delay
     }
   }
 
-  expect lag_of_dash([], center) is none
+  expect lag_of_dash(seen_from(center.center(), :flash(tube), delay), center) is none
 }
 
 test "a flash finds the pen anywhere on the artwork" (x: u16, y: u16, delay: Delay) {
@@ -39,8 +45,8 @@ test "the cross finds a pen within 8 pixels, and is never a pixel out, on bare g
   for y in 66 * 8..=94 * 8 by 3 {
     for x in 86 * 8..=114 * 8 by 3 {
       point = Point { x, y }
-      pulses = scan(artwork, :cross(center), [Pose { point }; 20], 0)
-      match on_cross(pulses, lag_without_delay, center) {
+      pulses = seen_of_cross(resting_at(point), center, artwork)
+      match if pulses is some(seen) { on_cross(seen, lag_without_delay, center) } else { none } {
         some(found) => expect found.distance_to(point) <= 1.0
         none => expect point.distance_to(center.center()) > 8.0
       }
@@ -51,10 +57,10 @@ test "the cross finds a pen within 8 pixels, and is never a pixel out, on bare g
 test "a view of the cross that's cut short isn't trusted" {
   // The beam is on lines 80 to 95 in millisecond 6, so the pen misses the bottom of its view.
   cross = Pixel { x: 100, y: 76 }
-  var poses = [Pose { point: cross.center() }; 20]
+  var poses = resting_at(cross.center())
   poses[6].is_covered = true
-  pulses = scan(Artwork.new(), :cross(cross), poses, 0)
-  expect pulses.size > 10 and on_cross(pulses, lag_without_delay, cross) is none
+  pulses = seen_of_cross(poses, cross) else panic("the pen should see it")
+  expect pulses.count > 10 and on_cross(pulses, lag_without_delay, cross) is none
 }
 
 test "a cross that's cut off by the tube's edge isn't trusted" {
@@ -63,6 +69,6 @@ test "a cross that's cut off by the tube's edge isn't trusted" {
     (Pixel { x: -13, y: 97 }, Pixel { x: -17, y: 96 }),
   )
 
-  pulses = seen_from(pen.center(), :cross(cross))
-  expect pulses.size > 10 and on_cross(pulses, lag_without_delay, cross) is none
+  pulses = seen_of_cross(resting_at(pen.center()), cross) else panic("the pen should see it")
+  expect pulses.count > 10 and on_cross(pulses, lag_without_delay, cross) is none
 }

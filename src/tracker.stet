@@ -1,8 +1,8 @@
 // Keeps the cross under the pen, and searches for the pen when the cross loses it.
-import ./latch { Reading }
+import ./latch { Lag, Reading, Setting }
 import ./overlay { Overlay, flash_around }
 import ./raster { Pixel, Point, tube }
-import ./sighting { Lag }
+import ./sighting
 
 // A search flashes a small square, a large one, and then the whole screen.
 const near_reach = 40
@@ -44,6 +44,11 @@ pub fn Tracker.overlay(self) -> Overlay {
   }
 }
 
+// On the cross, the pulse to time is the flat arm's.
+pub fn Tracker.setting(self) -> Setting {
+  Setting { lag: @lag, timed_line: if @overlay() is :cross(center) { center.y } else { none } }
+}
+
 // Takes the reading of a frame that showed `overlay()`.
 pub fn Tracker.read(edit self, reading: Reading) -> Contact {
   contact = @locate(reading)
@@ -57,9 +62,10 @@ pub fn Tracker.read(edit self, reading: Reading) -> Contact {
 }
 
 fn Tracker.locate(self, reading: Reading) -> Contact {
+  pulses = reading.pulses else return :lost
   match @overlay() {
-    :cross(center) => :tracked(sighting.on_cross(reading.pulses, @lag, center) else return :lost)
-    :flash(_) => :found(sighting.in_flash(reading.pulses, @lag) else return :lost)
+    :cross(center) => :tracked(sighting.on_cross(pulses, @lag, center) else return :lost)
+    :flash(_) => :found(sighting.in_flash(pulses, @lag) else return :lost)
     :dark | :dash(_) => :lost
   }
 }

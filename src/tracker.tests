@@ -1,14 +1,12 @@
-import ./artwork { Artwork }
-import ./pen { Pose }
+import ./bench { latched, resting_at }
 import ./raster { Rectangle }
-import ./scan { scan }
 
 fn tracker_at(x: Int, y: Int) -> Tracker { Tracker(Lag { half_dots: 9 }, Pixel { x, y }.center()) }
 
 // Runs a frame with the pen at this pixel.
 fn Tracker.see(edit self, x: Int, y: Int, is_tip_held: Bool = false) -> Contact {
-  poses = [Pose { point: Pixel { x, y }.center() }; 20]
-  @read(Reading { pulses: scan(Artwork.new(), @overlay(), poses, 0), is_tip_held })
+  pulses = latched(resting_at(Pixel { x, y }.center()), @overlay(), @setting())
+  @read(Reading { pulses, is_tip_held })
 }
 
 fn is_tracked_at(contact: Contact, x: Int, y: Int) -> Bool {
