@@ -1,5 +1,5 @@
 import random
-import ./hand { Hand }
+import ./hand { Motion, poses_in }
 import ./pen { Pose }
 import ./raster { Pixel, Point }
 import ./script { Script }
@@ -9,9 +9,11 @@ data Played { artwork: Artwork, frames: List<Frame>, poses: List<Pose> }
 fn play(text: Str, delay: Delay = 1000) -> Played {
   var script = Script()
   for line in text.lines() { script.add_line(line) }
-  var hand = Hand(script.motions), cabinet = Cabinet(delay)
+  var motions = List<Motion>(), cabinet = Cabinet(delay)
   var frames = List<Frame>(), all_poses = List<Pose>()
-  while hand.next_frame() is some(poses) {
+  script.hand.find_motions(0, script.hand.frames(), edit motions)
+  for frame in 0..script.hand.frames() {
+    poses = poses_in(motions, frame)
     frames.push(cabinet.run_frame(poses))
     all_poses.extend(poses)
   }

@@ -1,6 +1,10 @@
 // The visitor's hand, which moves the pen through a list of motions, a millisecond at a time.
+import leb128
 import ./pen { Pose, Poses }
 import ./raster { Point, ms_per_frame }
+
+// A hand can be picked up at any time, from a bookmark about this many milliseconds earlier.
+const bookmark_ms = 16_000
 
 pub type Shape =
   | rest
@@ -8,41 +12,113 @@ pub type Shape =
   | curve(bend: Point, to: Point)     // A quadratic Bézier curve.
   | arc(center: Point, degrees: i32)  // Clockwise, if the angle is positive.
 
-pub data Motion { from: Pose, shape: Shape, ms: u32 }
+// It lasts for `ms` milliseconds, of which the first is number `start` in the script.
+pub data Motion { start: Int, from: Pose, shape: Shape, ms: u32 }
 
-pub type Hand {
-  motions: List<Motion>,
-  current: Size = 0,
-  elapsed_ms: u32 = 0,  // In the current motion.
-}
+// A motion's place in a Hand's code, and what it takes from the motions before it.
+data Bookmark { at: Int, start: Int, point: Point }
 
-pub fn Hand.new(take motions: List<Motion>) -> Hand { Hand { motions } }
+// The motions are packed, in about five bytes each.
+pub type Hand { code: List<u8> = [], bookmarks: List<Bookmark> = [], pub readonly ms: Int = 0 }
 
-// Returns none once the motions are over. If they end within a frame, the hand rests for the rest
-// of it.
-pub fn Hand.next_frame(edit self) -> Poses? {
-  var poses = [try @next_pose(); ms_per_frame]
-  for ms in 1..ms_per_frame { poses[ms] = @next_pose() else poses[ms - 1] }
-  poses
-}
+pub fn Hand.new() -> Hand { Hand {} }
 
-fn Hand.next_pose(edit self) -> Pose? {
-  loop {
-    motion = try @motions.get(@current)
-    if @elapsed_ms < motion.ms {
-      @elapsed_ms += 1
+// If the motions end within a frame, the hand rests for the rest of it.
+pub fn Hand.frames(self) -> Int { @ms.ceil_div(ms_per_frame) }
 
-      // Like a real hand, it starts and stops gently.
-      time = F64(@elapsed_ms) / F64(motion.ms)
-      return Pose { ..motion.from, point: motion.point_at(time * time * (3.0 - 2.0 * time)) }
-    }
+// Adds a motion, which has to start when and where the last one ended.
+pub inline fn Hand.add(edit self, motion: Motion) {
+  require motion.start == @ms
 
-    @current += 1
-    @elapsed_ms = 0
+  if @bookmarks.last() is not some(last) or @ms - last.start >= bookmark_ms {
+    @bookmarks.push(Bookmark { at: @code.size, start: @ms, point: motion.from.point })
+  }
+
+  @ms += motion.ms
+  state = 4 * u8(motion.from.is_pressed) + 8 * u8(motion.from.is_covered)
+  match motion.shape {
+    :rest => @put(state, [motion.ms])
+    :line(to) => @put(state + 1, [motion.ms, to.x, to.y])
+    :curve(bend, to) => @put(state + 2, [motion.ms, bend.x, bend.y, to.x, to.y])
+    :arc(center, degrees) => @put(state + 3, [motion.ms, center.x, center.y, degrees])
   }
 }
 
-pub fn Motion.end(self) -> Pose { Pose { ..@from, point: @point_at(1.0) } }
+inline fn Hand.put<n>(edit self, kind: u8, numbers: [Int; n]) {
+  @code.push(kind)
+  for number in numbers { leb128.put_zigzag(edit @code, number) }
+}
+
+// Replaces `motions` with those that fill these frames, and any among them that take no time.
+pub fn Hand.find_motions(self, first_frame: Int, frames: Int, edit motions: List<Motion>) {
+  require first_frame >= 0, frames > 0, first_frame + frames <= @frames()
+
+  start = first_frame * ms_per_frame
+  end = start + frames * ms_per_frame
+  var place = @bookmarks[@bookmarks.partition_point(bookmark => bookmark.start <= start) - 1]
+  motions.clear()
+  while place.start < min(end, @ms) {
+    motion = @read(edit place)
+    if place.start > start { motions.push(motion) }
+  }
+
+  if @ms < end {
+    from = motions[motions.size - 1].end()
+    motions.push(Motion { start: @ms, from, shape: :rest, ms: u32(end - @ms) })
+  }
+}
+
+// Returns the motion at the bookmark, and moves that to the next.
+inline fn Hand.read(self, edit place: Bookmark) -> Motion {
+  kind = @code[place.at]
+  place.at += 1
+  ms = u32(@read_number(edit place))
+  shape: Shape = match kind % 4 {
+    0 => :rest
+    1 => :line(@read_point(edit place))
+    2 => :curve(@read_point(edit place), @read_point(edit place))
+    else => :arc(@read_point(edit place), i32(@read_number(edit place)))
+  }
+
+  from = Pose { point: place.point, is_pressed: kind & 4 != 0, is_covered: kind & 8 != 0 }
+  motion = Motion { start: place.start, from, shape, ms }
+  place.start += ms
+  place.point = motion.end().point
+  motion
+}
+
+inline fn Hand.read_point(self, edit place: Bookmark) -> Point {
+  Point { x: @read_number(edit place), y: @read_number(edit place) }
+}
+
+inline fn Hand.read_number(self, edit place: Bookmark) -> Int {
+  leb128.from_zigzag(leb128.read(@code, edit place.at) else panic("`add` wrote a whole motion"))
+}
+
+// Returns the pose in a millisecond of the script that one of the motions covers.
+pub fn pose_at(motions: [Motion], ms: Int) -> Pose {
+  motion = motions[motions.partition_point(earlier => earlier.start <= ms) - 1]
+
+  // Like a real hand, it starts and stops gently.
+  time = F64(ms - motion.start + 1) / F64(motion.ms)
+  Pose { ..motion.from, point: motion.point_at(time * time * (3.0 - 2.0 * time)) }
+}
+
+pub fn poses_in(motions: [Motion], frame: Int) -> Poses {
+  var poses = [motions[0].from; ms_per_frame]
+  for ms, edit pose in poses { pose = pose_at(motions, frame * ms_per_frame + ms) }
+  poses
+}
+
+pub inline fn Motion.end(self) -> Pose {
+  point = match @shape {
+    :rest => @from.point
+    :line(to) | :curve(_, to) => to
+    :arc(_, _) => @point_at(1.0)
+  }
+
+  Pose { ..@from, point }
+}
 
 // Returns the point that's this far along the path, from 0 to 1.
 fn Motion.point_at(self, along: F64) -> Point {

@@ -7,7 +7,7 @@ import system
 import ./cabinet { Cabinet }
 import ./calibration { target }
 import ./errors { Sample, Tally }
-import ./hand { Hand }
+import ./hand { Hand, Motion, poses_in }
 import ./png
 import ./preview { preview }
 import ./script { Mistake, Script }
@@ -44,11 +44,11 @@ fn read_hand(file: cli.File?) -> Hand {
     }
   }
 
-  Hand(script.motions)
+  script.hand
 }
 
 // Runs the cabinet until the hand is done. A long table is saved as it goes, and never held whole.
-fn play(take hand: Hand, edit cabinet: Cabinet, table_file: cli.File?) -> Tally {
+fn play(hand: Hand, edit cabinet: Cabinet, table_file: cli.File?) -> Tally {
   file = table_file else return each_sample(hand, edit cabinet, _ => {})
 
   var tally = Tally()
@@ -62,10 +62,12 @@ fn play(take hand: Hand, edit cabinet: Cabinet, table_file: cli.File?) -> Tally 
   tally
 }
 
-fn each_sample<E>(take hand: Hand, edit cabinet: Cabinet, visit: fn(Sample) fails E) -> Tally {
-  var tally = Tally()
-  while hand.next_frame() is some(poses) {
-    sample = Sample(tally.frames, cabinet.run_frame(poses), poses)
+fn each_sample<E>(hand: Hand, edit cabinet: Cabinet, visit: fn(Sample) fails E) -> Tally {
+  var tally = Tally(), motions = List<Motion>()
+  for number in 0..hand.frames() {
+    hand.find_motions(number, 1, edit motions)
+    poses = poses_in(motions, number)
+    sample = Sample(number, cabinet.run_frame(poses), poses)
     tally.add(sample)
     visit(sample)
   }

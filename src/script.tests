@@ -1,7 +1,9 @@
+import ./hand { motions_of }
+
 fn motions(text: Str) -> List<Motion> {
   var script = Script()
   for line in text.lines() { script.add_line(line) }
-  script.motions
+  motions_of(script.hand)
 }
 
 test "each motion starts where the last one ended, and the first at the target" {
@@ -9,14 +11,20 @@ test "each motion starts where the last one ended, and the first at the target" 
     "move 10 -2 30\n\n  # a comment\ncurve 1 2 3 4 0\narc\t3 0 -90 7 # another\nwait 5"
   )
     == [
-      Motion { from: Pose { point: point(160, 120) }, shape: :line(point(10, -2)), ms: 30 },
       Motion {
+        start: 0,
+        from: Pose { point: point(160, 120) },
+        shape: :line(point(10, -2)),
+        ms: 30,
+      },
+      Motion {
+        start: 30,
         from: Pose { point: point(10, -2) },
         shape: :curve(point(1, 2), point(3, 4)),
         ms: 0,
       },
-      Motion { from: Pose { point: point(3, 4) }, shape: :arc(point(3, 0), -90), ms: 7 },
-      Motion { from: Pose { point: point(7, 0) }, shape: :rest, ms: 5 },
+      Motion { start: 30, from: Pose { point: point(3, 4) }, shape: :arc(point(3, 0), -90), ms: 7 },
+      Motion { start: 37, from: Pose { point: point(7, 0) }, shape: :rest, ms: 5 },
     ]
 }
 

@@ -1,0 +1,47 @@
+// Plain versions of what has been tuned, to compare the tuned ones with.
+import ./hand { Motion }
+import ./pen { Pose }
+import ./raster { Point }
+
+// Returns the pose in each millisecond, to the end of the last frame.
+pub fn poses(motions: [Motion]) -> List<Pose> {
+  var all = List<Pose>()
+  for motion in motions {
+    for elapsed in 1..=motion.ms {
+      time = F64(elapsed) / F64(motion.ms)
+      all.push(Pose { ..motion.from, point: point_at(motion, time * time * (3.0 - 2.0 * time)) })
+    }
+  }
+
+  while all.size % 20 != 0 { all.push(all[all.size - 1]) }
+  all
+}
+
+pub fn point_at(motion: Motion, along: F64) -> Point {
+  from = motion.from.point
+  match motion.shape {
+    :rest => from
+    :line(to) => nearest_point(between(from.x, to.x, along), between(from.y, to.y, along))
+    :curve(bend, to) => {
+      nearest_point(bezier(from.x, bend.x, to.x, along), bezier(from.y, bend.y, to.y, along))
+    }
+    :arc(center, degrees) => {
+      angle = (F64(degrees) * along).to_radians()
+      (sin, cos) = (angle.sin(), angle.cos())
+      (x, y) = (F64(from.x - center.x), F64(from.y - center.y))
+      nearest_point(F64(center.x) + x * cos - y * sin, F64(center.y) + x * sin + y * cos)
+    }
+  }
+}
+
+fn between(from: Int, to: Int, along: F64) -> F64 { F64(from) + F64(to - from) * along }
+
+fn bezier(from: Int, bend: Int, to: Int, along: F64) -> F64 {
+  between(from, bend, along) * (1.0 - along) + between(bend, to, along) * along
+}
+
+fn nearest_point(x: F64, y: F64) -> Point { Point { x: nearest(x), y: nearest(y) } }
+
+fn nearest(steps: F64) -> Int {
+  steps.round().to_int() else panic("a script's places are in range")
+}
