@@ -2,10 +2,17 @@
 import ./artwork { Artwork }
 import ./latch { Pulses, Setting }
 import ./overlay { Overlay }
-import ./pen { Pose, Poses }
+import ./pen { Passage, Pose, Spot, nowhere }
 import ./raster { Point }
 import ./scan { scan }
 import ./sensor { Delay }
+
+// The pen's pose in each millisecond of a frame.
+pub type Poses = [Pose; 20]
+
+pub fn spots_of(poses: Poses) -> List<Spot> {
+  poses.map(pose => if pose.is_covered { nowhere } else { Spot.of(pose.point) })
+}
 
 pub fn resting_at(point: Point) -> Poses { [Pose { point }; 20] }
 
@@ -16,5 +23,6 @@ pub fn latched(
   delay: Delay = 0,
   artwork: Artwork = Artwork.new(),
 ) -> Pulses? {
-  scan(artwork, overlay, poses, delay, setting)
+  spots = spots_of(poses)
+  scan(artwork, overlay, Passage { first_ms: 0, spots, pressed_ms: 0 }, delay, setting)
 }

@@ -4,7 +4,8 @@ import ./artwork { Artwork, Mark }
 import ./controller { Controller }
 import ./latch { Reading }
 import ./overlay { Overlay }
-import ./pen { Poses }
+import ./pen { Passage }
+import ./raster { ms_per_frame }
 import ./scan { scan }
 import ./sensor { Delay }
 import ./tracker { Contact }
@@ -21,13 +22,13 @@ pub fn Cabinet.new(delay: Delay) -> Cabinet {
   Cabinet { delay, artwork: Artwork(), controller: Controller() }
 }
 
-pub fn Cabinet.run_frame(edit self, poses: Poses) -> Frame {
+pub fn Cabinet.run_frame(edit self, passage: Passage) -> Frame {
   // Whatever overlay is showing, the controller's mark is the only change to the artwork.
   tested claim identical(@artwork, marked(old @artwork, result.mark))
 
   // The dash and the flashes change no byte, and nor does a cross under a pen that isn't pressed.
   tested claim if not identical(@artwork, old @artwork) {
-    (old @controller).overlay() is :cross(_) and every pose in poses { pose.is_pressed }
+    (old @controller).overlay() is :cross(_) and passage.pressed_ms == ms_per_frame
   }
 
   // A frame that didn't have the pen on the cross ends the stroke, and a line needs a stroke to
@@ -41,13 +42,13 @@ pub fn Cabinet.run_frame(edit self, poses: Poses) -> Frame {
   }
 
   // A cabinet that never drew would meet all of those.
-  tested claim if result.contact is some(:tracked(point)) and poses.all(pose => pose.is_pressed) {
+  tested claim if result.contact is some(:tracked(point)) and passage.pressed_ms == ms_per_frame {
     result.mark is some(:dot(end) | :line(_, end)) and end == point.nearest_pixel()
   }
 
   overlay = @controller.overlay()
-  is_tip_held = poses.all(pose => pose.is_pressed)
-  pulses = scan(@artwork, overlay, poses, @delay, @controller.setting())
+  is_tip_held = passage.pressed_ms == ms_per_frame
+  pulses = scan(@artwork, overlay, passage, @delay, @controller.setting())
   decision = @controller.read(Reading { pulses, is_tip_held })
   if decision.mark is some(mark) { @artwork.draw(mark) }
   Frame { overlay, is_tip_held, contact: decision.contact, mark: decision.mark }

@@ -1,24 +1,23 @@
 import random
-import ./hand { Motion, poses_in }
+import ./hand { motions_of }
 import ./pen { Pose }
+import ./plain
 import ./raster { Pixel, Point }
 import ./script { Script }
+import ./stretch { Stretch }
 
 data Played { artwork: Artwork, frames: List<Frame>, poses: List<Pose> }
 
 fn play(text: Str, delay: Delay = 1000) -> Played {
   var script = Script()
   for line in text.lines() { script.add_line(line) }
-  var motions = List<Motion>(), cabinet = Cabinet(delay)
-  var frames = List<Frame>(), all_poses = List<Pose>()
-  script.hand.find_motions(0, script.hand.frames(), edit motions)
-  for frame in 0..script.hand.frames() {
-    poses = poses_in(motions, frame)
-    frames.push(cabinet.run_frame(poses))
-    all_poses.extend(poses)
+  var stretch = Stretch(), cabinet = Cabinet(delay), frames = List<Frame>()
+  for first in 0..script.hand.frames() by 100 {
+    stretch.fill(script.hand, first, min(100, script.hand.frames() - first))
+    for index in 0..stretch.frames { frames.push(cabinet.run_frame(stretch.passage(index))) }
   }
 
-  Played { artwork: cabinet.artwork, frames, poses: all_poses }
+  Played { artwork: cabinet.artwork, frames, poses: plain.poses(motions_of(script.hand)) }
 }
 
 fn inked(artwork: Artwork) -> List<Pixel> {

@@ -1,21 +1,21 @@
 // Marks the controller's work against where the pen really was. Nothing here goes back to it.
 import ./cabinet { Frame }
-import ./pen { Pose, Poses }
 import ./raster { Pixel, Point, fine, first_y, lines_per_ms, ms_per_frame }
 
 // The summary lists only this many losses. The table of frames has them all.
 const listed_losses = 10
 
-// A frame, and the pen's true pose as it was sighted, or else at the frame's end.
-pub data Sample { number: Int, frame: Frame, pen: Pose }
+// A frame, and the pen's true place as it was sighted, or else at the frame's end.
+pub data Sample { number: Int, frame: Frame, pen: Point }
 
-pub fn Sample.new(number: Int, frame: Frame, poses: Poses) -> Sample {
+// `pen_at` gives its place in a millisecond of the frame.
+pub inline fn Sample.new(number: Int, frame: Frame, pen_at: fn(Int) -> Point) -> Sample {
   ms = match sighting(frame) {
     some(point) => (point.nearest_pixel().y - first_y) / lines_per_ms
     none => ms_per_frame - 1
   }
 
-  Sample { number, frame, pen: poses[ms] }
+  Sample { number, frame, pen: pen_at(ms) }
 }
 
 fn sighting(frame: Frame) -> Point? {
@@ -44,7 +44,7 @@ pub fn Sample.table_row(self) -> Text {
   }
 
   seen = match sighting(@frame) {
-    some(point) => "{columns(point)},{point.distance_to(@pen.point).to_fixed(2)}"
+    some(point) => "{columns(point)},{point.distance_to(@pen).to_fixed(2)}"
     none => ",,"
   }
 
@@ -55,7 +55,7 @@ pub fn Sample.table_row(self) -> Text {
   }
 
   pressed = Int(@frame.is_tip_held)
-  "{@number * ms_per_frame},{showing},{state},{columns(@pen.point)},{seen},{pressed},{ink}\n"
+  "{@number * ms_per_frame},{showing},{state},{columns(@pen)},{seen},{pressed},{ink}\n"
 }
 
 fn columns(point: Point) -> Text { "{F64(point.x) / F64(fine)},{F64(point.y) / F64(fine)}" }
@@ -92,7 +92,7 @@ pub fn Tally.add(edit self, sample: Sample) {
 }
 
 fn Tally.add_tracked(edit self, sample: Sample, point: Point) {
-  error = point.distance_to(sample.pen.point)
+  error = point.distance_to(sample.pen)
   if @tracked_frames == 0 or error > @worst_error {
     (@worst_error, @worst_frame) = (error, sample.number)
   }
@@ -115,7 +115,7 @@ fn Tally.add_lost(edit self, sample: Sample) {
   @is_lost = true
   @loss_count += 1
   if @loss_count <= listed_losses {
-    @first_losses.push(Loss { first_frame: sample.number, from: sample.pen.point.nearest_pixel() })
+    @first_losses.push(Loss { first_frame: sample.number, from: sample.pen.nearest_pixel() })
   }
 }
 

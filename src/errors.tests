@@ -6,17 +6,15 @@ const here = Pixel { x: 10, y: 20 }
 // The pen is always at `here`.
 fn sample(number: Int, contact: Contact?, mark: Mark? = none) -> Sample {
   frame = Frame { overlay: :cross(here), is_tip_held: true, contact, mark }
-  Sample(number, frame, [Pose { point: here.center() }; 20])
+  Sample(number, frame, _ => here.center())
 }
 
 fn tracked(x: Int, y: Int) -> Contact { :tracked(Pixel { x, y }.center()) }
 
 test "a sighting is compared with where the pen was as the beam passed it" {
-  var poses = [Pose { point: here.center() }; 20]
-  for ms, edit pose in poses { pose.point.x = ms }
   frame = Frame { overlay: :dark, is_tip_held: false, contact: tracked(0, 100), mark: none }
-  expect Sample(0, frame, poses).pen.point.x == 7
-  expect Sample(0, Frame { ..frame, contact: :lost }, poses).pen.point.x == 19
+  expect Sample(0, frame, ms => Point { x: ms, y: 0 }).pen.x == 7
+  expect Sample(0, Frame { ..frame, contact: :lost }, ms => Point { x: ms, y: 0 }).pen.x == 19
 }
 
 test "rows of the table" {

@@ -1,7 +1,7 @@
 // The visitor's hand, which moves the pen through a list of motions, a millisecond at a time.
 import leb128
-import ./pen { Pose, Poses }
-import ./raster { Point, ms_per_frame }
+import ./pen { Pose }
+import ./raster { Point, fine, ms_per_frame }
 
 // A hand can be picked up at any time, from a bookmark about this many milliseconds earlier.
 const bookmark_ms = 16_000
@@ -98,16 +98,29 @@ inline fn Hand.read_number(self, edit place: Bookmark) -> Int {
 // Returns the pose in a millisecond of the script that one of the motions covers.
 pub fn pose_at(motions: [Motion], ms: Int) -> Pose {
   motion = motions[motions.partition_point(earlier => earlier.start <= ms) - 1]
-
-  // Like a real hand, it starts and stops gently.
   time = F64(ms - motion.start + 1) / F64(motion.ms)
-  Pose { ..motion.from, point: motion.point_at(time * time * (3.0 - 2.0 * time)) }
+  Pose { ..motion.from, point: motion.point_at(ease(time)) }
 }
 
-pub fn poses_in(motions: [Motion], frame: Int) -> Poses {
-  var poses = [motions[0].from; ms_per_frame]
-  for ms, edit pose in poses { pose = pose_at(motions, frame * ms_per_frame + ms) }
-  poses
+// Returns how far along its path a motion is, at a time from 0 to 1. Like a real hand, it starts
+// and stops gently.
+pub inline fn ease(time: F64) -> F64 { time * time * (3.0 - 2.0 * time) }
+
+// Returns a limit on how much the pen's y changes from one millisecond to the next.
+pub inline fn Motion.top_speed(self) -> F64 {
+  from = @from.point
+  steepest = match @shape {
+    :rest => return 0.0
+    :line(to) => F64((to.y - from.y).abs())
+    :curve(bend, to) => F64(2 * max((bend.y - from.y).abs(), (to.y - bend.y).abs()))
+    :arc(center, degrees) => from.distance_to(center) * F64(fine) * F64(degrees).to_radians().abs()
+  }
+
+  // Any number of jumps can come between two milliseconds.
+  if @ms == 0 { return F64.infinity() }
+
+  // Easing is fastest halfway, at 1.5. The rest allows for rounding the places, and this limit.
+  1.5 * steepest / F64(@ms) + 2.0
 }
 
 pub inline fn Motion.end(self) -> Pose {
@@ -123,28 +136,36 @@ pub inline fn Motion.end(self) -> Pose {
 // Returns the point that's this far along the path, from 0 to 1.
 fn Motion.point_at(self, along: F64) -> Point {
   from = @from.point
-  match @shape {
-    :rest => from
-    :line(to) => nearest_point(between(from.x, to.x, along), between(from.y, to.y, along))
-    :curve(bend, to) => {
-      nearest_point(bezier(from.x, bend.x, to.x, along), bezier(from.y, bend.y, to.y, along))
-    }
-    :arc(center, degrees) => {
-      angle = (F64(degrees) * along).to_radians()
-      (sin, cos) = (angle.sin(), angle.cos())
-      (x, y) = (F64(from.x - center.x), F64(from.y - center.y))
-      nearest_point(F64(center.x) + x * cos - y * sin, F64(center.y) + x * sin + y * cos)
-    }
+  (x, y) = match @shape {
+    :rest => return from
+    :line(to) => on_line(from, to, along)
+    :curve(bend, to) => on_curve(from, bend, to, along)
+    :arc(center, degrees) => on_arc(from, center, degrees, along)
   }
+
+  Point { x: nearest(x), y: nearest(y) }
 }
 
-fn between(from: Int, to: Int, along: F64) -> F64 { F64(from) + F64(to - from) * along }
+pub inline fn on_line(from: Point, to: Point, along: F64) -> (F64, F64) {
+  (between(from.x, to.x, along), between(from.y, to.y, along))
+}
 
-fn bezier(from: Int, bend: Int, to: Int, along: F64) -> F64 {
+pub inline fn on_curve(from: Point, bend: Point, to: Point, along: F64) -> (F64, F64) {
+  (bezier(from.x, bend.x, to.x, along), bezier(from.y, bend.y, to.y, along))
+}
+
+pub inline fn on_arc(from: Point, center: Point, degrees: i32, along: F64) -> (F64, F64) {
+  angle = (F64(degrees) * along).to_radians()
+  (sin, cos) = (angle.sin(), angle.cos())
+  (x, y) = (F64(from.x - center.x), F64(from.y - center.y))
+  (F64(center.x) + x * cos - y * sin, F64(center.y) + x * sin + y * cos)
+}
+
+inline fn between(from: Int, to: Int, along: F64) -> F64 { F64(from) + F64(to - from) * along }
+
+inline fn bezier(from: Int, bend: Int, to: Int, along: F64) -> F64 {
   between(from, bend, along) * (1.0 - along) + between(bend, to, along) * along
 }
-
-fn nearest_point(x: F64, y: F64) -> Point { Point { x: nearest(x), y: nearest(y) } }
 
 fn nearest(steps: F64) -> Int {
   steps.round().to_int() else panic("a script's places are in range")

@@ -7,11 +7,12 @@ import system
 import ./cabinet { Cabinet }
 import ./calibration { target }
 import ./errors { Sample, Tally }
-import ./hand { Hand, Motion, poses_in }
+import ./hand { Hand }
 import ./png
 import ./preview { preview }
 import ./script { Mistake, Script }
 import ./sensor { Delay }
+import ./stretch { Stretch, max_frames }
 
 // Plays a script of hand movements on a light pen drawing cabinet. With no SCRIPT, it reads
 // standard input.
@@ -63,13 +64,15 @@ fn play(hand: Hand, edit cabinet: Cabinet, table_file: cli.File?) -> Tally {
 }
 
 fn each_sample<E>(hand: Hand, edit cabinet: Cabinet, visit: fn(Sample) fails E) -> Tally {
-  var tally = Tally(), motions = List<Motion>()
-  for number in 0..hand.frames() {
-    hand.find_motions(number, 1, edit motions)
-    poses = poses_in(motions, number)
-    sample = Sample(number, cabinet.run_frame(poses), poses)
-    tally.add(sample)
-    visit(sample)
+  var tally = Tally(), stretch = Stretch()
+  for first in 0..hand.frames() by max_frames {
+    stretch.fill(hand, first, min(max_frames, hand.frames() - first))
+    for index in 0..stretch.frames {
+      frame = cabinet.run_frame(stretch.passage(index))
+      sample = Sample(first + index, frame, ms => stretch.pen_at(index, ms))
+      tally.add(sample)
+      visit(sample)
+    }
   }
 
   tally

@@ -1,5 +1,5 @@
 // Where the pen is, and what its lens can see from there.
-import ./raster { Point, fine, ms_per_frame }
+import ./raster { Point, fine }
 
 pub data Pose {
   point: Point,
@@ -7,8 +7,28 @@ pub data Pose {
   is_covered: Bool = false,  // No light reaches the sensor.
 }
 
-// The pen's pose in each millisecond of a frame.
-pub type Poses = [Pose; ms_per_frame]
+// A Point in less room. A coordinate beyond `far`, which is well out of sight, is kept as `far`.
+pub data Spot { x: i16, y: i16 }
+
+pub const far = 32_000
+
+// Where a covered pen might as well be.
+pub const nowhere = Spot { x: far, y: far }
+
+pub inline fn Spot.of(point: Point) -> Spot {
+  Spot { x: i16(point.x.clamp(-far, far)), y: i16(point.y.clamp(-far, far)) }
+}
+
+pub inline fn Spot.point(self) -> Point { Point { x: @x, y: @y } }
+
+pub inline fn Spot.is_exact(self) -> Bool { (-far < @x < far) & (-far < @y < far) }
+
+// The pen in one frame. It has a spot for each millisecond from `first_ms` on. Before those, the
+// pen sees no light, and after them, it sees no pixel being struck.
+pub data Passage { first_ms: Int, spots: [Spot], pressed_ms: Int }
+
+// Most passages have this many spots.
+pub const near_ms = 3
 
 // The pen sees a round patch of the glass. Its rim is soft, and is half as sensitive at this many
 // pixels from the center.
@@ -16,6 +36,9 @@ pub const view_radius = 10
 
 // The pen sees nothing that's more than this many rows or columns from its nearest pixel.
 pub const view_reach = 11
+
+// Nor does it see a pixel that's more than this many of a Point's steps away.
+pub const sight = 85
 
 pub const full_sensitivity = 16
 
@@ -29,6 +52,7 @@ pub inline fn sensitivity(squared_distance: i32) -> i32 {
 
 expect sensitivity(0) == 16 and sensitivity(72 * 72) == 16
 expect sensitivity(80 * 80) == 8
+expect sensitivity(sight * sight) == 1 and sensitivity((sight + 1) * (sight + 1)) == 0
 
 // This is the closest that a pixel beyond the view's reach can be.
 expect sensitivity(i32(((view_reach + 1) * fine - fine / 2).pow(2))) == 0

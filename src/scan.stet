@@ -6,7 +6,7 @@
 import ./artwork { Artwork }
 import ./latch { Pulse, Pulses, Setting }
 import ./overlay { Overlay, Run }
-import ./pen { Poses, view_reach }
+import ./pen { Passage, view_reach }
 import ./phosphor { afterglow, flash_dots }
 import ./raster { Pixel, Point, fine, first_x, first_y, lines_per_ms, tube }
 import ./sensor { Delay, Sensor }
@@ -36,26 +36,27 @@ type Window {
 pub fn scan(
   artwork: Artwork,
   overlay: Overlay,
-  poses: Poses,
+  passage: Passage,
   delay: Delay,
   setting: Setting,
 ) -> Pulses? {
   var latched: Pulses? = none
-  for pulse in every_pulse(artwork, overlay, poses, delay) { setting.latch(edit latched, pulse) }
+  for pulse in every_pulse(artwork, overlay, passage, delay) { setting.latch(edit latched, pulse) }
   latched
 }
 
-fn every_pulse(artwork: Artwork, overlay: Overlay, poses: Poses, delay: Delay) -> List<Pulse> {
+fn every_pulse(artwork: Artwork, overlay: Overlay, passage: Passage, delay: Delay) -> List<Pulse> {
   var sensor = Sensor(delay)
-  for ms, pose in poses {
-    first_line = first_y + ms * lines_per_ms
+  sensor.hold(0, line_start(first_y + passage.first_ms * lines_per_ms))
+  for index, spot in passage.spots {
+    first_line = first_y + (passage.first_ms + index) * lines_per_ms
     end_line = first_line + lines_per_ms
-    if pose.is_covered or not may_see_light(pose.point.nearest_pixel(), first_line, end_line) {
+    if not may_see_light(spot.point().nearest_pixel(), first_line, end_line) {
       sensor.hold(0, line_start(end_line))
       continue
     }
 
-    window = window_at(pose.point, artwork, overlay, first_line, end_line)
+    window = window_at(spot.point(), artwork, overlay, first_line, end_line)
     for y in first_line..end_line { window.sweep_line(y, edit sensor) }
   }
 

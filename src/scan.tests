@@ -1,4 +1,5 @@
 import random
+import ./bench { Poses, spots_of }
 import ./pen { Pose }
 import ./raster { Rectangle }
 
@@ -64,6 +65,11 @@ fn plain_scan(artwork: Artwork, overlay: Overlay, poses: Poses, delay: Delay) ->
   pulses
 }
 
+fn pulses_of(artwork: Artwork, overlay: Overlay, poses: Poses, delay: Delay) -> List<Pulse> {
+  spots = spots_of(poses)
+  every_pulse(artwork, overlay, Passage { first_ms: 0, spots, pressed_ms: 0 }, delay)
+}
+
 fn resting_at(x: Int, y: Int) -> Poses { [Pose { point: Pixel { x, y }.center() }; 20] }
 
 // Half of the places are close to an edge of the tube or the artwork.
@@ -106,7 +112,7 @@ test "light near the pen gives the same pulses as the whole screen" {
     }
 
     delay = rng.below(20_001)
-    pulses = every_pulse(artwork, overlay, poses, delay)
+    pulses = pulses_of(artwork, overlay, poses, delay)
     expect pulses == plain_scan(artwork, overlay, poses, delay)
     if not pulses.is_empty() { frames_with_pulses += 1 }
   }
@@ -116,22 +122,22 @@ test "light near the pen gives the same pulses as the whole screen" {
 
 test "the longest delay still latches the tube's last pixels within the frame" {
   poses = resting_at(335, 255)
-  pulses = every_pulse(Artwork.new(), :flash(tube), poses, 20_000)
+  pulses = pulses_of(Artwork.new(), :flash(tube), poses, 20_000)
   expect pulses.size == 10 and pulses == plain_scan(Artwork.new(), :flash(tube), poses, 20_000)
 }
 
 test "the pen sees a flash on each line of its view" {
-  pulses = every_pulse(Artwork.new(), :flash(tube), resting_at(100, 50), 0)
+  pulses = pulses_of(Artwork.new(), :flash(tube), resting_at(100, 50), 0)
   expect pulses.map(pulse => pulse.rise / 448 - 16) == List.filled_by(21, i => 40 + i)
 }
 
 test "even solid ink is too dim to trigger the sensor" {
   var artwork = Artwork.new()
   for y in 0..100 { artwork.draw(:line(Pixel { x: 0, y }, Pixel { x: 200, y })) }
-  expect every_pulse(artwork, :dark, resting_at(100, 50), 0) == []
+  expect pulses_of(artwork, :dark, resting_at(100, 50), 0) == []
 }
 
 test "a pen that's far off the screen sees nothing" {
   poses = resting_at(each(-(1 << 40), 100, 1 << 40), each(-(1 << 40), 1 << 40))
-  expect every_pulse(Artwork.new(), :flash(tube), poses, 0) == []
+  expect pulses_of(Artwork.new(), :flash(tube), poses, 0) == []
 }

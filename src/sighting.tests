@@ -1,8 +1,7 @@
 import ./artwork { Artwork }
-import ./bench { latched, resting_at }
+import ./bench { Poses, latched, resting_at }
 import ./latch { Setting }
 import ./overlay { Overlay }
-import ./pen { Poses }
 import ./raster { tube }
 import ./sensor { Delay }
 
