@@ -9,4 +9,5 @@ limits src/main.stet
   only src/main, src/script, src/stretch may use src/hand.stet
   only src/main may use src/stretch.stet
   only src/cabinet may use src/scan.stet
-  only src/scan may use src/sensor.stet
+  only src/scan may use src/band.stet
+  only src/band may use src/sensor.stet

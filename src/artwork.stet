@@ -18,15 +18,25 @@ pub fn Artwork.has_ink(self, pixel: Pixel) -> Bool {
   is_inside(pixel) and (@bytes[byte_index(pixel)] & bit(pixel)) != 0
 }
 
-// Returns the ink of 24 pixels from `first` rightward, with `first` in the lowest bit.
-pub fn Artwork.ink_bits(self, first: Pixel) -> u32 {
-  if not (0 <= first.y < height and -24 < first.x < width) { return 0 }
+// Sets `count` rows from `first_row` to the ink of 24 pixels each, with the leftmost in the lowest
+// bit. Row 0 starts at `corner`. Rows that are outside the artwork or the array are left alone.
+pub inline fn Artwork.copy_ink<n>(
+  self,
+  corner: Pixel,
+  first_row: Int,
+  count: Int,
+  edit rows: [u32; n],
+) {
+  if not (-24 < corner.x < width) { return }
 
-  // The four bytes that are loaded have to be in this row, so near its ends they're off center.
-  byte = (first.x >> 3).clamp(0, bytes_per_row - 4)
-  word = @bytes.load_le32(first.y * bytes_per_row + byte)
-  skipped = first.x - 8 * byte
-  (if skipped >= 0 { word >> skipped } else { word <<% -skipped }) & 0xff_ffff
+  // The eight bytes that are loaded have to be in the row, so near its ends they're off center.
+  byte = (corner.x >> 3).clamp(0, bytes_per_row - 8)
+  skipped = corner.x - 8 * byte
+  (down, up) = (max(skipped, 0), max(-skipped, 0))
+  for row in max(max(first_row, -corner.y), 0)..min(min(first_row + count, height - corner.y), n) {
+    word = @bytes.load_le64((corner.y + row) * bytes_per_row + byte)
+    rows[row] = u32(((word >> down) <<% up) & 0xff_ffff)
+  }
 }
 
 // Any part of the mark that's outside the artwork is left out.

@@ -41,12 +41,14 @@ test "a line has both ends, no gap, and stays within half a pixel" (across: Offs
   }
 }
 
-test "ink_bits agrees with has_ink, at and beyond every edge" {
+test "copy_ink agrees with has_ink, at and beyond every edge" {
   var artwork = Artwork.new()
   for index, edit byte in artwork.bytes { byte = u8.wrap(index * index / 7 + 1) }
   for y in [-1, 0, 1, height - 1, height] {
     for x in -40..width + 40 {
-      bits = artwork.ink_bits(Pixel { x, y })
+      var rows = [u32(0); 3]
+      artwork.copy_ink(Pixel { x, y: y - 1 }, 1, 1, edit rows)
+      [0, bits, 0] = rows else panic("only one row should be set")
       for k in 0..32 {
         expect ((bits >> k) & 1 == 1) == (k < 24 and artwork.has_ink(Pixel { x: x + k, y }))
       }

@@ -17,46 +17,34 @@ pub type Overlay =
   | cross(center: Pixel)  // The tracking cross.
   | flash(Rectangle)      // A search pattern.
 
-// The pixels of one row from `left` to `right`, including both.
-pub data Run { left: Int, right: Int }
-
 // Returns a square flash that reaches this far from its center.
-pub fn flash_around(center: Pixel, reach: Int) -> Overlay {
-  :flash(Rectangle {
-    left: center.x - reach,
-    top: center.y - reach,
-    right: center.x + reach,
-    bottom: center.y + reach,
-  })
+pub inline fn flash_around(center: Pixel, reach: Int) -> Overlay {
+  :flash(center.around(reach, reach))
 }
 
-// Returns the part of row y that's lit. No overlay has two runs in a row.
-pub fn Overlay.run(self, y: Int) -> Run? {
-  run = match self {
-    :dash(center) if y == center.y => run_around(center.x, dash_reach)
-    :cross(center) if y == center.y => run_around(center.x, arm_length)
-    :cross(center) if (y - center.y).abs() <= arm_length => run_around(center.x, upright_reach)
-    :flash(area) if area.top <= y <= area.bottom => Run { left: area.left, right: area.right }
-    :dark | :dash(_) | :cross(_) | :flash(_) => return none
+const nothing = Rectangle { left: 0, top: 0, right: -1, bottom: -1 }
+
+// Returns the pixels that are lit, as two rectangles that may be empty. Together they have at most
+// one run in each row. The beam is blanked outside the tube.
+pub inline fn Overlay.parts(self) -> [Rectangle; 2] {
+  (first, second) = match self {
+    :dark => (nothing, nothing)
+    :dash(center) => (center.around(dash_reach, 0), nothing)
+    :cross(center) => (center.around(arm_length, 0), center.around(upright_reach, arm_length))
+    :flash(area) => (area, nothing)
   }
 
-  // The beam is blanked outside the tube.
-  visible = Run { left: max(run.left, tube.left), right: min(run.right, tube.right) }
-  if tube.top <= y <= tube.bottom and visible.left <= visible.right { visible } else { none }
+  [first.overlap(tube), second.overlap(tube)]
 }
 
-fn run_around(x: Int, reach: Int) -> Run { Run { left: x - reach, right: x + reach } }
-
 test "the cross has a flat arm one row high, and an upright one three wide" {
-  cross = Overlay.cross(Pixel { x: 100, y: 50 })
-  expect cross.run(50) == Run { left: 78, right: 122 }
-  expect cross.run(each(28, 49, 51, 72)) == Run { left: 99, right: 101 }
-  expect cross.run(each(27, 73)) is none
+  expect Overlay.cross(Pixel { x: 100, y: 50 }).parts() == [
+    Rectangle { left: 78, top: 50, right: 122, bottom: 50 },
+    Rectangle { left: 99, top: 28, right: 101, bottom: 72 },
+  ]
 }
 
 test "nothing is lit outside the tube" {
-  flash = flash_around(Pixel { x: 0, y: 0 }, 1000)
-  expect flash.run(each(-16, 255)) == Run { left: -16, right: 335 }
-  expect flash.run(each(-17, 256)) is none
-  expect Overlay.dash(Pixel { x: -20, y: 0 }).run(0) is none
+  expect flash_around(Pixel { x: 0, y: 0 }, 1000).parts() == [tube, nothing]
+  expect Overlay.dash(Pixel { x: -20, y: 0 }).parts().all(part => part.is_empty())
 }

@@ -1,5 +1,5 @@
 // Where the pen is, and what its lens can see from there.
-import ./raster { Point, fine }
+import ./raster { Point, fine, first_y, lines_per_ms }
 
 pub data Pose {
   point: Point,
@@ -27,6 +27,11 @@ pub inline fn Spot.is_exact(self) -> Bool { (-far < @x < far) & (-far < @y < far
 // pen sees no light, and after them, it sees no pixel being struck.
 pub data Passage { first_ms: Int, spots: [Spot], pressed_ms: Int }
 
+// Returns the line that the beam starts on, while the pen is at one of the spots.
+pub inline fn Passage.first_line(self, index: Int) -> Int {
+  first_y + (@first_ms + index) * lines_per_ms
+}
+
 // Most passages have this many spots.
 pub const near_ms = 3
 
@@ -36,6 +41,7 @@ pub const view_radius = 10
 
 // The pen sees nothing that's more than this many rows or columns from its nearest pixel.
 pub const view_reach = 11
+pub const view_size = 2 * view_reach + 1
 
 // Nor does it see a pixel that's more than this many of a Point's steps away.
 pub const sight = 85
@@ -43,11 +49,9 @@ pub const sight = 85
 pub const full_sensitivity = 16
 
 // Returns the sensitivity to a pixel at this squared distance, which is in a Point's steps.
-pub inline fn sensitivity(squared_distance: i32) -> i32 {
-  require squared_distance >= 0
-
-  inside_rim = (i32(view_radius * fine * view_radius * fine) - squared_distance) >> 7
-  (full_sensitivity / 2 + inside_rim).clamp(0, full_sensitivity)
+pub inline fn sensitivity(squared_distance: i16) -> i16 {
+  outer_rim = i16(view_radius * fine * view_radius * fine + full_sensitivity / 2 * 128)
+  ((outer_rim -% squared_distance) >> 7).clamp(0, full_sensitivity)
 }
 
 expect sensitivity(0) == 16 and sensitivity(72 * 72) == 16
@@ -55,4 +59,4 @@ expect sensitivity(80 * 80) == 8
 expect sensitivity(sight * sight) == 1 and sensitivity((sight + 1) * (sight + 1)) == 0
 
 // This is the closest that a pixel beyond the view's reach can be.
-expect sensitivity(i32(((view_reach + 1) * fine - fine / 2).pow(2))) == 0
+expect sensitivity(i16(((view_reach + 1) * fine - fine / 2).pow(2))) == 0

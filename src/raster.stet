@@ -60,6 +60,27 @@ pub fn Rectangle.has(self, pixel: Pixel) -> Bool {
   @left <= pixel.x <= @right and @top <= pixel.y <= @bottom
 }
 
+pub inline fn Rectangle.is_empty(self) -> Bool { (@left > @right) | (@top > @bottom) }
+
+pub inline fn Rectangle.overlap(self, other: Rectangle) -> Rectangle {
+  Rectangle {
+    left: max(@left, other.left),
+    top: max(@top, other.top),
+    right: min(@right, other.right),
+    bottom: min(@bottom, other.bottom),
+  }
+}
+
+// Returns the part that's in these rows, including both.
+pub inline fn Rectangle.rows(self, top: Int, bottom: Int) -> Rectangle {
+  Rectangle { ..self, top: max(@top, top), bottom: min(@bottom, bottom) }
+}
+
+// Returns the rectangle that reaches this far from the pixel, each way.
+pub inline fn Pixel.around(self, across: Int, down: Int) -> Rectangle {
+  Rectangle { left: @x - across, top: @y - down, right: @x + across, bottom: @y + down }
+}
+
 expect Pixel { x: first_x, y: first_y }.dot() == 0
 expect Pixel { x: 0, y: 0 }.dot() == 16 * 448 + 64
 expect Point { x: -5, y: 4 }.nearest_pixel() == Pixel { x: -1, y: 1 }

@@ -1,13 +1,16 @@
 import random
-import ./bench { Poses, spots_of }
+import ./bench { Poses, latched }
+import ./latch { Lag, latch_all }
 import ./pen { Pose }
-import ./raster { Rectangle }
+import ./phosphor { afterglow }
+import ./plain_scan { run_of }
+import ./raster { Pixel, Point, Rectangle, tube }
 
-// The plain version shares only the machine's constants with `scan`, and the overlay's shapes.
+// The whole screen's version shares only the phosphor's afterglow with `scan`.
 
 // Returns how hard the beam strikes a pixel.
 fn plain_drive(artwork: Artwork, overlay: Overlay, pixel: Pixel) -> Int {
-  if overlay.run(pixel.y) is some(run) and run.left <= pixel.x <= run.right { return 8 }
+  if run_of(overlay, pixel.y) is some(run) and run.left <= pixel.x <= run.right { return 8 }
   if artwork.has_ink(pixel) { 1 } else { 0 }
 }
 
@@ -35,7 +38,7 @@ fn plain_view(screen: [(Pixel, Int)], pose: Pose) -> List<Seen> {
   view
 }
 
-fn plain_scan(artwork: Artwork, overlay: Overlay, poses: Poses, delay: Delay) -> List<Pulse> {
+fn whole_screen(artwork: Artwork, overlay: Overlay, poses: Poses, delay: Delay) -> List<Pulse> {
   var screen = List<(Pixel, Int)>()
   for y in -16..256 {
     for x in -16..336 {
@@ -65,9 +68,17 @@ fn plain_scan(artwork: Artwork, overlay: Overlay, poses: Poses, delay: Delay) ->
   pulses
 }
 
+// Returns the plain scan's pulses, having checked that `scan` can latch each of them.
 fn pulses_of(artwork: Artwork, overlay: Overlay, poses: Poses, delay: Delay) -> List<Pulse> {
-  spots = spots_of(poses)
-  every_pulse(artwork, overlay, Passage { first_ms: 0, spots, pressed_ms: 0 }, delay)
+  pulses = plain_scan.pulses(artwork, overlay, poses, delay)
+  lag = Lag { half_dots: 2 * delay + 9 }
+  lines = pulses.map(pulse => (pulse.rise - delay) / 448 - 16)
+  for index in 0..=lines.size {
+    setting = Setting { lag, timed_line: lines.get(index) }
+    expect latched(poses, overlay, setting, delay, artwork) == latch_all(pulses, setting)
+  }
+
+  pulses
 }
 
 fn resting_at(x: Int, y: Int) -> Poses { [Pose { point: Pixel { x, y }.center() }; 20] }
@@ -81,49 +92,72 @@ fn random_place(edit rng: random.Rng, size: Int) -> Int {
   }
 }
 
+data Scene { artwork: Artwork, overlay: Overlay, poses: Poses, delay: Delay }
+
+fn random_scene(edit rng: random.Rng) -> Scene {
+  center = Pixel { x: random_place(edit rng, 320), y: random_place(edit rng, 240) }
+  near = [0; 40].map(_ => Pixel {
+    x: center.x + rng.between(-14, 14),
+    y: center.y + rng.between(-14, 14),
+  })
+
+  // Sometimes the ink is solid, but for a row or two.
+  var artwork = Artwork.new()
+  for i in 0..rng.below(39) { artwork.draw(:line(near[i], near[i + 1])) }
+  if rng.chance(0.4) {
+    for y in center.y - 24..center.y + 24 {
+      if rng.chance(0.02) { continue }
+      artwork.draw(:line(Pixel { x: center.x - 24, y }, Pixel { x: center.x + 24, y }))
+    }
+  }
+
+  overlays: List<Overlay> = [
+    :dash(near[0]),
+    :cross(near[0]),
+    :cross(center),
+    :flash(Rectangle { left: near[0].x, top: near[0].y, right: 400, bottom: near[0].y + 20 }),
+    :flash(Rectangle { left: -99, top: -99, right: near[0].x, bottom: near[1].y }),
+    :flash(tube),
+  ]
+  overlay = overlays[rng.below(overlays.size)]
+
+  // The pen shakes from one millisecond to the next, and is sometimes covered.
+  var poses = resting_at(center.x, center.y)
+  shake = [0, 4, 60][rng.below(3)]
+  for edit pose in poses {
+    pose.point.x += rng.between(-shake, shake)
+    pose.point.y += rng.between(-shake, shake)
+    pose.is_covered = rng.chance(0.1)
+  }
+
+  Scene { artwork, overlay, poses, delay: rng.below(20_001) }
+}
+
 test "light near the pen gives the same pulses as the whole screen" {
   set_time_limit(120s)
   var rng = random.new(1), frames_with_pulses = 0
   for _ in 0..60 {
-    center = Pixel { x: random_place(edit rng, 320), y: random_place(edit rng, 240) }
-    near = [0; 40].map(_ => Pixel {
-      x: center.x + rng.between(-14, 14),
-      y: center.y + rng.between(-14, 14),
-    })
-
-    var artwork = Artwork.new()
-    for i in 0..rng.below(39) { artwork.draw(:line(near[i], near[i + 1])) }
-    overlays: List<Overlay> = [
-      :dash(near[0]),
-      :cross(near[0]),
-      :cross(center),
-      :flash(Rectangle { left: near[0].x, top: near[0].y, right: 400, bottom: near[0].y + 20 }),
-      :flash(tube),
-    ]
-    overlay = overlays[rng.below(overlays.size)]
-
-    // The pen shakes from one millisecond to the next, and is sometimes covered.
-    var poses = resting_at(center.x, center.y)
-    shake = [0, 4, 60][rng.below(3)]
-    for edit pose in poses {
-      pose.point.x += rng.between(-shake, shake)
-      pose.point.y += rng.between(-shake, shake)
-      pose.is_covered = rng.chance(0.1)
-    }
-
-    delay = rng.below(20_001)
+    Scene { artwork, overlay, poses, delay } = random_scene(edit rng)
     pulses = pulses_of(artwork, overlay, poses, delay)
-    expect pulses == plain_scan(artwork, overlay, poses, delay)
+    expect pulses == whole_screen(artwork, overlay, poses, delay)
     if not pulses.is_empty() { frames_with_pulses += 1 }
   }
 
   expect frames_with_pulses >= 30
 }
 
+test "every pulse is timed as the plain scan times it" (seed: Int) {
+  var rng = random.new(seed)
+  for _ in 0..20 {
+    scene = random_scene(edit rng)
+    _ = pulses_of(scene.artwork, scene.overlay, scene.poses, scene.delay)
+  }
+}
+
 test "the longest delay still latches the tube's last pixels within the frame" {
   poses = resting_at(335, 255)
   pulses = pulses_of(Artwork.new(), :flash(tube), poses, 20_000)
-  expect pulses.size == 10 and pulses == plain_scan(Artwork.new(), :flash(tube), poses, 20_000)
+  expect pulses.size == 10 and pulses == whole_screen(Artwork.new(), :flash(tube), poses, 20_000)
 }
 
 test "the pen sees a flash on each line of its view" {

@@ -1,3 +1,6 @@
+import ./latch { Pulse }
+import ./plain_scan { Sensor }
+
 // Shows the sensor a light from dot 100, for this many dots.
 fn pulses_for(light: Int, dots: Int, delay: Delay = 0) -> List<Pulse> {
   var sensor = Sensor(delay)
@@ -30,4 +33,10 @@ test "holding a light is the same as ticking through it" (spells: List<(Light, u
     for _ in 0..dots { ticked.tick(light) }
     expect held == ticked
   }
+}
+
+test "a steady light leaves the level where `settled` says" (level: Light, light: Light) {
+  var sensor = Sensor { delay: 0, level }
+  for _ in 0..48 { sensor.tick(light) }
+  expect sensor.level == settled(level, light)
 }

@@ -1,0 +1,193 @@
+// Runs the beam through the sixteen lines of one millisecond, side by side, with a line in each
+// lane.
+//
+// Lines depend on each other in two ways. One is the afterglow of the rows above, which is added up
+// first. The other is the photocell's level, which has settled long before the beam reaches the
+// pen.
+import masks
+import ./artwork { Artwork }
+import ./latch { Pulse }
+import ./overlay { Overlay }
+import ./pen { Spot, view_reach, view_size }
+import ./phosphor { afterglow, flash_dots }
+import ./raster { Pixel, Rectangle, fine, lines_per_ms }
+import ./sensor { light_shift }
+
+const lines = lines_per_ms
+
+// The band's lines, after as many above them, which may still be glowing.
+const rows = 2 * lines
+
+// Counting from the view's first column, every pulse has ended by this dot.
+const dots = 32
+
+// How hard each column of the view is struck on each line, times the pen's sensitivity to it.
+type Strikes = [[i16; lines]; view_size]
+
+// The pixels that the pen can see from a spot, and a few that it can't.
+pub inline fn view_from(spot: Spot) -> Rectangle {
+  spot.point().nearest_pixel().around(view_reach, view_reach)
+}
+
+// Whether the overlay strikes the view on these lines. Nothing else can make a pulse.
+pub inline fn is_bright(overlay: Overlay, view: Rectangle, first_line: Int) -> Bool {
+  swept = view.rows(first_line, first_line + lines - 1)
+  overlay.parts().any(part => not part.overlap(swept).is_empty())
+}
+
+// Passes each pulse to `visit`, and takes the photocell's level to the end of the band.
+pub inline fn sweep(
+  artwork: Artwork,
+  overlay: Overlay,
+  spot: Spot,
+  first_line: Int,
+  edit level: Int,
+  visit: fn(Pulse),
+) {
+  view = view_from(spot)
+  if view.rows(first_line - lines + 1, first_line + lines - 1).is_empty() {
+    level = 0
+    return
+  }
+
+  var strikes: Strikes = [[0; lines]; view_size], totals = [i16(0); rows]
+  strike(artwork, overlay, spot, first_line - lines, edit strikes, edit totals)
+
+  var glow = [i16(0); lines], levels = [i16(0); lines]
+  settle(totals, edit level, edit glow, edit levels)
+  if not is_bright(overlay, view, first_line) { return }
+
+  (falls, lengths) = time_pulses(strikes, glow, levels)
+  var pulsing = u64(masks.bitmask_x16(line => lengths[line] > 0))
+  while pulsing != 0 {
+    line = masks.first_set_bit(pulsing)
+    pulsing = masks.clear_first_set_bit(pulsing)
+    fall = Pixel { x: view.left + falls[line], y: first_line + line }.dot()
+    visit(Pulse { rise: fall - lengths[line], fall })
+  }
+}
+
+inline fn strike(
+  artwork: Artwork,
+  overlay: Overlay,
+  spot: Spot,
+  top: Int,
+  edit strikes: Strikes,
+  edit totals: [i16; rows],
+) {
+  view = view_from(spot)
+  var inked = [u32(0); rows], bright = [u32(0); rows]
+  artwork.copy_ink(Pixel { x: view.left, y: top }, view.top - top, view_size, edit inked)
+  for part in overlay.parts() {
+    seen = part.overlap(view)
+    if seen.is_empty() { continue }
+    bits = (u32(2) << (seen.right - view.left)) - (u32(1) << (seen.left - view.left))
+    (first, last) = (i32(seen.top - top), i32(seen.bottom - top))
+    for row in 0..rows {
+      bright[row] |= if first <= i32(row) <= last { bits } else { 0 }
+    }
+  }
+
+  // A lane has room for only sixteen columns' bits.
+  var ink_halves = [[u16(0); rows]; 2], bright_halves = [[u16(0); rows]; 2]
+  for half in 0..2 {
+    for row in 0..rows {
+      ink_halves[half][row] = u16.wrap(inked[row] >> (16 * half))
+      bright_halves[half][row] = u16.wrap(bright[row] >> (16 * half))
+    }
+  }
+
+  var down_squared = [i16(0); rows]
+  top_down = i16(top * fine - spot.y)
+  for row in 0..rows {
+    down = (top_down +% i16(row * fine)).clamp(-128, 128)
+    down_squared[row] = down * down
+  }
+
+  left_across = i16(view.left * fine - spot.x)
+  for column in 0..view_size {
+    across = left_across +% i16(column * fine)
+    bit = u16(1) << (column % 16)
+    var strengths = [i16(0); rows]
+    for row in 0..rows {
+      sensitivity = pen.sensitivity(across *% across +% down_squared[row])
+      dim = if ink_halves[column / 16][row] & bit != 0 {
+        sensitivity * phosphor.ink_drive
+      } else {
+        0
+      }
+
+      is_overlaid = bright_halves[column / 16][row] & bit != 0
+      strengths[row] = if is_overlaid { sensitivity * phosphor.overlay_drive } else { dim }
+      totals[row] +%= strengths[row]
+    }
+
+    for line in 0..lines { strikes[column][line] = strengths[lines + line] }
+  }
+}
+
+// Finds the afterglow on each line, in 64ths, and the photocell's level as the beam reaches the
+// view.
+inline fn settle(
+  totals: [i16; rows],
+  edit level: Int,
+  edit glow: [i16; lines],
+  edit levels: [i16; lines],
+) {
+  var sums = [i32(0); lines]
+  for above in 1..lines {
+    for line in 0..lines {
+      sums[line] +%= i32(totals[lines + line - above]) * i32(afterglow[above])
+    }
+  }
+
+  for line in 0..lines { glow[line] = i16.wrap(sums[line] >> (light_shift - 6)) }
+
+  // The glow only fades from line to line, and a row that's struck leaves the level above it. So
+  // the level is exactly the glow, unless it was low as the band began and nothing has been struck
+  // since.
+  start = i16(sensor.settled(level, glow[0] >> 6))
+  first_struck = masks.bitmask_x16(line => totals[lines + line] > 0).trailing_zeros()
+  for line in 0..lines {
+    levels[line] = if line <= first_struck { min(start, glow[line] >> 6) } else { glow[line] >> 6 }
+  }
+
+  last_glow = (Int(glow[lines - 1]) + totals[rows - 1]) >> 6
+  level = if first_struck < lines { last_glow } else { min(start, last_glow) }
+}
+
+// Returns the dot on which each line's pulse ends, and its length. A line has at most one pulse,
+// since the overlay has one run in it, and ink can't keep the trigger on.
+//
+// A pixel's light is its strength times 16, 8, 4, 2 and 1 on five dots, a 32nd of those on the next
+// five, and then a 64th. Adding those up separately keeps every number within sixteen bits.
+inline fn time_pulses(
+  strikes: Strikes,
+  start_glow: [i16; lines],
+  start_levels: [i16; lines],
+) -> ([i16; lines], [i16; lines]) {
+  var flashes = [[i16(0); lines]; dots], flash = [i16(0); lines]
+  var glow = start_glow, levels = start_levels, is_on = [i16(0); lines]
+  var falls = [i16(0); lines], lengths = [i16(0); lines]
+  for dot in 0..dots {
+    for line in 0..lines {
+      struck = if dot < view_size { strikes[dot][line] } else { 0 }
+      dimmed = if 5 <= dot < view_size + 5 { strikes[dot - 5][line] } else { 0 }
+      dim_flash = if dot >= 5 { flashes[dot - 5][line] } else { 0 }
+      glow[line] +%= if dot >= flash_dots { strikes[dot - flash_dots][line] } else { 0 }
+      flash[line] = ((flash[line] -% dimmed) >> 1) +% 16 *% struck
+      flashes[dot][line] = flash[line]
+
+      light = flash[line] +% ((2 *% dim_flash +% glow[line]) >> 6)
+      levels[line] +%= (light -% levels[line]) >> 2
+      is_on[line] = if levels[line] >= sensor.trigger_level(is_on[line] != 0) { -1 } else { 0 }
+      lengths[line] -%= is_on[line]
+      falls[line] = if is_on[line] != 0 { i16(dot + 1) } else { falls[line] }
+    }
+  }
+
+  (falls, lengths)
+}
+
+expect phosphor.peak >> light_shift == 16 and afterglow[0] << 6 == 1 << light_shift
+expect flash_dots == 10 and afterglow.size == lines
