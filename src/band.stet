@@ -7,8 +7,9 @@
 import masks
 import ./artwork { Artwork }
 import ./latch { Pulse }
+import ./line { dots }
 import ./overlay { Overlay }
-import ./pen { Spot, view_reach, view_size }
+import ./pen { Spot, view_size }
 import ./phosphor { afterglow, flash_dots }
 import ./raster { Pixel, Rectangle, fine, lines_per_ms }
 import ./sensor { light_shift }
@@ -18,16 +19,8 @@ const lines = lines_per_ms
 // The band's lines, after as many above them, which may still be glowing.
 const rows = 2 * lines
 
-// Counting from the view's first column, every pulse has ended by this dot.
-const dots = 32
-
 // How hard each column of the view is struck on each line, times the pen's sensitivity to it.
 type Strikes = [[i16; lines]; view_size]
-
-// The pixels that the pen can see from a spot, and a few that it can't.
-pub inline fn view_from(spot: Spot) -> Rectangle {
-  spot.point().nearest_pixel().around(view_reach, view_reach)
-}
 
 // Whether the overlay strikes the view on these lines. Nothing else can make a pulse.
 pub inline fn is_bright(overlay: Overlay, view: Rectangle, first_line: Int) -> Bool {
@@ -44,7 +37,7 @@ pub inline fn sweep(
   edit level: Int,
   visit: fn(Pulse),
 ) {
-  view = view_from(spot)
+  view = spot.view()
   if view.rows(first_line - lines + 1, first_line + lines - 1).is_empty() {
     level = 0
     return
@@ -75,13 +68,13 @@ inline fn strike(
   edit strikes: Strikes,
   edit totals: [i16; rows],
 ) {
-  view = view_from(spot)
+  view = spot.view()
   var inked = [u32(0); rows], bright = [u32(0); rows]
   artwork.copy_ink(Pixel { x: view.left, y: top }, view.top - top, view_size, edit inked)
   for part in overlay.parts() {
     seen = part.overlap(view)
     if seen.is_empty() { continue }
-    bits = (u32(2) << (seen.right - view.left)) - (u32(1) << (seen.left - view.left))
+    bits = view.bits_of(seen)
     (first, last) = (i32(seen.top - top), i32(seen.bottom - top))
     for row in 0..rows {
       bright[row] |= if first <= i32(row) <= last { bits } else { 0 }
@@ -111,14 +104,9 @@ inline fn strike(
     var strengths = [i16(0); rows]
     for row in 0..rows {
       sensitivity = pen.sensitivity(across *% across +% down_squared[row])
-      dim = if ink_halves[column / 16][row] & bit != 0 {
-        sensitivity * phosphor.ink_drive
-      } else {
-        0
-      }
-
-      is_overlaid = bright_halves[column / 16][row] & bit != 0
-      strengths[row] = if is_overlaid { sensitivity * phosphor.overlay_drive } else { dim }
+      is_inked = ink_halves[column / 16][row] & bit != 0
+      strengths[row] =
+        phosphor.driven(sensitivity, is_inked, bright_halves[column / 16][row] & bit != 0)
       totals[row] +%= strengths[row]
     }
 

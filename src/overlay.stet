@@ -8,7 +8,7 @@ pub const arm_length = 22
 
 // The sensor is too slow to notice a single dot, so the upright arm is three wide, and the dash
 // seven.
-const upright_reach = 1
+pub const upright_reach = 1
 const dash_reach = 3
 
 pub type Overlay =

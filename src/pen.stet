@@ -1,5 +1,5 @@
 // Where the pen is, and what its lens can see from there.
-import ./raster { Point, fine, first_y, lines_per_ms }
+import ./raster { Pixel, Point, Rectangle, fine, first_y, lines_per_ms }
 
 pub data Pose {
   point: Point,
@@ -52,6 +52,17 @@ pub const full_sensitivity = 16
 pub inline fn sensitivity(squared_distance: i16) -> i16 {
   outer_rim = i16(view_radius * fine * view_radius * fine + full_sensitivity / 2 * 128)
   ((outer_rim -% squared_distance) >> 7).clamp(0, full_sensitivity)
+}
+
+// Returns the pixels that the pen can see from here, and a few that it can't.
+pub inline fn Spot.view(self) -> Rectangle {
+  @point().nearest_pixel().around(view_reach, view_reach)
+}
+
+// The pixel has to be in the view, or next to it.
+pub inline fn Spot.sensitivity_to(self, pixel: Pixel) -> i16 {
+  (across, down) = (pixel.x * fine - @x, pixel.y * fine - @y)
+  sensitivity(i16(across * across + down * down))
 }
 
 expect sensitivity(0) == 16 and sensitivity(72 * 72) == 16

@@ -5,6 +5,12 @@
 pub const ink_drive = 1
 pub const overlay_drive = 8
 
+// Returns a pixel's drive, times the pen's sensitivity to it. The overlay hides the ink.
+pub inline fn driven(sensitivity: i16, is_inked: Bool, is_overlaid: Bool) -> i16 {
+  dim = if is_inked { sensitivity *% ink_drive } else { 0 }
+  if is_overlaid { sensitivity *% overlay_drive } else { dim }
+}
+
 // A pixel's glow for each unit of drive, as it's struck.
 pub const peak = 1 << 16
 

@@ -76,6 +76,13 @@ pub inline fn Rectangle.rows(self, top: Int, bottom: Int) -> Rectangle {
   Rectangle { ..self, top: max(@top, top), bottom: min(@bottom, bottom) }
 }
 
+// Returns a bit for each of its columns that `other` has too. It can be up to 31 wide.
+pub inline fn Rectangle.bits_of(self, other: Rectangle) -> u32 {
+  first = (other.left - @left).clamp(0, @right + 1 - @left)
+  end = (other.right + 1 - @left).clamp(first, @right + 1 - @left)
+  (u32(1) << end) - (u32(1) << first)
+}
+
 // Returns the rectangle that reaches this far from the pixel, each way.
 pub inline fn Pixel.around(self, across: Int, down: Int) -> Rectangle {
   Rectangle { left: @x - across, top: @y - down, right: @x + across, bottom: @y + down }

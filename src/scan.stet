@@ -3,29 +3,39 @@
 // A frame has 143,360 dots, but the pen sees only a small window of the screen. So light is worked
 // out just for that window, and only while it matters. What's latched is exactly what the plain
 // version in scan.tests gives, which lights the whole screen and visits every dot.
-import cpu/simd512
 import ./artwork { Artwork }
 import ./band
+import ./cross
 import ./latch { Pulse, Pulses, Setting }
 import ./overlay { Overlay }
 import ./pen { Passage }
 import ./sensor { Delay }
 
-pub simd fn scan(
+pub inline fn scan(
   artwork: Artwork,
   overlay: Overlay,
   passage: Passage,
   delay: Delay,
   setting: Setting,
 ) -> Pulses? {
-  simd512.enable()
+  if overlay is :cross(center)
+      and cross.scan(artwork, center, passage, delay, setting) is some(pulses) {
+    return pulses
+  }
+
+  if overlay is :dark { none } else { scan_bands(artwork, overlay, passage, delay, setting) }
+}
+
+simd fn scan_bands(
+  artwork: Artwork,
+  overlay: Overlay,
+  passage: Passage,
+  delay: Delay,
+  setting: Setting,
+) -> Pulses? {
   var end = passage.spots.size
   while end > 0
-      and not band.is_bright(
-        overlay,
-        band.view_from(passage.spots[end - 1]),
-        passage.first_line(end - 1),
-      ) {
+      and not band.is_bright(overlay, passage.spots[end - 1].view(), passage.first_line(end - 1)) {
     end -= 1
   }
 

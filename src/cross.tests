@@ -1,0 +1,80 @@
+import random
+import ./latch { Lag, latch_all }
+import ./pen { Pose }
+import ./plain_scan
+import ./raster { Point }
+
+// Returns an artwork with ink on about this share of the pixels near a place.
+fn inked_around(place: Pixel, share: F64, edit rng: random.Rng) -> Artwork {
+  var artwork = Artwork.new()
+  for y in place.y - 24..=place.y + 24 {
+    for x in place.x - 24..=place.x + 24 {
+      if rng.chance(share) { artwork.draw(:dot(Pixel { x, y })) }
+    }
+  }
+
+  artwork
+}
+
+// Checks a pen that's at `point` as the beam passes, and moves by `speed` each millisecond. Returns
+// whether the frame could do without a full scan.
+fn check(
+  artwork: Artwork,
+  center: Pixel,
+  point: Point,
+  speed: Point,
+  delay: Delay,
+  lag: Int,
+) -> Bool {
+  first_ms = ((point.y + 4) >> 7).clamp(0, 14)
+  poses = List.filled_by(20, ms => {
+    steps = ms - first_ms - 1
+    Pose { point: Point { x: point.x + speed.x * steps, y: point.y + speed.y * steps } }
+  })
+
+  spots = poses[first_ms..first_ms + 3].map(pose => Spot.of(pose.point))
+  setting = Setting { lag: Lag { half_dots: 2 * delay + lag }, timed_line: center.y }
+  pulses = scan(artwork, center, Passage { first_ms, spots, pressed_ms: 0 }, delay, setting)
+    else return false
+  expect pulses == latch_all(plain_scan.pulses(artwork, :cross(center), poses, delay), setting)
+  true
+}
+
+test "a moving pen latches what the plain scan does, on any ink and at any edge" (
+  seed: Int,
+  delay: Delay,
+) {
+  var rng = random.new(seed)
+  place = Pixel {
+    x: [rng.between(-20, 12), rng.between(308, 340), rng.below(320)][rng.below(3)],
+    y: [rng.between(-20, 12), rng.between(228, 260), rng.below(240)][rng.below(3)],
+  }
+
+  artwork = inked_around(place, [0.0, 0.3, 0.9, 0.999, 1.0][rng.below(5)], edit rng)
+  for _ in 0..100 {
+    center = Pixel { x: place.x + rng.between(-4, 4), y: place.y + rng.between(-4, 4) }
+    miss = [12, 48, 96][rng.below(3)]
+    point = Point {
+      x: 8 * center.x + rng.between(-miss, miss),
+      y: 8 * center.y + rng.between(-miss, miss),
+    }
+
+    speed = Point { x: rng.between(-16, 16), y: rng.between(-16, 16) }
+    _ = check(artwork, center, point, speed, delay, [9, rng.between(-40, 40)][rng.below(2)])
+  }
+}
+
+test "the tables are right from every place that they cover, on bare glass and on solid ink" {
+  set_time_limit(120s)
+  var rng = random.new(0), quick = 0
+  center = Pixel { x: 100, y: 71 }
+  artwork = inked_around(center, each(0.0, 1.0), edit rng)
+  for down in -reach..=reach {
+    for across in -reach..=reach {
+      point = Point { x: 8 * center.x + across, y: 8 * center.y + down }
+      if check(artwork, center, point, Point { x: 0, y: 0 }, 0, 9) { quick += 1 }
+    }
+  }
+
+  expect quick > 25_000
+}
