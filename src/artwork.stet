@@ -18,6 +18,8 @@ pub fn Artwork.has_ink(self, pixel: Pixel) -> Bool {
   is_inside(pixel) and (@bytes[byte_index(pixel)] & bit(pixel)) != 0
 }
 
+pub inline fn Artwork.row(self, y: Int) -> [u8] { @bytes[y * bytes_per_row..][..bytes_per_row] }
+
 // Sets `count` rows from `first_row` to the ink of 24 pixels each, with the leftmost in the lowest
 // bit. Row 0 starts at `corner`. Rows that are outside the artwork or the array are left alone.
 pub inline fn Artwork.copy_ink<n>(

@@ -6,6 +6,7 @@ import ./pen { Passage, Pose, Spot, nowhere }
 import ./raster { Point }
 import ./scan { scan }
 import ./sensor { Delay }
+import ./solid { Solid }
 
 // The pen's pose in each millisecond of a frame.
 pub type Poses = [Pose; 20]
@@ -24,5 +25,5 @@ pub fn latched(
   artwork: Artwork = Artwork.new(),
 ) -> Pulses? {
   spots = spots_of(poses)
-  scan(artwork, overlay, Passage { first_ms: 0, spots, pressed_ms: 0 }, delay, setting)
+  scan(artwork, Solid(), overlay, Passage { first_ms: 0, spots, pressed_ms: 0 }, delay, setting)
 }

@@ -8,10 +8,12 @@ import ./pen { Passage }
 import ./raster { ms_per_frame }
 import ./scan { scan }
 import ./sensor { Delay }
+import ./solid { Solid }
 import ./tracker { Contact }
 
 pub type Cabinet {
   delay: Delay,
+  solid: Solid,
   pub readonly artwork: Artwork,
   pub readonly controller: Controller,
 }
@@ -19,8 +21,12 @@ pub type Cabinet {
 pub data Frame { overlay: Overlay, is_tip_held: Bool, contact: Contact?, mark: Mark? }
 
 pub fn Cabinet.new(delay: Delay) -> Cabinet {
-  Cabinet { delay, artwork: Artwork(), controller: Controller() }
+  Cabinet { delay, solid: Solid(), artwork: Artwork(), controller: Controller() }
 }
+
+// Makes later frames quicker, where the screen has filled with ink. It changes none of their
+// results.
+pub fn Cabinet.find_solid_ink(edit self) { @solid.update(@artwork) }
 
 pub fn Cabinet.run_frame(edit self, passage: Passage) -> Frame {
   // Whatever overlay is showing, the controller's mark is the only change to the artwork.
@@ -48,7 +54,7 @@ pub fn Cabinet.run_frame(edit self, passage: Passage) -> Frame {
 
   overlay = @controller.overlay()
   is_tip_held = passage.pressed_ms == ms_per_frame
-  pulses = scan(@artwork, overlay, passage, @delay, @controller.setting())
+  pulses = scan(@artwork, @solid, overlay, passage, @delay, @controller.setting())
   decision = @controller.read(Reading { pulses, is_tip_held })
   if decision.mark is some(mark) { @artwork.draw(mark) }
   Frame { overlay, is_tip_held, contact: decision.contact, mark: decision.mark }

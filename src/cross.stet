@@ -9,6 +9,7 @@ import ./overlay { upright_reach }
 import ./pen { Passage, Spot, near_ms, view_reach }
 import ./raster { Pixel, fine, lines_per_ms, tube }
 import ./sensor { Delay }
+import ./solid { Solid }
 
 // If the lag is within this many dots of the delay, the latch puts each pulse on the line that made
 // it. The beam is blanked for longer than that between lines.
@@ -18,6 +19,7 @@ const lag_tolerance = 16
 // the flat arm.
 pub inline fn scan(
   artwork: Artwork,
+  solid: Solid,
   center: Pixel,
   passage: Passage,
   delay: Delay,
@@ -39,7 +41,7 @@ pub inline fn scan(
     (across, down) = (spot.x - center.x * fine, spot.y - center.y * fine)
     if not (-reach <= across <= reach and -reach <= down <= reach) { return none }
 
-    rows = cross_tables.upright(across, down)
+    rows = cross_tables.upright(across, down, solid.has(spot))
     skipped = (passage.first_line(index) - (spot.y >> 3) + rows_above + 32).clamp(0, 63)
     pulsing |= (((u64(rows.sure) << 32) >> skipped) & 0xffff) << (index * lines_per_ms)
     doubtful |= (((u64(rows.doubtful) << 32) >> skipped) & 0xffff) << (index * lines_per_ms)
@@ -59,7 +61,7 @@ pub inline fn scan(
   }
 
   spot = passage.spots[flat_row / lines_per_ms]
-  flat = try flat_pulse(artwork, center, spot)
+  flat = try flat_pulse(artwork, solid, center, spot)
   start = Pixel { x: spot.view().left, y: center.y }.dot() + delay
   Pulses {
     count: pulsing.count_ones(),
@@ -69,9 +71,9 @@ pub inline fn scan(
   }
 }
 
-inline fn flat_pulse(artwork: Artwork, center: Pixel, spot: Spot) -> Pulse? {
+inline fn flat_pulse(artwork: Artwork, solid: Solid, center: Pixel, spot: Spot) -> Pulse? {
   (across, down) = (spot.x - center.x * fine, spot.y - center.y * fine)
-  flat = cross_tables.flat(across, down)
+  flat = cross_tables.flat(across, down, solid.has(spot))
   view = spot.view()
   is_in_table = (-flat_reach <= across <= flat_reach)
     & (view.left >= tube.left)

@@ -3,6 +3,7 @@ import ./latch { Lag, latch_all }
 import ./pen { Pose }
 import ./plain_scan
 import ./raster { Point }
+import ./solid { solid_of }
 
 // Returns an artwork with ink on about this share of the pixels near a place.
 fn inked_around(place: Pixel, share: F64, edit rng: random.Rng) -> Artwork {
@@ -20,6 +21,7 @@ fn inked_around(place: Pixel, share: F64, edit rng: random.Rng) -> Artwork {
 // whether the frame could do without a full scan.
 fn check(
   artwork: Artwork,
+  solid: Solid,
   center: Pixel,
   point: Point,
   speed: Point,
@@ -34,7 +36,7 @@ fn check(
 
   spots = poses[first_ms..first_ms + 3].map(pose => Spot.of(pose.point))
   setting = Setting { lag: Lag { half_dots: 2 * delay + lag }, timed_line: center.y }
-  pulses = scan(artwork, center, Passage { first_ms, spots, pressed_ms: 0 }, delay, setting)
+  pulses = scan(artwork, solid, center, Passage { first_ms, spots, pressed_ms: 0 }, delay, setting)
     else return false
   expect pulses == latch_all(plain_scan.pulses(artwork, :cross(center), poses, delay), setting)
   true
@@ -51,6 +53,7 @@ test "a moving pen latches what the plain scan does, on any ink and at any edge"
   }
 
   artwork = inked_around(place, [0.0, 0.3, 0.9, 0.999, 1.0][rng.below(5)], edit rng)
+  solid = solid_of(artwork)
   for _ in 0..100 {
     center = Pixel { x: place.x + rng.between(-4, 4), y: place.y + rng.between(-4, 4) }
     miss = [12, 48, 96][rng.below(3)]
@@ -60,7 +63,7 @@ test "a moving pen latches what the plain scan does, on any ink and at any edge"
     }
 
     speed = Point { x: rng.between(-16, 16), y: rng.between(-16, 16) }
-    _ = check(artwork, center, point, speed, delay, [9, rng.between(-40, 40)][rng.below(2)])
+    _ = check(artwork, solid, center, point, speed, delay, [9, rng.between(-40, 40)][rng.below(2)])
   }
 }
 
@@ -69,10 +72,11 @@ test "the tables are right from every place that they cover, on bare glass and o
   var rng = random.new(0), quick = 0
   center = Pixel { x: 100, y: 71 }
   artwork = inked_around(center, each(0.0, 1.0), edit rng)
+  solid = solid_of(artwork)
   for down in -reach..=reach {
     for across in -reach..=reach {
       point = Point { x: 8 * center.x + across, y: 8 * center.y + down }
-      if check(artwork, center, point, Point { x: 0, y: 0 }, 0, 9) { quick += 1 }
+      if check(artwork, solid, center, point, Point { x: 0, y: 0 }, 0, 9) { quick += 1 }
     }
   }
 

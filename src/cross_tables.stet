@@ -32,45 +32,55 @@ pub data Upright { sure: u32, doubtful: u32 }
 // to be that.
 pub data Flat { rise: u8, fall: u8, is_sure: Bool }
 
-// `across` and `down` lead from the center of the cross to the pen.
-pub inline fn upright(across: Int, down: Int) -> Upright {
-  uprights[(across + reach) * fine + (down & (fine - 1))]
+// `across` and `down` lead from the center of the cross to the pen. Less is in doubt if its view is
+// known to be solid ink.
+pub inline fn upright(across: Int, down: Int, is_solid: Bool) -> Upright {
+  uprights[(across + reach) * fine + (down & (fine - 1))][Int(is_solid)]
 }
 
-pub inline fn flat(across: Int, down: Int) -> Flat {
-  flats[(down + reach) * fine + (across & (fine - 1))]
+pub inline fn flat(across: Int, down: Int, is_solid: Bool) -> Flat {
+  flats[(down + reach) * fine + (across & (fine - 1))][Int(is_solid)]
 }
 
-const uprights: List<Upright> =
+const uprights: List<[Upright; 2]> =
   List.filled_by(places * fine, index => work_out_upright(index / fine - reach, index % fine))
 
-const flats: List<Flat> =
-  List.filled_by(places * fine, index => work_out_flat(index % fine, index / fine - reach))
+const flats: List<[Flat; 2]> = List.filled_by(places * fine, index => {
+  (step, down) = (index % fine, index / fine - reach)
+  [work_out_flat(step, down, 0), work_out_flat(step, down, ink_drive)]
+})
 
-fn work_out_upright(across: Int, down: Int) -> Upright {
-  var rows = Upright { sure: 0, doubtful: 0 }
+fn work_out_upright(across: Int, down: Int) -> [Upright; 2] {
+  var always = u32(0), on_solid = u32(0), ever = u32(0)
   for row in 0..2 * view_reach {
     line = Line { across, below: (row - rows_above) * fine - down }
+    bit = u32(1) << row
     if line.upright_total() == 0 { continue }
 
     // At the least, there's no ink, and the tube's edge hides the rows above.
     if line.upright_total() == 3 * pen.full_sensitivity
         or line.dimmest(upright_reach, 0, 0) is not none {
-      rows.sure |= u32(1) << row
-    } else if line.brightest(upright_reach, line.glow(ink_drive) + line.most_glow_of_flat_arm())
-        is not none {
-      rows.doubtful |= u32(1) << row
+      (always, on_solid, ever) = (always | bit, on_solid | bit, ever | bit)
+      continue
     }
+
+    glow = line.glow(ink_drive)
+    if line.brightest(upright_reach, glow + line.most_glow_of_flat_arm()) is none { continue }
+    ever |= bit
+    if line.dimmest(upright_reach, ink_drive, glow) is not none { on_solid |= bit }
   }
 
-  rows
+  [
+    Upright { sure: always, doubtful: ever & ~always },
+    Upright { sure: on_solid, doubtful: ever & ~on_solid },
+  ]
 }
 
-fn work_out_flat(step: Int, down: Int) -> Flat {
+fn work_out_flat(step: Int, down: Int, least_ink: Int) -> Flat {
   var least = Int.max_value(), most = 0
   for across in step - flat_reach..=flat_reach by fine {
     line = Line { across, below: -down }
-    least = min(least, line.glow(0))
+    least = min(least, line.glow(least_ink))
     most = max(most, line.glow(ink_drive))
   }
 
@@ -79,7 +89,7 @@ fn work_out_flat(step: Int, down: Int) -> Flat {
   Flat {
     rise: u8(longest.rise),
     fall: u8(longest.fall),
-    is_sure: line.dimmest(arm_length, 0, least) == longest,
+    is_sure: line.dimmest(arm_length, least_ink, least) == longest,
   }
 }
 

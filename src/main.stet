@@ -66,6 +66,7 @@ fn play(hand: Hand, edit cabinet: Cabinet, table_file: cli.File?) -> Tally {
 fn each_sample<E>(hand: Hand, edit cabinet: Cabinet, visit: fn(Sample) fails E) -> Tally {
   var tally = Tally(), stretch = Stretch()
   for first in 0..hand.frames() by max_frames {
+    cabinet.find_solid_ink()
     stretch.fill(hand, first, min(max_frames, hand.frames() - first))
     for index in 0..stretch.frames {
       frame = cabinet.run_frame(stretch.passage(index))

@@ -10,16 +10,18 @@ import ./latch { Pulse, Pulses, Setting }
 import ./overlay { Overlay }
 import ./pen { Passage }
 import ./sensor { Delay }
+import ./solid { Solid }
 
 pub inline fn scan(
   artwork: Artwork,
+  solid: Solid,
   overlay: Overlay,
   passage: Passage,
   delay: Delay,
   setting: Setting,
 ) -> Pulses? {
   if overlay is :cross(center)
-      and cross.scan(artwork, center, passage, delay, setting) is some(pulses) {
+      and cross.scan(artwork, solid, center, passage, delay, setting) is some(pulses) {
     return pulses
   }
 
