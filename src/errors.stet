@@ -1,75 +1,20 @@
 // Marks the controller's work against where the pen really was. Nothing here goes back to it.
-import ./cabinet { Frame }
-import ./raster { Pixel, Point, fine, first_y, lines_per_ms, ms_per_frame }
+import ./raster { Pixel, ms_per_frame }
+import ./sheet { Sheet }
 
 // The summary lists only this many losses. The table of frames has them all.
 const listed_losses = 10
-
-// A frame, and the pen's true place as it was sighted, or else at the frame's end.
-pub data Sample { number: Int, frame: Frame, pen: Point }
-
-// `pen_at` gives its place in a millisecond of the frame.
-pub inline fn Sample.new(number: Int, frame: Frame, pen_at: fn(Int) -> Point) -> Sample {
-  ms = match sighting(frame) {
-    some(point) => (point.nearest_pixel().y - first_y) / lines_per_ms
-    none => ms_per_frame - 1
-  }
-
-  Sample { number, frame, pen: pen_at(ms) }
-}
-
-fn sighting(frame: Frame) -> Point? {
-  match try frame.contact {
-    :tracked(point) | :found(point) => point
-    :lost => none
-  }
-}
-
-pub const table_header = "ms,showing,state,pen_x,pen_y,seen_x,seen_y,error,pressed,ink\n"
-
-// Returns a line of CSV.
-pub fn Sample.table_row(self) -> Text {
-  showing = match @frame.overlay {
-    :dark => "dark"
-    :dash(_) => "dash"
-    :cross(_) => "cross"
-    :flash(_) => "flash"
-  }
-
-  state = match @frame.contact {
-    none => "calibrating"
-    some(:tracked(_)) => "tracked"
-    some(:found(_)) => "found"
-    some(:lost) => "lost"
-  }
-
-  seen = match sighting(@frame) {
-    some(point) => "{columns(point)},{point.distance_to(@pen).to_fixed(2)}"
-    none => ",,"
-  }
-
-  ink = match @frame.mark {
-    some(:dot(_)) => "dot"
-    some(:line(_, _)) => "line"
-    none => ""
-  }
-
-  pressed = Int(@frame.is_tip_held)
-  "{@number * ms_per_frame},{showing},{state},{columns(@pen)},{seen},{pressed},{ink}\n"
-}
-
-fn columns(point: Point) -> Text { "{F64(point.x) / F64(fine)},{F64(point.y) / F64(fine)}" }
 
 // A run of frames after calibration in which the pen wasn't on the cross.
 data Loss { first_frame: Int, from: Pixel, end: Recovery? = none }
 data Recovery { frame: Int, at: Pixel }
 
 pub type Tally {
-  pub readonly frames: Int = 0,
+  frames: Int = 0,
   calibrating_frames: Int = 0,
   tracked_frames: Int = 0,
   total_error: F64 = 0.0,
-  worst_error: F64 = 0.0,
+  worst_error: F64 = -1.0,  // Any error is worse than this.
   worst_frame: Int = 0,
   strokes: Int = 0,
   dry_frames: Int = 0,  // The pen was pressed, but left no ink.
@@ -80,43 +25,45 @@ pub type Tally {
 
 pub fn Tally.new() -> Tally { Tally {} }
 
-pub fn Tally.add(edit self, sample: Sample) {
-  @frames += 1
-  if sample.frame.mark is some(:dot(_)) { @strokes += 1 }
-  if sample.frame.is_tip_held and sample.frame.mark is none { @dry_frames += 1 }
-  match sample.frame.contact {
-    none => @calibrating_frames += 1
-    some(:tracked(point)) => @add_tracked(sample, point)
-    some(:found(_) | :lost) => @add_lost(sample)
-  }
-}
+pub fn Tally.add(edit self, sheet: Sheet) {
+  var total_error = @total_error, strokes = 0, dry_frames = 0, tracked_frames = 0
+  for index, sample in sheet.samples {
+    strokes += Int(sample.ink is :dot)
+    dry_frames += Int(sample.is_tip_held & (sample.ink is :blank))
+    match sample.state {
+      :tracked => {
+        error = sample.seen.point().distance_to(sheet.pen(index))
+        if error > @worst_error { (@worst_error, @worst_frame) = (error, @frames + index) }
+        if @is_lost {
+          @end_loss(@frames + index, sample.seen.point().nearest_pixel())
+        }
 
-fn Tally.add_tracked(edit self, sample: Sample, point: Point) {
-  error = point.distance_to(sample.pen)
-  if @tracked_frames == 0 or error > @worst_error {
-    (@worst_error, @worst_frame) = (error, sample.number)
-  }
-
-  @tracked_frames += 1
-  @total_error += error
-
-  if @is_lost and @loss_count <= listed_losses {
-    @first_losses[@loss_count - 1].end = Recovery {
-      frame: sample.number,
-      at: point.nearest_pixel(),
+        total_error += error
+        tracked_frames += 1
+      }
+      :found | :lost => if not @is_lost {
+        @start_loss(@frames + index, sheet.pen(index).nearest_pixel())
+      }
+      :calibrating => @calibrating_frames += 1
     }
   }
 
-  @is_lost = false
+  @total_error = total_error
+  @frames += sheet.samples.size
+  @tracked_frames += tracked_frames
+  @strokes += strokes
+  @dry_frames += dry_frames
 }
 
-fn Tally.add_lost(edit self, sample: Sample) {
-  if @is_lost { return }
+fn Tally.start_loss(edit self, first_frame: Int, from: Pixel) {
   @is_lost = true
   @loss_count += 1
-  if @loss_count <= listed_losses {
-    @first_losses.push(Loss { first_frame: sample.number, from: sample.pen.nearest_pixel() })
-  }
+  if @loss_count <= listed_losses { @first_losses.push(Loss { first_frame, from }) }
+}
+
+fn Tally.end_loss(edit self, frame: Int, at: Pixel) {
+  @is_lost = false
+  if @loss_count <= listed_losses { @first_losses[@loss_count - 1].end = Recovery { frame, at } }
 }
 
 pub fn Tally.summary(self) -> Text {

@@ -1,27 +1,5 @@
-import ./artwork { Mark }
-import ./tracker { Contact }
-
-const here = Pixel { x: 10, y: 20 }
-
-// The pen is always at `here`.
-fn sample(number: Int, contact: Contact?, mark: Mark? = none) -> Sample {
-  frame = Frame { overlay: :cross(here), is_tip_held: true, contact, mark }
-  Sample(number, frame, _ => here.center())
-}
-
-fn tracked(x: Int, y: Int) -> Contact { :tracked(Pixel { x, y }.center()) }
-
-test "a sighting is compared with where the pen was as the beam passed it" {
-  frame = Frame { overlay: :dark, is_tip_held: false, contact: tracked(0, 100), mark: none }
-  expect Sample(0, frame, ms => Point { x: ms, y: 0 }).pen.x == 7
-  expect Sample(0, Frame { ..frame, contact: :lost }, ms => Point { x: ms, y: 0 }).pen.x == 19
-}
-
-test "rows of the table" {
-  expect sample(3, :tracked(Point { x: 84, y: 160 }), :dot(here)).table_row()
-    == "60,cross,tracked,10,20,10.5,20,0.50,1,dot\n"
-  expect sample(4, :lost).table_row() == "80,cross,lost,10,20,,,,1,\n"
-}
+import ./raster { Point }
+import ./sheet { here, sample, tracked }
 
 test "a summary, worked by hand" {
   var tally = Tally()

@@ -6,12 +6,14 @@ import io
 import system
 import ./cabinet { Cabinet }
 import ./calibration { target }
-import ./errors { Sample, Tally }
+import ./errors { Tally }
+import ./frame_table { Rows }
 import ./hand { Hand }
 import ./png
 import ./preview { preview }
 import ./script { Mistake, Script }
 import ./sensor { Delay }
+import ./sheet { Sheet }
 import ./stretch { Stretch, max_frames }
 
 // Plays a script of hand movements on a light pen drawing cabinet. With no SCRIPT, it reads
@@ -50,12 +52,17 @@ fn read_hand(file: cli.File?) -> Hand {
 
 // Runs the cabinet until the hand is done. A long table is saved as it goes, and never held whole.
 fn play(hand: Hand, edit cabinet: Cabinet, table_file: cli.File?) -> Tally {
-  file = table_file else return each_sample(hand, edit cabinet, _ => {})
+  file = table_file else return each_sheet(hand, edit cabinet, _ => {})
 
   var tally = Tally()
   io.save_or_print(file.path(), add => {
-    add(errors.table_header)
-    tally = each_sample(hand, edit cabinet, sample => add(sample.table_row()))
+    add(frame_table.header)
+    var rows = Rows()
+    tally = each_sheet(hand, edit cabinet, sheet => {
+      rows.clear()
+      rows.add(sheet)
+      add(rows.bytes())
+    })
   }) catch e {
     fail Failure.write_failed("{e}")
   }
@@ -63,17 +70,18 @@ fn play(hand: Hand, edit cabinet: Cabinet, table_file: cli.File?) -> Tally {
   tally
 }
 
-fn each_sample<E>(hand: Hand, edit cabinet: Cabinet, visit: fn(Sample) fails E) -> Tally {
-  var tally = Tally(), stretch = Stretch()
+fn each_sheet<E>(hand: Hand, edit cabinet: Cabinet, visit: fn(Sheet) fails E) -> Tally {
+  var tally = Tally(), stretch = Stretch(), sheet = Sheet()
   for first in 0..hand.frames() by max_frames {
     cabinet.find_solid_ink()
     stretch.fill(hand, first, min(max_frames, hand.frames() - first))
+    sheet.start(first, stretch.frames)
     for index in 0..stretch.frames {
-      frame = cabinet.run_frame(stretch.passage(index))
-      sample = Sample(first + index, frame, ms => stretch.pen_at(index, ms))
-      tally.add(sample)
-      visit(sample)
+      sheet.set(index, cabinet.run_frame(stretch.passage(index)), ms => stretch.pen_at(index, ms))
     }
+
+    tally.add(sheet)
+    visit(sheet)
   }
 
   tally

@@ -1,4 +1,5 @@
 // Plain versions of what has been tuned, to compare the tuned ones with.
+import ./cabinet { Frame }
 import ./hand { Motion }
 import ./pen { Pose }
 import ./raster { Point }
@@ -44,4 +45,44 @@ fn nearest_point(x: F64, y: F64) -> Point { Point { x: nearest(x), y: nearest(y)
 
 fn nearest(steps: F64) -> Int {
   steps.round().to_int() else panic("a script's places are in range")
+}
+
+// Returns a line of CSV.
+pub fn table_row(number: Int, frame: Frame, pen: Point) -> Text {
+  showing = match frame.overlay {
+    :dark => "dark"
+    :dash(_) => "dash"
+    :cross(_) => "cross"
+    :flash(_) => "flash"
+  }
+
+  state = match frame.contact {
+    none => "calibrating"
+    some(:tracked(_)) => "tracked"
+    some(:found(_)) => "found"
+    some(:lost) => "lost"
+  }
+
+  seen = match sighting(frame) {
+    some(point) => "{columns(point)},{point.distance_to(pen).to_fixed(2)}"
+    none => ",,"
+  }
+
+  ink = match frame.mark {
+    some(:dot(_)) => "dot"
+    some(:line(_, _)) => "line"
+    none => ""
+  }
+
+  pressed = Int(frame.is_tip_held)
+  "{number * 20},{showing},{state},{columns(pen)},{seen},{pressed},{ink}\n"
+}
+
+fn columns(point: Point) -> Text { "{F64(point.x) / 8.0},{F64(point.y) / 8.0}" }
+
+pub fn sighting(frame: Frame) -> Point? {
+  match try frame.contact {
+    :tracked(point) | :found(point) => point
+    :lost => none
+  }
 }

@@ -1,0 +1,87 @@
+// The record of a run of frames: what the controller did in each, and where the pen really was.
+// Nothing here goes back to the controller.
+import ./cabinet { Frame }
+import ./pen { Spot, nowhere }
+import ./raster { Point, first_y, lines_per_ms, ms_per_frame }
+
+pub type Showing = dark | dash | cross | flash
+pub type State = calibrating | lost | found | tracked
+pub type Ink = blank | dot | line
+
+pub data Sample {
+  pen: Spot,   // As it was sighted, or else at the frame's end.
+  seen: Spot,  // This is `nowhere` unless the pen was found or tracked.
+  showing: Showing,
+  state: State,
+  is_tip_held: Bool,
+  ink: Ink,
+}
+
+const unset = Sample {
+  pen: nowhere,
+  seen: nowhere,
+  showing: :dark,
+  state: :calibrating,
+  is_tip_held: false,
+  ink: :blank,
+}
+
+pub type Sheet {
+  pub readonly first_frame: Int = 0,
+  pub readonly samples: List<Sample> = [],
+  far_pens: List<Point> = [],  // For the samples whose pen is too far away for a Spot.
+}
+
+pub fn Sheet.new() -> Sheet { Sheet {} }
+
+// Each of these frames then has to be `set`.
+pub fn Sheet.start(edit self, first_frame: Int, frames: Int) {
+  @first_frame = first_frame
+  @samples.truncate(frames)
+  @samples.grow_to(frames, unset)
+}
+
+// `pen_at` gives the pen's place in a millisecond of the frame.
+pub inline fn Sheet.set(edit self, index: Int, frame: Frame, pen_at: fn(Int) -> Point) {
+  (state, seen): (State, Point?) = match frame.contact {
+    some(:tracked(point)) => (:tracked, point)
+    some(:found(point)) => (:found, point)
+    some(:lost) => (:lost, none)
+    none => (:calibrating, none)
+  }
+
+  pen = pen_at(
+    if seen is some(point) {
+      (point.nearest_pixel().y - first_y) / lines_per_ms
+    } else {
+      ms_per_frame - 1
+    }
+  )
+  @samples[index] = Sample {
+    pen: Spot.of(pen),
+    seen: if seen is some(point) { Spot { x: i16(point.x), y: i16(point.y) } } else { nowhere },
+    showing: match frame.overlay {
+      :dark => :dark
+      :dash(_) => :dash
+      :cross(_) => :cross
+      :flash(_) => :flash
+    },
+    state,
+    is_tip_held: frame.is_tip_held,
+    ink: match frame.mark {
+      some(:dot(_)) => :dot
+      some(:line(_, _)) => :line
+      none => :blank
+    },
+  }
+
+  if not Spot.of(pen).is_exact() {
+    @far_pens.grow_to(@samples.size, pen)
+    @far_pens[index] = pen
+  }
+}
+
+pub inline fn Sheet.pen(self, index: Int) -> Point {
+  spot = @samples[index].pen
+  if spot.is_exact() { spot.point() } else { @far_pens[index] }
+}
