@@ -6,8 +6,8 @@ limits src/main.stet
   may edit $--drawing, $--errors
 
   // The controller's modules can't reach the hand, the light or the sensor.
-  only src/main, src/script, src/stretch may use src/hand.stet
-  only src/main may use src/stretch.stet
+  only src/player, src/script, src/stretch may use src/hand.stet
+  only src/draft may use src/stretch.stet
   only src/cabinet may use src/scan.stet
   only src/scan may use src/band.stet
   only src/scan may use src/cross.stet

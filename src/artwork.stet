@@ -1,7 +1,9 @@
 // The visitor's drawing. Its bytes are private, and `draw` is the only way to change them.
-import ./raster { Pixel, height, width }
+import ./raster { Pixel, Rectangle, height, width }
 
 pub const bytes_per_row = width / 8
+
+pub const whole = Rectangle { left: 0, top: 0, right: width - 1, bottom: height - 1 }
 
 // What the pen leaves in one frame.
 pub type Mark = dot(Pixel) | line(from: Pixel, to: Pixel)
@@ -20,54 +22,56 @@ pub fn Artwork.has_ink(self, pixel: Pixel) -> Bool {
 
 pub inline fn Artwork.row(self, y: Int) -> [u8] { @bytes[y * bytes_per_row..][..bytes_per_row] }
 
-// Sets `count` rows from `first_row` to the ink of 24 pixels each, with the leftmost in the lowest
-// bit. Row 0 starts at `corner`. Rows that are outside the artwork or the array are left alone.
-pub inline fn Artwork.copy_ink<n>(
-  self,
-  corner: Pixel,
-  first_row: Int,
-  count: Int,
-  edit rows: [u32; n],
-) {
-  if not (-24 < corner.x < width) { return }
+// Copies the ink in an area up to 31 pixels wide, with its leftmost column in the lowest bit. The
+// array's first row is for line `top`, and rows outside the area or the artwork are left alone.
+// Returns whether any of the artwork's pixels that it copied is blank.
+pub inline fn Artwork.copy_ink<n>(self, area: Rectangle, top: Int, edit rows: [u32; n]) -> Bool {
+  inside = area.overlap(whole).rows(top, top + n - 1)
+  if inside.is_empty() { return false }
 
   // The eight bytes that are loaded have to be in the row, so near its ends they're off center.
-  byte = (corner.x >> 3).clamp(0, bytes_per_row - 8)
-  skipped = corner.x - 8 * byte
+  byte = (area.left >> 3).clamp(0, bytes_per_row - 8)
+  skipped = area.left - 8 * byte
   (down, up) = (max(skipped, 0), max(-skipped, 0))
-  for row in max(max(first_row, -corner.y), 0)..min(min(first_row + count, height - corner.y), n) {
-    word = @bytes.load_le64((corner.y + row) * bytes_per_row + byte)
-    rows[row] = u32(((word >> down) <<% up) & 0xff_ffff)
+  columns = area.bits_of(whole)
+  var in_every_row = columns
+  for y in inside.top..=inside.bottom {
+    rows[y - top] = u32.wrap((@bytes.load_le64(y * bytes_per_row + byte) >> down) <<% up) & columns
+    in_every_row &= rows[y - top]
   }
+
+  in_every_row != columns
 }
 
 // Any part of the mark that's outside the artwork is left out.
-pub fn Artwork.draw(edit self, mark: Mark) {
-  match mark {
-    :dot(pixel) => @ink(pixel)
-    :line(from, to) => @ink_line(from, to)
+pub fn Artwork.draw(edit self, mark: Mark) { mark.each_pixel(pixel => @ink(pixel)) }
+
+// Whether drawing the mark would change nothing.
+pub fn Artwork.has(self, mark: Mark) -> Bool {
+  var has_all = true
+  mark.each_pixel(pixel => { has_all &= not is_inside(pixel) or @has_ink(pixel) })
+  has_all
+}
+
+pub inline fn Mark.ends(self) -> (Pixel, Pixel) {
+  match self {
+    :dot(pixel) => (pixel, pixel)
+    :line(from, to) => (from, to)
   }
 }
 
 // Bresenham's algorithm. `error` measures how far the pixel is to one side of the true line.
-fn Artwork.ink_line(edit self, from: Pixel, to: Pixel) {
+inline fn Mark.each_pixel(self, visit: fn(Pixel)) {
+  (from, to) = @ends()
   across = (to.x - from.x).abs()
   down = (to.y - from.y).abs()
-  var pixel = from, error = across - down
-  @ink(pixel)
-  while pixel != to {
-    doubled = 2 * error
-    if doubled > -down {
-      error -= down
-      pixel.x += (to.x - from.x).sign()
-    }
-
-    if doubled < across {
-      error += across
-      pixel.y += (to.y - from.y).sign()
-    }
-
-    @ink(pixel)
+  var pixel = copy from, error = across - down
+  for _ in 0..=max(across, down) {
+    visit(pixel)
+    (goes_across, goes_down) = (Int(2 * error > -down), Int(2 * error < across))
+    error += goes_down * across - goes_across * down
+    pixel.x += goes_across * (to.x - from.x).sign()
+    pixel.y += goes_down * (to.y - from.y).sign()
   }
 }
 

@@ -1,3 +1,5 @@
+pub const all_ink = Artwork { bytes: List.filled(bytes_per_row * height, u8(0xff)) }
+
 fn Artwork.ink_count(self) -> Int { @bytes.sum(byte => Int(byte.count_ones())) }
 
 fn inked(artwork: Artwork) -> List<Pixel> {
@@ -32,7 +34,9 @@ test "a line has both ends, no gap, and stays within half a pixel" (across: Offs
   from = Pixel { x: 100, y: 100 }
   to = Pixel { x: 100 + across, y: 100 + down }
   var artwork = Artwork.new()
+  expect not artwork.has(:line(from, to))
   artwork.draw(:line(from, to))
+  expect artwork.has(:line(from, to))
 
   steps = max(across.abs(), down.abs())
   expect artwork.has_ink(from) and artwork.has_ink(to) and artwork.ink_count() == steps + 1
@@ -47,7 +51,10 @@ test "copy_ink agrees with has_ink, at and beyond every edge" {
   for y in [-1, 0, 1, height - 1, height] {
     for x in -40..width + 40 {
       var rows = [u32(0); 3]
-      artwork.copy_ink(Pixel { x, y: y - 1 }, 1, 1, edit rows)
+      area = Rectangle { left: x, top: y, right: x + 23, bottom: y }
+      has_blank = artwork.copy_ink(area, y - 1, edit rows)
+      pixels = List.filled_by(24, k => Pixel { x: x + k, y })
+      expect has_blank == pixels.any(pixel => whole.has(pixel) and not artwork.has_ink(pixel))
       [0, bits, 0] = rows else panic("only one row should be set")
       for k in 0..32 {
         expect ((bits >> k) & 1 == 1) == (k < 24 and artwork.has_ink(Pixel { x: x + k, y }))

@@ -11,7 +11,7 @@ import ./line { dots }
 import ./overlay { Overlay }
 import ./pen { Spot, view_size }
 import ./phosphor { afterglow, flash_dots }
-import ./raster { Pixel, Rectangle, fine, lines_per_ms }
+import ./raster { Pixel, Rectangle, fine, lines_per_ms, tube }
 import ./sensor { light_shift }
 
 const lines = lines_per_ms
@@ -28,13 +28,15 @@ pub inline fn is_bright(overlay: Overlay, view: Rectangle, first_line: Int) -> B
   overlay.parts().any(part => not part.overlap(swept).is_empty())
 }
 
-// Passes each pulse to `visit`, and takes the photocell's level to the end of the band.
+// Passes each pulse to `visit`, and takes the photocell's level to the end of the band. Clears
+// `is_settled` if the pen can see a blank pixel that the overlay doesn't hide.
 pub inline fn sweep(
   artwork: Artwork,
   overlay: Overlay,
   spot: Spot,
   first_line: Int,
   edit level: Int,
+  edit is_settled: Bool,
   visit: fn(Pulse),
 ) {
   view = spot.view()
@@ -44,7 +46,10 @@ pub inline fn sweep(
   }
 
   var strikes: Strikes = [[0; lines]; view_size], totals = [i16(0); rows]
-  strike(artwork, overlay, spot, first_line - lines, edit strikes, edit totals)
+  var inked = [u32(0); rows]
+  has_blank = artwork.copy_ink(view, first_line - lines, edit inked)
+  is_settled &= not has_blank or overlay.parts()[0].overlap(view) == view.overlap(tube)
+  strike(inked, overlay, spot, first_line - lines, edit strikes, edit totals)
 
   var glow = [i16(0); lines], levels = [i16(0); lines]
   settle(totals, edit level, edit glow, edit levels)
@@ -61,7 +66,7 @@ pub inline fn sweep(
 }
 
 inline fn strike(
-  artwork: Artwork,
+  inked: [u32; rows],
   overlay: Overlay,
   spot: Spot,
   top: Int,
@@ -69,8 +74,7 @@ inline fn strike(
   edit totals: [i16; rows],
 ) {
   view = spot.view()
-  var inked = [u32(0); rows], bright = [u32(0); rows]
-  artwork.copy_ink(Pixel { x: view.left, y: top }, view.top - top, view_size, edit inked)
+  var bright = [u32(0); rows]
   for part in overlay.parts() {
     seen = part.overlap(view)
     if seen.is_empty() { continue }

@@ -25,5 +25,14 @@ pub fn latched(
   artwork: Artwork = Artwork.new(),
 ) -> Pulses? {
   spots = spots_of(poses)
-  scan(artwork, Solid(), overlay, Passage { first_ms: 0, spots, pressed_ms: 0 }, delay, setting)
+  var is_settled = true
+  scan(
+    artwork,
+    Solid(),
+    overlay,
+    Passage { first_ms: 0, spots, pressed_ms: 0 },
+    delay,
+    setting,
+    edit is_settled,
+  )
 }

@@ -28,7 +28,7 @@ pub fn Cabinet.new(delay: Delay) -> Cabinet {
 // results.
 pub fn Cabinet.find_solid_ink(edit self) { @solid.update(@artwork) }
 
-pub fn Cabinet.run_frame(edit self, passage: Passage) -> Frame {
+pub inline fn Cabinet.run_frame(edit self, passage: Passage) -> Frame {
   // Whatever overlay is showing, the controller's mark is the only change to the artwork.
   tested claim identical(@artwork, marked(old @artwork, result.mark))
 
@@ -52,11 +52,40 @@ pub fn Cabinet.run_frame(edit self, passage: Passage) -> Frame {
     result.mark is some(:dot(end) | :line(_, end)) and end == point.nearest_pixel()
   }
 
-  overlay = @controller.overlay()
+  var is_settled = true
+  frame = read_frame(@artwork, @solid, @delay, edit @controller, passage, edit is_settled)
+  if frame.mark is some(mark) { @artwork.draw(mark) }
+  frame
+}
+
+// Runs a frame with another controller, and draws nothing. Also returns whether the frame is
+// settled, which means that it adds no ink, and that more ink wouldn't change it.
+pub inline fn Cabinet.rehearse(
+  self,
+  edit controller: Controller,
+  passage: Passage,
+) -> (Frame, Bool) {
+  var is_settled = true
+  frame = read_frame(@artwork, @solid, @delay, edit controller, passage, edit is_settled)
+  adds_ink = frame.mark is some(mark) and not @solid.covers(mark) and not @artwork.has(mark)
+  (frame, is_settled and not adds_ink)
+}
+
+// Skips settled frames, by taking the controller that they were rehearsed with.
+pub inline fn Cabinet.resume(edit self, controller: Controller) { @controller = controller }
+
+inline fn read_frame(
+  artwork: Artwork,
+  solid: Solid,
+  delay: Delay,
+  edit controller: Controller,
+  passage: Passage,
+  edit is_settled: Bool,
+) -> Frame {
+  overlay = controller.overlay()
   is_tip_held = passage.pressed_ms == ms_per_frame
-  pulses = scan(@artwork, @solid, overlay, passage, @delay, @controller.setting())
-  decision = @controller.read(Reading { pulses, is_tip_held })
-  if decision.mark is some(mark) { @artwork.draw(mark) }
+  pulses = scan(artwork, solid, overlay, passage, delay, controller.setting(), edit is_settled)
+  decision = controller.read(Reading { pulses, is_tip_held })
   Frame { overlay, is_tip_held, contact: decision.contact, mark: decision.mark }
 }
 

@@ -25,6 +25,11 @@ pub fn Controller.lag(self) -> Lag? {
   if @phase is :tracking(tracker) { tracker.lag } else { none }
 }
 
+// Returns a controller that knows this one's lag, and is about to flash the whole screen.
+pub fn Controller.searching(self) -> Controller? {
+  Controller { phase: :tracking(Tracker.searching(try @lag())) }
+}
+
 // Returns what to show in the next frame.
 pub fn Controller.overlay(self) -> Overlay {
   match @phase {

@@ -24,6 +24,7 @@ pub inline fn scan(
   passage: Passage,
   delay: Delay,
   setting: Setting,
+  edit is_settled: Bool,
 ) -> Pulses? {
   if passage.spots.size != near_ms or setting.timed_line != center.y { return none }
   top = passage.first_line(0)
@@ -54,14 +55,14 @@ pub inline fn scan(
     row = masks.first_set_bit(doubtful)
     doubtful = masks.clear_first_set_bit(doubtful)
     match line.under_cross(artwork, center, passage.spots[row / lines_per_ms], top + row) {
-      :pulse(_) => pulsing |= u64(1) << row
-      :dark => {}
-      :unknown => return none
+      (:pulse(_), _) => pulsing |= u64(1) << row
+      (:dark, has_blank) => is_settled &= not has_blank
+      (:unknown, _) => return none
     }
   }
 
   spot = passage.spots[flat_row / lines_per_ms]
-  flat = try flat_pulse(artwork, solid, center, spot)
+  flat = try flat_pulse(artwork, solid, center, spot, edit is_settled)
   start = Pixel { x: spot.view().left, y: center.y }.dot() + delay
   Pulses {
     count: pulsing.count_ones(),
@@ -71,7 +72,13 @@ pub inline fn scan(
   }
 }
 
-inline fn flat_pulse(artwork: Artwork, solid: Solid, center: Pixel, spot: Spot) -> Pulse? {
+inline fn flat_pulse(
+  artwork: Artwork,
+  solid: Solid,
+  center: Pixel,
+  spot: Spot,
+  edit is_settled: Bool,
+) -> Pulse? {
   (across, down) = (spot.x - center.x * fine, spot.y - center.y * fine)
   flat = cross_tables.flat(across, down, solid.has(spot))
   view = spot.view()
@@ -79,8 +86,10 @@ inline fn flat_pulse(artwork: Artwork, solid: Solid, center: Pixel, spot: Spot) 
     & (view.left >= tube.left)
     & (view.right <= tube.right)
     & (view.top >= tube.top)
-  if is_in_table & flat.is_sure { return Pulse { rise: flat.rise, fall: flat.fall } }
+  longest = Pulse { rise: flat.rise, fall: flat.fall }
+  if is_in_table & flat.is_sure { return longest }
 
-  :pulse(pulse) = line.under_cross(artwork, center, spot, center.y) else return none
+  (:pulse(pulse), has_blank) = line.under_cross(artwork, center, spot, center.y) else return none
+  is_settled &= (not has_blank) | (is_in_table & (pulse == longest))
   pulse
 }

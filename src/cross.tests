@@ -1,4 +1,5 @@
 import random
+import ./artwork { all_ink }
 import ./latch { Lag, latch_all }
 import ./pen { Pose }
 import ./plain_scan
@@ -36,9 +37,21 @@ fn check(
 
   spots = poses[first_ms..first_ms + 3].map(pose => Spot.of(pose.point))
   setting = Setting { lag: Lag { half_dots: 2 * delay + lag }, timed_line: center.y }
-  pulses = scan(artwork, solid, center, Passage { first_ms, spots, pressed_ms: 0 }, delay, setting)
-    else return false
+  var is_settled = true
+  pulses = scan(
+    artwork,
+    solid,
+    center,
+    Passage { first_ms, spots, pressed_ms: 0 },
+    delay,
+    setting,
+    edit is_settled,
+  ) else return false
   expect pulses == latch_all(plain_scan.pulses(artwork, :cross(center), poses, delay), setting)
+  if is_settled {
+    expect pulses == latch_all(plain_scan.pulses(all_ink, :cross(center), poses, delay), setting)
+  }
+
   true
 }
 

@@ -2,7 +2,7 @@
 import masks
 import ./artwork { Artwork }
 import ./latch { Pulse }
-import ./pen { Spot, view_size }
+import ./pen { Spot }
 import ./phosphor { afterglow, flash_dots }
 import ./raster { Pixel, fine, lines_per_ms, tube }
 import ./overlay { arm_length, upright_reach }
@@ -41,11 +41,12 @@ pub type Outcome =
   | unknown       // It depends on the level that the lines before left the photocell at.
 
 // The upright has to be on the tube, and the pen so near that it can't see the end of an arm.
-pub simd fn under_cross(artwork: Artwork, center: Pixel, spot: Spot, y: Int) -> Outcome {
+// Also returns whether more ink could reach the sensor on this line.
+pub simd fn under_cross(artwork: Artwork, center: Pixel, spot: Spot, y: Int) -> (Outcome, Bool) {
   view = spot.view()
   top = y - (lines_per_ms - 1)
   var inked = [u32(0); lines_per_ms]
-  artwork.copy_ink(Pixel { x: view.left, y: top }, view.top - top, view_size, edit inked)
+  has_blank = artwork.copy_ink(view, top, edit inked)
   upright = view.bits_of(center.around(upright_reach, 0))
   flat_arm = view.bits_of(center.around(arm_length, 0).overlap(tube))
 
@@ -75,10 +76,10 @@ pub simd fn under_cross(artwork: Artwork, center: Pixel, spot: Spot, y: Int) -> 
     y % lines_per_ms != 0 and spot.sensitivity_to(Pixel { x: center.x, y: y - 1 }) > 0
   lowest = max(sensor.settled(0, level), 0)
   if not is_level_known and lowest < level and time_pulse(strikes, glow, lowest) != pulse {
-    return :unknown
+    return (:unknown, has_blank)
   }
 
-  :pulse(pulse else return :dark)
+  (if pulse is some(timed) { :pulse(timed) } else { :dark }, has_blank)
 }
 
 inline fn strike(

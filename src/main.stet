@@ -4,17 +4,14 @@
 import cli
 import io
 import system
-import ./cabinet { Cabinet }
 import ./calibration { target }
-import ./errors { Tally }
 import ./frame_table { Rows }
 import ./hand { Hand }
+import ./player { Player }
 import ./png
 import ./preview { preview }
 import ./script { Mistake, Script }
 import ./sensor { Delay }
-import ./sheet { Sheet }
-import ./stretch { Stretch, max_frames }
 
 // Plays a script of hand movements on a light pen drawing cabinet. With no SCRIPT, it reads
 // standard input.
@@ -51,40 +48,23 @@ fn read_hand(file: cli.File?) -> Hand {
 }
 
 // Runs the cabinet until the hand is done. A long table is saved as it goes, and never held whole.
-fn play(hand: Hand, edit cabinet: Cabinet, table_file: cli.File?) -> Tally {
-  file = table_file else return each_sheet(hand, edit cabinet, _ => {})
+fn play(edit player: Player, table_file: cli.File?) {
+  file = table_file else {
+    var no_rows = List<Rows>()
+    while not player.is_done() { player.play_round(edit no_rows) }
+    return
+  }
 
-  var tally = Tally()
   io.save_or_print(file.path(), add => {
     add(frame_table.header)
-    var rows = Rows()
-    tally = each_sheet(hand, edit cabinet, sheet => {
-      rows.clear()
-      rows.add(sheet)
-      add(rows.bytes())
-    })
+    var rows = player.new_rows()
+    while not player.is_done() {
+      player.play_round(edit rows)
+      for some_rows in rows { add(some_rows.bytes()) }
+    }
   }) catch e {
     fail Failure.write_failed("{e}")
   }
-
-  tally
-}
-
-fn each_sheet<E>(hand: Hand, edit cabinet: Cabinet, visit: fn(Sheet) fails E) -> Tally {
-  var tally = Tally(), stretch = Stretch(), sheet = Sheet()
-  for first in 0..hand.frames() by max_frames {
-    cabinet.find_solid_ink()
-    stretch.fill(hand, first, min(max_frames, hand.frames() - first))
-    sheet.start(first, stretch.frames)
-    for index in 0..stretch.frames {
-      sheet.set(index, cabinet.run_frame(stretch.passage(index)), ms => stretch.pen_at(index, ms))
-    }
-
-    tally.add(sheet)
-    visit(sheet)
-  }
-
-  tally
 }
 
 fn refuse_to_overwrite(kept: cli.File?, output: cli.File?) {
@@ -100,8 +80,9 @@ fn run(options: Options) {
   refuse_to_overwrite(options.script, options.errors)
   refuse_to_overwrite(options.script, options.drawing)
 
-  var cabinet = Cabinet(options.delay)
-  tally = play(hand, edit cabinet, options.errors)
+  var player = Player(hand, options.delay)
+  play(edit player, options.errors)
+  cabinet = player.cabinet
   lag = cabinet.controller.lag() else fail Failure.bad_script(
     "the pen never rested on the target at ({target.x}, {target.y}), so it wasn't calibrated. Begin with `wait 100`"
   )
@@ -114,7 +95,7 @@ fn run(options: Options) {
   }
 
   learned = "Lag      {F64(lag.half_dots) / 2.0} dots learned, for a delay of {options.delay}\n"
-  io.with_stdout(add => add(preview(cabinet.artwork) + learned + tally.summary())) catch e {
+  io.with_stdout(add => add(preview(cabinet.artwork) + learned + player.tally.summary())) catch e {
     fail Failure.write_failed("the output is incomplete: {e.text()}")
   }
 }

@@ -12,6 +12,7 @@ import ./pen { Passage }
 import ./sensor { Delay }
 import ./solid { Solid }
 
+// Clears `is_settled` unless the result would be the same with any amount of further ink.
 pub inline fn scan(
   artwork: Artwork,
   solid: Solid,
@@ -19,13 +20,19 @@ pub inline fn scan(
   passage: Passage,
   delay: Delay,
   setting: Setting,
+  edit is_settled: Bool,
 ) -> Pulses? {
   if overlay is :cross(center)
-      and cross.scan(artwork, solid, center, passage, delay, setting) is some(pulses) {
+      and cross.scan(artwork, solid, center, passage, delay, setting, edit is_settled)
+        is some(pulses) {
     return pulses
   }
 
-  if overlay is :dark { none } else { scan_bands(artwork, overlay, passage, delay, setting) }
+  if overlay is :dark {
+    none
+  } else {
+    scan_bands(artwork, overlay, passage, delay, setting, edit is_settled)
+  }
 }
 
 simd fn scan_bands(
@@ -34,6 +41,7 @@ simd fn scan_bands(
   passage: Passage,
   delay: Delay,
   setting: Setting,
+  edit is_settled: Bool,
 ) -> Pulses? {
   var end = passage.spots.size
   while end > 0
@@ -43,9 +51,17 @@ simd fn scan_bands(
 
   var latched: Pulses? = none, level = 0
   for index, spot in passage.spots[..end] {
-    band.sweep(artwork, overlay, spot, passage.first_line(index), edit level, pulse => {
-      setting.latch(edit latched, Pulse { rise: pulse.rise + delay, fall: pulse.fall + delay })
-    })
+    band.sweep(
+      artwork,
+      overlay,
+      spot,
+      passage.first_line(index),
+      edit level,
+      edit is_settled,
+      pulse => {
+        setting.latch(edit latched, Pulse { rise: pulse.rise + delay, fall: pulse.fall + delay })
+      },
+    )
   }
 
   latched

@@ -1,5 +1,6 @@
 import random
-import ./bench { Poses, latched }
+import ./artwork { all_ink }
+import ./bench { Poses, latched, spots_of }
 import ./latch { Lag, latch_all }
 import ./pen { Pose }
 import ./phosphor { afterglow }
@@ -174,4 +175,17 @@ test "even solid ink is too dim to trigger the sensor" {
 test "a pen that's far off the screen sees nothing" {
   poses = resting_at(each(-(1 << 40), 100, 1 << 40), each(-(1 << 40), 1 << 40))
   expect pulses_of(Artwork.new(), :flash(tube), poses, 0) == []
+}
+
+test "a frame that's settled is the same when the screen is all ink" (seed: Int) {
+  var rng = random.new(seed)
+  for _ in 0..20 {
+    Scene { artwork, overlay, poses, delay } = random_scene(edit rng)
+    spots = spots_of(poses)
+    passage = Passage { first_ms: 0, spots, pressed_ms: 0 }
+    setting = Setting { lag: Lag { half_dots: 2 * delay + 9 } }
+    var is_settled = true
+    pulses = scan(artwork, Solid(), overlay, passage, delay, setting, edit is_settled)
+    expect not is_settled or pulses == latched(poses, overlay, setting, delay, all_ink)
+  }
 }

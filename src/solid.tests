@@ -1,5 +1,4 @@
 import random
-import ./raster { Pixel }
 
 pub fn solid_of(artwork: Artwork) -> Solid {
   var solid = Solid()

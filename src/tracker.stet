@@ -31,6 +31,10 @@ pub type Tracker {
 
 pub fn Tracker.new(lag: Lag, pen: Point) -> Tracker { Tracker { lag, last_seen: pen } }
 
+pub fn Tracker.searching(lag: Lag) -> Tracker {
+  Tracker { lag, last_seen: Point { x: 0, y: 0 }, missed_frames: 3 }
+}
+
 // Returns what to show in the next frame.
 pub fn Tracker.overlay(self) -> Overlay {
   match @missed_frames {

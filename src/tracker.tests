@@ -62,3 +62,9 @@ test "a pen that shoots off and keeps going is caught" {
     expect is_tracked_at(tracker.see(25 * frame, 100), 25 * frame, 100)
   }
 }
+
+test "two sightings in a row leave two trackers alike, whatever came before" {
+  var from_left = tracker_at(97, 100), from_right = tracker_at(103, 100)
+  expect from_left.see(100, 100) == from_right.see(100, 100) and from_left != from_right
+  expect from_left.see(100, 102) == from_right.see(100, 102) and from_left == from_right
+}

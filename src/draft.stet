@@ -1,0 +1,99 @@
+// Plays a stretch of frames ahead of its turn, and corrects it when its turn comes.
+//
+// A draft is played on an earlier copy of the cabinet, so it may lack some ink, and its controller
+// starts without the pen. Neither matters for long. Few frames would come out differently with more
+// ink, and the draft notes which those are. And two controllers that have the same two sightings in
+// a row are alike from then on. So the real cabinet only has to play the frames that are left.
+import ./cabinet { Cabinet }
+import ./controller { Controller }
+import ./hand { Hand }
+import ./sheet { Sheet }
+import ./stretch { Stretch }
+
+// A run of frames that more ink might change, or that add ink, and the controller before the first.
+data Doubt { start: Int, end: Int, controller: Controller }
+
+// Its lists are kept from one `play` to the next.
+pub type Draft {
+  pub readonly sheet: Sheet = Sheet(),
+  stretch: Stretch = Stretch(),
+  doubts: List<Doubt> = [],
+  last_controller: Controller? = none,  // This is none if the frames weren't played.
+}
+
+pub fn Draft.new() -> Draft { Draft {} }
+
+// `earlier` is the cabinet as it was at any time up to the first of these frames.
+pub simd fn Draft.play(edit self, earlier: Cabinet, hand: Hand, first_frame: Int, frames: Int) {
+  @sheet.start(first_frame, frames)
+  @doubts.clear()
+  @last_controller = none
+  if frames == 0 { return }
+  @stretch.fill(hand, first_frame, frames)
+
+  // A draft mustn't learn a lag of its own.
+  var controller = earlier.controller.searching() else return
+  for index in 0..frames {
+    before = controller
+    (frame, is_settled) = earlier.rehearse(edit controller, @stretch.passage(index))
+    @sheet.set(index, frame, ms => @stretch.pen_at(index, ms))
+    if is_settled { continue }
+    if edit @doubts.last() is some(doubt) and doubt.end == index {
+      doubt.end += 1
+    } else {
+      @doubts.push(Doubt { start: index, end: index + 1, controller: before })
+    }
+  }
+
+  @last_controller = controller
+}
+
+// Takes a cabinet that has played every earlier frame through these, and makes the sheet true.
+// Returns how many frames it had to play.
+pub fn Draft.correct(edit self, edit cabinet: Cabinet) -> Int {
+  frames = @sheet.samples.size
+  var next = @replay(edit cabinet, 0, if @last_controller is none { frames } else { 0 }, false)
+  var played = next
+  for doubt_index in 0..@doubts.size {
+    (start, end) = (@doubts[doubt_index].start, @doubts[doubt_index].end)
+    if end <= next { continue }
+    if next < start {
+      cabinet.resume(@doubts[doubt_index].controller)
+      next = start
+    }
+
+    played -= next
+    next = @replay(edit cabinet, next, end, true)
+    played += next
+  }
+
+  if next < frames {
+    cabinet.resume(@last_controller else panic("it's only skipped if it was played"))
+  }
+
+  played
+}
+
+// Plays from `start` to `end`, and on until the cabinet's controller is in step with the draft's.
+// Returns the frame that it stopped before.
+simd fn Draft.replay(
+  edit self,
+  edit cabinet: Cabinet,
+  start: Int,
+  end: Int,
+  starts_in_step: Bool,
+) -> Int {
+  var index = start, is_in_step = starts_in_step, had_same_sighting = false
+  while index < @sheet.samples.size and (index < end or not is_in_step) {
+    drafted = @sheet.samples[index]
+    @sheet.set(index, cabinet.run_frame(@stretch.passage(index)), ms => @stretch.pen_at(index, ms))
+    real = @sheet.samples[index]
+    is_same = (real.state == drafted.state) & (real.seen == drafted.seen)
+    has_same_sighting = is_same & (real.state is :tracked | :found)
+    is_in_step = (is_in_step & is_same) | (had_same_sighting & has_same_sighting)
+    had_same_sighting = has_same_sighting
+    index += 1
+  }
+
+  index
+}
