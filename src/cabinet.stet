@@ -1,13 +1,15 @@
 // The whole machine. The pen's true place goes to the screen and the sensor, and only the latch's
 // reading comes back to the controller.
 import ./artwork { Artwork, Mark }
-import ./controller { Controller }
-import ./latch { Reading }
+import ./controller { Controller, Follower }
+import ./cross
+import ./latch { Lag, Reading }
 import ./overlay { Overlay }
 import ./pen { Passage }
-import ./raster { ms_per_frame }
+import ./raster { Pixel, Point, ms_per_frame }
 import ./scan { scan }
 import ./sensor { Delay }
+import ./sighting
 import ./solid { Solid }
 import ./tracker { Contact }
 
@@ -53,41 +55,46 @@ pub inline fn Cabinet.run_frame(edit self, passage: Passage) -> Frame {
   }
 
   var is_settled = true
-  frame = read_frame(@artwork, @solid, @delay, edit @controller, passage, edit is_settled)
-  if frame.mark is some(mark) { @artwork.draw(mark) }
-  frame
+  overlay = @controller.overlay()
+  is_tip_held = passage.pressed_ms == ms_per_frame
+  pulses = scan(@artwork, @solid, overlay, passage, @delay, @controller.setting(), edit is_settled)
+  decision = @controller.read(Reading { pulses, is_tip_held })
+  if decision.mark is some(mark) { @artwork.draw(mark) }
+  Frame { overlay, is_tip_held, contact: decision.contact, mark: decision.mark }
 }
 
 // Runs a frame with another controller, and draws nothing. Also returns whether the frame is
 // settled, which means that it adds no ink, and that more ink wouldn't change it.
-pub inline fn Cabinet.rehearse(
-  self,
-  edit controller: Controller,
-  passage: Passage,
-) -> (Frame, Bool) {
+pub inline fn Cabinet.rehearse(self, edit follower: Follower, passage: Passage) -> (Frame, Bool) {
   var is_settled = true
-  frame = read_frame(@artwork, @solid, @delay, edit controller, passage, edit is_settled)
-  adds_ink = frame.mark is some(mark) and not @solid.covers(mark) and not @artwork.has(mark)
-  (frame, is_settled and not adds_ink)
+  overlay = follower.tracker.overlay()
+  is_tip_held = passage.pressed_ms == ms_per_frame
+  pulses =
+    scan(@artwork, @solid, overlay, passage, @delay, follower.tracker.setting(), edit is_settled)
+  decision = follower.read(Reading { pulses, is_tip_held })
+  frame = Frame { overlay, is_tip_held, contact: decision.contact, mark: decision.mark }
+  (frame, is_settled and not @adds_ink(decision.mark))
+}
+
+// The scan and the sighting of a usual frame, in which this cross has the pen. It returns none for
+// any other, and clears `is_settled` as `scan` does.
+pub inline fn Cabinet.rehearse_sighting(
+  self,
+  center: Pixel,
+  lag: Lag,
+  passage: Passage,
+  edit is_settled: Bool,
+) -> Point? {
+  pulses = try cross.scan(@artwork, @solid, center, passage, @delay, lag, edit is_settled)
+  sighting.on_cross(pulses, lag, center)
+}
+
+pub inline fn Cabinet.adds_ink(self, mark: Mark?) -> Bool {
+  mark is some(made) and not @solid.covers(made) and not @artwork.has(made)
 }
 
 // Skips settled frames, by taking the controller that they were rehearsed with.
-pub inline fn Cabinet.resume(edit self, controller: Controller) { @controller = controller }
-
-inline fn read_frame(
-  artwork: Artwork,
-  solid: Solid,
-  delay: Delay,
-  edit controller: Controller,
-  passage: Passage,
-  edit is_settled: Bool,
-) -> Frame {
-  overlay = controller.overlay()
-  is_tip_held = passage.pressed_ms == ms_per_frame
-  pulses = scan(artwork, solid, overlay, passage, delay, controller.setting(), edit is_settled)
-  decision = controller.read(Reading { pulses, is_tip_held })
-  Frame { overlay, is_tip_held, contact: decision.contact, mark: decision.mark }
-}
+pub inline fn Cabinet.resume(edit self, follower: Follower) { @controller = follower.controller() }
 
 // Only `run_frame`'s first claim uses this.
 fn marked(artwork: Artwork, mark: Mark?) -> Artwork {

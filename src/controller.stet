@@ -4,7 +4,7 @@ import ./artwork { Mark }
 import ./calibration { Calibration }
 import ./latch { Lag, Reading, Setting }
 import ./overlay { Overlay }
-import ./raster { Pixel }
+import ./raster { Pixel, Point }
 import ./tracker { Contact, Tracker }
 
 type Phase = calibrating(Calibration) | tracking(Tracker)
@@ -25,13 +25,8 @@ pub fn Controller.lag(self) -> Lag? {
   if @phase is :tracking(tracker) { tracker.lag } else { none }
 }
 
-// Returns a controller that knows this one's lag, and is about to flash the whole screen.
-pub fn Controller.searching(self) -> Controller? {
-  Controller { phase: :tracking(Tracker.searching(try @lag())) }
-}
-
 // Returns what to show in the next frame.
-pub fn Controller.overlay(self) -> Overlay {
+pub inline fn Controller.overlay(self) -> Overlay {
   match @phase {
     :calibrating(calibration) => calibration.overlay()
     :tracking(tracker) => tracker.overlay()
@@ -39,7 +34,7 @@ pub fn Controller.overlay(self) -> Overlay {
 }
 
 // Returns how to set the latch for the next frame.
-pub fn Controller.setting(self) -> Setting {
+pub inline fn Controller.setting(self) -> Setting {
   match @phase {
     :calibrating(calibration) => calibration.setting()
     :tracking(tracker) => tracker.setting()
@@ -47,7 +42,7 @@ pub fn Controller.setting(self) -> Setting {
 }
 
 // Takes the reading of a frame that showed `overlay()`.
-pub fn Controller.read(edit self, reading: Reading) -> Decision {
+pub inline fn Controller.read(edit self, reading: Reading) -> Decision {
   // The pen inks exactly when it's pressed and on the cross, and it inks the pixel it was seen at.
   tested claim if result.contact is some(:tracked(point)) and reading.is_tip_held {
     @stroke_end == point.nearest_pixel()
@@ -66,17 +61,20 @@ pub fn Controller.read(edit self, reading: Reading) -> Decision {
     none => @stroke_end is none
   }
 
-  contact = @phase.read(reading)
-  previous = @stroke_end.take()
-  if not reading.is_tip_held { return Decision { contact, mark: none } }
+  decide(@phase.read(reading), reading.is_tip_held, edit @stroke_end)
+}
+
+inline fn decide(contact: Contact?, is_tip_held: Bool, edit stroke_end: Pixel?) -> Decision {
+  previous = stroke_end.take()
+  if not is_tip_held { return Decision { contact, mark: none } }
   some(:tracked(point)) = contact else return Decision { contact, mark: none }
 
   pixel = point.nearest_pixel()
-  @stroke_end = pixel
+  stroke_end = pixel
   Decision { contact, mark: if previous is some(from) { :line(from, pixel) } else { :dot(pixel) } }
 }
 
-fn Phase.read(edit self, reading: Reading) -> Contact? {
+inline fn Phase.read(edit self, reading: Reading) -> Contact? {
   match edit self {
     :tracking(tracker) => tracker.read(reading)
     :calibrating(calibration) => {
@@ -85,6 +83,29 @@ fn Phase.read(edit self, reading: Reading) -> Contact? {
       none
     }
   }
+}
+
+// A controller that has been calibrated. Drafts use it, since it has no Phase to test or to copy.
+pub type Follower { pub readonly tracker: Tracker, stroke_end: Pixel? }
+
+// Returns one that knows this controller's lag, and is about to flash the whole screen.
+pub fn Controller.searching(self) -> Follower? {
+  Follower { tracker: Tracker.searching(try @lag()), stroke_end: none }
+}
+
+pub inline fn Follower.controller(self) -> Controller {
+  Controller { phase: :tracking(@tracker), stroke_end: @stroke_end }
+}
+
+// It's the same as `Controller.read`.
+pub inline fn Follower.read(edit self, reading: Reading) -> Decision {
+  decide(@tracker.read(reading), reading.is_tip_held, edit @stroke_end)
+}
+
+// It's the same as `read`, for a frame in which the cross had the pen at this point.
+pub inline fn Follower.follow(edit self, point: Point, is_tip_held: Bool) -> Mark? {
+  @tracker.follow(point, is_tip_held)
+  decide(:tracked(point), is_tip_held, edit @stroke_end).mark
 }
 
 // The harm that must never happen, for any controller and any readings: a frame in which the sensor

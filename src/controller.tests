@@ -34,3 +34,26 @@ test "a pen that's lost while pressed starts a new stroke where it's found" {
   expect controller.mark_at(180) is none  // A flash finds it.
   expect controller.mark_at(190) == :dot(at(190))
 }
+
+test "a follower does just what its controller does" {
+  var controller = calibrated()
+  var follower = controller.searching() else panic("it's calibrated")
+  controller = follower.controller()
+  for (x, is_tip_held) in [
+    (20, true),
+    (21, true),
+    (25, true),
+    (28, false),
+    (30, true),
+    (90, true),
+  ] {
+    pulses = latched(resting_at(at(x).center()), controller.overlay(), controller.setting(), 700)
+    var quick = copy follower
+    decision = controller.read(Reading { pulses, is_tip_held })
+    expect follower.read(Reading { pulses, is_tip_held }) == decision
+    expect follower.controller() == controller
+    if decision.contact is some(:tracked(point)) {
+      expect quick.follow(point, is_tip_held) == decision.mark and quick == follower
+    }
+  }
+}

@@ -1,13 +1,15 @@
 // Scans the usual frame, in which the pen is close to the cross. Tables settle most of its lines,
 // and light is worked out only for those where the ink could tip the balance.
+import arrays
+import hint
 import masks
 import ./artwork { Artwork }
-import ./cross_tables { flat_reach, reach, rows_above }
-import ./latch { Pulse, Pulses, Setting }
+import ./cross_tables { Upright, flat_reach, reach, rows_above }
+import ./latch { Lag, Pulse, Pulses }
 import ./line
 import ./overlay { upright_reach }
-import ./pen { Passage, Spot, near_ms, view_reach }
-import ./raster { Pixel, fine, lines_per_ms, tube }
+import ./pen { Passage, Spot, near_ms, sight }
+import ./raster { Pixel, Point, fine, lines_per_ms, tube }
 import ./sensor { Delay }
 import ./solid { Solid }
 
@@ -15,81 +17,125 @@ import ./solid { Solid }
 // it. The beam is blanked for longer than that between lines.
 const lag_tolerance = 16
 
+// The pen's first and last spots can be this many steps from its middle one, each way. From there
+// it sees nothing that's outside the square which `Solid` has for the middle one.
+const drift = 22
+
+expect (drift + fine / 2 + sight) / fine == solid.reach
+
+// The rows of all three spots are counted from this far above the middle one's.
+const origin_rows = rows_above + drift.ceil_div(fine)
+
+// A passage's first line is at most this far above the origin.
+const farthest_top = 48
+
+// The rows that are in each millisecond, by where the passage's first line is.
+const bands: List<[Upright; near_ms]> = List.filled_by(farthest_top + 32, index => {
+  arrays.map(
+    [0, 1, 2],
+    band => Upright.in_rows(index - farthest_top + band * lines_per_ms, lines_per_ms),
+  )
+})
+
 // Returns none if the frame needs a full scan. That includes any frame in which the pen doesn't see
-// the flat arm.
+// the flat arm. The latch has to be set for that arm's line.
 pub inline fn scan(
   artwork: Artwork,
   solid: Solid,
   center: Pixel,
   passage: Passage,
   delay: Delay,
-  setting: Setting,
+  lag: Lag,
   edit is_settled: Bool,
 ) -> Pulses? {
-  if passage.spots.size != near_ms or setting.timed_line != center.y { return none }
+  [first, middle, last] = passage.spots else return none
   top = passage.first_line(0)
-  flat_row = center.y - top
-  is_usual = (0 <= flat_row < near_ms * lines_per_ms)
-    & (top + near_ms * lines_per_ms <= tube.bottom + 1)
-    & (tube.left + upright_reach <= center.x <= tube.right - upright_reach)
-    & ((setting.lag.half_dots - 2 * delay).abs() <= 2 * lag_tolerance)
+  is_usual = 0 <= center.y - top < near_ms * lines_per_ms
+    and top + near_ms * lines_per_ms <= tube.bottom + 1
+    and tube.left + upright_reach <= center.x <= tube.right - upright_reach
+    and -2 * lag_tolerance <= lag.half_dots - 2 * delay <= 2 * lag_tolerance
+    and is_within(middle.point(), center.center(), reach - drift)
+    and is_within(first.point(), middle.point(), drift)
+    and is_within(last.point(), middle.point(), drift)
   if not is_usual { return none }
 
-  // These have a bit for each line of the passage.
-  var pulsing = u64(0), doubtful = u64(0)
-  for index in 0..near_ms {
-    spot = passage.spots[index]
-    (across, down) = (spot.x - center.x * fine, spot.y - center.y * fine)
-    if not (-reach <= across <= reach and -reach <= down <= reach) { return none }
+  is_solid = solid.is_around(middle.point().nearest_pixel())
+  origin = (middle.y >> 3) - origin_rows
+  [first_band, middle_band, last_band] = bands[top - origin + farthest_top]
+  rows = seen_from(first, center, origin, is_solid)
+    .within(first_band)
+    .joined(seen_from(middle, center, origin, is_solid).within(middle_band))
+    .joined(seen_from(last, center, origin, is_solid).within(last_band))
 
-    rows = cross_tables.upright(across, down, solid.has(spot))
-    skipped = (passage.first_line(index) - (spot.y >> 3) + rows_above + 32).clamp(0, 63)
-    pulsing |= (((u64(rows.sure) << 32) >> skipped) & 0xffff) << (index * lines_per_ms)
-    doubtful |= (((u64(rows.doubtful) << 32) >> skipped) & 0xffff) << (index * lines_per_ms)
+  flat_bit = u32(1) << (center.y - origin)
+  var pulsing = rows.sure() | flat_bit
+  if rows.doubtful() & ~flat_bit != 0 {
+    (more, is_final) =
+      try settle_rows(artwork, center, passage, origin, rows.doubtful() & ~flat_bit)
+    pulsing |= more
+    is_settled &= is_final
   }
 
-  flat_bit = u64(1) << flat_row
-  pulsing |= flat_bit
-  doubtful &= ~flat_bit
-  while doubtful != 0 {
-    row = masks.first_set_bit(doubtful)
-    doubtful = masks.clear_first_set_bit(doubtful)
-    match line.under_cross(artwork, center, passage.spots[row / lines_per_ms], top + row) {
-      (:pulse(_), _) => pulsing |= u64(1) << row
-      (:dark, has_blank) => is_settled &= not has_blank
-      (:unknown, _) => return none
-    }
-  }
-
-  spot = passage.spots[flat_row / lines_per_ms]
-  flat = try flat_pulse(artwork, solid, center, spot, edit is_settled)
+  spot = passage.spots[(center.y - top) >> 4]
+  flat = try flat_pulse(artwork, center, spot, is_solid, edit is_settled)
   start = Pixel { x: spot.view().left, y: center.y }.dot() + delay
   Pulses {
     count: pulsing.count_ones(),
-    first_line: top + pulsing.trailing_zeros(),
-    last_line: top + pulsing.bit_width() - 1,
+    first_line: origin + pulsing.trailing_zeros(),
+    last_line: origin + pulsing.bit_width() - 1,
     timed: Pulse { rise: start + flat.rise, fall: start + flat.fall },
   }
 }
 
+inline fn is_within(point: Point, other: Point, steps: Int) -> Bool {
+  -steps <= point.x - other.x <= steps and -steps <= point.y - other.y <= steps
+}
+
+inline fn seen_from(spot: Spot, center: Pixel, origin: Int, is_solid: Bool) -> Upright {
+  rows = cross_tables.upright(spot.x - center.x * fine, spot.y, is_solid)
+  rows.lowered((spot.y >> 3) - rows_above - origin)
+}
+
+// Returns which of these rows make a pulse, and whether no more would with further ink.
+fn settle_rows(
+  artwork: Artwork,
+  center: Pixel,
+  passage: Passage,
+  origin: Int,
+  rows: u32,
+) -> (u32, Bool)? {
+  hint.no_inline()
+  var left = u64(rows), pulsing = u32(0), is_final = true
+  while left != 0 {
+    row = masks.first_set_bit(left)
+    left = masks.clear_first_set_bit(left)
+    spot = passage.spots[(origin + row - passage.first_line(0)) / lines_per_ms]
+    match line.under_cross(artwork, center, spot, origin + row) {
+      (:pulse(_), _) => pulsing |= u32(1) << row
+      (:dark, has_blank) => is_final &= not has_blank
+      (:unknown, _) => return none
+    }
+  }
+
+  (pulsing, is_final)
+}
+
 inline fn flat_pulse(
   artwork: Artwork,
-  solid: Solid,
   center: Pixel,
   spot: Spot,
+  is_solid: Bool,
   edit is_settled: Bool,
 ) -> Pulse? {
   (across, down) = (spot.x - center.x * fine, spot.y - center.y * fine)
-  flat = cross_tables.flat(across, down, solid.has(spot))
+  flat = cross_tables.flat(across, down, is_solid)
   view = spot.view()
-  is_in_table = (-flat_reach <= across <= flat_reach)
-    & (view.left >= tube.left)
-    & (view.right <= tube.right)
-    & (view.top >= tube.top)
+  is_in_table = -flat_reach <= across <= flat_reach
+    and (is_solid or view.left >= tube.left and view.right <= tube.right and view.top >= tube.top)
   longest = Pulse { rise: flat.rise, fall: flat.fall }
-  if is_in_table & flat.is_sure { return longest }
+  if is_in_table and flat.is_sure { return longest }
 
   (:pulse(pulse), has_blank) = line.under_cross(artwork, center, spot, center.y) else return none
   is_settled &= (not has_blank) | (is_in_table & (pulse == longest))
-  pulse
+  Pulse { rise: u8(pulse.rise), fall: u8(pulse.fall) }
 }

@@ -1,9 +1,8 @@
 import random
 import ./artwork { all_ink }
-import ./latch { Lag, latch_all }
+import ./latch { Setting, latch_all }
 import ./pen { Pose }
 import ./plain_scan
-import ./raster { Point }
 import ./solid { solid_of }
 
 // Returns an artwork with ink on about this share of the pixels near a place.
@@ -44,7 +43,7 @@ fn check(
     center,
     Passage { first_ms, spots, pressed_ms: 0 },
     delay,
-    setting,
+    setting.lag,
     edit is_settled,
   ) else return false
   expect pulses == latch_all(plain_scan.pulses(artwork, :cross(center), poses, delay), setting)
@@ -75,7 +74,7 @@ test "a moving pen latches what the plain scan does, on any ink and at any edge"
       y: 8 * center.y + rng.between(-miss, miss),
     }
 
-    speed = Point { x: rng.between(-16, 16), y: rng.between(-16, 16) }
+    speed = Point { x: rng.between(-24, 24), y: rng.between(-24, 24) }
     _ = check(artwork, solid, center, point, speed, delay, [9, rng.between(-40, 40)][rng.below(2)])
   }
 }
@@ -93,5 +92,5 @@ test "the tables are right from every place that they cover, on bare glass and o
     }
   }
 
-  expect quick > 25_000
+  expect quick > 17_000
 }

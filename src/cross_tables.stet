@@ -26,7 +26,32 @@ pub const flat_reach = 40
 pub const rows_above = 10
 
 // The rows in which the upright is sure to make a pulse, and those in which that's in doubt.
-pub data Upright { sure: u32, doubtful: u32 }
+// They're the low and high halves of one number, so that both can be moved at once.
+pub type Upright { bits: u64 }
+
+fn Upright.new(sure: u32, doubtful: u32) -> Upright {
+  Upright { bits: (u64(doubtful) << 32) | sure }
+}
+
+pub inline fn Upright.sure(self) -> u32 { u32.wrap(@bits) }
+pub inline fn Upright.doubtful(self) -> u32 { u32(@bits >> 32) }
+
+pub inline fn Upright.joined(self, other: Upright) -> Upright {
+  Upright { bits: @bits | other.bits }
+}
+
+pub inline fn Upright.within(self, other: Upright) -> Upright {
+  Upright { bits: @bits & other.bits }
+}
+
+// Each half has room for ten rows after those from the table.
+pub inline fn Upright.lowered(self, rows: Int) -> Upright { Upright { bits: @bits <<% rows } }
+
+// Returns what to pass to `within`, to keep only these rows.
+pub fn Upright.in_rows(first: Int, count: Int) -> Upright {
+  bits = u32((u64(1) << (first + count).clamp(0, 32)) - (u64(1) << first.clamp(0, 32)))
+  Upright(bits, bits)
+}
 
 // The flat arm's pulse at its longest, in dots from the view's first column, and whether it's sure
 // to be that.
@@ -55,11 +80,11 @@ fn work_out_upright(across: Int, down: Int) -> [Upright; 2] {
   for row in 0..2 * view_reach {
     line = Line { across, below: (row - rows_above) * fine - down }
     bit = u32(1) << row
-    if line.upright_total() == 0 { continue }
+    total = line.upright_total()
+    if total == 0 { continue }
 
     // At the least, there's no ink, and the tube's edge hides the rows above.
-    if line.upright_total() == 3 * pen.full_sensitivity
-        or line.dimmest(upright_reach, 0, 0) is not none {
+    if total == 3 * pen.full_sensitivity or line.dimmest(upright_reach, 0, 0) is not none {
       (always, on_solid, ever) = (always | bit, on_solid | bit, ever | bit)
       continue
     }
@@ -70,19 +95,17 @@ fn work_out_upright(across: Int, down: Int) -> [Upright; 2] {
     if line.dimmest(upright_reach, ink_drive, glow) is not none { on_solid |= bit }
   }
 
-  [
-    Upright { sure: always, doubtful: ever & ~always },
-    Upright { sure: on_solid, doubtful: ever & ~on_solid },
-  ]
+  [Upright(always, ever & ~always), Upright(on_solid, ever & ~on_solid)]
 }
 
 fn work_out_flat(step: Int, down: Int, least_ink: Int) -> Flat {
-  var least = Int.max_value(), most = 0
-  for across in step - flat_reach..=flat_reach by fine {
-    line = Line { across, below: -down }
-    least = min(least, line.glow(least_ink))
-    most = max(most, line.glow(ink_drive))
-  }
+  // The nearer the pen is to the upright, the more of its afterglow it sees.
+  least = min(
+    glow_on_flat_arm(down, step - flat_reach, least_ink),
+    glow_on_flat_arm(down, flat_reach - (fine - step) % fine, least_ink),
+  )
+  most =
+    max(glow_on_flat_arm(down, step, ink_drive), glow_on_flat_arm(down, step - fine, ink_drive))
 
   line = Line { across: step, below: -down }
   longest = line.brightest(arm_length, most) else return Flat { rise: 0, fall: 0, is_sure: false }
@@ -91,6 +114,10 @@ fn work_out_flat(step: Int, down: Int, least_ink: Int) -> Flat {
     fall: u8(longest.fall),
     is_sure: line.dimmest(arm_length, least_ink, least) == longest,
   }
+}
+
+fn glow_on_flat_arm(down: Int, across: Int, ink: Int) -> Int {
+  Line { across, below: -down }.glow(ink)
 }
 
 // A line that's `below` the pen, which is `across` from the upright.
@@ -108,9 +135,10 @@ fn Line.brightest(self, lit_reach: Int, glow: Int) -> Pulse? {
 fn Line.strikes(self, lit_reach: Int, ink: Int) -> Strikes {
   var strikes: Strikes = [0; line.dots]
   left = (@across + fine / 2).floor_div(fine) - view_reach
-  for column in 0..view_size {
-    x = left + column
-    strikes[column] = i16(@sensitivity(x) * if x.abs() <= lit_reach { overlay_drive } else { ink })
+  reach_of_light = if ink == 0 { lit_reach } else { arm_length }
+  for x in max(left, -reach_of_light)..min(left + view_size, reach_of_light + 1) {
+    strikes[x - left] =
+      i16(@sensitivity(x) * if x.abs() <= lit_reach { overlay_drive } else { ink })
   }
 
   strikes

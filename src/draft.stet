@@ -4,21 +4,23 @@
 // starts without the pen. Neither matters for long. Few frames would come out differently with more
 // ink, and the draft notes which those are. And two controllers that have the same two sightings in
 // a row are alike from then on. So the real cabinet only has to play the frames that are left.
+import hint
 import ./cabinet { Cabinet }
-import ./controller { Controller }
+import ./controller { Follower }
 import ./hand { Hand }
+import ./raster { ms_per_frame }
 import ./sheet { Sheet }
 import ./stretch { Stretch }
 
 // A run of frames that more ink might change, or that add ink, and the controller before the first.
-data Doubt { start: Int, end: Int, controller: Controller }
+data Doubt { start: Int, end: Int, controller: Follower }
 
 // Its lists are kept from one `play` to the next.
 pub type Draft {
   pub readonly sheet: Sheet = Sheet(),
   stretch: Stretch = Stretch(),
   doubts: List<Doubt> = [],
-  last_controller: Controller? = none,  // This is none if the frames weren't played.
+  last_controller: Follower? = none,  // This is none if the frames weren't played.
 }
 
 pub fn Draft.new() -> Draft { Draft {} }
@@ -32,20 +34,49 @@ pub simd fn Draft.play(edit self, earlier: Cabinet, hand: Hand, first_frame: Int
   @stretch.fill(hand, first_frame, frames)
 
   // A draft mustn't learn a lag of its own.
-  var controller = earlier.controller.searching() else return
-  for index in 0..frames {
-    before = controller
-    (frame, is_settled) = earlier.rehearse(edit controller, @stretch.passage(index))
+  var follower = earlier.controller.searching() else return
+  var index = 0
+  while index < frames {
+    before = follower
+    (frame, is_settled) = earlier.rehearse(edit follower, @stretch.passage(index))
     @sheet.set(index, frame, ms => @stretch.pen_at(index, ms))
-    if is_settled { continue }
-    if edit @doubts.last() is some(doubt) and doubt.end == index {
-      doubt.end += 1
-    } else {
-      @doubts.push(Doubt { start: index, end: index + 1, controller: before })
-    }
+    if not is_settled { @doubt(index, before) }
+    index += 1
+    if frame.contact is not some(:lost) { index = @play_usual(earlier, edit follower, index) }
   }
 
-  @last_controller = controller
+  @last_controller = follower
+}
+
+// Plays from `start` for as long as the frames are usual, and returns the one that it stopped
+// before.
+simd fn Draft.play_usual(edit self, earlier: Cabinet, edit follower: Follower, start: Int) -> Int {
+  hint.no_inline()
+  var index = start, now = copy follower
+  while index < @stretch.frames {
+    passage = @stretch.passage(index)
+    center = now.tracker.cross() else break
+    var is_settled = true
+    seen = earlier.rehearse_sighting(center, now.tracker.lag, passage, edit is_settled) else break
+
+    before = now
+    is_tip_held = passage.pressed_ms == ms_per_frame
+    mark = now.follow(seen, is_tip_held)
+    @sheet.set_tracked(index, passage, seen, is_tip_held, mark)
+    if not is_settled or earlier.adds_ink(mark) { @doubt(index, before) }
+    index += 1
+  }
+
+  follower = now
+  index
+}
+
+inline fn Draft.doubt(edit self, index: Int, before: Follower) {
+  if edit @doubts.last() is some(doubt) and doubt.end == index {
+    doubt.end += 1
+  } else {
+    @doubts.push(Doubt { start: index, end: index + 1, controller: before })
+  }
 }
 
 // Takes a cabinet that has played every earlier frame through these, and makes the sheet true.

@@ -49,6 +49,12 @@ pub fn Point.nearest_pixel(self) -> Pixel {
   Pixel { x: (@x + fine / 2).floor_div(fine), y: (@y + fine / 2).floor_div(fine) }
 }
 
+// Returns the square of the distance in a Point's steps, for points that are near the tube.
+pub inline fn Point.squared_distance_to(self, other: Point) -> Int {
+  (across, down) = (@x - other.x, @y - other.y)
+  across * across + down * down
+}
+
 // Returns the distance in pixels.
 pub fn Point.distance_to(self, other: Point) -> F64 {
   across = F64(@x - other.x)

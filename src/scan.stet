@@ -23,7 +23,8 @@ pub inline fn scan(
   edit is_settled: Bool,
 ) -> Pulses? {
   if overlay is :cross(center)
-      and cross.scan(artwork, solid, center, passage, delay, setting, edit is_settled)
+      and setting.timed_line == center.y
+      and cross.scan(artwork, solid, center, passage, delay, setting.lag, edit is_settled)
         is some(pulses) {
     return pulses
   }

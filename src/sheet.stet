@@ -1,7 +1,8 @@
 // The record of a run of frames: what the controller did in each, and where the pen really was.
 // Nothing here goes back to the controller.
+import ./artwork { Mark }
 import ./cabinet { Frame }
-import ./pen { Spot, nowhere }
+import ./pen { Passage, Spot, nowhere }
 import ./raster { Point, first_y, lines_per_ms, ms_per_frame }
 
 pub type Showing = dark | dash | cross | flash
@@ -50,13 +51,7 @@ pub inline fn Sheet.set(edit self, index: Int, frame: Frame, pen_at: fn(Int) -> 
     none => (:calibrating, none)
   }
 
-  pen = pen_at(
-    if seen is some(point) {
-      (point.nearest_pixel().y - first_y) / lines_per_ms
-    } else {
-      ms_per_frame - 1
-    }
-  )
+  pen = pen_at(if seen is some(point) { ms_at(point) } else { ms_per_frame - 1 })
   @samples[index] = Sample {
     pen: Spot.of(pen),
     seen: if seen is some(point) { Spot { x: i16(point.x), y: i16(point.y) } } else { nowhere },
@@ -68,16 +63,42 @@ pub inline fn Sheet.set(edit self, index: Int, frame: Frame, pen_at: fn(Int) -> 
     },
     state,
     is_tip_held: frame.is_tip_held,
-    ink: match frame.mark {
-      some(:dot(_)) => :dot
-      some(:line(_, _)) => :line
-      none => :blank
-    },
+    ink: ink_of(frame.mark),
   }
 
   if not Spot.of(pen).is_exact() {
     @far_pens.grow_to(@samples.size, pen)
     @far_pens[index] = pen
+  }
+}
+
+// The same for a frame on the cross, in which the pen was near the tube for all of its passage.
+pub inline fn Sheet.set_tracked(
+  edit self,
+  index: Int,
+  passage: Passage,
+  seen: Point,
+  is_tip_held: Bool,
+  mark: Mark?,
+) {
+  @samples[index] = Sample {
+    pen: passage.spots[ms_at(seen) - passage.first_ms],
+    seen: Spot { x: i16(seen.x), y: i16(seen.y) },
+    showing: :cross,
+    state: :tracked,
+    is_tip_held,
+    ink: ink_of(mark),
+  }
+}
+
+// Returns the millisecond in which the beam passes a point.
+inline fn ms_at(point: Point) -> Int { (point.nearest_pixel().y - first_y).floor_div(lines_per_ms) }
+
+inline fn ink_of(mark: Mark?) -> Ink {
+  match mark {
+    some(:dot(_)) => :dot
+    some(:line(_, _)) => :line
+    none => :blank
   }
 }
 

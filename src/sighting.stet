@@ -3,15 +3,15 @@
 // The pen's view is round, so the middle of any chord of it is level with its center. A flat chord
 // is one pulse, whose middle gives x. An upright chord is a pulse on each of several lines, whose
 // middle gives y.
-import ./latch { Lag, Pulse, Pulses }
+import ./latch { Lag, Pulses }
 import ./pen { view_radius, view_reach }
 import ./raster { Pixel, Point, dots_per_line, fine, first_x, tube }
 
 // A chord ends at the view's soft rim, which makes its pulse half a dot later than the dash's.
 const rim_half_dots = 1
 
-// How far from the rim of the pen's view the ends of a chord may seem to be, in pixels.
-const rim_tolerance = 1.5
+// How far from the rim of the pen's view the ends of a chord may seem to be: a pixel and a half.
+const rim_tolerance = 3 * fine / 2
 
 // The dash is one row high, and the controller knows when the beam drew it. So its pulse gives the
 // lag, wherever the pen is, as long as it sees the whole dash.
@@ -22,33 +22,39 @@ pub fn lag_of_dash(pulses: Pulses, center: Pixel) -> Lag? {
 
 // Returns the middle of what the pen saw of a flash. That's off center if the pen is over the
 // flash's edge, so it's only good for placing the cross.
-pub fn in_flash(pulses: Pulses, lag: Lag) -> Point? { middle_of(pulses, try pulses.timed, lag) }
+pub fn in_flash(pulses: Pulses, lag: Lag) -> Point? {
+  middle_of(pulses, ((try pulses.timed).middle() - lag.half_dots).floor_mod(2 * dots_per_line))
+}
 
 // Returns the pen's center, or none unless it had a clear view of both arms of the cross. The pulse
 // that was timed has to be the flat arm's.
-pub fn on_cross(pulses: Pulses, lag: Lag, center: Pixel) -> Point? {
+pub inline fn on_cross(pulses: Pulses, lag: Lag, center: Pixel) -> Point? {
   has_every_line = pulses.last_line - pulses.first_line == pulses.count - 1
   if not has_every_line or not (pulses.first_line < center.y < pulses.last_line) { return none }
 
-  point = middle_of(pulses, try pulses.timed, lag)
+  line_start = Pixel { x: first_x, y: center.y }.dot()
+  point = middle_of(pulses, (try pulses.timed).middle() - lag.half_dots - 2 * line_start)
   if not is_view_on_tube(point.nearest_pixel()) { return none }
 
   // The upright chord has to reach the rim. It doesn't if the pen was covered or jerked away while
   // the beam was passing, and then its middle means nothing.
-  to_end = point.distance_to(Point { x: center.x * fine, y: pulses.first_line * fine - fine / 2 })
-  if (to_end - F64(view_radius)).abs() <= rim_tolerance { point } else { none }
+  end = Point { x: center.x * fine, y: pulses.first_line * fine - fine / 2 }
+  (nearest, farthest) = (view_radius * fine - rim_tolerance, view_radius * fine + rim_tolerance)
+  if nearest * nearest <= point.squared_distance_to(end) <= farthest * farthest {
+    point
+  } else {
+    none
+  }
 }
 
 // Near the tube's edge, a chord can end there and not at the rim of the view.
-fn is_view_on_tube(pen: Pixel) -> Bool {
-  tube.has(Pixel { x: pen.x - view_reach, y: pen.y - view_reach })
-    and tube.has(Pixel { x: pen.x + view_reach, y: pen.y + view_reach })
+inline fn is_view_on_tube(pen: Pixel) -> Bool {
+  tube.left + view_reach <= pen.x <= tube.right - view_reach
+    and tube.top + view_reach <= pen.y <= tube.bottom - view_reach
 }
 
-// Returns the point that's level with the middle of the lines, and in line with where the beam was
-// at the middle of the light that made the timed pulse.
-fn middle_of(pulses: Pulses, timed: Pulse, lag: Lag) -> Point {
-  half_dots = (timed.middle() - lag.half_dots).floor_mod(2 * dots_per_line)
+// Returns the point that's level with the middle of the lines, and this far along one of them.
+inline fn middle_of(pulses: Pulses, half_dots: Int) -> Point {
   Point {
     x: first_x * fine + half_dots * (fine / 2),
     y: (pulses.first_line + pulses.last_line) * (fine / 2),

@@ -1,4 +1,5 @@
 import random
+import ./artwork { whole }
 
 pub fn solid_of(artwork: Artwork) -> Solid {
   var solid = Solid()
@@ -6,7 +7,7 @@ pub fn solid_of(artwork: Artwork) -> Solid {
   solid
 }
 
-test "a view is solid unless it has a blank pixel, or crosses an edge" {
+test "a square is solid unless it has a blank pixel, or crosses an edge" {
   var rng = random.new(3), artwork = Artwork.new(), solid = Solid()
   blanks = [0; 30].map(_ => Pixel { x: rng.below(width), y: rng.below(height) })
   for y in 0..height {
@@ -19,9 +20,13 @@ test "a view is solid unless it has a blank pixel, or crosses an edge" {
   solid.update(artwork)
   for y in -32..height + 32 {
     for x in -32..width + 32 {
-      spot = Spot.of(Pixel { x, y }.center())
-      is_inside = 11 <= x < width - 11 and 11 <= y < height - 11
-      expect solid.has(spot) == (is_inside and not blanks.any(blank => spot.view().has(blank)))
+      pixel = Pixel { x, y }
+      square = pixel.around(reach, reach)
+      is_inside = square.overlap(whole) == square
+      expect solid.is_around(pixel) == (is_inside and not blanks.any(blank => square.has(blank)))
+
+      mark = Mark.line(Pixel { x: x + rng.between(-28, 28), y: y + rng.between(-28, 28) }, pixel)
+      expect not solid.covers(mark) or artwork.has(mark)
     }
   }
 }

@@ -36,7 +36,7 @@ pub fn Tracker.searching(lag: Lag) -> Tracker {
 }
 
 // Returns what to show in the next frame.
-pub fn Tracker.overlay(self) -> Overlay {
+pub inline fn Tracker.overlay(self) -> Overlay {
   match @missed_frames {
     0 => :cross(@expected())
     1 => flash_around(@expected(), near_reach)
@@ -48,13 +48,16 @@ pub fn Tracker.overlay(self) -> Overlay {
   }
 }
 
-// On the cross, the pulse to time is the flat arm's.
-pub fn Tracker.setting(self) -> Setting {
-  Setting { lag: @lag, timed_line: if @overlay() is :cross(center) { center.y } else { none } }
+// Returns the center of the cross, if that's what to show.
+pub inline fn Tracker.cross(self) -> Pixel? {
+  if @missed_frames == 0 { @expected() } else { none }
 }
 
+// On the cross, the pulse to time is the flat arm's.
+pub inline fn Tracker.setting(self) -> Setting { Setting { lag: @lag, timed_line: @cross()?.y } }
+
 // Takes the reading of a frame that showed `overlay()`.
-pub fn Tracker.read(edit self, reading: Reading) -> Contact {
+pub inline fn Tracker.read(edit self, reading: Reading) -> Contact {
   contact = @locate(reading)
   match contact {
     :tracked(point) | :found(point) => @move_to(point)
@@ -65,18 +68,29 @@ pub fn Tracker.read(edit self, reading: Reading) -> Contact {
   contact
 }
 
-fn Tracker.locate(self, reading: Reading) -> Contact {
+pub inline fn Tracker.follow(edit self, point: Point, is_tip_held: Bool) {
+  @move_to(point)
+  @is_tip_held = is_tip_held
+}
+
+inline fn Tracker.locate(self, reading: Reading) -> Contact {
   pulses = reading.pulses else return :lost
-  match @overlay() {
-    :cross(center) => :tracked(sighting.on_cross(pulses, @lag, center) else return :lost)
-    :flash(_) => :found(sighting.in_flash(pulses, @lag) else return :lost)
-    :dark | :dash(_) => :lost
+  if @cross() is some(center) {
+    return :tracked(sighting.on_cross(pulses, @lag, center) else return :lost)
+  }
+
+  if @overlay() is :flash(_) {
+    :found(sighting.in_flash(pulses, @lag) else return :lost)
+  } else {
+    :lost
   }
 }
 
-fn Tracker.move_to(edit self, point: Point) {
+inline fn Tracker.move_to(edit self, point: Point) {
   frames = @missed_frames + 1
-  @velocity = if @missed_frames <= longest_gap_for_speed {
+  @velocity = if @missed_frames == 0 {
+    Point { x: point.x - @last_seen.x, y: point.y - @last_seen.y }
+  } else if @missed_frames <= longest_gap_for_speed {
     Point { x: (point.x - @last_seen.x) / frames, y: (point.y - @last_seen.y) / frames }
   } else {
     Point { x: 0, y: 0 }
@@ -87,6 +101,6 @@ fn Tracker.move_to(edit self, point: Point) {
 }
 
 // Returns where the pen should be a frame after it was last seen.
-fn Tracker.expected(self) -> Pixel {
+inline fn Tracker.expected(self) -> Pixel {
   Point { x: @last_seen.x + @velocity.x, y: @last_seen.y + @velocity.y }.nearest_pixel()
 }
