@@ -10,6 +10,7 @@ import ./hand { Hand }
 import ./player { Player }
 import ./png
 import ./preview { preview }
+import ./saving
 import ./script { Mistake, Script }
 import ./sensor { Delay }
 
@@ -47,7 +48,7 @@ fn read_hand(file: cli.File?) -> Hand {
   script.hand
 }
 
-// Runs the cabinet until the hand is done. A long table is saved as it goes, and never held whole.
+// Runs the cabinet until the hand is done.
 fn play(edit player: Player, table_file: cli.File?) {
   file = table_file else {
     var no_rows = List<Rows>()
@@ -55,16 +56,7 @@ fn play(edit player: Player, table_file: cli.File?) {
     return
   }
 
-  io.save_or_print(file.path(), add => {
-    add(frame_table.header)
-    var rows = player.new_rows()
-    while not player.is_done() {
-      player.play_round(edit rows)
-      for some_rows in rows { add(some_rows.bytes()) }
-    }
-  }) catch e {
-    fail Failure.write_failed("{e}")
-  }
+  saving.play_and_save(edit player, file.path()) catch e { fail Failure.write_failed("{e}") }
 }
 
 fn refuse_to_overwrite(kept: cli.File?, output: cli.File?) {

@@ -22,3 +22,19 @@ arc -2147483648 2147483647 2147483520 999
 END
 "$PROGRAM" far.pen > out
 expect_text out 'and not tracked again'
+
+# A table that's sent to a pipe, or through a link, is the same as one that's saved in a file.
+printf 'wait 100\nmove 160 40 900\ndown\narc 160 120 36000 400000\n' > circles.pen
+"$PROGRAM" circles.pen --errors plain.csv > out
+mkfifo pipe
+cat pipe > piped.csv &
+"$PROGRAM" circles.pen --errors pipe > out
+wait
+ln -s linked.csv link
+"$PROGRAM" circles.pen --errors link > out
+cmp plain.csv piped.csv
+cmp plain.csv linked.csv
+
+# The number of cores changes nothing.
+STET_CORES=1 "$PROGRAM" circles.pen --errors alone.csv | cmp - out
+cmp plain.csv alone.csv
