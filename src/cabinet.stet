@@ -64,7 +64,7 @@ pub inline fn Cabinet.run_frame(edit self, passage: Passage) -> Frame {
 }
 
 // Runs a frame with another controller, and draws nothing. Also returns whether the frame is
-// settled, which means that it adds no ink, and that more ink wouldn't change it.
+// settled, which means that more ink wouldn't change it.
 pub inline fn Cabinet.rehearse(self, edit follower: Follower, passage: Passage) -> (Frame, Bool) {
   var is_settled = true
   overlay = follower.tracker.overlay()
@@ -73,7 +73,7 @@ pub inline fn Cabinet.rehearse(self, edit follower: Follower, passage: Passage) 
     scan(@artwork, @solid, overlay, passage, @delay, follower.tracker.setting(), edit is_settled)
   decision = follower.read(Reading { pulses, is_tip_held })
   frame = Frame { overlay, is_tip_held, contact: decision.contact, mark: decision.mark }
-  (frame, is_settled and not @adds_ink(decision.mark))
+  (frame, is_settled)
 }
 
 // The scan and the sighting of a usual frame, in which this cross has the pen. It returns none for
@@ -92,6 +92,9 @@ pub inline fn Cabinet.rehearse_sighting(
 pub inline fn Cabinet.adds_ink(self, mark: Mark?) -> Bool {
   mark is some(made) and not @solid.covers(made) and not @artwork.has(made)
 }
+
+// Draws the mark of a settled frame that was only rehearsed.
+pub fn Cabinet.draw(edit self, mark: Mark) { @artwork.draw(mark) }
 
 // Skips settled frames, by taking the controller that they were rehearsed with.
 pub inline fn Cabinet.resume(edit self, follower: Follower) { @controller = follower.controller() }

@@ -3,7 +3,8 @@
 // A draft is played on an earlier copy of the cabinet, so it may lack some ink, and its controller
 // starts without the pen. Neither matters for long. Few frames would come out differently with more
 // ink, and the draft notes which those are. And two controllers that have the same two sightings in
-// a row are alike from then on. So the real cabinet only has to play the frames that are left.
+// a row are alike from then on. So the real cabinet only has to play the frames that are left,
+// and draw the marks of the rest.
 import hint
 import ./cabinet { Cabinet }
 import ./controller { Follower }
@@ -12,7 +13,7 @@ import ./raster { ms_per_frame }
 import ./sheet { Sheet }
 import ./stretch { Stretch }
 
-// A run of frames that more ink might change, or that add ink, and the controller before the first.
+// A run of frames that more ink might change, and the controller before the first.
 data Doubt { start: Int, end: Int, controller: Follower }
 
 // Its lists are kept from one `play` to the next.
@@ -20,6 +21,7 @@ pub type Draft {
   pub readonly sheet: Sheet = Sheet(),
   stretch: Stretch = Stretch(),
   doubts: List<Doubt> = [],
+  inking: List<u16> = [],             // The settled frames whose marks might be new.
   last_controller: Follower? = none,  // This is none if the frames weren't played.
 }
 
@@ -29,6 +31,7 @@ pub fn Draft.new() -> Draft { Draft {} }
 pub simd fn Draft.play(edit self, earlier: Cabinet, hand: Hand, first_frame: Int, frames: Int) {
   @sheet.start(first_frame, frames)
   @doubts.clear()
+  @inking.clear()
   @last_controller = none
   if frames == 0 { return }
   @stretch.fill(hand, first_frame, frames)
@@ -40,7 +43,12 @@ pub simd fn Draft.play(edit self, earlier: Cabinet, hand: Hand, first_frame: Int
     before = follower
     (frame, is_settled) = earlier.rehearse(edit follower, @stretch.passage(index))
     @sheet.set(index, frame, ms => @stretch.pen_at(index, ms))
-    if not is_settled { @doubt(index, before) }
+    if not is_settled {
+      @doubt(index, before)
+    } else if earlier.adds_ink(frame.mark) {
+      @inking.push(u16(index))
+    }
+
     index += 1
     if frame.contact is not some(:lost) { index = @play_usual(earlier, edit follower, index) }
   }
@@ -63,7 +71,12 @@ simd fn Draft.play_usual(edit self, earlier: Cabinet, edit follower: Follower, s
     is_tip_held = passage.pressed_ms == ms_per_frame
     mark = now.follow(seen, is_tip_held)
     @sheet.set_tracked(index, passage, seen, is_tip_held, mark)
-    if not is_settled or earlier.adds_ink(mark) { @doubt(index, before) }
+    if not is_settled {
+      @doubt(index, before)
+    } else if earlier.adds_ink(mark) {
+      @inking.push(u16(index))
+    }
+
     index += 1
   }
 
@@ -80,29 +93,45 @@ inline fn Draft.doubt(edit self, index: Int, before: Follower) {
 }
 
 // Takes a cabinet that has played every earlier frame through these, and makes the sheet true.
-// Returns how many frames it had to play.
+// Returns how many frames it had to play or draw.
 pub fn Draft.correct(edit self, edit cabinet: Cabinet) -> Int {
   frames = @sheet.samples.size
-  var next = @replay(edit cabinet, 0, if @last_controller is none { frames } else { 0 }, false)
-  var played = next
-  for doubt_index in 0..@doubts.size {
-    (start, end) = (@doubts[doubt_index].start, @doubts[doubt_index].end)
-    if end <= next { continue }
+  last_controller = @last_controller else return @replay(edit cabinet, 0, frames, false)
+  var next = @replay(edit cabinet, 0, 0, false), next_inking = 0
+  var work = next
+  for index in 0..@doubts.size {
+    (start, end) = (@doubts[index].start, @doubts[index].end)
     if next < start {
-      cabinet.resume(@doubts[doubt_index].controller)
+      work += @draw(edit cabinet, next, start, edit next_inking)
+      cabinet.resume(@doubts[index].controller)
       next = start
     }
 
-    played -= next
-    next = @replay(edit cabinet, next, end, true)
-    played += next
+    if next < end {
+      stop = @replay(edit cabinet, next, end, true)
+      (next, work) = (stop, work + stop - next)
+    }
   }
 
   if next < frames {
-    cabinet.resume(@last_controller else panic("it's only skipped if it was played"))
+    work += @draw(edit cabinet, next, frames, edit next_inking)
+    cabinet.resume(last_controller)
   }
 
-  played
+  work
+}
+
+// Draws what's new in a run of settled frames, and returns the number of marks. `next` is a place
+// in `inking`, which only moves forward.
+fn Draft.draw(self, edit cabinet: Cabinet, start: Int, end: Int, edit next: Int) -> Int {
+  while next < @inking.size and @inking[next] < start { next += 1 }
+  first = next
+  while next < @inking.size and @inking[next] < end {
+    cabinet.draw(@sheet.mark(@inking[next]))
+    next += 1
+  }
+
+  next - first
 }
 
 // Plays from `start` to `end`, and on until the cabinet's controller is in step with the draft's.

@@ -9,6 +9,6 @@ test "once a circle has been drawn, the cabinet hardly has to play the frames th
     played.push(draft.correct(edit cabinet))
   }
 
-  // Until it's calibrated, and while the ink is new, it has to play nearly all of them.
+  // Until it's calibrated, and while the ink is new, it has to play or draw nearly all of them.
   expect played[0] == 200 and played[1] > 190 and played[4] < 60
 }

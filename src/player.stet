@@ -16,7 +16,7 @@ pub data Pace {
   frames_per_draft: Int = max_frames,
   drafts_per_batch: Int = 8,
 
-  // Drafts get a new copy of the cabinet once it has had to play this many frames itself.
+  // Drafts get a new copy of the cabinet once it has had to play or draw this many frames.
   frames_per_copy: Int = 500,
 }
 

@@ -102,6 +102,16 @@ inline fn ink_of(mark: Mark?) -> Ink {
   }
 }
 
+// Returns the mark of a frame that made one, and isn't the first.
+pub fn Sheet.mark(self, index: Int) -> Mark {
+  to = @samples[index].seen.point().nearest_pixel()
+  match @samples[index].ink {
+    :line => :line(@samples[index - 1].seen.point().nearest_pixel(), to)
+    :dot => :dot(to)
+    :blank => panic("only a frame with ink has a mark")
+  }
+}
+
 pub inline fn Sheet.pen(self, index: Int) -> Point {
   spot = @samples[index].pen
   if spot.is_exact() { spot.point() } else { @far_pens[index] }
