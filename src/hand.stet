@@ -1,5 +1,4 @@
 // The visitor's hand, which moves the pen through a list of motions, a millisecond at a time.
-import leb128
 import ./pen { Pose }
 import ./raster { Point, fine, ms_per_frame }
 
@@ -18,8 +17,20 @@ pub data Motion { start: Int, from: Pose, shape: Shape, ms: u32 }
 // A motion's place in a Hand's code, and what it takes from the motions before it.
 data Bookmark { at: Int, start: Int, point: Point }
 
-// The motions are packed, in about five bytes each.
-pub type Hand { code: List<u8> = [], bookmarks: List<Bookmark> = [], pub readonly ms: Int = 0 }
+// A motion's code is a byte for its kind, then its time and its shape's numbers. Those have 16 bits
+// each, or if any is too long for that, 32 bits and 64. The kind's lowest two bits are the shape.
+const is_pressed_bit = 4
+const is_covered_bit = 8
+const is_long_bit = 16
+const number_counts = [0, 2, 4, 3]
+const longest_code = 5 + 8 * 4
+
+pub type Hand {
+  code: List<u8> = [],  // There's room for the longest code from the start of every motion.
+  code_size: Size = 0,
+  bookmarks: List<Bookmark> = [],
+  pub readonly ms: Int = 0,
+}
 
 pub fn Hand.new() -> Hand { Hand {} }
 
@@ -31,22 +42,34 @@ pub inline fn Hand.add(edit self, motion: Motion) {
   require motion.start == @ms
 
   if @bookmarks.last() is not some(last) or @ms - last.start >= bookmark_ms {
-    @bookmarks.push(Bookmark { at: @code.size, start: @ms, point: motion.from.point })
+    @bookmarks.push(Bookmark { at: @code_size, start: @ms, point: motion.from.point })
   }
 
   @ms += motion.ms
-  state = 4 * u8(motion.from.is_pressed) + 8 * u8(motion.from.is_covered)
-  match motion.shape {
-    :rest => @put(state, [motion.ms])
-    :line(to) => @put(state + 1, [motion.ms, to.x, to.y])
-    :curve(bend, to) => @put(state + 2, [motion.ms, bend.x, bend.y, to.x, to.y])
-    :arc(center, degrees) => @put(state + 3, [motion.ms, center.x, center.y, degrees])
+  (shape, numbers): (u8, [Int; 4]) = match motion.shape {
+    :rest => (0, [0, 0, 0, 0])
+    :line(to) => (1, [to.x, to.y, 0, 0])
+    :curve(bend, to) => (2, [to.x, to.y, bend.x, bend.y])
+    :arc(center, degrees) => (3, [center.x, center.y, degrees, 0])
   }
-}
 
-inline fn Hand.put<n>(edit self, kind: u8, numbers: [Int; n]) {
-  @code.push(kind)
-  for number in numbers { leb128.put_zigzag(edit @code, number) }
+  kind = shape
+    | (is_pressed_bit * u8(motion.from.is_pressed))
+    | (is_covered_bit * u8(motion.from.is_covered))
+  at = @code_size
+  if @code.size < at + longest_code { @code.grow_to(at + 4096, 0) }
+  edit code = @code[at..][..longest_code]
+  if motion.ms <= u16.max_value() and numbers.all(number => i16.of(number) is not none) {
+    code[0] = kind
+    code.store_le16(1, u16(motion.ms))
+    for k in 0..4 { code.store_le16(3 + 2 * k, u16.wrap(numbers[k])) }
+    @code_size += 3 + 2 * number_counts[shape]
+  } else {
+    code[0] = kind | is_long_bit
+    code.store_le32(1, motion.ms)
+    for k in 0..4 { code.store_le64(5 + 8 * k, u64.wrap(numbers[k])) }
+    @code_size += 5 + 8 * number_counts[shape]
+  }
 }
 
 // Replaces `motions` with those that fill these frames, and any among them that take no time.
@@ -70,29 +93,37 @@ pub fn Hand.find_motions(self, first_frame: Int, frames: Int, edit motions: List
 
 // Returns the motion at the bookmark, and moves that to the next.
 inline fn Hand.read(self, edit place: Bookmark) -> Motion {
-  kind = @code[place.at]
-  place.at += 1
-  ms = u32(@read_number(edit place))
-  shape: Shape = match kind % 4 {
-    0 => :rest
-    1 => :line(@read_point(edit place))
-    2 => :curve(@read_point(edit place), @read_point(edit place))
-    else => :arc(@read_point(edit place), i32(@read_number(edit place)))
+  code = @code[place.at..][..longest_code]
+  kind = code[0]
+  var numbers = [0; 4], ms = u32(0)
+  if kind & is_long_bit == 0 {
+    ms = code.load_le16(1)
+    for k in 0..4 { numbers[k] = i16.wrap(code.load_le16(3 + 2 * k)) }
+    place.at += 3 + 2 * number_counts[kind % 4]
+  } else {
+    ms = code.load_le32(1)
+    for k in 0..4 { numbers[k] = Int.wrap(code.load_le64(5 + 8 * k)) }
+    place.at += 5 + 8 * number_counts[kind % 4]
   }
 
-  from = Pose { point: place.point, is_pressed: kind & 4 != 0, is_covered: kind & 8 != 0 }
+  point = Point { x: numbers[0], y: numbers[1] }
+  shape: Shape = match kind % 4 {
+    0 => :rest
+    1 => :line(point)
+    2 => :curve(Point { x: numbers[2], y: numbers[3] }, point)
+    else => :arc(point, i32(numbers[2]))
+  }
+
+  from = Pose {
+    point: place.point,
+    is_pressed: kind & is_pressed_bit != 0,
+    is_covered: kind & is_covered_bit != 0,
+  }
+
   motion = Motion { start: place.start, from, shape, ms }
   place.start += ms
   place.point = motion.end().point
   motion
-}
-
-inline fn Hand.read_point(self, edit place: Bookmark) -> Point {
-  Point { x: @read_number(edit place), y: @read_number(edit place) }
-}
-
-inline fn Hand.read_number(self, edit place: Bookmark) -> Int {
-  leb128.from_zigzag(leb128.read(@code, edit place.at) else panic("`add` wrote a whole motion"))
 }
 
 // Returns the pose in a millisecond of the script that one of the motions covers.

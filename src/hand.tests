@@ -12,7 +12,7 @@ pub fn hand_of(motions: [Motion]) -> Hand {
 // Returns all of a hand's motions, even those at its ends that take no time.
 pub fn motions_of(hand: Hand) -> List<Motion> {
   var motions = List<Motion>(), place = hand.bookmarks.first() else return []
-  while place.at < hand.code.size { motions.push(hand.read(edit place)) }
+  while place.at < hand.code_size { motions.push(hand.read(edit place)) }
   motions
 }
 

@@ -35,10 +35,7 @@ type Failure = bad_script(Text) | bad_file(Text) | write_failed(Text)
 
 fn read_hand(file: cli.File?) -> Hand {
   var script = Script(), line_number = 0
-  io.reader_or_stdin(file?.path()).each_line(line => {
-    line_number += 1
-    script.add_line(line)
-  }) catch e {
+  add_lines(file, edit script, edit line_number) catch e {
     fail match e {
       Mistake(mistake) => Failure.bad_script("line {line_number}: {mistake.message()}")
       io.Error(error) => Failure.bad_file("{error}")
@@ -46,6 +43,17 @@ fn read_hand(file: cli.File?) -> Hand {
   }
 
   script.hand
+}
+
+fn add_lines(file: cli.File?, edit script: Script, edit line_number: Int) {
+  var input = io.reader_or_stdin(file?.path())
+  while input.read_line() is some(line) {
+    line_number += 1
+    script.add_line(line)
+    (bytes, lines) = script.add_usual_lines(input.buffered())
+    input.skip(bytes)
+    line_number += lines
+  }
 }
 
 // Runs the cabinet until the hand is done.

@@ -12,6 +12,9 @@ const max_operands = 5
 
 const word_ends = ascii_set_where(byte => byte.is_space() or byte == '#')
 
+// The most bytes that `add_usual_lines` looks at, for one line.
+const usual_line_room = 64
+
 table Command | operands: Str {
   move        | "X Y MS"
   curve       | "BEND_X BEND_Y X Y MS"
@@ -55,7 +58,69 @@ pub fn Script.add_line(edit self, line: [u8]) {
     count = min(count + 1, numbers.size)
   }
 
-  match (command, numbers[..count]) {
+  @add_command(command, numbers[..count])
+}
+
+// Adds the lines at the start of `text`, for as long as they're of the usual kind: a command, then
+// short numbers with one space before each. It stops short of the end, and before a mistake, so
+// that `add_line` has only to take the next line. Returns the count of bytes and of lines that it
+// added.
+pub simd fn Script.add_usual_lines(edit self, text: [u8]) -> (Int, Int) {
+  var at = 0, lines = 0
+  while at + usual_line_room <= text.size {
+    at += @add_usual_line(text[at..][..usual_line_room]) else break
+    lines += 1
+  }
+
+  (at, lines)
+}
+
+// Returns the size of the line, or none if it wasn't added.
+inline fn Script.add_usual_line(edit self, text: [u8]) -> Int? {
+  start = text.load_le64(0)
+  if starts_with(start, "move") { return @add_usual<3>(text, :move) }
+  if starts_with(start, "curve") { return @add_usual<5>(text, :curve) }
+  if starts_with(start, "arc") { return @add_usual<4>(text, :arc) }
+  if starts_with(start, "down") { return @add_usual<0>(text, :down) }
+  if starts_with(start, "up") { return @add_usual<0>(text, :up) }
+  if starts_with(start, "wait") { return @add_usual<1>(text, :wait) }
+  none
+}
+
+inline fn starts_with(bytes: u64, name: [u8]) -> Bool {
+  bytes & ((u64(1) << (8 * name.size)) - 1) == name.load_le64_padded()
+}
+
+inline fn Script.add_usual<count>(edit self, text: [u8], command: Command) -> Int? {
+  var at = command.name.size, numbers = [i32(0); count]
+  for edit number in numbers { number = try short_number(text, edit at) }
+  at += Int(text[at] == '\r')
+  if text[at] != '\n' { return none }
+  @add_command(command, numbers) catch _ { return none }
+  at + 1
+}
+
+// Reads a space and a number of up to seven digits, with no branch on how many there are.
+inline fn short_number(text: [u8], edit at: Int) -> i32? {
+  is_negative = text[at + 1] == '-'
+  start = at + 1 + Int(is_negative)
+  digits = text.load_le64(start) ^ 0x3030_3030_3030_3030
+  others = (digits | (digits +% 0x7676_7676_7676_7676)) & 0x8080_8080_8080_8080
+  count = others.trailing_zeros() / 8
+  if text[at] != ' ' or not (1 <= count <= 7) { return none }
+  at = start + count
+
+  // Neighboring digits are joined into pairs, then fours, then all eight.
+  aligned = digits <<% (64 - 8 * count)
+  pairs = (aligned *% 10 +% (aligned >> 8)) & 0x00ff_00ff_00ff_00ff
+  fours = (pairs *% 100 +% (pairs >> 16)) & 0x0000_ffff_0000_ffff
+  number = i32((fours *% 10_000 +% (fours >> 32)) & 0x7ff_ffff)
+  number * (1 - 2 * i32(is_negative))
+}
+
+// A mistake leaves the script as it was.
+inline fn Script.add_command(edit self, command: Command, numbers: [i32]) {
+  match (command, numbers) {
     (:move, [x, y, ms]) => @add_motion(:line(point(x, y)), ms)
     (:curve, [bend_x, bend_y, x, y, ms]) =>
       @add_motion(:curve(point(bend_x, bend_y), point(x, y)), ms)
@@ -69,7 +134,7 @@ pub fn Script.add_line(edit self, line: [u8]) {
   }
 }
 
-fn Script.press(edit self, is_pressed: Bool) {
+inline fn Script.press(edit self, is_pressed: Bool) {
   @add_motion(:rest, half_press_ms)
   @pose.is_pressed = is_pressed
   @add_motion(:rest, half_press_ms)

@@ -1,3 +1,4 @@
+import random
 import ./hand { motions_of }
 
 fn motions(text: Str) -> List<Motion> {
@@ -53,4 +54,39 @@ test "mistakes" {
 test "any bytes are read or refused" (line: List<u8>) {
   var script = Script()
   script.add_line(line) catch mistake { expect not mistake.message().is_empty() }
+}
+
+// Mostly a good line, and sometimes one with a byte or a number that's out of the ordinary.
+fn random_line(edit rng: random.Rng) -> List<u8> {
+  command = Command.all[rng.below(Command.all.size)]
+  var line = command.name + ""
+  for _ in command.operands.words() {
+    limit = 10.pow([1, 3, 3, 4, 7, 8, 10][rng.below(7)])
+    line += " {rng.between(-limit / 8, limit)}"
+  }
+
+  var bytes = (line + ["\n", "\r\n"][rng.below(2)]).into_bytes()
+  if rng.chance(0.3) {
+    odd: List<u8> = [' ', '\t', '\r', '-', '+', '0', '/', ':', '#', 'e', 0, 0xb1, 0xff]
+    bytes.insert(rng.below(bytes.size), odd[rng.below(odd.size)])
+  }
+
+  bytes
+}
+
+test "a line that's taken as usual is read as any other would be" {
+  var rng = random.new(5), quick = Script(), plain = Script(), usual_lines = 0
+  for _ in 0..5000 {
+    line = random_line(edit rng)
+    (bytes, lines) = quick.add_usual_lines(concat([line, "\n".repeat(64)]))
+    if lines > 0 {
+      plain.add_line(line)
+      expect lines == 1 and bytes == line.size
+      usual_lines += 1
+    }
+
+    expect quick.pose == plain.pose and quick.hand.ms == plain.hand.ms
+  }
+
+  expect motions_of(quick.hand) == motions_of(plain.hand) and usual_lines > 1000
 }
