@@ -62,7 +62,7 @@ simd fn Draft.play_usual(edit self, earlier: Cabinet, edit follower: Follower, s
   hint.no_inline()
   var index = start, now = copy follower
   while index < @stretch.frames {
-    passage = @stretch.passage(index)
+    passage = @stretch.short_passage(index) else break
     center = now.tracker.cross() else break
     var is_settled = true
     seen = earlier.rehearse_sighting(center, now.tracker.lag, passage, edit is_settled) else break

@@ -129,13 +129,14 @@ inline fn Hand.read(self, edit place: Bookmark) -> Motion {
 // Returns the pose in a millisecond of the script that one of the motions covers.
 pub fn pose_at(motions: [Motion], ms: Int) -> Pose {
   motion = motions[motions.partition_point(earlier => earlier.start <= ms) - 1]
-  time = F64(ms - motion.start + 1) / F64(motion.ms)
-  Pose { ..motion.from, point: motion.point_at(ease(time)) }
+  Pose { ..motion.from, point: motion.point_after(ms - motion.start + 1) }
 }
 
-// Returns how far along its path a motion is, at a time from 0 to 1. Like a real hand, it starts
-// and stops gently.
-pub inline fn ease(time: F64) -> F64 { time * time * (3.0 - 2.0 * time) }
+// Like a real hand, it starts and stops gently.
+pub fn Motion.point_after(self, elapsed_ms: Int) -> Point {
+  time = F64(elapsed_ms) / F64(@ms)
+  @point_at(time * time * (3.0 - 2.0 * time))
+}
 
 // Returns a limit on how much the pen's y changes from one millisecond to the next.
 pub inline fn Motion.top_speed(self) -> F64 {
@@ -167,36 +168,28 @@ pub inline fn Motion.end(self) -> Pose {
 // Returns the point that's this far along the path, from 0 to 1.
 fn Motion.point_at(self, along: F64) -> Point {
   from = @from.point
-  (x, y) = match @shape {
-    :rest => return from
-    :line(to) => on_line(from, to, along)
-    :curve(bend, to) => on_curve(from, bend, to, along)
-    :arc(center, degrees) => on_arc(from, center, degrees, along)
+  match @shape {
+    :rest => from
+    :line(to) => nearest_point(between(from.x, to.x, along), between(from.y, to.y, along))
+    :curve(bend, to) => {
+      nearest_point(bezier(from.x, bend.x, to.x, along), bezier(from.y, bend.y, to.y, along))
+    }
+    :arc(center, degrees) => {
+      angle = (F64(degrees) * along).to_radians()
+      (sin, cos) = (angle.sin(), angle.cos())
+      (x, y) = (F64(from.x - center.x), F64(from.y - center.y))
+      nearest_point(F64(center.x) + x * cos - y * sin, F64(center.y) + x * sin + y * cos)
+    }
   }
-
-  Point { x: nearest(x), y: nearest(y) }
 }
 
-pub inline fn on_line(from: Point, to: Point, along: F64) -> (F64, F64) {
-  (between(from.x, to.x, along), between(from.y, to.y, along))
-}
+fn between(from: Int, to: Int, along: F64) -> F64 { F64(from) + F64(to - from) * along }
 
-pub inline fn on_curve(from: Point, bend: Point, to: Point, along: F64) -> (F64, F64) {
-  (bezier(from.x, bend.x, to.x, along), bezier(from.y, bend.y, to.y, along))
-}
-
-pub inline fn on_arc(from: Point, center: Point, degrees: i32, along: F64) -> (F64, F64) {
-  angle = (F64(degrees) * along).to_radians()
-  (sin, cos) = (angle.sin(), angle.cos())
-  (x, y) = (F64(from.x - center.x), F64(from.y - center.y))
-  (F64(center.x) + x * cos - y * sin, F64(center.y) + x * sin + y * cos)
-}
-
-inline fn between(from: Int, to: Int, along: F64) -> F64 { F64(from) + F64(to - from) * along }
-
-inline fn bezier(from: Int, bend: Int, to: Int, along: F64) -> F64 {
+fn bezier(from: Int, bend: Int, to: Int, along: F64) -> F64 {
   between(from, bend, along) * (1.0 - along) + between(bend, to, along) * along
 }
+
+fn nearest_point(x: F64, y: F64) -> Point { Point { x: nearest(x), y: nearest(y) } }
 
 fn nearest(steps: F64) -> Int {
   steps.round().to_int() else panic("a script's places are in range")

@@ -3,15 +3,14 @@
 // The beam is near the pen for only three of a frame's twenty milliseconds. A guess at which three
 // comes from where the frame starts and ends, and is checked against how fast the hand can be
 // going. Where that check fails, the passage has all twenty.
+import masks
 import cpu/simd512
-import ./hand { Hand, Motion, ease, pose_at }
+import ./hand { Hand, Motion, pose_at }
 import ./pen { Passage, Spot, far, near_ms, nowhere, sight }
+import ./placing { block, place }
 import ./raster { Point, fine, first_y, lines_per_ms, ms_per_frame, tube }
 
 pub const max_frames = 1024
-
-// Loops work on whole blocks, so each list has room for a block after its last item.
-const block = 16
 
 // In one millisecond, the beam goes this far down, in a Point's steps.
 const band_height = lines_per_ms * fine
@@ -33,8 +32,9 @@ data Grip {
   speed: u16 = 0,  // The most that the pen's y changes in a millisecond.
 }
 
-// A passage, as a range of `spots`.
-data Span { at: u16 = 0, size: u8 = 0, first_ms: u8 = 0 }
+// What `first_ms` has in place of a millisecond, for a frame that doesn't use its three spots.
+const all_covered: u8 = 254
+const all_placed: u8 = 255
 
 // Its lists are kept from one `fill` to the next.
 pub type Stretch {
@@ -42,32 +42,46 @@ pub type Stretch {
   pub readonly frames: Int = 0,
   motions: List<Motion> = [],
   grips: List<Grip> = [],
-  spans: List<Span> = [],
+  first_ms: List<u8> = [],
   ends: List<Spot> = [],   // At `end_times`.
   times: List<Time> = [],  // The three that were guessed for each frame.
-  spots: List<Spot> = [],  // At `times`, and then twenty for each wrong guess.
+  spots: List<Spot> = [],  // At `times`.
+
+  // Twenty for each frame that's `all_placed`. That frame's first spot has its number here, as x.
+  whole_frames: List<Spot> = [],
 }
 
 pub fn Stretch.new() -> Stretch { Stretch {} }
 
 pub inline fn Stretch.passage(self, frame: Int) -> Passage {
-  span = @spans[frame]
+  if @short_passage(frame) is some(passage) { return passage }
+  spots = if @first_ms[frame] == all_placed {
+    @whole_frames[ms_per_frame * @spots[near_ms * frame].x..][..ms_per_frame]
+  } else {
+    @whole_frames[..0]
+  }
+
+  Passage { first_ms: 0, spots, pressed_ms: @grips[frame].pressed_ms }
+}
+
+// Returns the passage if it has three spots.
+pub inline fn Stretch.short_passage(self, frame: Int) -> Passage? {
+  first_ms = Int(@first_ms[frame])
+  if first_ms > last_first_ms { return none }
   Passage {
-    first_ms: span.first_ms,
-    spots: @spots[Int(span.at)..Int(span.at) + span.size],
+    first_ms,
+    spots: @spots[near_ms * frame..][..near_ms],
     pressed_ms: @grips[frame].pressed_ms,
   }
 }
 
 // Returns where the pen really is, in any millisecond of a frame.
 pub inline fn Stretch.pen_at(self, frame: Int, ms: Int) -> Point {
-  span = @spans[frame]
-  spot = if 0 <= ms - span.first_ms < span.size {
-    @spots[Int(span.at) + ms - span.first_ms]
-  } else if ms == ms_per_frame - 1 {
+  passage = @passage(frame)
+  spot = if ms == ms_per_frame - 1 {
     @ends[frame + 1]
   } else {
-    nowhere
+    passage.spots.get(ms - passage.first_ms) else nowhere
   }
 
   if spot.is_exact() { return spot.point() }
@@ -81,10 +95,10 @@ pub simd fn Stretch.fill(edit self, source: Hand, first_frame: Int, frames: Int)
   (@first_frame, @frames) = (first_frame, frames)
   source.find_motions(first_frame, frames, edit @motions)
   @grips.grow_to(frames + block, Grip {})
-  @spans.grow_to(frames, Span {})
+  @first_ms.grow_to(frames + block, 0)
   @ends.grow_to(frames + 1 + block, nowhere)
-  @times.grow_to(near_ms * frames + block, 0)
-  @spots.grow_to(near_ms * frames + block, nowhere)
+  @times.grow_to(near_ms * (frames + block), 0)
+  @spots.grow_to(near_ms * (frames + block), nowhere)
 
   start = first_frame * ms_per_frame
   var done = 0
@@ -96,7 +110,7 @@ pub simd fn Stretch.fill(edit self, source: Hand, first_frame: Int, frames: Int)
     done = next
   }
 
-  guess(@ends[..frames + 1], edit @spans[..frames], edit @times[..near_ms * frames])
+  @guess()
   done = 0
   for motion in @motions {
     next = @times_before(motion.start + motion.ms - start)
@@ -129,60 +143,29 @@ inline fn add_grips(motion: Motion, start: Int, end: Int, edit grips: [Grip]) {
   }
 }
 
-// Sets `count` spots to where a motion is at as many times. Up to a block more may be overwritten.
-inline fn place(motion: Motion, start: Int, times: [Time], count: Int, edit spots: [Spot]) {
-  from = motion.from.point
-  clock = (F64(start - motion.start + 1), F64(motion.ms))
-  match motion.shape {
-    :rest => for at in 0..count by block { spots[at..at + block].fill(Spot.of(from)) }
-    :line(to) => place_by(clock, times, count, edit spots, along => hand.on_line(from, to, along))
-    :curve(bend, to) =>
-      place_by(clock, times, count, edit spots, along => hand.on_curve(from, bend, to, along))
-    :arc(center, degrees) =>
-      place_by(clock, times, count, edit spots, along => hand.on_arc(from, center, degrees, along))
-  }
-}
-
-inline fn place_by(
-  clock: (F64, F64),
-  times: [Time],
-  count: Int,
-  edit spots: [Spot],
-  path: fn(F64) -> (F64, F64),
-) {
-  (elapsed_at_start, ms) = clock
-  for at in 0..count by block {
-    some_times = times[at..at + block]
-    edit some_spots = spots[at..at + block]
-    for k in 0..block {
-      (x, y) = path(ease((elapsed_at_start + F64(some_times[k])) / ms))
-      some_spots[k] = Spot {
-        x: i16(x.round().to_int_clamped(-far, far)),
-        y: i16(y.round().to_int_clamped(-far, far)),
-      }
-    }
-  }
-}
-
 // Centers each passage on where the beam would meet the pen, if that went at a steady speed.
-inline fn guess(ends: [Spot], edit spans: [Span], edit times: [Time]) {
-  require ends.size == spans.size + 1, times.size == near_ms * spans.size
-  require spans.size <= max_frames
+inline fn Stretch.guess(edit self) {
+  for first in 0..@frames by block {
+    ends = @ends[first..][..block + 1]
+    var heights = [i32(0); block], next_heights = [i32(0); block], starts = [u16(0); block]
+    for k in 0..block { (heights[k], next_heights[k]) = (ends[k].y, ends[k + 1].y) }
 
-  for frame in 0..spans.size {
-    (from, to) = (i32(ends[frame].y), i32(ends[frame + 1].y))
-    roughly = band((from + to) >> 1).clamp(0, ms_per_frame - 1)
+    edit first_ms = @first_ms[first..][..block]
+    for k in 0..block {
+      (from, to) = (heights[k], next_heights[k])
+      roughly = band((from + to) >> 1).clamp(0, ms_per_frame - 1)
 
-    // 51 in 1024 is about a twentieth.
-    first_ms =
-      (band(from + (((to - from) * (roughly + 1) * 51) >> 10)) - 1).clamp(0, i32(last_first_ms))
-    spans[frame] = Span { at: u16(near_ms * frame), size: near_ms, first_ms: u8(first_ms) }
-  }
-
-  for frame in 0..spans.size {
-    for k in 0..near_ms {
-      times[near_ms * frame + k] = Time(frame * ms_per_frame + spans[frame].first_ms + k)
+      // 51 in 1024 is about a twentieth.
+      met = band(from + (((to - from) * (roughly + 1) * 51) >> 10))
+      first_ms[k] = u8((met - 1).clamp(0, i32(last_first_ms)))
     }
+
+    for k in 0..block {
+      starts[k] = u16.wrap((first + k) * ms_per_frame) +% first_ms[k]
+    }
+
+    edit times = @times[near_ms * first..][..near_ms * block]
+    for k in 0..near_ms * block { times[k] = starts[k / near_ms] +% u16(k % near_ms) }
   }
 }
 
@@ -195,39 +178,52 @@ expect band_height == 1 << 7
 inline fn Stretch.times_before(self, time: Int) -> Int {
   frame = time / ms_per_frame
   if frame >= @frames { return near_ms * @frames }
-  near_ms * frame + (time % ms_per_frame - @spans[frame].first_ms).clamp(0, near_ms)
+  near_ms * frame + (time % ms_per_frame - @first_ms[frame]).clamp(0, near_ms)
 }
 
 inline fn Stretch.check_guesses(edit self) {
-  var used = near_ms * @frames
-  for frame in 0..@frames {
-    grip = @grips[frame]
-    first_ms = Int(@spans[frame].first_ms)
-    ys = (@spots[near_ms * frame].y, @spots[near_ms * frame + near_ms - 1].y)
-    if (grip.covered_ms == 0) & is_enough(first_ms, ys.0, ys.1, grip.speed) { continue }
-    if grip.covered_ms == ms_per_frame {
-      @spans[frame].size = 0
-    } else {
-      @place_whole_frame(frame, used)
-      used += ms_per_frame
+  @whole_frames.clear()
+  for first in 0..@frames by block {
+    (grips, first_ms) = (@grips[first..][..block], @first_ms[first..][..block])
+    spots = @spots[near_ms * first..][..near_ms * block]
+    var firsts = [i32(0); block], lasts = [i32(0); block], speeds = [i32(0); block]
+    for k in 0..block { firsts[k] = spots[near_ms * k].y }
+    for k in 0..block { lasts[k] = spots[near_ms * k + near_ms - 1].y }
+    for k in 0..block {
+      speeds[k] = if grips[k].covered_ms == 0 { grips[k].speed } else { far }
+    }
+
+    var wrong =
+      u64(masks.bitmask_x16(k => not is_enough(first_ms[k], firsts[k], lasts[k], speeds[k])))
+    while wrong != 0 {
+      frame = first + masks.first_set_bit(wrong)
+      wrong = masks.clear_first_set_bit(wrong)
+      if frame >= @frames { break }
+      if @grips[frame].covered_ms == ms_per_frame {
+        @first_ms[frame] = all_covered
+      } else {
+        @place_whole_frame(frame)
+      }
     }
   }
 }
 
 // Whether the pen can't see the beam before or after a passage, at whose ends it has these heights.
 // If it's slower than the beam, the two only get farther apart.
-inline fn is_enough(first_ms: Int, first_y_of_pen: Int, last_y_of_pen: Int, speed: Int) -> Bool {
-  top = first_y * fine + first_ms * band_height
-  is_clear_before = (first_ms == 0) | (first_y_of_pen - speed - sight > top - fine)
+inline fn is_enough(first_ms: u8, first_height: i32, last_height: i32, speed: i32) -> Bool {
+  top = first_y * fine + i32(first_ms) * band_height
+  is_clear_before = (first_ms == 0) | (first_height - speed - sight > top - fine)
   is_clear_after =
-    (first_ms == last_first_ms) | (last_y_of_pen + speed + sight < top + near_ms * band_height)
+    (first_ms == u8(last_first_ms)) | (last_height + speed + sight < top + near_ms * band_height)
   (speed <= band_height) & is_clear_before & is_clear_after
 }
 
-simd fn Stretch.place_whole_frame(edit self, frame: Int, at: Int) {
+simd fn Stretch.place_whole_frame(edit self, frame: Int) {
   simd512.enable()
-  @spots.grow_to(at + ms_per_frame + block, nowhere)
-  @spans[frame] = Span { at: u16(at), size: ms_per_frame, first_ms: 0 }
+  at = @whole_frames.size
+  @whole_frames.grow_by(ms_per_frame + block, nowhere)
+  @first_ms[frame] = all_placed
+  @spots[near_ms * frame].x = i16(at / ms_per_frame)
 
   start = (@first_frame + frame) * ms_per_frame
   var done = 0
@@ -235,13 +231,15 @@ simd fn Stretch.place_whole_frame(edit self, frame: Int, at: Int) {
     if done == ms_per_frame { break }
     next = min(motion.start + motion.ms - start, ms_per_frame)
     if motion.from.is_covered {
-      @spots[at + done..at + next].fill(nowhere)
+      @whole_frames[at + done..at + next].fill(nowhere)
     } else {
-      place(motion, start, frame_times[done..], next - done, edit @spots[at + done..])
+      place(motion, start, frame_times[done..], next - done, edit @whole_frames[at + done..])
     }
 
     done = next
   }
+
+  @whole_frames.truncate(at + ms_per_frame)
 }
 
 const frame_times: List<Time> = List.filled_by(ms_per_frame + block, ms => Time(ms))
