@@ -23,25 +23,26 @@ pub fn Artwork.has_ink(self, pixel: Pixel) -> Bool {
 
 pub inline fn Artwork.row(self, y: Int) -> [u8] { @bytes[y * bytes_per_row..][..bytes_per_row] }
 
-// Copies the ink in an area up to 31 pixels wide, with its leftmost column in the lowest bit. The
-// array's first row is for line `top`, and rows outside the area or the artwork are left alone.
-// Returns whether any of the artwork's pixels that it copied is blank.
-pub inline fn Artwork.copy_ink<n>(self, area: Rectangle, top: Int, edit rows: [u32; n]) -> Bool {
-  inside = area.overlap(whole).rows(top, top + n - 1)
-  if inside.is_empty() { return false }
+// How to read the columns of an area that's up to 31 pixels wide.
+pub type Strip {
+  byte: Int where 0 <= it <= bytes_per_row - 8,
+  turn: Int where 0 <= it < 64,
+  columns: u32,
+}
 
+pub inline fn Strip.of(area: Rectangle) -> Strip {
   // The eight bytes that are loaded have to be in the row, so near its ends they're off center.
   byte = (area.left >> 3).clamp(0, bytes_per_row - 8)
-  skipped = area.left - 8 * byte
-  (down, up) = (max(skipped, 0), max(-skipped, 0))
-  columns = area.bits_of(whole)
-  var in_every_row = columns
-  for y in inside.top..=inside.bottom {
-    rows[y - top] = u32.wrap((@bytes.load_le64(y * bytes_per_row + byte) >> down) <<% up) & columns
-    in_every_row &= rows[y - top]
-  }
+  Strip { byte, turn: (area.left - 8 * byte) & 63, columns: area.bits_of(whole) }
+}
 
-  in_every_row != columns
+// Returns the strip's ink in a row, with its leftmost column in the lowest bit. Sets a bit of
+// `blanks` for each of its pixels there that's in the artwork, and has no ink.
+pub inline fn Artwork.ink_in(self, strip: Strip, y: Int, edit blanks: u32) -> u32 {
+  if not (0 <= y < height) { return 0 }
+  bits = u32.wrap(@bytes.load_le64(y * bytes_per_row + strip.byte).rotate_right(strip.turn))
+  blanks |= strip.columns & ~bits
+  strip.columns & bits
 }
 
 // Any part of the mark that's outside the artwork is left out.

@@ -45,19 +45,21 @@ test "a line has both ends, no gap, and stays within half a pixel" (across: Offs
   }
 }
 
-test "copy_ink agrees with has_ink, at and beyond every edge" {
+test "ink_in agrees with has_ink, at and beyond every edge" {
   var artwork = Artwork.new()
   for index, edit byte in artwork.bytes { byte = u8.wrap(index * index / 7 + 1) }
   for y in [-1, 0, 1, height - 1, height] {
     for x in -40..width + 40 {
-      var rows = [u32(0); 3]
-      area = Rectangle { left: x, top: y, right: x + 23, bottom: y }
-      has_blank = artwork.copy_ink(area, y - 1, edit rows)
-      pixels = List.filled_by(24, k => Pixel { x: x + k, y })
-      expect has_blank == pixels.any(pixel => whole.has(pixel) and not artwork.has_ink(pixel))
-      [0, bits, 0] = rows else panic("only one row should be set")
+      var blanks = u32(0)
+      bits = artwork.ink_in(
+        Strip.of(Rectangle { left: x, top: y, right: x + 23, bottom: y }),
+        y,
+        edit blanks,
+      )
       for k in 0..32 {
         expect ((bits >> k) & 1 == 1) == (k < 24 and artwork.has_ink(Pixel { x: x + k, y }))
+        expect (((bits | blanks) >> k) & 1 == 1) == (k < 24 and whole.has(Pixel { x: x + k, y }))
+        expect bits & blanks == 0
       }
     }
   }

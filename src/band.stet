@@ -5,7 +5,7 @@
 // first. The other is the photocell's level, which has settled long before the beam reaches the
 // pen.
 import masks
-import ./artwork { Artwork }
+import ./artwork { Artwork, Strip }
 import ./latch { Pulse }
 import ./line { dots }
 import ./overlay { Overlay }
@@ -46,9 +46,15 @@ pub inline fn sweep(
   }
 
   var strikes: Strikes = [[0; lines]; view_size], totals = [i16(0); rows]
-  var inked = [u32(0); rows]
-  has_blank = artwork.copy_ink(view, first_line - lines, edit inked)
-  is_settled &= not has_blank or overlay.parts()[0].overlap(view) == view.overlap(tube)
+  var inked = [u32(0); rows], blanks = u32(0)
+  if overlay.parts()[0].overlap(view) != view.overlap(tube) {
+    (strip, top) = (Strip.of(view), first_line - lines)
+    for row in max(view.top - top, 0)..min(view.bottom + 1 - top, rows) {
+      inked[row] = artwork.ink_in(strip, top + row, edit blanks)
+    }
+  }
+
+  is_settled &= blanks == 0
   strike(inked, overlay, spot, first_line - lines, edit strikes, edit totals)
 
   var glow = [i16(0); lines], levels = [i16(0); lines]

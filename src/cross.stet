@@ -6,7 +6,7 @@ import masks
 import ./artwork { Artwork }
 import ./cross_tables { Upright, flat_reach, reach, rows_above }
 import ./latch { Lag, Pulse, Pulses }
-import ./line
+import ./line { Light }
 import ./overlay { upright_reach }
 import ./pen { Passage, Spot, near_ms, sight }
 import ./raster { Pixel, Point, fine, lines_per_ms, tube }
@@ -97,7 +97,7 @@ inline fn seen_from(spot: Spot, center: Pixel, origin: Int, is_solid: Bool) -> U
 }
 
 // Returns which of these rows make a pulse, and whether no more would with further ink.
-fn settle_rows(
+simd fn settle_rows(
   artwork: Artwork,
   center: Pixel,
   passage: Passage,
@@ -110,11 +110,10 @@ fn settle_rows(
     row = masks.first_set_bit(left)
     left = masks.clear_first_set_bit(left)
     spot = passage.spots[(origin + row - passage.first_line(0)) / lines_per_ms]
-    match line.under_cross(artwork, center, spot, origin + row) {
-      (:pulse(_), _) => pulsing |= u32(1) << row
-      (:dark, has_blank) => is_final &= not has_blank
-      (:unknown, _) => return none
-    }
+    light = Light.under_cross(artwork, center, spot, origin + row)
+    has_pulse = try light.has_pulse(center.x - spot.view().left)
+    pulsing |= u32(has_pulse) << row
+    is_final &= has_pulse | (not light.has_blank)
   }
 
   (pulsing, is_final)
@@ -129,13 +128,34 @@ inline fn flat_pulse(
 ) -> Pulse? {
   (across, down) = (spot.x - center.x * fine, spot.y - center.y * fine)
   flat = cross_tables.flat(across, down, is_solid)
-  view = spot.view()
-  is_in_table = -flat_reach <= across <= flat_reach
-    and (is_solid or view.left >= tube.left and view.right <= tube.right and view.top >= tube.top)
-  longest = Pulse { rise: flat.rise, fall: flat.fall }
-  if is_in_table and flat.is_sure { return longest }
+  if flat.is_sure and is_in_table(across, spot, is_solid) { return flat.longest() }
 
-  (:pulse(pulse), has_blank) = line.under_cross(artwork, center, spot, center.y) else return none
-  is_settled &= (not has_blank) | (is_in_table & (pulse == longest))
-  Pulse { rise: u8(pulse.rise), fall: u8(pulse.fall) }
+  (rise, fall, is_final) = try time_flat_arm(artwork, center, spot)
+  is_settled &= is_final
+  Pulse { rise, fall }
+}
+
+inline fn is_in_table(across: Int, spot: Spot, is_solid: Bool) -> Bool {
+  -flat_reach <= across <= flat_reach
+    and (is_solid or sees_whole_arm(spot) and spot.view().top >= tube.top)
+}
+
+inline fn sees_whole_arm(spot: Spot) -> Bool {
+  spot.view().left >= tube.left and spot.view().right <= tube.right
+}
+
+// Returns the pulse's ends, and whether they'd be the same with further ink.
+simd fn time_flat_arm(artwork: Artwork, center: Pixel, spot: Spot) -> (u8, u8, Bool)? {
+  hint.no_inline()
+  (across, down) = (spot.x - center.x * fine, spot.y - center.y * fine)
+  light = Light.under_cross(artwork, center, spot, center.y)
+  known = if light.is_level_known() and sees_whole_arm(spot) {
+    cross_tables.flat_in(light.glow, across, down)
+  } else {
+    none
+  }
+
+  pulse = known else try light.pulse()
+  is_longest = sees_whole_arm(spot) and pulse == cross_tables.flat(across, down, false).longest()
+  (u8(pulse.rise), u8(pulse.fall), is_longest | (not light.has_blank))
 }

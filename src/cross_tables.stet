@@ -57,6 +57,12 @@ pub fn Upright.in_rows(first: Int, count: Int) -> Upright {
 // to be that.
 pub data Flat { rise: u8, fall: u8, is_sure: Bool }
 
+pub inline fn Flat.longest(self) -> Pulse { Pulse { rise: @rise, fall: @fall } }
+
+// With less glow than these, the flat arm's longest pulse rises a dot later, and falls a dot
+// earlier.
+data Steps { rise_glow: i32, fall_glow: i32 }
+
 // `across` and `down` lead from the center of the cross to the pen. Less is in doubt if its view is
 // known to be solid ink.
 pub inline fn upright(across: Int, down: Int, is_solid: Bool) -> Upright {
@@ -67,12 +73,29 @@ pub inline fn flat(across: Int, down: Int, is_solid: Bool) -> Flat {
   flats[(down + reach) * fine + (across & (fine - 1))][Int(is_solid)]
 }
 
+// Returns the flat arm's pulse under any glow that the level has settled to, if the table has it.
+pub inline fn flat_in(glow: Int, across: Int, down: Int) -> Pulse? {
+  index = (down + reach) * fine + (across & (fine - 1))
+  (longest, least) = (flats[index][0].longest(), try steps[index])
+  Pulse {
+    rise: longest.rise + Int(glow < least.rise_glow),
+    fall: longest.fall - Int(glow < least.fall_glow),
+  }
+}
+
 const uprights: List<[Upright; 2]> =
   List.filled_by(places * fine, index => work_out_upright(index / fine - reach, index % fine))
 
 const flats: List<[Flat; 2]> = List.filled_by(places * fine, index => {
   (step, down) = (index % fine, index / fine - reach)
   [work_out_flat(step, down, 0), work_out_flat(step, down, ink_drive)]
+})
+
+const steps: List<Steps?> = List.filled_by(places * fine, index => {
+  work_out_steps(
+    Line { across: index % fine, below: reach - index / fine },
+    flats[index][0].longest(),
+  )
 })
 
 fn work_out_upright(across: Int, down: Int) -> [Upright; 2] {
@@ -114,6 +137,37 @@ fn work_out_flat(step: Int, down: Int, least_ink: Int) -> Flat {
     fall: u8(longest.fall),
     is_sure: line.dimmest(arm_length, least_ink, least) == longest,
   }
+}
+
+fn work_out_steps(line: Line, longest: Pulse) -> Steps? {
+  strikes = line.strikes(arm_length, 0)
+  shortest = try time_pulse(strikes, 0, 0)
+  if shortest.rise > longest.rise + 1 or shortest.fall < longest.fall - 1 { return none }
+  Steps {
+    rise_glow: if shortest.rise == longest.rise {
+      0
+    } else {
+      least_glow(strikes, pulse => pulse.rise <= longest.rise)
+    },
+    fall_glow: if shortest.fall == longest.fall {
+      0
+    } else {
+      least_glow(strikes, pulse => pulse.fall >= longest.fall)
+    },
+  }
+}
+
+// Returns the least glow under which a line's pulse passes a test that it fails in the dark. It's a
+// multiple of 64, as the light from the line itself is.
+fn least_glow(strikes: Strikes, passes: fn(Pulse) -> Bool) -> i32 {
+  var failing = 0
+  for bit in reverse 6..18 {
+    glow = failing + (1 << bit)
+    pulse = time_pulse(strikes, glow, glow >> light_shift) else panic("more light keeps a pulse")
+    if not passes(pulse) { failing = glow }
+  }
+
+  i32(failing + 64)
 }
 
 fn glow_on_flat_arm(down: Int, across: Int, ink: Int) -> Int {

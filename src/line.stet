@@ -1,11 +1,11 @@
 // Runs the sensor through a single line of the pen's view.
-import masks
-import ./artwork { Artwork }
+import arrays
+import ./artwork { Artwork, Strip }
 import ./latch { Pulse }
 import ./pen { Spot }
 import ./phosphor { afterglow, flash_dots }
 import ./raster { Pixel, fine, lines_per_ms, tube }
-import ./overlay { arm_length, upright_reach }
+import ./overlay { upright_reach }
 import ./sensor { light_shift, trigger_level }
 
 // Counting from the view's first column, every pulse has ended by this dot.
@@ -14,41 +14,66 @@ pub const dots = 32
 // How hard each column of the view is struck, times the pen's sensitivity to it.
 pub type Strikes = [i16; dots]
 
-// Returns the line's pulse, in dots from the view's first column. `glow` is the light from the rows
-// above, before `light_shift`, and `level` is the photocell's as the beam arrives.
-pub inline fn time_pulse(strikes: Strikes, glow: Int, level: Int) -> Pulse? {
-  var levels = [i16(0); dots], now = level, flashing = 0, steady = glow
-  for dot in 0..dots {
-    faded = if dot >= flash_dots { Int(strikes[dot - flash_dots]) * afterglow[0] } else { 0 }
+// Passes the photocell's level on each of the first dots to `visit`. `glow` is the light from the
+// rows above, before `light_shift`, and `level` is the photocell's as the beam arrives.
+inline fn run(strikes: Strikes, glow: Int, level: Int, end: Int, visit: fn(Int, Int)) {
+  require end <= dots
 
-    // Every flashing pixel halves with each dot, so their sum does too.
-    flashing = (flashing >> 1) +% Int(strikes[dot]) * phosphor.peak -% faded
-    steady +%= faded
+  // Every flashing pixel halves with each dot, so their sum does too.
+  var now = level, flashing = 0, steady = glow
+  for dot in 0..flash_dots {
+    flashing = (flashing >> 1) +% Int(strikes[dot]) * phosphor.peak
     now = (3 *% now +% ((steady +% flashing) >> light_shift)) >> 2
-    levels[dot] = i16.wrap(now)
+    visit(dot, now)
   }
 
-  rise = masks.bitmask_x32(dot => levels[dot] >= trigger_level(false)).trailing_zeros()
-  if rise == dots { return none }
-  is_low = masks.bitmask_x32(dot => levels[dot] < trigger_level(true))
-  Pulse { rise, fall: rise + (is_low >> rise).trailing_zeros() }
+  for dot in flash_dots..end {
+    faded = Int(strikes[dot - flash_dots]) * afterglow[0]
+    flashing = (flashing >> 1) +% (Int(strikes[dot]) * phosphor.peak -% faded)
+    steady +%= faded
+    now = (3 *% now +% ((steady +% flashing) >> light_shift)) >> 2
+    visit(dot, now)
+  }
 }
 
-// What the pen makes of one line of a cross.
-pub type Outcome =
-  | dark
-  | pulse(Pulse)  // In dots from the view's first column.
-  | unknown       // It depends on the level that the lines before left the photocell at.
+// Returns the line's pulse, in dots from the view's first column.
+pub fn time_pulse(strikes: Strikes, glow: Int, level: Int) -> Pulse? {
+  var rise = dots, length = 0, is_on = false
+  run(strikes, glow, level, dots, (dot, now) => {
+    is_on = now >= trigger_level(is_on)
+    if is_on { (rise, length) = (min(rise, dot), length + 1) }
+  })
+
+  if length > 0 { Pulse { rise, fall: rise + length } } else { none }
+}
+
+// Whether the trigger turns on before this dot.
+inline fn turns_on(strikes: Strikes, glow: Int, level: Int, end: Int) -> Bool {
+  var highest = 0
+  run(strikes, glow, level, end, (_, now) => { highest = max(highest, now) })
+  highest >= trigger_level(false)
+}
+
+// The light that one line of a cross gives the pen.
+pub data Light {
+  strikes: Strikes,
+  glow: Int,
+  lowest_level: Int,  // As the beam arrives, the level is from this up to the glow's.
+  has_blank: Bool,    // Whether more ink could add to it.
+}
+
+// The weight of a row in the glow, by how far above the line it is.
+const weights: [i16; lines_per_ms] =
+  arrays.map(afterglow, glow => if glow == afterglow[0] { 0 } else { i16(glow) })
 
 // The upright has to be on the tube, and the pen so near that it can't see the end of an arm.
-// Also returns whether more ink could reach the sensor on this line.
-pub simd fn under_cross(artwork: Artwork, center: Pixel, spot: Spot, y: Int) -> (Outcome, Bool) {
+pub inline fn Light.under_cross(artwork: Artwork, center: Pixel, spot: Spot, y: Int) -> Light {
+  require tube.has(center), tube.top <= y <= tube.bottom
+
   view = spot.view()
-  top = y - (lines_per_ms - 1)
-  var inked = [u32(0); lines_per_ms]
-  has_blank = artwork.copy_ink(view, top, edit inked)
+  strip = Strip.of(view)
   upright = view.bits_of(center.around(upright_reach, 0))
-  flat_arm = view.bits_of(center.around(arm_length, 0).overlap(tube))
+  flat_arm = view.bits_of(tube)
 
   var across_squared = [i16(0); dots]
   left_across = i16(view.left * fine - spot.x)
@@ -57,29 +82,49 @@ pub simd fn under_cross(artwork: Artwork, center: Pixel, spot: Spot, y: Int) -> 
     across_squared[column] = across *% across
   }
 
-  var strikes = [i16(0); dots], glows = [i16(0); dots]
-  for row in max(max(top, view.top), tube.top)..=y {
-    bright = if row == center.y { flat_arm } else { upright }
-    down = i16(row * fine - spot.y)
-    strikes = strike(across_squared, down *% down, inked[row - top], bright)
-    weight = if row < y { i16(afterglow[y - row]) } else { 0 }
-    for column in 0..dots { glows[column] +%= strikes[column] *% weight }
+  var strikes = [i16(0); dots], glows = [i16(0); dots], blanks = u32(0)
+  for above in reverse 0..min(y + 1 - max(view.top, tube.top), lines_per_ms) {
+    row = y - above
+    down = i16.wrap(row * fine - spot.y)
+    inked = artwork.ink_in(strip, row, edit blanks)
+    strikes =
+      strike(across_squared, down *% down, inked, if row == center.y { flat_arm } else { upright })
+    for column in 0..dots { glows[column] +%= strikes[column] *% weights[above] }
   }
 
   var glow = i32(0)
   for column in 0..dots { glow +%= i32(glows[column]) }
-  level = glow >> light_shift
-  pulse = time_pulse(strikes, glow, level)
+  level = Int(glow >> light_shift)
 
   // The level is exactly the glow if the pen saw the upright on the line before, from this spot.
   is_level_known =
     y % lines_per_ms != 0 and spot.sensitivity_to(Pixel { x: center.x, y: y - 1 }) > 0
-  lowest = max(sensor.settled(0, level), 0)
-  if not is_level_known and lowest < level and time_pulse(strikes, glow, lowest) != pulse {
-    return (:unknown, has_blank)
-  }
+  lowest_level = if is_level_known { level } else { max(sensor.settled(0, level), 0) }
+  Light { strikes, glow, lowest_level, has_blank: blanks != 0 }
+}
 
-  (if pulse is some(timed) { :pulse(timed) } else { :dark }, has_blank)
+pub inline fn Light.is_level_known(self) -> Bool { @lowest_level == @glow >> light_shift }
+
+// Returns none if there's no pulse, or if it depends on what the level is.
+pub inline fn Light.pulse(self) -> Pulse? {
+  pulse = time_pulse(@strikes, @glow, @glow >> light_shift)
+  if @is_level_known() or time_pulse(@strikes, @glow, @lowest_level) == pulse {
+    pulse
+  } else {
+    none
+  }
+}
+
+// Whether a line whose upright is in this column makes a pulse, or none if that depends on the
+// level. From three dots after the upright, the light is too dim to start one.
+pub inline fn Light.has_pulse(self, column: Int) -> Bool? {
+  end = column + upright_reach + 3
+  if turns_on(@strikes, @glow, @lowest_level, end) { return true }
+  if @is_level_known() or not turns_on(@strikes, @glow, @glow >> light_shift, end) {
+    false
+  } else {
+    none
+  }
 }
 
 inline fn strike(
