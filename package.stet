@@ -6,7 +6,7 @@ limits src/main.stet
   may edit $--drawing, $--errors
 
   // The controller's modules can't reach the hand, the light or the sensor.
-  only src/placing, src/player, src/script, src/stretch may use src/hand.stet
+  only src/agenda, src/player, src/placing, src/script, src/stretch may use src/hand.stet
   only src/draft may use src/stretch.stet
   only src/cabinet may use src/scan.stet
   only src/scan may use src/band.stet

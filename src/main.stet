@@ -7,10 +7,9 @@ import system
 import ./calibration { target }
 import ./frame_table { Rows }
 import ./hand { Hand }
-import ./player { Player }
+import ./player
 import ./png
 import ./preview { preview }
-import ./saving
 import ./script { Mistake, Script }
 import ./sensor { Delay }
 
@@ -56,17 +55,6 @@ fn add_lines(file: cli.File?, edit script: Script, edit line_number: Int) {
   }
 }
 
-// Runs the cabinet until the hand is done.
-fn play(edit player: Player, table_file: cli.File?) {
-  file = table_file else {
-    var no_rows = List<Rows>()
-    while not player.is_done() { player.play_round(edit no_rows) }
-    return
-  }
-
-  saving.play_and_save(edit player, file.path()) catch e { fail Failure.write_failed("{e}") }
-}
-
 fn refuse_to_overwrite(kept: cli.File?, output: cli.File?) {
   (some(first), some(second)) = (kept, output) else return
   is_same = io.is_same_file(first.path(), second.path()) catch e { fail Failure.bad_file("{e}") }
@@ -80,9 +68,11 @@ fn run(options: Options) {
   refuse_to_overwrite(options.script, options.errors)
   refuse_to_overwrite(options.script, options.drawing)
 
-  var player = Player(hand, options.delay)
-  play(edit player, options.errors)
-  cabinet = player.cabinet
+  played = player.play(hand, options.delay, options.errors?.path()) catch e {
+    fail Failure.write_failed("{e}")
+  }
+
+  cabinet = played.cabinet
   lag = cabinet.controller.lag() else fail Failure.bad_script(
     "the pen never rested on the target at ({target.x}, {target.y}), so it wasn't calibrated. Begin with `wait 100`"
   )
@@ -95,7 +85,7 @@ fn run(options: Options) {
   }
 
   learned = "Lag      {F64(lag.half_dots) / 2.0} dots learned, for a delay of {options.delay}\n"
-  io.with_stdout(add => add(preview(cabinet.artwork) + learned + player.tally.summary())) catch e {
+  io.with_stdout(add => add(preview(cabinet.artwork) + learned + played.tally.summary())) catch e {
     fail Failure.write_failed("the output is incomplete: {e.text()}")
   }
 }

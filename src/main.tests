@@ -38,6 +38,17 @@ test "it saves the drawing and the table of frames" with scenarios {
   })
 }
 
+test "several cores share a long script, and its rows come out in order" with scenarios {
+  with_tool(() => {
+    input = "wait 100\nmove 160 60 900\ndown\narc 160 120 7200 138900\n"
+    result = run_command("--errors a.csv", input: input)
+    expect result.stdout.contains("Frames   7000 in 140.00 s: 4 calibrating, 6996 on the cross")
+    csv = read_file("a.csv") else panic("the table should be saved")
+    expect csv.lines()[1..].map(row => row.cut(',').0.to_int())
+      == List.filled_by(7000, n => some(20 * n))
+  })
+}
+
 test "no output overwrites the script or the other output" with scenarios {
   with_tool(() => {
     for outputs in ["--drawing stroke.pen", "--errors ./stroke.pen", "--drawing a --errors a"] {

@@ -1,86 +1,128 @@
-// Plays a whole script on the cabinet, on every core.
-//
-// The frames go through three stages, a batch at a time, and in each round every stage works on a
-// batch of its own. A batch is drafted, then corrected, and then tallied and made into rows.
-import parallel
-import ./cabinet { Cabinet }
-import ./draft { Draft }
-import ./errors { Tally }
-import ./frame_table { Rows }
+// Plays a whole script on every core, and saves the table of frames as it goes.
+import cores
+import file_changes
+import file_details
+import io
+import tasks
+import ./agenda { Agenda, Job, Pace, Progress }
+import ./frame_table { Rows, header }
 import ./hand { Hand }
 import ./sensor { Delay }
 import ./stretch { max_frames }
+import ./table_file { TableFile }
 
-// How the work is divided, which makes no difference to the results.
-pub data Pace {
-  frames_per_draft: Int = max_frames,
-  drafts_per_batch: Int = 8,
+// Correcting is about an eighth of the work, and only one core can do it at a time.
+const most_cores = 8
 
-  // Drafts get a new copy of the cabinet once it has had to play or draw this many frames.
-  frames_per_copy: Int = 500,
-}
+// Stretches take unequal times, and are finished in order. This many for each core keeps them busy.
+const stretches_per_core = 2
 
-pub type Player {
-  hand: Hand,
-  pace: Pace,
-  pub readonly cabinet: Cabinet,
-  pub readonly tally: Tally = Tally(),
-  earlier: Cabinet,
-  frames_since_copy: Int = 0,
-  round: Int = 0,
-  drafting: List<Draft>,
-  correcting: List<Draft>,
-  finishing: List<Draft>,
-}
+pub fn play(take hand: Hand, delay: Delay, table_path: Path?) -> Progress {
+  size = min(hand.frames().ceil_div(max_frames), most_cores).clamp(1, cores.count())
+  drafts = size * stretches_per_core
+  agenda = Agenda(hand, delay, Pace { drafts, rows: if table_path is none { 0 } else { drafts } })
+  crew = Crew { size, changed: tasks.Notify.new() }
+  with Jobs = Board { agenda, changed: crew.changed } {
+    match table_path {
+      none => crew.work(has_table: false)
+      some(path) if is_plain_file(path) => crew.work_and_save(path)
+      some(path) => crew.work_and_send(path)
+    }
 
-pub fn Player.new(take hand: Hand, delay: Delay, pace: Pace = Pace {}) -> Player {
-  drafts = List.filled(pace.drafts_per_batch, Draft())
-  Player {
-    hand,
-    pace,
-    cabinet: Cabinet(delay),
-    earlier: Cabinet(delay),
-    drafting: drafts,
-    correcting: drafts,
-    finishing: drafts,
+    Jobs.take_progress()
   }
 }
 
-pub fn Player.is_done(self) -> Bool { @first_frame(@round - 2, 0) >= @hand.frames() }
-
-// Returns somewhere for `play_round` to put rows.
-pub fn Player.new_rows(self) -> List<Rows> { List.filled(@pace.drafts_per_batch, Rows()) }
-
-// Replaces `rows` with the next of the table, unless the list is empty.
-pub fn Player.play_round(edit self, edit rows: [Rows]) {
-  first = @first_frame(@round, 0)
-  frames_per_draft = @pace.frames_per_draft
-  _ = parallel.both_complete(
-    () => {
-      for edit draft in @correcting { @frames_since_copy += draft.correct(edit @cabinet) }
-      if @frames_since_copy >= @pace.frames_per_copy { @cabinet.find_solid_ink() }
-    },
-    () => parallel.both_complete(
-      () => for draft in @finishing { @tally.add(draft.sheet) },
-      () => parallel.both_complete(
-        () => @drafting.parallel_each((index, edit draft) => {
-          start = first + index * frames_per_draft
-          draft.play(@earlier, @hand, start, (@hand.frames() - start).clamp(0, frames_per_draft))
-        }),
-        () => rows.parallel_each((index, edit some_rows) => {
-          some_rows.clear()
-          some_rows.add(@finishing[index].sheet)
-        }),
-      ),
-    ),
-  )
-
-  swap(edit @finishing, edit @correcting)
-  swap(edit @correcting, edit @drafting)
-  @round += 1
-  if @frames_since_copy >= @pace.frames_per_copy { (@earlier, @frames_since_copy) = (@cabinet, 0) }
+// It may not exist yet. If it can't be looked at, saving it will say why.
+fn is_plain_file(path: Path) -> Bool {
+  found = file_details.metadata(path, follow: false) catch _ { return false }
+  found is not some(entry) or entry.kind is :file
 }
 
-fn Player.first_frame(self, batch: Int, draft: Int) -> Int {
-  (batch * @pace.drafts_per_batch + draft) * @pace.frames_per_draft
+data Crew { size: Int, changed: tasks.Notify }
+
+fn Crew.work_and_save(self, path: Path) {
+  file_changes.save_by_writer(path, out => {
+    out.add(header)
+    Jobs.leave_table(TableFile(out.take()))
+    @work(has_table: true)
+    out = Jobs.take_table().finish()
+  })
 }
+
+// Only this task can write to a pipe or a device, so the cores stop whenever their rows are full.
+fn Crew.work_and_send(self, path: Path) {
+  io.save_or_print(path, add => {
+    add(header)
+    while not Jobs.is_done() {
+      @work(has_table: false)
+      while Jobs.next_rows() is some(rows) {
+        add(rows.bytes())
+        Jobs.give_back(rows)
+      }
+    }
+  })
+}
+
+// Does all that can be done. If the board has a table, the first core borrows it and writes it.
+fn Crew.work(self, has_table: Bool) {
+  cores.each(@size, core => {
+    var table = if has_table and core == 0 { Jobs.take_table() } else { none }
+    var turn = Turn.wait
+    loop {
+      // If the writer fails, that ends the wait, and the turn is still `wait`.
+      _ = @changed.wait_until(() => {
+        turn = Jobs.exchange(replace(edit turn, :wait), has_table, table is not none)
+        turn is not :wait
+      })
+
+      match edit turn {
+        :run(job) => job.run()
+        :write(rows) => if edit table is some(file) { file.add(rows.bytes()) }
+        :wait | :stop => break
+      }
+    }
+
+    if take table is some(file) { Jobs.leave_table(file) }
+  })
+}
+
+// What the cores share.
+type Board { agenda: Agenda, changed: tasks.Notify, table: TableFile? = none }
+
+locked port Jobs = Board {
+  exchange,
+  is_done,
+  next_rows,
+  give_back,
+  take_progress,
+  take_table,
+  leave_table,
+}
+
+type Turn = run(Job) | write(Rows) | wait | stop
+
+// Takes back what a core has done, and gives it something else.
+fn Board.exchange(edit self, take done: Turn, has_table: Bool, is_writer: Bool) -> Turn {
+  if done is :run(_) | :write(_) { @changed.wake_all() }
+  match take done {
+    :run(job) => @agenda.finish(job)
+    :write(rows) => @agenda.give_back(rows)
+    :wait | :stop => {}
+  }
+
+  if is_writer and @agenda.next_rows() is some(rows) { return :write(rows) }
+  if @agenda.next_job() is some(job) { return :run(job) }
+  if @agenda.running > 0 or has_table and not @agenda.is_done() { :wait } else { :stop }
+}
+
+fn Board.is_done(self) -> Bool { @agenda.is_done() }
+fn Board.next_rows(edit self) -> Rows? { @agenda.next_rows() }
+fn Board.give_back(edit self, take rows: Rows) { @agenda.give_back(rows) }
+fn Board.take_progress(edit self) -> Progress { @agenda.take_progress() }
+
+fn Board.take_table(edit self) -> TableFile {
+  @table.take() else panic("only one core has it at a time")
+}
+
+fn Board.leave_table(edit self, take table: TableFile) { @table = table }

@@ -10,7 +10,7 @@ import ./pen { Passage, Spot, far, near_ms, nowhere, sight }
 import ./placing { block, place }
 import ./raster { Point, fine, first_y, lines_per_ms, ms_per_frame, tube }
 
-pub const max_frames = 1024
+pub const max_frames = 2048
 
 // In one millisecond, the beam goes this far down, in a Point's steps.
 const band_height = lines_per_ms * fine

@@ -38,3 +38,10 @@ cmp plain.csv linked.csv
 # The number of cores changes nothing.
 STET_CORES=1 "$PROGRAM" circles.pen --errors alone.csv | cmp - out
 cmp plain.csv alone.csv
+
+# A table that can't be finished stops every core, and leaves no file.
+status=0
+(ulimit -f 100; "$PROGRAM" hour.pen --errors large.csv > out 2> error) || status=$?
+[ "$status" = 3 ]
+expect_text error 'too large'
+[ -z "$(ls -A | grep large.csv)" ]

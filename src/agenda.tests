@@ -30,21 +30,34 @@ fn play_plainly(hand: Hand, delay: Delay) -> Played {
   Played { artwork, controller, rows }
 }
 
-fn play(hand: Hand, delay: Delay, pace: Pace) -> Played {
-  var player = Player(hand, delay, pace), text = ""
-  var rows = player.new_rows()
-  while not player.is_done() {
-    player.play_round(edit rows)
-    for some_rows in rows { text += some_rows.bytes().utf8_lossy() }
+// Plays as several cores would, which take jobs and finish them in any order.
+fn play(hand: Hand, delay: Delay, pace: Pace, edit rng: random.Rng) -> Played {
+  var agenda = Agenda(hand, delay, pace), text = "", running = List<Job>()
+  while not agenda.is_done() {
+    match rng.below(3) {
+      0 => if agenda.next_job() is some(job) { running.push(job) }
+      1 => if agenda.next_rows() is some(rows) {
+        text += rows.bytes().utf8_lossy()
+        agenda.give_back(rows)
+      }
+      else => if not running.is_empty() {
+        var job = running.swap_remove(rng.below(running.size))
+        job.run()
+        agenda.finish(job)
+      }
+    }
   }
 
-  Played { artwork: player.cabinet.artwork, controller: player.cabinet.controller, rows: text }
+  cabinet = agenda.take_progress().cabinet
+  Played { artwork: cabinet.artwork, controller: cabinet.controller, rows: text }
 }
 
-fn expect_plain_results(text: Str, delay: Delay, pace: Pace) {
+fn expect_plain_results(text: Str, delay: Delay, pace: Pace, edit rng: random.Rng) {
   var script = Script()
   for line in text.lines() { script.add_line(line) }
-  expect play(script.hand, delay, pace) == play_plainly(script.hand, delay)
+  expected = play_plainly(script.hand, delay)
+  expect play(script.hand, delay, pace, edit rng)
+    == if pace.rows > 0 { expected } else { Played { ..expected, rows: "" } }
 }
 
 // A visitor who shades in a patch, which may be over an edge, and then scribbles on it and around
@@ -79,16 +92,19 @@ test "however the work is divided, the results are those of one frame after anot
   var rng = random.new(seed)
   pace = Pace {
     frames_per_draft: [1, 9, 64, max_frames][rng.below(4)],
-    drafts_per_batch: rng.between(1, 4),
+    drafts: rng.between(1, 8),
+    rows: rng.below(5),
     frames_per_copy: [1, 40, 500][rng.below(3)],
   }
 
-  expect_plain_results(scribble(edit rng), delay, pace)
+  expect_plain_results(scribble(edit rng), delay, pace, edit rng)
 }
 
 const boat: [u8] = embed "../examples/boat.pen"
 
 test "the example, and scripts that are hardly there" {
   text = each(boat.utf8_lossy(), "", "wait 1", "move 0 0 0", "cover\nwait 9000")
-  expect_plain_results(text, 300, each(Pace {}, Pace { frames_per_draft: 50, frames_per_copy: 1 }))
+  var rng = random.new(0)
+  pace = Pace { frames_per_draft: each(50, max_frames), drafts: 3, rows: 3, frames_per_copy: 1 }
+  expect_plain_results(text, 300, pace, edit rng)
 }

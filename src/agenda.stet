@@ -1,0 +1,163 @@
+// Divides the playing of a script into jobs, for any number of cores to take.
+//
+// Each stretch of frames is drafted, then corrected and tallied, and then made into rows, which are
+// written. Stretches are corrected and written in order, one at a time. A core that finishes a job
+// is usually given the same stretch's next, whose data is still in its cache.
+import ./cabinet { Cabinet }
+import ./draft { Draft }
+import ./errors { Tally }
+import ./frame_table { Rows }
+import ./hand { Hand }
+import ./sensor { Delay }
+import ./stretch { max_frames }
+
+// How the work is divided, which makes no difference to the results.
+pub data Pace {
+  frames_per_draft: Int = max_frames,
+  drafts: Int,  // The most that are under way.
+  rows: Int,    // The most stretches of rows that are under way. With none, there's no table.
+
+  // Drafts get a new copy of the cabinet once it has had to play or draw this many frames.
+  frames_per_copy: Int = 3000,
+}
+
+// The real cabinet, and the tally of the frames that it has been through.
+pub type Progress {
+  pub readonly cabinet: Cabinet,
+  pub readonly tally: Tally = Tally(),
+  frames_since_copy: Int = 0,
+}
+
+// Each holds all that it needs, and is given back to `Agenda.finish` once it has been done.
+pub type Job =
+  | draft(Int, Draft, Frozen<Cabinet>, Frozen<Hand>, Pace)
+  | correct(Int, Draft, Progress, Frozen<Cabinet>?, Pace)
+  | format(Int, Draft, Rows)
+
+pub fn Job.run(edit self) {
+  match edit self {
+    :draft(number, draft, earlier, hand, pace) => {
+      first = number * pace.frames_per_draft
+      draft.play(
+        earlier.value,
+        hand.value,
+        first,
+        min(hand.frames() - first, pace.frames_per_draft),
+      )
+    }
+    :correct(_, draft, progress, new_copy, pace) => {
+      progress.frames_since_copy += draft.correct(edit progress.cabinet)
+      progress.tally.add(draft.sheet)
+      if progress.frames_since_copy >= pace.frames_per_copy {
+        progress.cabinet.find_solid_ink()
+        progress.frames_since_copy = 0
+        new_copy = Frozen.of(progress.cabinet)
+      }
+    }
+    :format(_, draft, rows) => {
+      rows.clear()
+      rows.add(draft.sheet)
+    }
+  }
+}
+
+pub type Agenda {
+  hand: Frozen<Hand>,
+  pace: Pace,
+  earlier: Frozen<Cabinet>,
+  progress: Progress?,  // This is none while a job has it.
+  pub readonly running: Int = 0,
+
+  // The number of the next stretch for each kind of job.
+  next_draft: Int = 0,
+  next_correct: Int = 0,
+  next_write: Int = 0,
+
+  spare_drafts: List<Draft>,
+  spare_rows: List<Rows>,
+  drafted: Map<Int, Draft> = Map(),
+  corrected: Deque<(Int, Draft)> = Deque(),
+  formatted: Map<Int, Rows> = Map(),
+}
+
+pub fn Agenda.new(take hand: Hand, delay: Delay, pace: Pace) -> Agenda {
+  Agenda {
+    hand: Frozen.of(hand),
+    pace,
+    earlier: Frozen.of(Cabinet(delay)),
+    progress: Progress { cabinet: Cabinet(delay) },
+    spare_drafts: List.filled(pace.drafts, Draft()),
+    spare_rows: List.filled(pace.rows, Rows()),
+  }
+}
+
+fn Agenda.stretches(self) -> Int { @hand.frames().ceil_div(@pace.frames_per_draft) }
+
+pub fn Agenda.is_done(self) -> Bool {
+  @running == 0 and @stretches() == if @pace.rows > 0 { @next_write } else { @next_correct }
+}
+
+// Returns the table's next rows, if they're ready. They have to be given back once they're written.
+pub fn Agenda.next_rows(edit self) -> Rows? {
+  rows = try @formatted.swap_remove(@next_write)
+  @next_write += 1
+  rows
+}
+
+pub fn Agenda.give_back(edit self, take rows: Rows) { @spare_rows.push(rows) }
+
+// Returns the most urgent job that's ready. If there's none, and none is running, then all is done
+// that can be until some rows are written.
+pub fn Agenda.next_job(edit self) -> Job? {
+  job = try @take_job()
+  @running += 1
+  job
+}
+
+fn Agenda.take_job(edit self) -> Job? {
+  if @drafted.has(@next_correct) and @progress.take() is some(progress) {
+    number = @next_correct
+    @next_correct += 1
+    return :correct(
+      number,
+      @drafted.swap_remove(number) else panic("it's there"),
+      progress,
+      none,
+      @pace,
+    )
+  }
+
+  if not @corrected.is_empty() and @spare_rows.pop() is some(rows) {
+    (number, draft) = @corrected.pop_front() else panic("it's there")
+    return :format(number, draft, rows)
+  }
+
+  if @next_draft < @stretches() and @spare_drafts.pop() is some(draft) {
+    @next_draft += 1
+    return :draft(@next_draft - 1, draft, @earlier, @hand, @pace)
+  }
+
+  none
+}
+
+pub fn Agenda.finish(edit self, take job: Job) {
+  @running -= 1
+  match take job {
+    :draft(number, draft, _, _, _) => @drafted.put(number, draft)
+    :correct(number, draft, progress, new_copy, _) => {
+      @progress = progress
+      if take new_copy is some(cabinet) { @earlier = cabinet }
+      if @pace.rows > 0 { @corrected.push_back((number, draft)) } else { @spare_drafts.push(draft) }
+    }
+    :format(number, draft, rows) => {
+      @formatted.put(number, rows)
+      @spare_drafts.push(draft)
+    }
+  }
+}
+
+pub fn Agenda.take_progress(edit self) -> Progress {
+  require @is_done()
+
+  @progress.take() else panic("no job has it")
+}
