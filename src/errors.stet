@@ -1,6 +1,6 @@
 // Marks the controller's work against where the pen really was. Nothing here goes back to it.
-import ./raster { Pixel, ms_per_frame }
-import ./sheet { Sheet }
+import ./raster { Pixel, fine, ms_per_frame }
+import ./sheet { Ink, Sample, Sheet }
 
 // The summary lists only this many losses. The table of frames has them all.
 const listed_losses = 10
@@ -25,34 +25,55 @@ pub type Tally {
 
 pub fn Tally.new() -> Tally { Tally {} }
 
-pub fn Tally.add(edit self, sheet: Sheet) {
-  var total_error = @total_error, strokes = 0, dry_frames = 0, tracked_frames = 0
-  for index, sample in sheet.samples {
-    strokes += Int(sample.ink is :dot)
-    dry_frames += Int(sample.is_tip_held & (sample.ink is :blank))
-    match sample.state {
-      :tracked => {
-        error = sample.seen.point().distance_to(sheet.pen(index))
-        if error > @worst_error { (@worst_error, @worst_frame) = (error, @frames + index) }
-        if @is_lost {
-          @end_loss(@frames + index, sample.seen.point().nearest_pixel())
-        }
+pub simd fn Tally.add(edit self, sheet: Sheet) {
+  var index = 0
+  while index < sheet.samples.size {
+    @add_any(sheet, index)
+    index += 1
+    if @tracked_frames > 0 and not @is_lost { index = @add_usual(sheet.samples, index) }
+  }
 
-        total_error += error
-        tracked_frames += 1
-      }
-      :found | :lost => if not @is_lost {
-        @start_loss(@frames + index, sheet.pen(index).nearest_pixel())
-      }
-      :calibrating => @calibrating_frames += 1
+  @frames += sheet.samples.size
+}
+
+inline fn Tally.add_any(edit self, sheet: Sheet, index: Int) {
+  (sample, number) = (sheet.samples[index], @frames + index)
+  @strokes += Int(sample.ink is :dot)
+  @dry_frames += Int(sample.is_tip_held & (sample.ink is :blank))
+  match sample.state {
+    :tracked => {
+      error = sample.seen.point().distance_to(sheet.pen(index))
+      if error > @worst_error { (@worst_error, @worst_frame) = (error, number) }
+      if @is_lost { @end_loss(number, sample.seen.point().nearest_pixel()) }
+      @total_error += error
+      @tracked_frames += 1
     }
+    :found | :lost => if not @is_lost { @start_loss(number, sheet.pen(index).nearest_pixel()) }
+    :calibrating => @calibrating_frames += 1
+  }
+}
+
+// An error in pixels, by its square in a Point's steps.
+const small_errors: List<F64> = List.filled_by(256, squared => F64(squared).sqrt() / F64(fine))
+
+// Adds frames on the cross that start no stroke and set no record, and returns the first that's not
+// one. The errors are still summed in order, so that the total is the same to its last bit.
+inline fn Tally.add_usual(edit self, samples: [Sample], start: Int) -> Int {
+  var index = start, total_error = @total_error
+  worst_error = @worst_error
+  while index < samples.size {
+    sample = samples[index]
+    squared = sample.seen.point().squared_distance_to(sample.pen.point())
+    is_usual = sample.state is :tracked
+      and sample.ink == if sample.is_tip_held { Ink.line } else { Ink.blank }
+    if not is_usual or squared >= small_errors.size or small_errors[squared] > worst_error { break }
+    total_error += small_errors[squared]
+    index += 1
   }
 
   @total_error = total_error
-  @frames += sheet.samples.size
-  @tracked_frames += tracked_frames
-  @strokes += strokes
-  @dry_frames += dry_frames
+  @tracked_frames += index - start
+  index
 }
 
 fn Tally.start_loss(edit self, first_frame: Int, from: Pixel) {
