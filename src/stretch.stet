@@ -56,7 +56,7 @@ pub fn Stretch.new() -> Stretch { Stretch {} }
 pub inline fn Stretch.passage(self, frame: Int) -> Passage {
   if @short_passage(frame) is some(passage) { return passage }
   spots = if @first_ms[frame] == all_placed {
-    @whole_frames[ms_per_frame * @spots[near_ms * frame].x..][..ms_per_frame]
+    @whole_frames[ms_per_frame * Int(@spots[near_ms * frame].x)..][..ms_per_frame]
   } else {
     @whole_frames[..0]
   }

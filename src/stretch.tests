@@ -1,4 +1,4 @@
-import ./hand { hand_of, random_motions }
+import ./hand { Shape, hand_of, random_motions }
 import ./pen { Pose }
 import ./plain
 
@@ -56,4 +56,11 @@ test "a jump is noticed in any millisecond, even if the pen comes straight back"
     ],
     2,
   )
+}
+
+test "a whole stretch may be too fast to guess" {
+  from = Pose { point: Point { x: 1280, y: 320 } }
+  shape = Shape.arc(Point { x: 1280, y: 960 }, 2_000_000)
+  motion = Motion { start: 0, from, shape, ms: u32(max_frames * 20) }
+  expect expect_plain_poses([motion], max_frames) == 0
 }
