@@ -32,25 +32,25 @@ pub fn Cabinet.find_solid_ink(edit self) { @solid.update(@artwork) }
 
 pub inline fn Cabinet.run_frame(edit self, passage: Passage) -> Frame {
   // Whatever overlay is showing, the controller's mark is the only change to the artwork.
-  tested claim identical(@artwork, marked(old @artwork, result.mark))
+  claim identical(@artwork, marked(old @artwork, result.mark))
 
   // The dash and the flashes change no byte, and nor does a cross under a pen that isn't pressed.
-  tested claim if not identical(@artwork, old @artwork) {
+  claim if not identical(@artwork, old @artwork) {
     (old @controller).overlay() is :cross(_) and passage.pressed_ms == ms_per_frame
   }
 
   // A frame that didn't have the pen on the cross ends the stroke, and a line needs a stroke to
   // join.
-  tested claim if result.contact is not some(:tracked(_)) {
+  claim if result.contact is not some(:tracked(_)) {
     result.mark is none and @controller.stroke_end is none
   }
 
-  tested claim if result.mark is some(:line(from, to)) {
+  claim if result.mark is some(:line(from, to)) {
     old @controller.stroke_end == from and @controller.stroke_end == to
   }
 
   // A cabinet that never drew would meet all of those.
-  tested claim if result.contact is some(:tracked(point)) and passage.pressed_ms == ms_per_frame {
+  claim if result.contact is some(:tracked(point)) and passage.pressed_ms == ms_per_frame {
     result.mark is some(:dot(end) | :line(_, end)) and end == point.nearest_pixel()
   }
 

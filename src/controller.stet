@@ -44,18 +44,18 @@ pub inline fn Controller.setting(self) -> Setting {
 // Takes the reading of a frame that showed `overlay()`.
 pub inline fn Controller.read(edit self, reading: Reading) -> Decision {
   // The pen inks exactly when it's pressed and on the cross, and it inks the pixel it was seen at.
-  tested claim if result.contact is some(:tracked(point)) and reading.is_tip_held {
+  claim if result.contact is some(:tracked(point)) and reading.is_tip_held {
     @stroke_end == point.nearest_pixel()
   } else {
     @stroke_end is none
   }
 
-  tested claim if result.contact is some(:tracked(_)) {
+  claim if result.contact is some(:tracked(_)) {
     (old self).overlay() is :cross(_) and reading.pulses is not none
   }
 
   // A line only ever joins the ink of two frames in a row.
-  tested claim match result.mark {
+  claim match result.mark {
     some(:line(from, to)) => old @stroke_end == from and @stroke_end == to
     some(:dot(pixel)) => old @stroke_end is none and @stroke_end == pixel
     none => @stroke_end is none
@@ -111,7 +111,7 @@ pub inline fn Follower.follow(edit self, point: Point, is_tip_held: Bool) -> Mar
 // The harm that must never happen, for any controller and any readings: a frame in which the sensor
 // saw nothing, or the cross wasn't showing, draws nothing, and no line leads out of it.
 pub fn lost_pen_draws_no_line(start: Controller, lost: Reading, next: Reading) -> Bool {
-  tested claim result
+  claim result
 
   if start.overlay() is :cross(_) and lost.pulses is not none { return true }
   var controller = start
