@@ -105,3 +105,13 @@ fn marked(artwork: Artwork, mark: Mark?) -> Artwork {
   if mark is some(made) { changed.draw(made) }
   changed
 }
+
+// A rehearsal is the frame that this cabinet would run with that controller.
+pub fn rehearsing_is_running(cabinet: Cabinet, start: Follower, passage: Passage) -> Bool {
+  claim result
+
+  var real = copy cabinet, follower = start
+  real.resume(start)
+  (rehearsed, _) = cabinet.rehearse(edit follower, passage)
+  real.run_frame(passage) == rehearsed and real.controller == follower.controller()
+}

@@ -2,10 +2,11 @@
 // A Reading is all that it's ever given, so it knows the pen only by the sensor's timing.
 import ./artwork { Mark }
 import ./calibration { Calibration }
-import ./latch { Lag, Reading, Setting }
+import ./latch { Lag, Pulses, Reading, Setting }
 import ./overlay { Overlay }
 import ./raster { Pixel, Point }
 import ./tracker { Contact, Tracker }
+import ./sighting
 
 type Phase = calibrating(Calibration) | tracking(Tracker)
 
@@ -97,8 +98,9 @@ pub inline fn Follower.controller(self) -> Controller {
   Controller { phase: :tracking(@tracker), stroke_end: @stroke_end }
 }
 
-// It's the same as `Controller.read`.
 pub inline fn Follower.read(edit self, reading: Reading) -> Decision {
+  claim (@controller(), result) == after_reading((old self).controller(), reading)
+
   decide(@tracker.read(reading), reading.is_tip_held, edit @stroke_end)
 }
 
@@ -118,4 +120,23 @@ pub fn lost_pen_draws_no_line(start: Controller, lost: Reading, next: Reading) -
   while_lost = controller.read(lost)
   afterward = controller.read(next)
   while_lost.mark is none and afterward.mark is not some(:line(_, _))
+}
+
+// Only claims use this.
+fn after_reading(start: Controller, reading: Reading) -> (Controller, Decision) {
+  var controller = start
+  decision = controller.read(reading)
+  (controller, decision)
+}
+
+// A draft's shortcut for a usual frame leaves the same controller and mark as reading it would.
+pub fn following_is_reading(start: Follower, pulses: Pulses, is_tip_held: Bool) -> Bool {
+  claim result
+
+  center = start.tracker.cross() else return true
+  point = sighting.on_cross(pulses, start.tracker.lag, center) else return true
+  var follower = start
+  mark = follower.follow(point, is_tip_held)
+  (follower.controller(), Decision { contact: :tracked(point), mark })
+    == after_reading(start.controller(), Reading { pulses, is_tip_held })
 }
