@@ -1,5 +1,4 @@
 // The visitor's drawing. Its bytes are private, and `draw` is the only way to change them.
-import hint
 import ./raster { Pixel, Rectangle, height, width }
 
 pub const bytes_per_row = width / 8
@@ -50,7 +49,6 @@ pub fn Artwork.draw(edit self, mark: Mark) { mark.each_pixel(pixel => @ink(pixel
 
 // Whether drawing the mark would change nothing.
 pub fn Artwork.has(self, mark: Mark) -> Bool {
-  hint.no_inline()
   var has_all = true
   mark.each_pixel(pixel => { has_all &= not is_inside(pixel) or @has_ink(pixel) })
   has_all

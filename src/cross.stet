@@ -1,7 +1,5 @@
 // Scans the usual frame, in which the pen is close to the cross. Tables settle most of its lines,
 // and light is worked out only for those where the ink could tip the balance.
-import arrays
-import hint
 import masks
 import ./artwork { Artwork }
 import ./cross_tables { Upright, flat_reach, reach, rows_above }
@@ -31,10 +29,12 @@ const farthest_top = 48
 
 // The rows that are in each millisecond, by where the passage's first line is.
 const bands: List<[Upright; near_ms]> = List.filled_by(farthest_top + 32, index => {
-  arrays.map(
-    [0, 1, 2],
-    band => Upright.in_rows(index - farthest_top + band * lines_per_ms, lines_per_ms),
-  )
+  top = index - farthest_top
+  [
+    Upright.in_rows(top, lines_per_ms),
+    Upright.in_rows(top + lines_per_ms, lines_per_ms),
+    Upright.in_rows(top + 2 * lines_per_ms, lines_per_ms),
+  ]
 })
 
 // Returns none if the frame needs a full scan. That includes any frame in which the pen doesn't see
@@ -104,7 +104,6 @@ simd fn settle_rows(
   origin: Int,
   rows: u32,
 ) -> (u32, Bool)? {
-  hint.no_inline()
   var left = u64(rows), pulsing = u32(0), is_final = true
   while left != 0 {
     row = masks.first_set_bit(left)
@@ -146,7 +145,6 @@ inline fn sees_whole_arm(spot: Spot) -> Bool {
 
 // Returns the pulse's ends, and whether they'd be the same with further ink.
 simd fn time_flat_arm(artwork: Artwork, center: Pixel, spot: Spot) -> (u8, u8, Bool)? {
-  hint.no_inline()
   (across, down) = (spot.x - center.x * fine, spot.y - center.y * fine)
   light = Light.under_cross(artwork, center, spot, center.y)
   known = if light.is_level_known() and sees_whole_arm(spot) {

@@ -5,7 +5,6 @@
 // ink, and the draft notes which those are. And two controllers that have the same two sightings in
 // a row are alike from then on. So the real cabinet only has to play the frames that are left,
 // and draw the marks of the rest.
-import hint
 import ./cabinet { Cabinet }
 import ./controller { Follower }
 import ./hand { Hand }
@@ -59,7 +58,6 @@ pub simd fn Draft.play(edit self, earlier: Cabinet, hand: Hand, first_frame: Int
 // Plays from `start` for as long as the frames are usual, and returns the one that it stopped
 // before.
 simd fn Draft.play_usual(edit self, earlier: Cabinet, edit follower: Follower, start: Int) -> Int {
-  hint.no_inline()
   var index = start, now = copy follower
   while index < @stretch.frames {
     passage = @stretch.short_passage(index) else break

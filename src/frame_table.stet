@@ -1,5 +1,4 @@
 // Writes the table of frames as CSV. Nearly every field is copied from a table of its texts.
-import arrays
 import ./raster { Point, fine, ms_per_frame }
 import ./sheet { Ink, Sheet, Showing, State }
 
@@ -57,7 +56,7 @@ fn Rows.add_usual(edit self, sheet: Sheet, start: Int, end: Int) -> Int {
     edit row = @buffer[size..][..row_room]
     var at = put_words(edit row, 0, seconds)
     at = put(edit row, at, fractions[first_fraction + index])
-    at = put_words(edit row, at, labels[Int(sample.showing)][Int(sample.state)])
+    at = put_words(edit row, at, labels[Int(sample.showing) * State.all.size + Int(sample.state)])
     at = put(edit row, at, places[sample.pen.x - least_place])
     at = put(edit row, at, places[sample.pen.y - least_place])
     if is_sighted {
@@ -68,7 +67,7 @@ fn Rows.add_usual(edit self, sheet: Sheet, start: Int, end: Int) -> Int {
       at = put(edit row, at, unsighted)
     }
 
-    size += put(edit row, at, endings[Int(sample.is_tip_held)][Int(sample.ink)])
+    size += put(edit row, at, endings[Int(sample.is_tip_held) * Ink.all.size + Int(sample.ink)])
   }
 
   @size = size
@@ -114,13 +113,11 @@ const unsighted = word(",,")
 const fractions: List<u64> =
   List.filled_by(frames_per_second, frame => word((frame * ms_per_frame).zero_pad(3)))
 
-const labels = arrays.map(
-  Showing.all,
-  showing => arrays.map(State.all, state => Words.of(label(showing, state))),
-)
+const labels: List<Words> =
+  Showing.all.flat_map(showing => State.all.map(state => Words.of(label(showing, state))))
 
-const endings =
-  arrays.map([false, true], is_held => arrays.map(Ink.all, ink => word(ending(is_held, ink))))
+const endings: List<u64> =
+  [false, true].flat_map(is_held => Ink.all.map(ink => word(ending(is_held, ink))))
 
 // Returns up to eight bytes as a number, with the first lowest.
 fn word(text: [u8]) -> u64 {
@@ -139,10 +136,9 @@ inline fn put(edit row: [u8], at: Int, text: u64) -> Int {
 data Words { words: [u64; 3], size: Int where 0 <= it <= 24 }
 
 fn Words.of(text: [u8]) -> Words {
-  Words {
-    words: arrays.map([0, 8, 16], at => word(text[min(at, text.size)..min(at + 8, text.size)])),
-    size: text.size,
-  }
+  var words = [u64(0); 3]
+  for at in 0..text.size by 8 { words[at / 8] = word(text[at..min(at + 8, text.size)]) }
+  Words { words, size: text.size }
 }
 
 inline fn put_words(edit row: [u8], at: Int, text: Words) -> Int {

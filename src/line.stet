@@ -1,5 +1,4 @@
 // Runs the sensor through a single line of the pen's view.
-import arrays
 import ./artwork { Artwork, Strip }
 import ./latch { Pulse }
 import ./pen { Spot }
@@ -63,8 +62,8 @@ pub data Light {
 }
 
 // The weight of a row in the glow, by how far above the line it is.
-const weights: [i16; lines_per_ms] =
-  arrays.map(afterglow, glow => if glow == afterglow[0] { 0 } else { i16(glow) })
+const weights: List<i16> =
+  List.filled_by(lines_per_ms, above => if above == 0 { 0 } else { i16(afterglow[above]) })
 
 // The upright has to be on the tube, and the pen so near that it can't see the end of an arm.
 pub inline fn Light.under_cross(artwork: Artwork, center: Pixel, spot: Spot, y: Int) -> Light {

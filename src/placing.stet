@@ -2,7 +2,6 @@
 //
 // It works in single precision, with a limit on how far out that can be. A place that's so near the
 // middle of two steps that it might round the other way is left to `Motion.point_after`.
-import arrays
 import masks
 import math { pi }
 import ./hand { Motion }
@@ -101,7 +100,7 @@ inline fn Quadratic.at(self, along: F32) -> F32 { along * (@linear + along * @sq
 inline fn Quadratic.steepest(self) -> F64 { F64(@linear.abs() + 2.0 * @square.abs()) }
 
 // The terms of Taylor's series for a quarter turn each way, by the power of the half turns.
-const terms: [F32; 13] = arrays.map([0, 1, 2, 3, 4, 5, 6, 7, 8, 9, 10, 11, 12], power => {
+const terms: List<F32> = List.filled_by(13, power => {
   var term = if power % 4 < 2 { 1.0 } else { -1.0 }
   for factor in 1..=power { term *= pi / F64(factor) }
   F32(term)
