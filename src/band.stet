@@ -9,8 +9,8 @@ import ./artwork { Artwork, Strip }
 import ./latch { Pulse }
 import ./line { dots }
 import ./overlay { Overlay }
-import ./pen { Spot, view_size }
-import ./phosphor { afterglow, flash_dots }
+import ./pen { Spot, Square, out_of_sight, view_size }
+import ./phosphor { Strength, afterglow, flash_dots }
 import ./raster { Pixel, Rectangle, fine, lines_per_ms, tube }
 import ./sensor { light_shift }
 
@@ -20,7 +20,12 @@ const lines = lines_per_ms
 const rows = 2 * lines
 
 // How hard each column of the view is struck on each line, times the pen's sensitivity to it.
-type Strikes = [[i16; lines]; view_size]
+type Strikes = [[Strength; lines]; view_size]
+
+// The ranges of what's in the lanes, none of which can overflow 16 bits on the way to another.
+type Flash = i16 where -128 <= it <= 4096
+type Glow = i16 where 0 <= it < 1 << 14
+type Level = i16 where -256 <= it <= 8192
 
 // Whether the overlay strikes the view on these lines. Nothing else can make a pulse.
 pub inline fn is_bright(overlay: Overlay, view: Rectangle, first_line: Int) -> Bool {
@@ -57,17 +62,17 @@ pub inline fn sweep(
   is_settled &= blanks == 0
   strike(inked, overlay, spot, first_line - lines, edit strikes, edit totals)
 
-  var glow = [i16(0); lines], levels = [i16(0); lines]
+  var glow: [Glow; lines] = [0; lines], levels: [Level; lines] = [0; lines]
   settle(totals, edit level, edit glow, edit levels)
   if not is_bright(overlay, view, first_line) { return }
 
-  (falls, lengths) = time_pulses(strikes, glow, levels)
-  var pulsing = u64(masks.bitmask_x16(line => lengths[line] > 0))
+  (rises, falls) = time_pulses(strikes, glow, levels)
+  var pulsing = u64(masks.bitmask_x16(line => falls[line] > 0))
   while pulsing != 0 {
     line = masks.first_set_bit(pulsing)
     pulsing = masks.clear_first_set_bit(pulsing)
-    fall = Pixel { x: view.left + falls[line], y: first_line + line }.dot()
-    visit(Pulse { rise: fall - lengths[line], fall })
+    start = Pixel { x: view.left, y: first_line + line }.dot()
+    visit(Pulse { rise: start + rises[line], fall: start + falls[line] })
   }
 }
 
@@ -100,24 +105,23 @@ inline fn strike(
     }
   }
 
-  var down_squared = [i16(0); rows]
+  var down_squared: [Square; rows] = [0; rows]
   top_down = i16(top * fine - spot.y)
   for row in 0..rows {
-    down = (top_down +% i16(row * fine)).clamp(-128, 128)
+    down = (top_down + i16(row * fine)).clamp(-out_of_sight, out_of_sight)
     down_squared[row] = down * down
   }
 
-  left_across = i16(view.left * fine - spot.x)
+  across_squared = pen.squares_from(spot.x)
   for column in 0..view_size {
-    across = left_across +% i16(column * fine)
     bit = u16(1) << (column % 16)
-    var strengths = [i16(0); rows]
+    var strengths: [Strength; rows] = [0; rows]
     for row in 0..rows {
-      sensitivity = pen.sensitivity(across *% across +% down_squared[row])
+      sensitivity = pen.sensitivity(across_squared[column] + down_squared[row])
       is_inked = ink_halves[column / 16][row] & bit != 0
       strengths[row] =
         phosphor.driven(sensitivity, is_inked, bright_halves[column / 16][row] & bit != 0)
-      totals[row] +%= strengths[row]
+      totals[row] += strengths[row]
     }
 
     for line in 0..lines { strikes[column][line] = strengths[lines + line] }
@@ -129,17 +133,17 @@ inline fn strike(
 inline fn settle(
   totals: [i16; rows],
   edit level: Int,
-  edit glow: [i16; lines],
-  edit levels: [i16; lines],
+  edit glow: [Glow; lines],
+  edit levels: [Level; lines],
 ) {
   var sums = [i32(0); lines]
   for above in 1..lines {
     for line in 0..lines {
-      sums[line] +%= i32(totals[lines + line - above]) * i32(afterglow[above])
+      sums[line] += i32(totals[lines + line - above]) * i32(afterglow[above])
     }
   }
 
-  for line in 0..lines { glow[line] = i16.wrap(sums[line] >> (light_shift - 6)) }
+  for line in 0..lines { glow[line] = i16(sums[line] >> (light_shift - 6)) }
 
   // The glow only fades from line to line, and a row that's struck leaves the level above it. So
   // the level is exactly the glow, unless it was low as the band began and nothing has been struck
@@ -154,37 +158,38 @@ inline fn settle(
   level = if first_struck < lines { last_glow } else { min(start, last_glow) }
 }
 
-// Returns the dot on which each line's pulse ends, and its length. A line has at most one pulse,
-// since the overlay has one run in it, and ink can't keep the trigger on.
+// Returns the dots on which each line's pulse starts and ends. It ends on 0 if there's none. A line
+// has at most one, since the overlay has one run in it, and ink can't keep the trigger on.
 //
 // A pixel's light is its strength times 16, 8, 4, 2 and 1 on five dots, a 32nd of those on the next
 // five, and then a 64th. Adding those up separately keeps every number within sixteen bits.
 inline fn time_pulses(
   strikes: Strikes,
-  start_glow: [i16; lines],
-  start_levels: [i16; lines],
+  start_glow: [Glow; lines],
+  start_levels: [Level; lines],
 ) -> ([i16; lines], [i16; lines]) {
-  var flashes = [[i16(0); lines]; dots], flash = [i16(0); lines]
-  var glow = start_glow, levels = start_levels, is_on = [i16(0); lines]
-  var falls = [i16(0); lines], lengths = [i16(0); lines]
+  var flashes: [[Flash; lines]; dots] = [[0; lines]; dots], flash: [Flash; lines] = [0; lines]
+  var glow: [Glow; lines] = start_glow, levels: [Level; lines] = start_levels
+  var is_on = [i16(0); lines]
+  var rises = [i16(0); lines], falls = [i16(0); lines]
   for dot in 0..dots {
     for line in 0..lines {
       struck = if dot < view_size { strikes[dot][line] } else { 0 }
       dimmed = if 5 <= dot < view_size + 5 { strikes[dot - 5][line] } else { 0 }
       dim_flash = if dot >= 5 { flashes[dot - 5][line] } else { 0 }
-      glow[line] +%= if dot >= flash_dots { strikes[dot - flash_dots][line] } else { 0 }
-      flash[line] = ((flash[line] -% dimmed) >> 1) +% 16 *% struck
+      glow[line] += if dot >= flash_dots { strikes[dot - flash_dots][line] } else { 0 }
+      flash[line] = ((flash[line] - dimmed) >> 1) + 16 * struck
       flashes[dot][line] = flash[line]
 
-      light = flash[line] +% ((2 *% dim_flash +% glow[line]) >> 6)
-      levels[line] +%= (light -% levels[line]) >> 2
+      light = flash[line] + ((2 * dim_flash + glow[line]) >> 6)
+      levels[line] += (light - levels[line]) >> 2
       is_on[line] = if levels[line] >= sensor.trigger_level(is_on[line] != 0) { -1 } else { 0 }
-      lengths[line] -%= is_on[line]
+      rises[line] = if falls[line] == 0 { i16(dot) } else { rises[line] }
       falls[line] = if is_on[line] != 0 { i16(dot + 1) } else { falls[line] }
     }
   }
 
-  (falls, lengths)
+  (rises, falls)
 }
 
 expect phosphor.peak >> light_shift == 16 and afterglow[0] << 6 == 1 << light_shift

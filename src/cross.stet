@@ -92,8 +92,8 @@ inline fn is_within(point: Point, other: Point, steps: Int) -> Bool {
 }
 
 inline fn seen_from(spot: Spot, center: Pixel, origin: Int, is_solid: Bool) -> Upright {
-  rows = cross_tables.upright(spot.x - center.x * fine, spot.y, is_solid)
-  rows.lowered((spot.y >> 3) - rows_above - origin)
+  lowered_by = (spot.y >> 3) - rows_above - origin
+  cross_tables.upright(spot.x - center.x * fine, spot.y, is_solid, lowered_by)
 }
 
 // Returns which of these rows make a pulse, and whether no more would with further ink.

@@ -44,9 +44,6 @@ pub inline fn Upright.within(self, other: Upright) -> Upright {
   Upright { bits: @bits & other.bits }
 }
 
-// Each half has room for ten rows after those from the table.
-pub inline fn Upright.lowered(self, rows: Int) -> Upright { Upright { bits: @bits <<% rows } }
-
 // Returns what to pass to `within`, to keep only these rows.
 pub fn Upright.in_rows(first: Int, count: Int) -> Upright {
   bits = u32((u64(1) << (first + count).clamp(0, 32)) - (u64(1) << first.clamp(0, 32)))
@@ -65,8 +62,11 @@ data Steps { rise_glow: i32, fall_glow: i32 }
 
 // `across` and `down` lead from the center of the cross to the pen. Less is in doubt if its view is
 // known to be solid ink.
-pub inline fn upright(across: Int, down: Int, is_solid: Bool) -> Upright {
-  uprights[(across + reach) * fine + (down & (fine - 1))][Int(is_solid)]
+pub inline fn upright(across: Int, down: Int, is_solid: Bool, lowered_by: Int) -> Upright {
+  require 0 <= lowered_by <= spare_rows
+
+  bits = uprights[(across + reach) * fine + (down & (fine - 1))][Int(is_solid)]
+  Upright { bits: bits << lowered_by }
 }
 
 pub inline fn flat(across: Int, down: Int, is_solid: Bool) -> Flat {
@@ -83,7 +83,11 @@ pub inline fn flat_in(glow: Int, across: Int, down: Int) -> Pulse? {
   }
 }
 
-const uprights: List<[Upright; 2]> =
+// In the table, each half of an Upright has room for this many more rows.
+const spare_rows = 32 - 2 * view_reach
+type UprightBits = u64 where it < 1 << (64 - spare_rows)
+
+const uprights: List<[UprightBits; 2]> =
   List.filled_by(places * fine, index => work_out_upright(index / fine - reach, index % fine))
 
 const flats: List<[Flat; 2]> = List.filled_by(places * fine, index => {
@@ -98,7 +102,7 @@ const steps: List<Steps?> = List.filled_by(places * fine, index => {
   )
 })
 
-fn work_out_upright(across: Int, down: Int) -> [Upright; 2] {
+fn work_out_upright(across: Int, down: Int) -> [UprightBits; 2] {
   var always = u32(0), on_solid = u32(0), ever = u32(0)
   for row in 0..2 * view_reach {
     line = Line { across, below: (row - rows_above) * fine - down }
@@ -118,7 +122,7 @@ fn work_out_upright(across: Int, down: Int) -> [Upright; 2] {
     if line.dimmest(upright_reach, ink_drive, glow) is not none { on_solid |= bit }
   }
 
-  [Upright(always, ever & ~always), Upright(on_solid, ever & ~on_solid)]
+  [Upright(always, ever & ~always).bits, Upright(on_solid, ever & ~on_solid).bits]
 }
 
 fn work_out_flat(step: Int, down: Int, least_ink: Int) -> Flat {

@@ -1,8 +1,8 @@
 // Runs the sensor through a single line of the pen's view.
 import ./artwork { Artwork, Strip }
 import ./latch { Pulse }
-import ./pen { Spot }
-import ./phosphor { afterglow, flash_dots }
+import ./pen { Spot, Square }
+import ./phosphor { Strength, afterglow, flash_dots }
 import ./raster { Pixel, fine, lines_per_ms, tube }
 import ./overlay { upright_reach }
 import ./sensor { light_shift, trigger_level }
@@ -11,26 +11,29 @@ import ./sensor { light_shift, trigger_level }
 pub const dots = 32
 
 // How hard each column of the view is struck, times the pen's sensitivity to it.
-pub type Strikes = [i16; dots]
+pub type Strikes = [Strength; dots]
+
+type Level = Int where -(1 << 16) <= it <= 1 << 16
+type Flashing = Int where -(1 << 24) <= it <= 1 << 24
 
 // Passes the photocell's level on each of the first dots to `visit`. `glow` is the light from the
 // rows above, before `light_shift`, and `level` is the photocell's as the beam arrives.
 inline fn run(strikes: Strikes, glow: Int, level: Int, end: Int, visit: fn(Int, Int)) {
-  require end <= dots
+  require end <= dots, 0 <= glow < 1 << 24, 0 <= level < 1 << 16
 
   // Every flashing pixel halves with each dot, so their sum does too.
-  var now = level, flashing = 0, steady = glow
+  var now: Level = level, flashing: Flashing = 0, steady = glow
   for dot in 0..flash_dots {
-    flashing = (flashing >> 1) +% Int(strikes[dot]) * phosphor.peak
-    now = (3 *% now +% ((steady +% flashing) >> light_shift)) >> 2
+    flashing = (flashing >> 1) + Int(strikes[dot]) * phosphor.peak
+    now = (3 * now + ((steady + flashing) >> light_shift)) >> 2
     visit(dot, now)
   }
 
   for dot in flash_dots..end {
     faded = Int(strikes[dot - flash_dots]) * afterglow[0]
-    flashing = (flashing >> 1) +% (Int(strikes[dot]) * phosphor.peak -% faded)
-    steady +%= faded
-    now = (3 *% now +% ((steady +% flashing) >> light_shift)) >> 2
+    flashing = (flashing >> 1) + (Int(strikes[dot]) * phosphor.peak - faded)
+    steady += faded
+    now = (3 * now + ((steady + flashing) >> light_shift)) >> 2
     visit(dot, now)
   }
 }
@@ -74,25 +77,22 @@ pub inline fn Light.under_cross(artwork: Artwork, center: Pixel, spot: Spot, y: 
   upright = view.bits_of(center.around(upright_reach, 0))
   flat_arm = view.bits_of(tube)
 
-  var across_squared = [i16(0); dots]
-  left_across = i16(view.left * fine - spot.x)
-  for column in 0..dots {
-    across = min(left_across +% i16(column * fine), 128)
-    across_squared[column] = across *% across
-  }
-
-  var strikes = [i16(0); dots], glows = [i16(0); dots], blanks = u32(0)
+  (across_squared, down_squared) = (pen.squares_from(spot.x), pen.squares_from(spot.y))
+  var strikes: Strikes = [0; dots], glows = [i16(0); dots], blanks = u32(0)
   for above in reverse 0..min(y + 1 - max(view.top, tube.top), lines_per_ms) {
     row = y - above
-    down = i16.wrap(row * fine - spot.y)
     inked = artwork.ink_in(strip, row, edit blanks)
-    strikes =
-      strike(across_squared, down *% down, inked, if row == center.y { flat_arm } else { upright })
-    for column in 0..dots { glows[column] +%= strikes[column] *% weights[above] }
+    strikes = strike(
+      across_squared,
+      down_squared[row - view.top],
+      inked,
+      if row == center.y { flat_arm } else { upright },
+    )
+    for column in 0..dots { glows[column] += strikes[column] * weights[above] }
   }
 
   var glow = i32(0)
-  for column in 0..dots { glow +%= i32(glows[column]) }
+  for column in 0..dots { glow += i32(glows[column]) }
   level = Int(glow >> light_shift)
 
   // The level is exactly the glow if the pen saw the upright on the line before, from this spot.
@@ -127,17 +127,17 @@ pub inline fn Light.has_pulse(self, column: Int) -> Bool? {
 }
 
 inline fn strike(
-  across_squared: [i16; dots],
-  down_squared: i16,
+  across_squared: [Square; dots],
+  down_squared: Square,
   inked: u32,
   bright: u32,
 ) -> Strikes {
-  var strikes = [i16(0); dots]
+  var strikes: Strikes = [0; dots]
   for half in 0..2 {
     (ink_half, bright_half) = (u16.wrap(inked >> (16 * half)), u16.wrap(bright >> (16 * half)))
     for lane in 0..16 {
       bit = u16(1) << lane
-      sensitivity = pen.sensitivity(across_squared[16 * half + lane] +% down_squared)
+      sensitivity = pen.sensitivity(across_squared[16 * half + lane] + down_squared)
       strikes[16 * half + lane] =
         phosphor.driven(sensitivity, ink_half & bit != 0, bright_half & bit != 0)
     }

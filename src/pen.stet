@@ -48,10 +48,35 @@ pub const sight = 85
 
 pub const full_sensitivity = 16
 
+pub type Sensitivity = i16 where 0 <= it <= full_sensitivity
+
+// A pixel that's this many of a Point's steps away is as unseen as any that's farther.
+pub const out_of_sight = 127
+
+// The square of a distance across or down, of up to `out_of_sight`. Two of them fit in 16 bits.
+pub type Square = i16 where 0 <= it <= out_of_sight * out_of_sight
+
+// Returns the squares of the distances from a pen's x to the 32 columns from its view's first, or
+// from its y to as many rows.
+pub inline fn squares_from(place: i16) -> [Square; 32] {
+  squares[(Int(place) + fine / 2) & (fine - 1)]
+}
+
+const squares: List<[Square; 32]> = List.filled_by(fine, step => {
+  var row: [Square; 32] = [0; 32]
+  for index in 0..32 {
+    row[index] = i16(min((index - view_reach) * fine + fine / 2 - step, out_of_sight).pow(2))
+  }
+
+  row
+})
+
 // Returns the sensitivity to a pixel at this squared distance, which is in a Point's steps.
-pub inline fn sensitivity(squared_distance: i16) -> i16 {
+pub inline fn sensitivity(squared_distance: i16) -> Sensitivity {
+  require squared_distance >= 0
+
   outer_rim = i16(view_radius * fine * view_radius * fine + full_sensitivity / 2 * 128)
-  ((outer_rim -% squared_distance) >> 7).clamp(0, full_sensitivity)
+  ((outer_rim - squared_distance) >> 7).clamp(0, full_sensitivity)
 }
 
 // Returns the pixels that the pen can see from here, and a few that it can't.

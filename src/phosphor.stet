@@ -1,14 +1,18 @@
 // How the screen fades. A pixel flashes as the beam strikes it, halves with each dot, and then has
 // a faint afterglow for a few lines. All is dark again before the next frame begins.
+import ./pen { Sensitivity, full_sensitivity }
 
 // How hard the beam strikes. Even solid ink is too dim to trigger the sensor.
 pub const ink_drive = 1
 pub const overlay_drive = 8
 
-// Returns a pixel's drive, times the pen's sensitivity to it. The overlay hides the ink.
-pub inline fn driven(sensitivity: i16, is_inked: Bool, is_overlaid: Bool) -> i16 {
-  dim = if is_inked { sensitivity *% ink_drive } else { 0 }
-  if is_overlaid { sensitivity *% overlay_drive } else { dim }
+// A pixel's drive, times the pen's sensitivity to it.
+pub type Strength = i16 where 0 <= it <= overlay_drive * full_sensitivity
+
+// The overlay hides the ink.
+pub inline fn driven(sensitivity: Sensitivity, is_inked: Bool, is_overlaid: Bool) -> Strength {
+  dim = if is_inked { sensitivity * ink_drive } else { 0 }
+  if is_overlaid { sensitivity * overlay_drive } else { dim }
 }
 
 // A pixel's glow for each unit of drive, as it's struck.

@@ -160,12 +160,10 @@ inline fn Stretch.guess(edit self) {
       first_ms[k] = u8((met - 1).clamp(0, i32(last_first_ms)))
     }
 
-    for k in 0..block {
-      starts[k] = u16.wrap((first + k) * ms_per_frame) +% first_ms[k]
-    }
+    for k in 0..block { starts[k] = u16((first + k) * ms_per_frame) + first_ms[k] }
 
     edit times = @times[near_ms * first..][..near_ms * block]
-    for k in 0..near_ms * block { times[k] = starts[k / near_ms] +% u16(k % near_ms) }
+    for k in 0..near_ms * block { times[k] = starts[k / near_ms] + u16(k % near_ms) }
   }
 }
 
