@@ -13,6 +13,7 @@
 4. Ink only flows while I press the pen down.
 5. The ink lands under my pen, however late the sensor is.
 6. Calculating light only near the pen gives just the timing that the whole screen would.
+7. The results are those of one frame after another, on any number of cores.
 
 ## Other rules
 - The pen counts as lost as soon as one frame's cross fails to place it. A cover or a detour that

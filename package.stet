@@ -7,6 +7,7 @@ limits src/main.stet
 
   // The controller's modules can't reach the hand, the light or the sensor.
   only src/agenda, src/player, src/placing, src/script, src/stretch may use src/hand.stet
+  only src/stretch may use src/placing.stet
   only src/draft may use src/stretch.stet
   only src/cabinet may use src/scan.stet
   only src/scan may use src/band.stet
