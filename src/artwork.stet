@@ -1,4 +1,6 @@
 // The visitor's drawing. Its bytes are private, and `draw` is the only way to change them.
+part proofs/artwork
+
 import ./raster { Pixel, Rectangle, height, width }
 
 pub const bytes_per_row = width / 8
@@ -45,12 +47,36 @@ pub inline fn Artwork.ink_in(self, strip: Strip, y: Int, edit blanks: u32) -> u3
 }
 
 // Any part of the mark that's outside the artwork is left out.
-pub fn Artwork.draw(edit self, mark: Mark) { mark.each_pixel(pixel => @ink(pixel)) }
+pub fn Artwork.draw(edit self, mark: Mark) {
+  claim @only_adds(old self, mark)
+  claim @shows(mark)
+
+  var walk = Walk(mark)
+  for step in 0..walk.steps() + 1 {
+    invariant walk.has_gone(mark, step)
+    invariant @only_adds(old self, mark)
+    invariant @shows_start(mark, step)
+
+    proof stays_on_line(walk, mark, step)
+    @ink(walk.pixel)
+    walk.advance()
+  }
+}
 
 // Whether drawing the mark would change nothing.
 pub fn Artwork.has(self, mark: Mark) -> Bool {
-  var has_all = true
-  mark.each_pixel(pixel => { has_all &= not is_inside(pixel) or @has_ink(pixel) })
+  claim if result { @shows(mark) }
+
+  var walk = Walk(mark), has_all = true
+  for step in 0..walk.steps() + 1 {
+    invariant walk.has_gone(mark, step)
+    invariant if has_all { @shows_start(mark, step) }
+
+    proof stays_on_line(walk, mark, step)
+    has_all &= not is_inside(walk.pixel) or @has_ink(walk.pixel)
+    walk.advance()
+  }
+
   has_all
 }
 
@@ -61,22 +87,87 @@ pub inline fn Mark.ends(self) -> (Pixel, Pixel) {
   }
 }
 
-// Bresenham's algorithm. `error` measures how far the pixel is to one side of the true line.
-inline fn Mark.each_pixel(self, visit: fn(Pixel)) {
-  (from, to) = @ends()
-  across = (to.x - from.x).abs()
-  down = (to.y - from.y).abs()
-  var pixel = copy from, error = across - down
-  for _ in 0..=max(across, down) {
-    visit(pixel)
-    (goes_across, goes_down) = (Int(2 * error > -down), Int(2 * error < across))
-    error += goes_down * across - goes_across * down
-    pixel.x += goes_across * (to.x - from.x).sign()
-    pixel.y += goes_down * (to.y - from.y).sign()
+// Whether all of the earlier ink is still here, and any that's new is on the mark.
+pub spec fn Artwork.only_adds(self, earlier: Artwork, mark: Mark) -> Bool {
+  every pixel: Pixel {
+    if earlier.has_ink(pixel) {
+      @has_ink(pixel)
+    } else {
+      mark.touches(pixel) or not @has_ink(pixel)
+    }
   }
 }
 
+// Whether all of the mark that's in the artwork has ink.
+pub spec fn Artwork.shows(self, mark: Mark) -> Bool {
+  every pixel: Pixel {
+    if is_inside(pixel) and mark.crosses(pixel) { @has_ink(pixel) }
+  }
+}
+
+// Whether the pixel is between the mark's ends, and at most half a pixel from the true line.
+pub spec fn Mark.touches(self, pixel: Pixel) -> Bool {
+  opaque
+  @spans(pixel) and -@length() <= 2 * @offset_of(pixel) <= @length()
+}
+
+// The same, without the pixels that are exactly half a pixel away, of which either will do.
+pub spec fn Mark.crosses(self, pixel: Pixel) -> Bool {
+  opaque
+  @spans(pixel) and (@length() == 0 or -@length() < 2 * @offset_of(pixel) < @length())
+}
+
+spec fn Mark.spans(self, pixel: Pixel) -> Bool {
+  (from, to) = @ends()
+  min(from.x, to.x) <= pixel.x <= max(from.x, to.x)
+    and min(from.y, to.y) <= pixel.y <= max(from.y, to.y)
+}
+
+// How far the pixel is to one side of the true line, times the mark's length.
+spec fn Mark.offset_of(self, pixel: Pixel) -> Int {
+  (from, to) = @ends()
+  gap(from.y, pixel.y) * gap(from.x, to.x) - gap(from.x, pixel.x) * gap(from.y, to.y)
+}
+
+spec fn Mark.length(self) -> Int {
+  (from, to) = @ends()
+  max(gap(from.x, to.x), gap(from.y, to.y))
+}
+
+spec fn gap(a: Int, b: Int) -> Int { max(a - b, b - a) }
+
+// Bresenham's algorithm. `error` measures how far the pixel is to one side of the true line.
+data Walk { pixel: Pixel, error: Int, across: Int, down: Int, x_step: Int, y_step: Int }
+
+inline fn Walk.new(mark: Mark) -> Walk {
+  (from, to) = mark.ends()
+  (x, y) = (to.x - from.x, to.y - from.y)
+  (across, down) = (x.abs(), y.abs())
+  Walk { pixel: from, error: across - down, across, down, x_step: x.sign(), y_step: y.sign() }
+}
+
+inline fn Walk.steps(self) -> Int { max(@across, @down) }
+
+inline fn Walk.advance(edit self) {
+  claim every mark: Mark {
+    every steps in 0..mark.length() + 1 {
+      if (old self).has_gone(mark, steps) { @has_gone(mark, steps + 1) }
+    }
+  } by {
+    cases @across > @down
+  }
+
+  (goes_across, goes_down) = (Int(2 * @error > -@down), Int(2 * @error < @across))
+  @error += goes_down * @across - goes_across * @down
+  @pixel.x += goes_across * @x_step
+  @pixel.y += goes_down * @y_step
+}
+
 fn Artwork.ink(edit self, pixel: Pixel) {
+  claim every other: Pixel {
+    @has_ink(other) == ((old self).has_ink(other) or other == pixel and is_inside(pixel))
+  }
+
   if is_inside(pixel) { @bytes[byte_index(pixel)] |= bit(pixel) }
 }
 

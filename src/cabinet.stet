@@ -32,7 +32,10 @@ pub fn Cabinet.find_solid_ink(edit self) { @solid.update(@artwork) }
 
 pub inline fn Cabinet.run_frame(edit self, passage: Passage) -> Frame {
   // Whatever overlay is showing, the controller's mark is the only change to the artwork.
-  claim identical(@artwork, marked(old @artwork, result.mark))
+  claim match result.mark {
+    some(mark) => @artwork.only_adds(old @artwork, mark) and @artwork.shows(mark)
+    none => identical(@artwork, old @artwork)
+  }
 
   // The dash and the flashes change no byte, and nor does a cross under a pen that isn't pressed.
   claim if not identical(@artwork, old @artwork) {
@@ -98,13 +101,6 @@ pub fn Cabinet.draw(edit self, mark: Mark) { @artwork.draw(mark) }
 
 // Skips settled frames, by taking the controller that they were rehearsed with.
 pub inline fn Cabinet.resume(edit self, follower: Follower) { @controller = follower.controller() }
-
-// Only `run_frame`'s first claim uses this.
-fn marked(artwork: Artwork, mark: Mark?) -> Artwork {
-  var changed = copy artwork
-  if mark is some(made) { changed.draw(made) }
-  changed
-}
 
 // A rehearsal is the frame that this cabinet would run with that controller.
 pub fn rehearsing_is_running(cabinet: Cabinet, start: Follower, passage: Passage) -> Bool {

@@ -1,0 +1,69 @@
+// Why a walk along a mark visits just the pixels that are nearest to it.
+part of artwork
+
+// How far along the mark a pixel is, in the direction in which the mark is longer.
+spec fn Mark.steps_to(self, pixel: Pixel) -> Int {
+  (from, to) = @ends()
+  if gap(from.x, to.x) >= gap(from.y, to.y) { gap(from.x, pixel.x) } else { gap(from.y, pixel.y) }
+}
+
+spec fn Artwork.shows_start(self, mark: Mark, steps: Int) -> Bool {
+  every pixel: Pixel {
+    if is_inside(pixel) and mark.crosses(pixel) and mark.steps_to(pixel) < steps { @has_ink(pixel) }
+  }
+}
+
+spec fn Walk.has_gone(self, mark: Mark, steps: Int) -> Bool {
+  opaque
+  (from, to) = mark.ends()
+  offset = mark.offset_of(@pixel)
+  is_nearest = if @across == @down {
+    offset == 0
+  } else if @across > @down {
+    -@across <= 2 * offset < @across
+  } else {
+    -@down < 2 * offset <= @down
+  }
+
+  is_there = mark.spans(@pixel) and mark.steps_to(@pixel) == steps and is_nearest
+  (@across, @x_step) == (gap(from.x, to.x), direction(from.x, to.x))
+    and (@down, @y_step) == (gap(from.y, to.y), direction(from.y, to.y))
+    and (steps > mark.length() or is_there and @error == @across - @down + offset)
+}
+
+spec fn direction(from: Int, to: Int) -> Int {
+  if to > from { 1 } else if to < from { -1 } else { 0 }
+}
+
+proof fn stays_on_line(walk: Walk, mark: Mark, steps: Int) {
+  require walk.has_gone(mark, steps), 0 <= steps <= mark.length()
+  claim mark.touches(walk.pixel)
+  claim every pixel: Pixel {
+    if mark.crosses(pixel) and mark.steps_to(pixel) == steps { pixel == walk.pixel }
+  } by {
+    spec from = mark.ends().0
+    if walk.across >= walk.down {
+      one_is_nearest(
+        gap(from.y, pixel.y),
+        gap(from.y, walk.pixel.y),
+        steps * walk.down,
+        walk.across,
+      )
+    } else {
+      one_is_nearest(
+        gap(from.x, pixel.x),
+        gap(from.x, walk.pixel.x),
+        steps * walk.across,
+        walk.down,
+      )
+    }
+  }
+}
+
+// If a whole number is less than a half from a fraction, no other is within a half.
+proof fn one_is_nearest(nearest: Int, other: Int, top: Int, bottom: Int) {
+  claim if -bottom < 2 * (nearest * bottom - top) < bottom
+      and -bottom <= 2 * (other * bottom - top) <= bottom {
+    nearest == other
+  }
+}
