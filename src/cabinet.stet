@@ -52,6 +52,9 @@ pub inline fn Cabinet.run_frame(edit self, passage: Passage) -> Frame {
     old @controller.stroke_end == from and @controller.stroke_end == to
   }
 
+  // A pen that's covered or far off the screen is lost, whatever the controller makes of things.
+  claim if passage.is_blind() { result.contact is none | some(:lost) }
+
   // A cabinet that never drew would meet all of those.
   claim if result.contact is some(:tracked(point)) and passage.pressed_ms == ms_per_frame {
     result.mark is some(:dot(end) | :line(_, end)) and end == point.nearest_pixel()

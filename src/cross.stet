@@ -48,6 +48,8 @@ pub inline fn scan(
   lag: Lag,
   edit is_settled: Bool,
 ) -> Pulses? {
+  claim if passage.is_blind() { result is none }
+
   [first, middle, last] = passage.spots else return none
   top = passage.first_line(0)
   is_usual = 0 <= center.y - top < near_ms * lines_per_ms

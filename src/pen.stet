@@ -1,5 +1,5 @@
 // Where the pen is, and what its lens can see from there.
-import ./raster { Pixel, Point, Rectangle, fine, first_y, lines_per_ms }
+import ./raster { Pixel, Point, Rectangle, fine, first_y, lines_per_ms, tube }
 
 pub data Pose {
   point: Point,
@@ -25,7 +25,17 @@ pub inline fn Spot.is_exact(self) -> Bool { (-far < @x < far) & (-far < @y < far
 
 // The pen in one frame. It has a spot for each millisecond from `first_ms` on. Before those, the
 // pen sees no light, and after them, it sees no pixel being struck.
-pub data Passage { first_ms: Int, spots: [Spot], pressed_ms: Int }
+pub data Passage { first_ms: Size, spots: [Spot], pressed_ms: Int }
+
+// Whether the pen is covered, or 12 pixels or more beyond the tube's edge, at all of its spots.
+pub spec fn Passage.is_blind(self) -> Bool {
+  every spot in @spots { spot.is_off_tube() }
+}
+
+pub spec fn Spot.is_off_tube(self) -> Bool {
+  not ((tube.left - 12) * fine < @x < (tube.right + 12) * fine
+    and (tube.top - 12) * fine < @y < (tube.bottom + 12) * fine)
+}
 
 // Returns the line that the beam starts on, while the pen is at one of the spots.
 pub inline fn Passage.first_line(self, index: Int) -> Int {

@@ -22,6 +22,8 @@ pub inline fn scan(
   setting: Setting,
   edit is_settled: Bool,
 ) -> Pulses? {
+  claim if passage.is_blind() { result is none }
+
   if overlay is :cross(center)
       and setting.timed_line == center.y
       and cross.scan(artwork, solid, center, passage, delay, setting.lag, edit is_settled)
@@ -44,6 +46,8 @@ simd fn scan_bands(
   setting: Setting,
   edit is_settled: Bool,
 ) -> Pulses? {
+  claim if passage.is_blind() { result is none }
+
   var end = passage.spots.size
   while end > 0
       and not band.is_bright(overlay, passage.spots[end - 1].view(), passage.first_line(end - 1)) {
