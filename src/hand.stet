@@ -1,4 +1,6 @@
 // The visitor's hand, which moves the pen through a list of motions, a millisecond at a time.
+part proofs/hand
+
 import ./pen { Pose }
 import ./raster { Point, fine, ms_per_frame }
 
@@ -30,6 +32,31 @@ pub type Hand {
   code_size: Size = 0,
   bookmarks: List<Bookmark> = [],
   pub readonly ms: Int = 0,
+
+  // The motion that each millisecond is part of, and when the motion at each place in the code
+  // starts.
+  timeline: ProofOnly<List<Motion>> = proof_only([]),
+  starts: ProofOnly<SpecMap<Int, Int>> = proof_only(SpecMap<Int, Int>()),
+}
+  claim @timeline.size == @ms and @code_size <= @code.size
+  claim every at: Int { @has_true_code(at) }
+  claim every bookmark in @bookmarks { @starts.get(bookmark.at) == bookmark.start }
+  claim if @bookmarks.is_empty() { @ms == 0 } else { @bookmarks[0].start == 0 }
+
+// How the hand holds the pen in a millisecond, which is as the last motion did once they're over.
+pub spec fn Hand.is_pressed_at(self, ms: Int) -> Bool {
+  @timeline.get(min(ms, @ms - 1)) is some(motion) and motion.from.is_pressed
+}
+
+pub spec fn Hand.is_covered_at(self, ms: Int) -> Bool {
+  @timeline.get(min(ms, @ms - 1)) is some(motion) and motion.from.is_covered
+}
+
+// Whether the pen is pressed and covered as the motion has it, for as long as that lasts.
+pub spec fn Hand.agrees_with(self, motion: Motion) -> Bool {
+  every ms in motion.start..motion.start + motion.ms {
+    @is_pressed_at(ms) == motion.from.is_pressed and @is_covered_at(ms) == motion.from.is_covered
+  }
 }
 
 pub fn Hand.new() -> Hand { Hand {} }
@@ -41,6 +68,15 @@ pub fn Hand.frames(self) -> Int { @ms.ceil_div(ms_per_frame) }
 pub inline fn Hand.add(edit self, motion: Motion) {
   require motion.start == @ms
 
+  // The motion's milliseconds are added to those that it had.
+  claim @ms == old @ms + motion.ms and @agrees_with(motion)
+  claim every ms in 0..old @ms {
+    @is_pressed_at(ms) == (old self).is_pressed_at(ms)
+      and @is_covered_at(ms) == (old self).is_covered_at(ms)
+  }
+
+  @timeline = proof_only(@timeline + range_list(0, motion.ms).map(_ => motion))
+  @starts = proof_only(@starts.with_entry(@code_size, @ms))
   if @bookmarks.last() is not some(last) or @ms - last.start >= bookmark_ms {
     @bookmarks.push(Bookmark { at: @code_size, start: @ms, point: motion.from.point })
   }
@@ -70,17 +106,39 @@ pub inline fn Hand.add(edit self, motion: Motion) {
     for k in 0..4 { code.store_le64(5 + 8 * k, u64.wrap(numbers[k])) }
     @code_size += 5 + 8 * number_counts[shape]
   }
+
+  prove every k in 0..at { @code[k] == (old @code)[k] }
+  prove (@code[at] & 4 != 0) == motion.from.is_pressed
+  prove @has_true_code(at)
+  prove every place: Int { @has_true_code(place) } by {
+    prove (old self).has_true_code(place)
+    unfold (old self).has_true_code(place)
+    unfold @has_true_code(place)
+  }
 }
 
 // Replaces `motions` with those that fill these frames, and any among them that take no time.
 pub fn Hand.find_motions(self, first_frame: Int, frames: Int, edit motions: List<Motion>) {
   require first_frame >= 0, frames > 0, first_frame + frames <= @frames()
+  claim fill_time(motions, first_frame * ms_per_frame, (first_frame + frames) * ms_per_frame)
+  claim every motion in motions { @agrees_with(motion) }
 
   start = first_frame * ms_per_frame
   end = start + frames * ms_per_frame
   var place = @bookmarks[@bookmarks.partition_point(bookmark => bookmark.start <= start) - 1]
   motions.clear()
   while place.start < min(end, @ms) {
+    invariant @is_place(place.at, place.start)
+    invariant if motions.is_empty() {
+      place.start <= start
+    } else {
+      fill_time(motions, start, place.start)
+        and motions[motions.size - 1].start < min(end, @ms)
+        and motions[motions.size - 1].start + motions[motions.size - 1].ms == place.start
+    }
+
+    invariant every motion in motions { motion.start < end and @agrees_with(motion) }
+
     motion = @read(edit place)
     if place.start > start { motions.push(motion) }
   }
@@ -91,8 +149,26 @@ pub fn Hand.find_motions(self, first_frame: Int, frames: Int, edit motions: List
   }
 }
 
+// Whether each motion starts as the last one ends, and they have every millisecond in this time.
+pub spec fn fill_time(motions: [Motion], start: Int, end: Int) -> Bool {
+  not motions.is_empty()
+    and motions[0].start <= start < motions[0].end_ms()
+    and motions[motions.size - 1].start <= end <= motions[motions.size - 1].end_ms()
+    and every k in 1..motions.size {
+      motions[k].start == motions[k - 1].end_ms() and start < motions[k].start <= end
+    }
+}
+
+pub spec fn Motion.end_ms(self) -> Int { @start + @ms }
+
 // Returns the motion at the bookmark, and moves that to the next.
 inline fn Hand.read(self, edit place: Bookmark) -> Motion {
+  claim result.start == old place.start and place.start == result.end_ms()
+  claim if @starts.get(old place.at) == old place.start {
+    @agrees_with(result) and @is_place(place.at, place.start)
+  }
+
+  prove @has_true_code(place.at)
   code = @code[place.at..][..longest_code]
   kind = code[0]
   var numbers = [0; 4], ms = u32(0)
