@@ -52,6 +52,15 @@ pub spec fn Hand.is_covered_at(self, ms: Int) -> Bool {
   @timeline.get(min(ms, @ms - 1)) is some(motion) and motion.from.is_covered
 }
 
+// Whether that's so in every millisecond of a frame.
+pub spec fn Hand.is_pressed_in(self, frame: Int) -> Bool {
+  every ms in frame * ms_per_frame..(frame + 1) * ms_per_frame { @is_pressed_at(ms) }
+}
+
+pub spec fn Hand.is_covered_in(self, frame: Int) -> Bool {
+  every ms in frame * ms_per_frame..(frame + 1) * ms_per_frame { @is_covered_at(ms) }
+}
+
 // Whether the pen is pressed and covered as the motion has it, for as long as that lasts.
 pub spec fn Hand.agrees_with(self, motion: Motion) -> Bool {
   every ms in motion.start..motion.start + motion.ms {

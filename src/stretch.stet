@@ -3,9 +3,11 @@
 // The beam is near the pen for only three of a frame's twenty milliseconds. A guess at which three
 // comes from where the frame starts and ends, and is checked against how fast the hand can be
 // going. Where that check fails, the passage has all twenty.
+part proofs/stretch
+
 import masks
 import cpu/simd512
-import ./hand { Hand, Motion, pose_at }
+import ./hand { Hand, Motion, fill_time, pose_at }
 import ./pen { Passage, Spot, far, near_ms, nowhere, sight }
 import ./placing { block, place }
 import ./raster { Point, fine, first_y, lines_per_ms, ms_per_frame, tube }
@@ -53,7 +55,35 @@ pub type Stretch {
 
 pub fn Stretch.new() -> Stretch { Stretch {} }
 
+// Whether the frame's passage has the tip pressed for all of it.
+pub spec fn Stretch.is_pressed(self, frame: Int) -> Bool {
+  @grips.get(frame) is some(grip) and grip.pressed_ms == ms_per_frame
+}
+
+// Whether the frame's passage has no spot in sight of the tube.
+pub spec fn Stretch.is_blind(self, frame: Int) -> Bool {
+  first_ms = @first_ms.get(frame) else return true
+  if first_ms <= last_first_ms { return are_off_tube(@spots, near_ms * frame, near_ms) }
+  number = @spots.get(near_ms * frame) else return true
+  first_ms != all_placed or are_off_tube(@whole_frames, ms_per_frame * number.x, ms_per_frame)
+}
+
+spec fn are_off_tube(spots: [Spot], first: Int, count: Int) -> Bool {
+  every index in max(first, 0)..min(first + count, spots.size) { spots[index].is_off_tube() }
+}
+
+// Whether its frames are pressed just when the hand's are, and blind when those are covered.
+pub spec fn Stretch.is_true_to(self, source: Hand) -> Bool {
+  every frame in 0..@frames {
+    @is_pressed(frame) == source.is_pressed_in(@first_frame + frame)
+      and (@is_blind(frame) or not source.is_covered_in(@first_frame + frame))
+  }
+}
+
 pub inline fn Stretch.passage(self, frame: Int) -> Passage {
+  claim (result.pressed_ms == ms_per_frame) == @is_pressed(frame)
+  claim result.is_blind() == @is_blind(frame)
+
   if @short_passage(frame) is some(passage) { return passage }
   spots = if @first_ms[frame] == all_placed {
     @whole_frames[ms_per_frame * Int(@spots[near_ms * frame].x)..][..ms_per_frame]
@@ -66,6 +96,11 @@ pub inline fn Stretch.passage(self, frame: Int) -> Passage {
 
 // Returns the passage if it has three spots.
 pub inline fn Stretch.short_passage(self, frame: Int) -> Passage? {
+  claim if result is some(passage) {
+    (passage.pressed_ms == ms_per_frame) == @is_pressed(frame)
+      and passage.is_blind() == @is_blind(frame)
+  }
+
   first_ms = Int(@first_ms[frame])
   if first_ms > last_first_ms { return none }
   Passage {
@@ -90,6 +125,7 @@ pub inline fn Stretch.pen_at(self, frame: Int, ms: Int) -> Point {
 
 pub simd fn Stretch.fill(edit self, source: Hand, first_frame: Int, frames: Int) {
   require 0 < frames <= max_frames
+  claim @first_frame == first_frame and @frames == frames and @is_true_to(source)
 
   simd512.enable()
   (@first_frame, @frames) = (first_frame, frames)
@@ -102,9 +138,23 @@ pub simd fn Stretch.fill(edit self, source: Hand, first_frame: Int, frames: Int)
 
   start = first_frame * ms_per_frame
   var done = 0
-  for motion in @motions {
+  spec var counted = 0
+  for index, motion in @motions {
+    invariant counted
+      == if index == 0 {
+        0
+      } else {
+        min(@motions[index - 1].end_ms() - start, frames * ms_per_frame)
+      }
+
+    invariant @grips.size > frames and are_counted(@grips, source, first_frame, counted)
+
     end = min(motion.start + motion.ms - start, frames * ms_per_frame)
+    spec before = @grips
+    prove counted == max(motion.start - start, 0) and counted <= end
     add_grips(motion, max(motion.start - start, 0), end, edit @grips)
+    proof counts_on(before, @grips, source, first_frame, motion, counted, end)
+    spec counted = end
     next = 1 + end / ms_per_frame
     place(motion, start, end_times[done..], next - done, edit @ends[done..])
     done = next
@@ -119,11 +169,19 @@ pub simd fn Stretch.fill(edit self, source: Hand, first_frame: Int, frames: Int)
   }
 
   @check_guesses()
+  prove counted == frames * ms_per_frame
+  prove every frame in 0..frames {
+    frame < @grips.size
+      and @grips[frame].counts(source, (first_frame + frame) * ms_per_frame, ms_per_frame)
+  }
 }
 
 // Counts a motion from one time to another. Later frames may be overwritten. A jump between two
 // frames is part of neither.
 inline fn add_grips(motion: Motion, start: Int, end: Int, edit grips: [Grip]) {
+  proved require 0 <= start <= end < grips.size * ms_per_frame
+  claim adds_motion(old grips, grips, motion, start, end)
+
   pressed = u8(motion.from.is_pressed)
   covered = u8(motion.from.is_covered)
   speed = u16(motion.top_speed().to_int_clamped(0, far))
@@ -131,7 +189,12 @@ inline fn add_grips(motion: Motion, start: Int, end: Int, edit grips: [Grip]) {
   earlier = if start % ms_per_frame == 0 { Grip {} } else { grips[first] }
 
   whole = Grip { pressed_ms: pressed * ms_per_frame, covered_ms: covered * ms_per_frame, speed }
-  for at in first..last by block { grips[at..at + block].fill(whole) }
+  for at in first..last by block {
+    invariant every frame in 0..first { grips[frame] == (old grips)[frame] }
+    invariant every frame in first..min(at, last) { grips[frame] == whole }
+
+    grips[at..at + block].fill(whole)
+  }
 
   last_ms = u8(end - last * ms_per_frame)
   grips[last] = Grip { pressed_ms: pressed * last_ms, covered_ms: covered * last_ms, speed }
@@ -180,8 +243,12 @@ inline fn Stretch.times_before(self, time: Int) -> Int {
 }
 
 inline fn Stretch.check_guesses(edit self) {
+  claim @has_marked_covers(@frames)
+
   @whole_frames.clear()
   for first in 0..@frames by block {
+    invariant @has_marked_covers(first)
+
     (grips, first_ms) = (@grips[first..][..block], @first_ms[first..][..block])
     spots = @spots[near_ms * first..][..near_ms * block]
     var firsts = [i32(0); block], lasts = [i32(0); block], speeds = [i32(0); block]
@@ -194,6 +261,9 @@ inline fn Stretch.check_guesses(edit self) {
     var wrong =
       u64(masks.bitmask_x16(k => not is_enough(first_ms[k], firsts[k], lasts[k], speeds[k])))
     while wrong != 0 {
+      invariant @has_marked_covers(first)
+      invariant every k in 0..block { has_bit(wrong, k) or @has_marked_cover(first + k) }
+
       frame = first + masks.first_set_bit(wrong)
       wrong = masks.clear_first_set_bit(wrong)
       if frame >= @frames { break }
@@ -217,6 +287,10 @@ inline fn is_enough(first_ms: u8, first_height: i32, last_height: i32, speed: i3
 }
 
 simd fn Stretch.place_whole_frame(edit self, frame: Int) {
+  claim every other in 0..@first_ms.size {
+    other == frame or @first_ms[other] == (old @first_ms)[other]
+  }
+
   simd512.enable()
   at = @whole_frames.size
   @whole_frames.grow_by(ms_per_frame + block, nowhere)
