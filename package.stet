@@ -11,7 +11,12 @@ limits src/main.stet
   only src/draft may use src/stretch.stet
   only src/cabinet may use src/scan.stet
   only src/scan may use src/band.stet
-  only src/cabinet, src/scan may use src/cross.stet
+  only src/scan may use src/cross.stet
   only src/cross may use src/cross_tables.stet
   only src/cross, src/cross_tables may use src/line.stet
   only src/band, src/cross_tables, src/line may use src/sensor.stet
+
+  // What the controller is told can only come from the scan, by way of the latch.
+  only src/scan may use src/latch.Setting.latch
+  only src/scan may use src/latch.Burst.latched
+  only src/scan may use src/latch.Pulses.delayed

@@ -2,12 +2,11 @@
 // reading comes back to the controller.
 import ./artwork { Artwork, Mark }
 import ./controller { Controller, Follower }
-import ./cross
 import ./latch { Lag, Reading }
 import ./overlay { Overlay }
 import ./pen { Passage }
 import ./raster { Pixel, Point, ms_per_frame }
-import ./scan { scan }
+import ./scan { scan, scan_usual }
 import ./sensor { Delay }
 import ./sighting
 import ./solid { Solid }
@@ -91,7 +90,7 @@ pub inline fn Cabinet.rehearse_sighting(
   passage: Passage,
   edit is_settled: Bool,
 ) -> Point? {
-  pulses = try cross.scan(@artwork, @solid, center, passage, @delay, lag, edit is_settled)
+  pulses = try scan_usual(@artwork, @solid, center, passage, @delay, lag, edit is_settled)
   sighting.on_cross(pulses, lag, center)
 }
 

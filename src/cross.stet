@@ -3,17 +3,12 @@
 import masks
 import ./artwork { Artwork }
 import ./cross_tables { Upright, flat_reach, reach, rows_above }
-import ./latch { Lag, Pulse, Pulses }
+import ./latch { Burst, Pulse }
 import ./line { Light }
 import ./overlay { upright_reach }
 import ./pen { Passage, Spot, near_ms, sight }
 import ./raster { Pixel, Point, fine, lines_per_ms, tube }
-import ./sensor { Delay }
 import ./solid { Solid }
-
-// If the lag is within this many dots of the delay, the latch puts each pulse on the line that made
-// it. The beam is blanked for longer than that between lines.
-const lag_tolerance = 16
 
 // The pen's first and last spots can be this many steps from its middle one, each way. From there
 // it sees nothing that's outside the square which `Solid` has for the middle one.
@@ -37,17 +32,15 @@ const bands: List<[Upright; near_ms]> = List.filled_by(farthest_top + 32, index 
   ]
 })
 
-// Returns none if the frame needs a full scan. That includes any frame in which the pen doesn't see
-// the flat arm. The latch has to be set for that arm's line.
+// Returns when the sensor fires, with the times of the flat arm's pulse. It's none if the frame
+// needs a full scan, which includes any frame in which the pen doesn't see that arm.
 pub inline fn scan(
   artwork: Artwork,
   solid: Solid,
   center: Pixel,
   passage: Passage,
-  delay: Delay,
-  lag: Lag,
   edit is_settled: Bool,
-) -> Pulses? {
+) -> Burst? {
   claim if passage.is_blind() { result is none }
 
   [first, middle, last] = passage.spots else return none
@@ -55,7 +48,6 @@ pub inline fn scan(
   is_usual = 0 <= center.y - top < near_ms * lines_per_ms
     and top + near_ms * lines_per_ms <= tube.bottom + 1
     and tube.left + upright_reach <= center.x <= tube.right - upright_reach
-    and -2 * lag_tolerance <= lag.half_dots - 2 * delay <= 2 * lag_tolerance
     and is_within(middle.point(), center.center(), reach - drift)
     and is_within(first.point(), middle.point(), drift)
     and is_within(last.point(), middle.point(), drift)
@@ -80,11 +72,10 @@ pub inline fn scan(
 
   spot = passage.spots[(center.y - top) >> 4]
   flat = try flat_pulse(artwork, center, spot, is_solid, edit is_settled)
-  start = Pixel { x: spot.view().left, y: center.y }.dot() + delay
-  Pulses {
-    count: pulsing.count_ones(),
-    first_line: origin + pulsing.trailing_zeros(),
-    last_line: origin + pulsing.bit_width() - 1,
+  start = Pixel { x: spot.view().left, y: center.y }.dot()
+  Burst {
+    top: origin,
+    lines: pulsing,
     timed: Pulse { rise: start + flat.rise, fall: start + flat.fall },
   }
 }

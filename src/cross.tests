@@ -1,8 +1,10 @@
 import random
 import ./artwork { all_ink }
-import ./latch { Setting, latch_all }
+import ./latch { Lag, Setting, latch_all }
 import ./pen { Pose }
 import ./plain_scan
+import ./scan { scan_usual }
+import ./sensor { Delay }
 import ./solid { solid_of }
 
 // Returns an artwork with ink on about this share of the pixels near a place.
@@ -37,7 +39,7 @@ fn check(
   spots = poses[first_ms..first_ms + 3].map(pose => Spot.of(pose.point))
   setting = Setting { lag: Lag { half_dots: 2 * delay + lag }, timed_line: center.y }
   var is_settled = true
-  pulses = scan(
+  pulses = scan_usual(
     artwork,
     solid,
     center,

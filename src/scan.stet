@@ -6,9 +6,10 @@
 import ./artwork { Artwork }
 import ./band
 import ./cross
-import ./latch { Pulse, Pulses, Setting }
+import ./latch { Lag, Pulses, Setting }
 import ./overlay { Overlay }
 import ./pen { Passage }
+import ./raster { Pixel }
 import ./sensor { Delay }
 import ./solid { Solid }
 
@@ -26,23 +27,34 @@ pub inline fn scan(
 
   if overlay is :cross(center)
       and setting.timed_line == center.y
-      and cross.scan(artwork, solid, center, passage, delay, setting.lag, edit is_settled)
+      and scan_usual(artwork, solid, center, passage, delay, setting.lag, edit is_settled)
         is some(pulses) {
     return pulses
   }
 
-  if overlay is :dark {
-    none
-  } else {
-    scan_bands(artwork, overlay, passage, delay, setting, edit is_settled)
-  }
+  if overlay is :dark { return none }
+  prompt = Setting { ..setting, lag: setting.lag.without(delay) }
+  (try scan_bands(artwork, overlay, passage, prompt, edit is_settled)).delayed(delay)
+}
+
+// The same for a cross whose flat arm is to be timed. It returns none unless the tables cover it.
+pub inline fn scan_usual(
+  artwork: Artwork,
+  solid: Solid,
+  center: Pixel,
+  passage: Passage,
+  delay: Delay,
+  lag: Lag,
+  edit is_settled: Bool,
+) -> Pulses? {
+  if not lag.without(delay).keeps_lines() { return none }
+  (try cross.scan(artwork, solid, center, passage, edit is_settled)).latched().delayed(delay)
 }
 
 simd fn scan_bands(
   artwork: Artwork,
   overlay: Overlay,
   passage: Passage,
-  delay: Delay,
   setting: Setting,
   edit is_settled: Bool,
 ) -> Pulses? {
@@ -63,9 +75,7 @@ simd fn scan_bands(
       passage.first_line(index),
       edit level,
       edit is_settled,
-      pulse => {
-        setting.latch(edit latched, Pulse { rise: pulse.rise + delay, fall: pulse.fall + delay })
-      },
+      pulse => setting.latch(edit latched, pulse),
     )
   }
 

@@ -1,11 +1,11 @@
 import random
 import ./artwork { all_ink }
 import ./bench { Poses, latched, spots_of }
-import ./latch { Lag, latch_all }
+import ./latch { Pulse, latch_all }
 import ./pen { Pose }
 import ./phosphor { afterglow }
 import ./plain_scan { run_of }
-import ./raster { Pixel, Point, Rectangle, tube }
+import ./raster { Point, Rectangle, tube }
 
 // The whole screen's version shares only the phosphor's afterglow with `scan`.
 
