@@ -20,3 +20,8 @@ limits src/main.stet
   only src/scan may use src/latch.Setting.latch
   only src/scan may use src/latch.Burst.latched
   only src/scan may use src/latch.Pulses.delayed
+
+  // Only the cabinet tells it anything.
+  only src/cabinet may use src/controller.Controller.read
+  only src/cabinet may use src/controller.Follower.read
+  only src/cabinet may use src/controller.Follower.follow

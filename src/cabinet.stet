@@ -1,14 +1,13 @@
 // The whole machine. The pen's true place goes to the screen and the sensor, and only the latch's
 // reading comes back to the controller.
 import ./artwork { Artwork, Mark }
-import ./controller { Controller, Follower }
-import ./latch { Lag, Reading }
+import ./controller { Controller, Followed, Follower }
+import ./latch { Pulses, Reading }
 import ./overlay { Overlay }
 import ./pen { Passage }
-import ./raster { Pixel, Point, ms_per_frame }
+import ./raster { ms_per_frame }
 import ./scan { scan, scan_usual }
 import ./sensor { Delay }
-import ./sighting
 import ./solid { Solid }
 import ./tracker { Contact }
 
@@ -22,6 +21,9 @@ pub type Cabinet {
 pub data Frame { overlay: Overlay, is_tip_held: Bool, contact: Contact?, mark: Mark? }
 
 pub fn Cabinet.new(delay: Delay) -> Cabinet {
+  // The controller starts out the same, whatever the delay.
+  claim result.controller == Controller()
+
   Cabinet { delay, solid: Solid(), artwork: Artwork(), controller: Controller() }
 }
 
@@ -81,17 +83,17 @@ pub inline fn Cabinet.rehearse(self, edit follower: Follower, passage: Passage) 
   (frame, is_settled)
 }
 
-// The scan and the sighting of a usual frame, in which this cross has the pen. It returns none for
-// any other, and clears `is_settled` as `scan` does.
-pub inline fn Cabinet.rehearse_sighting(
+// Rehearses a usual frame, in which the cross has the pen, and clears `is_settled` as `scan` does.
+// For any other, it returns none and leaves the follower as it was.
+pub inline fn Cabinet.rehearse_usual(
   self,
-  center: Pixel,
-  lag: Lag,
+  edit follower: Follower,
   passage: Passage,
   edit is_settled: Bool,
-) -> Point? {
+) -> Followed? {
+  (center, lag) = (try follower.tracker.cross(), follower.tracker.lag)
   pulses = try scan_usual(@artwork, @solid, center, passage, @delay, lag, edit is_settled)
-  sighting.on_cross(pulses, lag, center)
+  follower.follow(pulses, passage.pressed_ms == ms_per_frame)
 }
 
 pub inline fn Cabinet.adds_ink(self, mark: Mark?) -> Bool {
@@ -112,4 +114,62 @@ pub fn rehearsing_is_running(cabinet: Cabinet, start: Follower, passage: Passage
   real.resume(start)
   (rehearsed, _) = cabinet.rehearse(edit follower, passage)
   real.run_frame(passage) == rehearsed and real.controller == follower.controller()
+}
+
+// So is the shortcut for a usual frame.
+pub fn usual_is_rehearsing(cabinet: Cabinet, start: Follower, passage: Passage) -> Bool {
+  claim result
+
+  var quick = start, full = start, is_settled = true
+  usual = cabinet.rehearse_usual(edit quick, passage, edit is_settled) else return quick == start
+  frame = Frame {
+    overlay: start.tracker.overlay(),
+    is_tip_held: usual.is_tip_held,
+    contact: :tracked(usual.seen),
+    mark: usual.mark,
+  }
+
+  cabinet.rehearse(edit full, passage) == (frame, is_settled) and quick == full
+}
+
+// The controller is told nothing but what the latch kept and the tip's switch. Where those are the
+// same, so is all that it does, wherever the two pens are and whatever the two delays.
+pub fn only_timing_is_told(
+  one: Cabinet,
+  passage: Passage,
+  other: Cabinet,
+  elsewhere: Passage,
+) -> Bool {
+  claim result
+
+  is_alike = one.controller == other.controller
+    and one.latched(passage) == other.latched(elsewhere)
+    and (passage.pressed_ms == ms_per_frame) == (elsewhere.pressed_ms == ms_per_frame)
+  if not is_alike { return true }
+
+  var first = copy one, second = copy other
+  first.run_frame(passage) == second.run_frame(elsewhere) and first.controller == second.controller
+}
+
+// Only that claim uses this.
+fn Cabinet.latched(self, passage: Passage) -> Pulses? {
+  var is_settled = true
+  (overlay, setting) = (@controller.overlay(), @controller.setting())
+  scan(@artwork, @solid, overlay, passage, @delay, setting, edit is_settled)
+}
+
+// If a later sensor has taught its controller that much more lag, it makes no other difference.
+pub fn lag_cancels_delay(
+  cabinet: Cabinet,
+  start: Follower,
+  delay: Delay,
+  late_start: Follower,
+  passage: Passage,
+) -> ProofOnly<Bool> {
+  claim if late_start.lags_behind(start, delay - cabinet.delay) { result }
+
+  var follower = start, late_follower = late_start
+  (frame, _) = cabinet.rehearse(edit follower, passage)
+  (late_frame, _) = Cabinet { ..cabinet, delay }.rehearse(edit late_follower, passage)
+  proof_only(late_frame == frame and late_follower.lags_behind(follower, delay - cabinet.delay))
 }

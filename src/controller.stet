@@ -6,7 +6,6 @@ import ./latch { Lag, Pulses, Reading, Setting }
 import ./overlay { Overlay }
 import ./raster { Pixel, Point }
 import ./tracker { Contact, Tracker }
-import ./sighting
 
 type Phase = calibrating(Calibration) | tracking(Tracker)
 
@@ -89,9 +88,17 @@ inline fn Phase.read(edit self, reading: Reading) -> Contact? {
 // A controller that has been calibrated. Drafts use it, since it has no Phase to test or to copy.
 pub type Follower { pub readonly tracker: Tracker, stroke_end: Pixel? }
 
+// A frame in which the cross had the pen.
+pub data Followed { seen: Point, is_tip_held: Bool, mark: Mark? }
+
 // Returns one that knows this controller's lag, and is about to flash the whole screen.
 pub fn Controller.searching(self) -> Follower? {
   Follower { tracker: Tracker.searching(try @lag()), stroke_end: none }
+}
+
+// Whether the two are alike, except that this one has learned a lag that's so many dots longer.
+pub spec fn Follower.lags_behind(self, other: Follower, dots: Int) -> Bool {
+  @tracker.lags_behind(other.tracker, dots) and @stroke_end == other.stroke_end
 }
 
 pub inline fn Follower.controller(self) -> Controller {
@@ -104,10 +111,10 @@ pub inline fn Follower.read(edit self, reading: Reading) -> Decision {
   decide(@tracker.read(reading), reading.is_tip_held, edit @stroke_end)
 }
 
-// It's the same as `read`, for a frame in which the cross had the pen at this point.
-pub inline fn Follower.follow(edit self, point: Point, is_tip_held: Bool) -> Mark? {
-  @tracker.follow(point, is_tip_held)
-  decide(:tracked(point), is_tip_held, edit @stroke_end).mark
+// The same if the cross has the pen. For any other frame, it returns none and changes nothing.
+pub inline fn Follower.follow(edit self, pulses: Pulses, is_tip_held: Bool) -> Followed? {
+  seen = try @tracker.follow(pulses, is_tip_held)
+  Followed { seen, is_tip_held, mark: decide(:tracked(seen), is_tip_held, edit @stroke_end).mark }
 }
 
 // The harm that must never happen, for any controller and any readings: a frame in which the sensor
@@ -133,10 +140,8 @@ fn after_reading(start: Controller, reading: Reading) -> (Controller, Decision) 
 pub fn following_is_reading(start: Follower, pulses: Pulses, is_tip_held: Bool) -> Bool {
   claim result
 
-  center = start.tracker.cross() else return true
-  point = sighting.on_cross(pulses, start.tracker.lag, center) else return true
   var follower = start
-  mark = follower.follow(point, is_tip_held)
-  (follower.controller(), Decision { contact: :tracked(point), mark })
+  followed = follower.follow(pulses, is_tip_held) else return follower == start
+  (follower.controller(), Decision { contact: :tracked(followed.seen), mark: followed.mark })
     == after_reading(start.controller(), Reading { pulses, is_tip_held })
 }

@@ -53,7 +53,9 @@ test "a follower does just what its controller does" {
     expect follower.read(Reading { pulses, is_tip_held }) == decision
     expect follower.controller() == controller
     if decision.contact is some(:tracked(point)) {
-      expect quick.follow(point, is_tip_held) == decision.mark and quick == follower
+      followed = quick.follow(pulses else panic("it saw the cross"), is_tip_held)
+      expect followed == Followed { seen: point, is_tip_held, mark: decision.mark }
+      expect quick == follower
     }
   }
 }

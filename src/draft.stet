@@ -8,7 +8,6 @@
 import ./cabinet { Cabinet }
 import ./controller { Follower }
 import ./hand { Hand }
-import ./raster { ms_per_frame }
 import ./sheet { Sheet }
 import ./stretch { Stretch }
 
@@ -61,17 +60,13 @@ simd fn Draft.play_usual(edit self, earlier: Cabinet, edit follower: Follower, s
   var index = start, now = copy follower
   while index < @stretch.frames {
     passage = @stretch.short_passage(index) else break
-    center = now.tracker.cross() else break
-    var is_settled = true
-    seen = earlier.rehearse_sighting(center, now.tracker.lag, passage, edit is_settled) else break
-
     before = now
-    is_tip_held = passage.pressed_ms == ms_per_frame
-    mark = now.follow(seen, is_tip_held)
-    @sheet.set_tracked(index, passage, seen, is_tip_held, mark)
+    var is_settled = true
+    followed = earlier.rehearse_usual(edit now, passage, edit is_settled) else break
+    @sheet.set_tracked(index, passage, followed)
     if not is_settled {
       @doubt(index, before)
-    } else if earlier.adds_ink(mark) {
+    } else if earlier.adds_ink(followed.mark) {
       @inking.push(u16(index))
     }
 

@@ -2,6 +2,7 @@
 // Nothing here goes back to the controller.
 import ./artwork { Mark }
 import ./cabinet { Frame }
+import ./controller { Followed }
 import ./pen { Passage, Spot, nowhere }
 import ./raster { Point, first_y, lines_per_ms, ms_per_frame }
 
@@ -73,14 +74,8 @@ pub inline fn Sheet.set(edit self, index: Int, frame: Frame, pen_at: fn(Int) -> 
 }
 
 // The same for a frame on the cross, in which the pen was near the tube for all of its passage.
-pub inline fn Sheet.set_tracked(
-  edit self,
-  index: Int,
-  passage: Passage,
-  seen: Point,
-  is_tip_held: Bool,
-  mark: Mark?,
-) {
+pub inline fn Sheet.set_tracked(edit self, index: Int, passage: Passage, followed: Followed) {
+  Followed { seen, is_tip_held, mark } = followed
   @samples[index] = Sample {
     pen: passage.spots[ms_at(seen) - passage.first_ms],
     seen: Spot { x: i16(seen.x), y: i16(seen.y) },

@@ -1,5 +1,5 @@
 // Keeps the cross under the pen, and searches for the pen when the cross loses it.
-import ./latch { Lag, Reading, Setting }
+import ./latch { Lag, Pulses, Reading, Setting }
 import ./overlay { Overlay, flash_around }
 import ./raster { Pixel, Point, tube }
 import ./sighting
@@ -35,6 +35,10 @@ pub fn Tracker.searching(lag: Lag) -> Tracker {
   Tracker { lag, last_seen: Point { x: 0, y: 0 }, missed_frames: 3 }
 }
 
+pub spec fn Tracker.lags_behind(self, other: Tracker, dots: Int) -> Bool {
+  @lag.half_dots == other.lag.half_dots + 2 * dots and Tracker { ..self, lag: other.lag } == other
+}
+
 // Returns what to show in the next frame.
 pub inline fn Tracker.overlay(self) -> Overlay {
   match @missed_frames {
@@ -68,9 +72,12 @@ pub inline fn Tracker.read(edit self, reading: Reading) -> Contact {
   contact
 }
 
-pub inline fn Tracker.follow(edit self, point: Point, is_tip_held: Bool) {
+// The same if the cross has the pen. For any other frame, it returns none and changes nothing.
+pub inline fn Tracker.follow(edit self, pulses: Pulses, is_tip_held: Bool) -> Point? {
+  point = try sighting.on_cross(pulses, @lag, try @cross())
   @move_to(point)
   @is_tip_held = is_tip_held
+  point
 }
 
 inline fn Tracker.locate(self, reading: Reading) -> Contact {
