@@ -5,7 +5,7 @@ import ./controller { Controller, Followed, Follower }
 import ./latch { Pulses, Reading }
 import ./overlay { Overlay }
 import ./pen { Passage }
-import ./raster { ms_per_frame }
+import ./raster { Pixel, ms_per_frame }
 import ./scan { scan, scan_usual }
 import ./sensor { Delay }
 import ./solid { Solid }
@@ -19,6 +19,33 @@ pub type Cabinet {
 }
 
 pub data Frame { overlay: Overlay, is_tip_held: Bool, contact: Contact?, mark: Mark? }
+
+// Whether the frame takes a stroke that ended at `before` on to `after`, where none is no stroke.
+// It inks just if the cross has a pressed pen, and then where that was seen.
+pub spec fn Frame.joins(self, before: Pixel?, after: Pixel?) -> Bool {
+  some(:tracked(point)) = @contact else return after is none and @mark is none
+  if @overlay is not :cross(_) { return false }
+  if not @is_tip_held { return after is none and @mark is none }
+  to = after else return false
+  to.is_nearest_to(point)
+    and @mark == if before is some(from) { Mark.line(from, to) } else { Mark.dot(to) }
+}
+
+// Whether it has the tip as the passage does, and no sight of a pen that could see nothing.
+pub spec fn Frame.fits(self, passage: Passage) -> Bool {
+  @is_tip_held == (passage.pressed_ms == ms_per_frame)
+    and (not passage.is_blind() or @contact is none | some(:lost))
+}
+
+// A usual frame, for claims, none of which depends on where the cross was.
+pub spec fn usual_frame(followed: Followed) -> Frame {
+  Frame {
+    overlay: :cross(Pixel { x: 0, y: 0 }),
+    is_tip_held: followed.is_tip_held,
+    contact: :tracked(followed.seen),
+    mark: followed.mark,
+  }
+}
 
 pub fn Cabinet.new(delay: Delay) -> Cabinet {
   // The controller starts out the same, whatever the delay.
@@ -54,7 +81,8 @@ pub inline fn Cabinet.run_frame(edit self, passage: Passage) -> Frame {
   }
 
   // A pen that's covered or far off the screen is lost, whatever the controller makes of things.
-  claim if passage.is_blind() { result.contact is none | some(:lost) }
+  claim result.fits(passage)
+  claim result.joins(old @controller.stroke_end, @controller.stroke_end)
 
   // A cabinet that never drew would meet all of those.
   claim if result.contact is some(:tracked(point)) and passage.pressed_ms == ms_per_frame {
@@ -73,6 +101,8 @@ pub inline fn Cabinet.run_frame(edit self, passage: Passage) -> Frame {
 // Runs a frame with another controller, and draws nothing. Also returns whether the frame is
 // settled, which means that more ink wouldn't change it.
 pub inline fn Cabinet.rehearse(self, edit follower: Follower, passage: Passage) -> (Frame, Bool) {
+  claim result.0.fits(passage) and result.0.joins(old follower.stroke_end, follower.stroke_end)
+
   var is_settled = true
   overlay = follower.tracker.overlay()
   is_tip_held = passage.pressed_ms == ms_per_frame
@@ -91,6 +121,12 @@ pub inline fn Cabinet.rehearse_usual(
   passage: Passage,
   edit is_settled: Bool,
 ) -> Followed? {
+  claim match result {
+    some(followed) => usual_frame(followed).fits(passage)
+      and usual_frame(followed).joins(old follower.stroke_end, follower.stroke_end)
+    none => follower == old follower
+  }
+
   (center, lag) = (try follower.tracker.cross(), follower.tracker.lag)
   pulses = try scan_usual(@artwork, @solid, center, passage, @delay, lag, edit is_settled)
   follower.follow(pulses, passage.pressed_ms == ms_per_frame)

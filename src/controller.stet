@@ -86,7 +86,7 @@ inline fn Phase.read(edit self, reading: Reading) -> Contact? {
 }
 
 // A controller that has been calibrated. Drafts use it, since it has no Phase to test or to copy.
-pub type Follower { pub readonly tracker: Tracker, stroke_end: Pixel? }
+pub type Follower { pub readonly tracker: Tracker, pub readonly stroke_end: Pixel? }
 
 // A frame in which the cross had the pen.
 pub data Followed { seen: Point, is_tip_held: Bool, mark: Mark? }

@@ -49,6 +49,11 @@ pub fn Point.nearest_pixel(self) -> Pixel {
   Pixel { x: (@x + fine / 2).floor_div(fine), y: (@y + fine / 2).floor_div(fine) }
 }
 
+// Whether this is that pixel, for claims.
+pub spec fn Pixel.is_nearest_to(self, point: Point) -> Bool {
+  -fine / 2 <= point.x - @x * fine < fine / 2 and -fine / 2 <= point.y - @y * fine < fine / 2
+}
+
 // Returns the square of the distance in a Point's steps, for points that are near the tube.
 pub inline fn Point.squared_distance_to(self, other: Point) -> Int {
   (across, down) = (@x - other.x, @y - other.y)

@@ -1,10 +1,10 @@
 // The record of a run of frames: what the controller did in each, and where the pen really was.
 // Nothing here goes back to the controller.
 import ./artwork { Mark }
-import ./cabinet { Frame }
+import ./cabinet { Cabinet, Frame, usual_frame }
 import ./controller { Followed }
 import ./pen { Passage, Spot, nowhere }
-import ./raster { Point, first_y, lines_per_ms, ms_per_frame }
+import ./raster { Pixel, Point, first_y, lines_per_ms, ms_per_frame }
 
 pub type Showing = dark | dash | cross | flash
 pub type State = calibrating | lost | found | tracked
@@ -17,6 +17,34 @@ pub data Sample {
   state: State,
   is_tip_held: Bool,
   ink: Ink,
+}
+
+// Whether it has all that the controller did in the frame, but for where the overlay and the mark
+// were.
+pub spec fn Sample.records(self, frame: Frame) -> Bool {
+  has_contact = match frame.contact {
+    some(:tracked(point)) => @state is :tracked and @seen.point() == point
+    some(:found(point)) => @state is :found and @seen.point() == point
+    some(:lost) => @state is :lost and @seen == nowhere
+    none => @state is :calibrating and @seen == nowhere
+  }
+
+  has_contact
+    and (@showing is :cross) == (frame.overlay is :cross(_))
+    and @is_tip_held == frame.is_tip_held
+    and (@ink is :dot) == (frame.mark is some(:dot(_)))
+    and (@ink is :line) == (frame.mark is some(:line(_, _)))
+}
+
+// Where the frame's ink ends, if it has any.
+pub spec fn Sample.stroke_end(self) -> Pixel? {
+  if @ink is :blank { none } else { @seen.point().nearest_pixel() }
+}
+
+// The frame's mark, if the one before left its ink at `before`.
+pub spec fn Sample.mark_after(self, before: Pixel?) -> Mark? {
+  to = try @stroke_end()
+  if @ink is :line { :line(try before, to) } else { :dot(to) }
 }
 
 const unset = Sample {
@@ -38,6 +66,8 @@ pub fn Sheet.new() -> Sheet { Sheet {} }
 
 // Each of these frames then has to be `set`.
 pub fn Sheet.start(edit self, first_frame: Int, frames: Int) {
+  claim @first_frame == first_frame and @samples.size == frames
+
   @first_frame = first_frame
   @samples.truncate(frames)
   @samples.grow_to(frames, unset)
@@ -45,6 +75,9 @@ pub fn Sheet.start(edit self, first_frame: Int, frames: Int) {
 
 // `pen_at` gives the pen's place in a millisecond of the frame.
 pub inline fn Sheet.set(edit self, index: Int, frame: Frame, pen_at: fn(Int) -> Point) {
+  claim @samples == (old @samples).with_item_at(index, @samples[index])
+    and @samples[index].records(frame)
+
   (state, seen): (State, Point?) = match frame.contact {
     some(:tracked(point)) => (:tracked, point)
     some(:found(point)) => (:found, point)
@@ -75,6 +108,9 @@ pub inline fn Sheet.set(edit self, index: Int, frame: Frame, pen_at: fn(Int) -> 
 
 // The same for a frame on the cross, in which the pen was near the tube for all of its passage.
 pub inline fn Sheet.set_tracked(edit self, index: Int, passage: Passage, followed: Followed) {
+  claim @samples == (old @samples).with_item_at(index, @samples[index])
+    and @samples[index].records(usual_frame(followed))
+
   Followed { seen, is_tip_held, mark } = followed
   @samples[index] = Sample {
     pen: passage.spots[ms_at(seen) - passage.first_ms],
@@ -99,6 +135,11 @@ inline fn ink_of(mark: Mark?) -> Ink {
 
 // Returns the mark of a frame that made one, and isn't the first.
 pub fn Sheet.mark(self, index: Int) -> Mark {
+  claim if index > 0
+      and @samples[index].mark_after(@samples[index - 1].stroke_end()) is some(mark) {
+    result == mark
+  }
+
   to = @samples[index].seen.point().nearest_pixel()
   match @samples[index].ink {
     :line => :line(@samples[index - 1].seen.point().nearest_pixel(), to)
@@ -110,4 +151,20 @@ pub fn Sheet.mark(self, index: Int) -> Mark {
 pub inline fn Sheet.pen(self, index: Int) -> Point {
   spot = @samples[index].pen
   if spot.is_exact() { spot.point() } else { @far_pens[index] }
+}
+
+// The mark of any frame comes back from a sheet as it went in, once the frame before is there too.
+pub fn mark_comes_back(
+  edit cabinet: Cabinet,
+  first: Passage,
+  second: Passage,
+  edit sheet: Sheet,
+  index: Int,
+) -> Bool {
+  claim result
+
+  sheet.set(index - 1, cabinet.run_frame(first), _ => nowhere.point())
+  frame = cabinet.run_frame(second)
+  sheet.set(index, frame, _ => nowhere.point())
+  frame.mark is not some(mark) or sheet.mark(index) == mark
 }
