@@ -25,6 +25,13 @@ pub fn Controller.lag(self) -> Lag? {
   if @phase is :tracking(tracker) { tracker.lag } else { none }
 }
 
+// Whether a frame with this sighting can turn it into `next`, leaving the stroke aside. Once it's
+// calibrated, there's only one such.
+pub spec fn Controller.becomes(self, next: Controller, seen: Point?, is_tip_held: Bool) -> Bool {
+  :tracking(tracker) = @phase else return true
+  next.phase is :tracking(later) and tracker.becomes(later, seen, is_tip_held)
+}
+
 // Returns what to show in the next frame.
 pub inline fn Controller.overlay(self) -> Overlay {
   match @phase {
@@ -60,6 +67,8 @@ pub inline fn Controller.read(edit self, reading: Reading) -> Decision {
     some(:dot(pixel)) => old @stroke_end is none and @stroke_end == pixel
     none => @stroke_end is none
   }
+
+  claim (old self).becomes(self, result.contact?.seen(), reading.is_tip_held)
 
   decide(@phase.read(reading), reading.is_tip_held, edit @stroke_end)
 }
@@ -144,4 +153,37 @@ pub fn following_is_reading(start: Follower, pulses: Pulses, is_tip_held: Bool) 
   followed = follower.follow(pulses, is_tip_held) else return follower == start
   (follower.controller(), Decision { contact: :tracked(followed.seen), mark: followed.mark })
     == after_reading(start.controller(), Reading { pulses, is_tip_held })
+}
+
+// Two controllers with the same lag, which have the same two sightings in a row, are then alike.
+pub fn two_sightings_make_alike(
+  one: Controller,
+  other: Controller,
+  readings: [(Reading, Reading); 2],
+) -> Bool {
+  claim result
+
+  if one.lag() != other.lag() { return true }
+  var first = one, second = other
+  for (reading, other_reading) in readings {
+    contact = first.read(reading).contact
+    is_same = contact == second.read(other_reading).contact
+      and reading.is_tip_held == other_reading.is_tip_held
+    if not is_same or contact is none | some(:lost) { return true }
+  }
+
+  first == second
+}
+
+// And they stay so for as long as their sightings are the same, whatever pulses those come from.
+pub fn same_sighting_keeps_alike(
+  start: Controller,
+  reading: Reading,
+  other_reading: Reading,
+) -> Bool {
+  claim result
+
+  if start.lag() is none or reading.is_tip_held != other_reading.is_tip_held { return true }
+  var first = start, second = start
+  first.read(reading).contact != second.read(other_reading).contact or first == second
 }

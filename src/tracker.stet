@@ -21,11 +21,15 @@ pub type Contact =
   | found(Point)    // It saw a search flash.
   | lost
 
+pub spec fn Contact.seen(self) -> Point? {
+  if self is :tracked(point) | :found(point) { point } else { none }
+}
+
 pub type Tracker {
   pub readonly lag: Lag,
   last_seen: Point,
   velocity: Point = Point { x: 0, y: 0 },  // Per frame.
-  missed_frames: Int = 0,                  // Since `last_seen`.
+  missed_frames: Size = 0,                 // Since `last_seen`.
   is_tip_held: Bool = false,
 }
 
@@ -37,6 +41,28 @@ pub fn Tracker.searching(lag: Lag) -> Tracker {
 
 pub spec fn Tracker.lags_behind(self, other: Tracker, dots: Int) -> Bool {
   @lag.half_dots == other.lag.half_dots + 2 * dots and Tracker { ..self, lag: other.lag } == other
+}
+
+// Whether a frame with this sighting, or none, turns it into `next`. Nothing else counts.
+pub spec fn Tracker.becomes(self, next: Tracker, seen: Point?, is_tip_held: Bool) -> Bool {
+  if next.lag != @lag or next.is_tip_held != is_tip_held { return false }
+  point = seen
+    else return (next.last_seen, next.velocity) == (@last_seen, @velocity)
+      and next.missed_frames == @missed_frames + 1
+
+  next.last_seen == point
+    and next.missed_frames == 0
+    and next.velocity.x == @speed(point.x - @last_seen.x)
+    and next.velocity.y == @speed(point.y - @last_seen.y)
+}
+
+spec fn Tracker.speed(self, distance: Int) -> Int {
+  match @missed_frames {
+    0 => distance
+    1 => distance / 2
+    2 => distance / 3
+    else => 0
+  }
 }
 
 // Returns what to show in the next frame.
@@ -62,6 +88,8 @@ pub inline fn Tracker.setting(self) -> Setting { Setting { lag: @lag, timed_line
 
 // Takes the reading of a frame that showed `overlay()`.
 pub inline fn Tracker.read(edit self, reading: Reading) -> Contact {
+  claim (old self).becomes(self, result.seen(), reading.is_tip_held)
+
   contact = @locate(reading)
   match contact {
     :tracked(point) | :found(point) => @move_to(point)
