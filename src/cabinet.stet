@@ -22,13 +22,19 @@ pub data Frame { overlay: Overlay, is_tip_held: Bool, contact: Contact?, mark: M
 
 // Whether the frame takes a stroke that ended at `before` on to `after`, where none is no stroke.
 // It inks just if the cross has a pressed pen, and then where that was seen.
-pub spec fn Frame.joins(self, before: Pixel?, after: Pixel?) -> Bool {
+spec fn Frame.joins(self, before: Pixel?, after: Pixel?) -> Bool {
   some(:tracked(point)) = @contact else return after is none and @mark is none
   if @overlay is not :cross(_) { return false }
   if not @is_tip_held { return after is none and @mark is none }
   to = after else return false
   to.is_nearest_to(point)
     and @mark == if before is some(from) { Mark.line(from, to) } else { Mark.dot(to) }
+}
+
+// Whether it takes one controller to the other.
+pub spec fn Frame.leads(self, before: Controller, after: Controller) -> Bool {
+  @joins(before.stroke_end, after.stroke_end)
+    and before.becomes(after, @contact?.seen(), @is_tip_held)
 }
 
 // Whether it has the tip as the passage does, and no sight of a pen that could see nothing.
@@ -82,7 +88,7 @@ pub inline fn Cabinet.run_frame(edit self, passage: Passage) -> Frame {
 
   // A pen that's covered or far off the screen is lost, whatever the controller makes of things.
   claim result.fits(passage)
-  claim result.joins(old @controller.stroke_end, @controller.stroke_end)
+  claim result.leads(old @controller, @controller)
 
   // A cabinet that never drew would meet all of those.
   claim if result.contact is some(:tracked(point)) and passage.pressed_ms == ms_per_frame {
@@ -101,7 +107,8 @@ pub inline fn Cabinet.run_frame(edit self, passage: Passage) -> Frame {
 // Runs a frame with another controller, and draws nothing. Also returns whether the frame is
 // settled, which means that more ink wouldn't change it.
 pub inline fn Cabinet.rehearse(self, edit follower: Follower, passage: Passage) -> (Frame, Bool) {
-  claim result.0.fits(passage) and result.0.joins(old follower.stroke_end, follower.stroke_end)
+  claim result.0.fits(passage)
+    and result.0.leads((old follower).controller(), follower.controller())
 
   var is_settled = true
   overlay = follower.tracker.overlay()
@@ -123,7 +130,7 @@ pub inline fn Cabinet.rehearse_usual(
 ) -> Followed? {
   claim match result {
     some(followed) => usual_frame(followed).fits(passage)
-      and usual_frame(followed).joins(old follower.stroke_end, follower.stroke_end)
+      and usual_frame(followed).leads((old follower).controller(), follower.controller())
     none => follower == old follower
   }
 
@@ -137,7 +144,11 @@ pub inline fn Cabinet.adds_ink(self, mark: Mark?) -> Bool {
 }
 
 // Draws the mark of a settled frame that was only rehearsed.
-pub fn Cabinet.draw(edit self, mark: Mark) { @artwork.draw(mark) }
+pub fn Cabinet.draw(edit self, mark: Mark) {
+  claim @artwork.only_adds(old @artwork, mark) and @artwork.shows(mark)
+
+  @artwork.draw(mark)
+}
 
 // Skips settled frames, by taking the controller that they were rehearsed with.
 pub inline fn Cabinet.resume(edit self, follower: Follower) { @controller = follower.controller() }

@@ -32,6 +32,10 @@ pub spec fn Controller.becomes(self, next: Controller, seen: Point?, is_tip_held
   next.phase is :tracking(later) and tracker.becomes(later, seen, is_tip_held)
 }
 
+pub spec fn Controller.has_just_seen_as(self, other: Controller) -> Bool {
+  @phase is :tracking(mine) and other.phase is :tracking(theirs) and mine.has_just_seen_as(theirs)
+}
+
 // Returns what to show in the next frame.
 pub inline fn Controller.overlay(self) -> Overlay {
   match @phase {

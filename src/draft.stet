@@ -5,9 +5,14 @@
 // ink, and the draft notes which those are. And two controllers that have the same two sightings in
 // a row are alike from then on. So the real cabinet only has to play the frames that are left,
 // and draw the marks of the rest.
-import ./cabinet { Cabinet }
-import ./controller { Follower }
-import ./hand { Hand }
+part proofs/draft
+
+import ./artwork { Mark }
+import ./cabinet { Cabinet, Frame, usual_frame }
+import ./controller { Controller, Follower }
+import ./hand { Hand, Timeline }
+import ./history { Step, is_drawn, is_run, runs_join }
+import ./latch { Lag }
 import ./sheet { Sheet }
 import ./stretch { Stretch }
 
@@ -21,12 +26,26 @@ pub type Draft {
   doubts: List<Doubt> = [],
   inking: List<u16> = [],             // The settled frames whose marks might be new.
   last_controller: Follower? = none,  // This is none if the frames weren't played.
+
+  // Whose frames they are, what they were in the draft, and what they were once corrected.
+  pub readonly hand: ProofOnly<Timeline> = proof_only(Timeline {}),
+  drafted: ProofOnly<List<Step>> = proof_only([]),
+  pub readonly steps: ProofOnly<List<Step>> = proof_only([]),
 }
+  claim @has_stretch()
+  claim if @last_controller is some(last) {
+    @is_drafted(@sheet.samples.size, last) and @has_sheet(0) and @drafted.size > 0
+  }
 
 pub fn Draft.new() -> Draft { Draft {} }
 
 // `earlier` is the cabinet as it was at any time up to the first of these frames.
 pub simd fn Draft.play(edit self, earlier: Cabinet, hand: Hand, first_frame: Int, frames: Int) {
+  claim identical(@hand, hand.timeline)
+    and @sheet.first_frame == first_frame
+    and @sheet.samples.size == frames
+
+  (@hand, @drafted) = (hand.timeline, proof_only([]))
   @sheet.start(first_frame, frames)
   @doubts.clear()
   @inking.clear()
@@ -38,15 +57,14 @@ pub simd fn Draft.play(edit self, earlier: Cabinet, hand: Hand, first_frame: Int
   var follower = earlier.controller.searching() else return
   var index = 0
   while index < frames {
+    invariant 0 <= index <= frames and @sheet.samples.size == frames and @last_controller is none
+    invariant @is_drafted(index, follower) and @has_sheet(0)
+
     before = follower
     (frame, is_settled) = earlier.rehearse(edit follower, @stretch.passage(index))
     @sheet.set(index, frame, ms => @stretch.pen_at(index, ms))
-    if not is_settled {
-      @doubt(index, before)
-    } else if earlier.adds_ink(frame.mark) {
-      @inking.push(u16(index))
-    }
-
+    proof frame_keeps_rules(self, index, frame, before.controller(), follower.controller())
+    @note(earlier, index, before, proof_only(follower), frame.mark, is_settled)
     index += 1
     if frame.contact is not some(:lost) { index = @play_usual(earlier, edit follower, index) }
   }
@@ -57,19 +75,30 @@ pub simd fn Draft.play(edit self, earlier: Cabinet, hand: Hand, first_frame: Int
 // Plays from `start` for as long as the frames are usual, and returns the one that it stopped
 // before.
 simd fn Draft.play_usual(edit self, earlier: Cabinet, edit follower: Follower, start: Int) -> Int {
+  proved require 0 < start <= @sheet.samples.size and @last_controller is none
+  proved require @is_drafted(start, follower) and @has_sheet(0)
+  claim start <= result <= @sheet.samples.size == old @sheet.samples.size
+    and @sheet.first_frame == old @sheet.first_frame
+  claim @is_drafted(result, follower) and @has_sheet(0)
+
   var index = start, now = copy follower
   while index < @stretch.frames {
+    invariant start <= index <= @sheet.samples.size == old @sheet.samples.size
+    invariant @is_drafted(index, now) and @has_sheet(0)
+
     passage = @stretch.short_passage(index) else break
     before = now
     var is_settled = true
     followed = earlier.rehearse_usual(edit now, passage, edit is_settled) else break
     @sheet.set_tracked(index, passage, followed)
-    if not is_settled {
-      @doubt(index, before)
-    } else if earlier.adds_ink(followed.mark) {
-      @inking.push(u16(index))
-    }
-
+    proof frame_keeps_rules(
+      self,
+      index,
+      usual_frame(followed),
+      before.controller(),
+      now.controller(),
+    )
+    @note(earlier, index, before, proof_only(now), followed.mark, is_settled)
     index += 1
   }
 
@@ -77,8 +106,26 @@ simd fn Draft.play_usual(edit self, earlier: Cabinet, edit follower: Follower, s
   index
 }
 
-inline fn Draft.doubt(edit self, index: Int, before: Follower) {
-  if edit @doubts.last() is some(doubt) and doubt.end == index {
+// Notes what the cabinet will have to do about a frame that has just been put on the sheet.
+inline fn Draft.note(
+  edit self,
+  earlier: Cabinet,
+  index: Int,
+  before: Follower,
+  after: ProofOnly<Follower>,
+  mark: Mark?,
+  is_settled: Bool,
+) {
+  proved require 0 <= index < @sheet.samples.size and @last_controller is none
+  proved require @is_drafted(index, before) and @has_sheet(0)
+  proved require @step(index, before.controller(), after.controller()).keeps_rules()
+  claim @is_drafted(index + 1, after) and @has_sheet(0)
+
+  spec step = @step(index, before.controller(), after.controller())
+  @drafted = proof_only(@drafted + [step])
+  if is_settled {
+    if earlier.adds_ink(mark) { @inking.push(u16(index)) }
+  } else if edit @doubts.last() is some(doubt) and doubt.end == index {
     doubt.end += 1
   } else {
     @doubts.push(Doubt { start: index, end: index + 1, controller: before })
@@ -88,42 +135,96 @@ inline fn Draft.doubt(edit self, index: Int, before: Follower) {
 // Takes a cabinet that has played every earlier frame through these, and makes the sheet true.
 // Returns how many frames it had to play or draw.
 pub fn Draft.correct(edit self, edit cabinet: Cabinet) -> Int {
+  require @fits(cabinet)
+
+  // The sheet's frames, whether drafted or played again, are all that has happened to the cabinet.
+  claim is_run(@steps, old cabinet, cabinet)
+  claim @steps.size == @sheet.samples.size == old @sheet.samples.size and @has_steps()
+  claim @sheet.first_frame == old @sheet.first_frame
+
   frames = @sheet.samples.size
-  last_controller = @last_controller else return @replay(edit cabinet, 0, frames, false)
+  @steps = proof_only([])
+  last_controller = @last_controller.take() else {
+    @drafted = proof_only([])
+    return @replay(edit cabinet, 0, frames, false)
+  }
+
+  spec first = cabinet
   var next = @replay(edit cabinet, 0, 0, false), next_inking = 0
   var work = next
   for index in 0..@doubts.size {
+    invariant @is_corrected(next, cabinet)
+      and @is_in_step(cabinet)
+      and is_run(@steps, first, cabinet)
+    invariant @is_drafted(frames, last_controller) and 0 < next
+    invariant @sheet.samples.size == frames
+      and @sheet.first_frame == old @sheet.first_frame
+      and @last_controller is none
+
     (start, end) = (@doubts[index].start, @doubts[index].end)
     if next < start {
-      work += @draw(edit cabinet, next, start, edit next_inking)
-      cabinet.resume(@doubts[index].controller)
+      spec (steps, middle) = (@steps, cabinet)
+      work += @skip(edit cabinet, next, start, @doubts[index].controller, edit next_inking)
+      proof runs_join(steps, @steps[next..], first, middle, cabinet)
       next = start
     }
 
     if next < end {
+      spec (steps, middle) = (@steps, cabinet)
       stop = @replay(edit cabinet, next, end, true)
+      proof runs_join(steps, @steps[next..], first, middle, cabinet)
       (next, work) = (stop, work + stop - next)
     }
   }
 
   if next < frames {
-    work += @draw(edit cabinet, next, frames, edit next_inking)
-    cabinet.resume(last_controller)
+    spec (steps, middle) = (@steps, cabinet)
+    work += @skip(edit cabinet, next, frames, last_controller, edit next_inking)
+    proof runs_join(steps, @steps[next..], first, middle, cabinet)
   }
 
   work
 }
 
-// Draws what's new in a run of settled frames, and returns the number of marks. `next` is a place
-// in `inking`, which only moves forward.
-fn Draft.draw(self, edit cabinet: Cabinet, start: Int, end: Int, edit next: Int) -> Int {
+// Whether the frames were drafted with the lag that this cabinet has learned, if they were at all.
+fn Draft.fits(self, cabinet: Cabinet) -> Bool {
+  @last_controller is not some(last) or cabinet.controller.lag() == last.tracker.lag
+}
+
+// Takes the cabinet past a run of settled frames, which leave the draft's controller as `after`. It
+// draws what's new in them, and returns the number of marks. `next` is a place in `inking`, which
+// only moves forward.
+inline fn Draft.skip(
+  edit self,
+  edit cabinet: Cabinet,
+  start: Int,
+  end: Int,
+  after: Follower,
+  edit next: Int,
+) -> Int {
+  proved require 0 < start < end <= @drafted.size and @last_controller is none
+  proved require @is_corrected(start, cabinet) and @is_in_step(cabinet)
+  proved require after.controller() == @drafted[end - 1].after
+  claim @is_corrected(end, cabinet) and @is_in_step(cabinet)
+  claim identical(@steps, old @steps + @steps[start..])
+    and is_run(@steps[start..], old cabinet, cabinet)
+
+  spec skipped = @drafted[start..end]
   while next < @inking.size and @inking[next] < start { next += 1 }
   first = next
   while next < @inking.size and @inking[next] < end {
-    cabinet.draw(@sheet.mark(@inking[next]))
+    invariant next >= @inking.size or @inking[next] >= start
+    invariant is_drawn(skipped, old cabinet.artwork, cabinet.artwork)
+
+    mark = @sheet.mark(@inking[next])
+    prove skipped[@inking[next] - start].mark() == mark
+    cabinet.draw(mark)
     next += 1
   }
 
+  cabinet.resume(after)
+  @steps = proof_only(@steps + skipped)
+  prove identical(@steps[start..], skipped)
   next - first
 }
 
@@ -136,10 +237,39 @@ simd fn Draft.replay(
   end: Int,
   starts_in_step: Bool,
 ) -> Int {
+  proved require @is_corrected(start, cabinet) and @last_controller is none
+  proved require not starts_in_step or @is_in_step(cabinet)
+  claim @is_corrected(result, cabinet) and @is_in_step(cabinet)
+  claim start <= result
+    and min(end, @sheet.samples.size) <= result
+    and (starts_in_step or result > 0 or @sheet.samples.is_empty())
+  claim identical(@steps, old @steps + @steps[start..])
+    and is_run(@steps[start..], old cabinet, cabinet)
+  claim @sheet.samples.size == old @sheet.samples.size
+    and @sheet.first_frame == old @sheet.first_frame
+
   var index = start, is_in_step = starts_in_step, had_same_sighting = false
+  spec var played = List<Step>()
   while index < @sheet.samples.size and (index < end or not is_in_step) {
+    invariant start <= index and (starts_in_step or index > 0 or not is_in_step)
+    invariant @sheet.samples.size == old @sheet.samples.size
+      and @sheet.first_frame == old @sheet.first_frame
+    invariant @is_corrected(index, cabinet)
+    invariant identical(@steps, old @steps + played) and is_run(played, old cabinet, cabinet)
+    invariant not is_in_step or @is_in_step(cabinet)
+    invariant not had_same_sighting or @has_just_seen_alike(cabinet)
+
+    spec before = cabinet
     drafted = @sheet.samples[index]
-    @sheet.set(index, cabinet.run_frame(@stretch.passage(index)), ms => @stretch.pen_at(index, ms))
+    frame = cabinet.run_frame(@stretch.passage(index))
+    @sheet.set(index, frame, ms => @stretch.pen_at(index, ms))
+    proof frame_keeps_rules(self, index, frame, before.controller, cabinet.controller)
+    spec step = @step(index, before.controller, cabinet.controller)
+    prove is_run([step], before, cabinet)
+    proof runs_join(played, [step], old cabinet, before, cabinet)
+    spec played = played + [step]
+    @steps = proof_only(@steps + [step])
+
     real = @sheet.samples[index]
     is_same = (real.state == drafted.state) & (real.seen == drafted.seen)
     has_same_sighting = is_same & (real.state is :tracked | :found)
@@ -148,5 +278,12 @@ simd fn Draft.replay(
     index += 1
   }
 
+  prove identical(@steps[start..], played)
   index
+}
+
+// Whether the corrected steps are the sheet's frames, with the hand and the passages of the draft.
+pub spec fn Draft.has_steps(self) -> Bool {
+  are_of(@steps, @hand, @sheet.first_frame, @stretch)
+    and every index, step in @steps { @sheet.samples.get(index) == step.sample }
 }

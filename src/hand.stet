@@ -33,36 +33,38 @@ pub type Hand {
   bookmarks: List<Bookmark> = [],
   pub readonly ms: Int = 0,
 
-  // The motion that each millisecond is part of, and when the motion at each place in the code
-  // starts.
-  timeline: ProofOnly<List<Motion>> = proof_only([]),
+  // What has been added, and when the motion at each place in the code starts.
+  pub readonly timeline: ProofOnly<Timeline> = proof_only(Timeline {}),
   starts: ProofOnly<SpecMap<Int, Int>> = proof_only(SpecMap<Int, Int>()),
 }
-  claim @timeline.size == @ms and @code_size <= @code.size
+  claim @timeline.motions.size == @ms and @code_size <= @code.size
   claim every at: Int { @has_true_code(at) }
   claim every bookmark in @bookmarks { @starts.get(bookmark.at) == bookmark.start }
   claim if @bookmarks.is_empty() { @ms == 0 } else { @bookmarks[0].start == 0 }
 
+// The motion that each millisecond of a script is part of.
+pub spec data Timeline { motions: List<Motion> = [] }
+
 // How the hand holds the pen in a millisecond, which is as the last motion did once they're over.
-pub spec fn Hand.is_pressed_at(self, ms: Int) -> Bool {
-  @timeline.get(min(ms, @ms - 1)) is some(motion) and motion.from.is_pressed
+pub spec fn Timeline.is_pressed_at(self, ms: Int) -> Bool {
+  @motions.get(min(ms, @motions.size - 1)) is some(motion) and motion.from.is_pressed
 }
 
-pub spec fn Hand.is_covered_at(self, ms: Int) -> Bool {
-  @timeline.get(min(ms, @ms - 1)) is some(motion) and motion.from.is_covered
+pub spec fn Timeline.is_covered_at(self, ms: Int) -> Bool {
+  @motions.get(min(ms, @motions.size - 1)) is some(motion) and motion.from.is_covered
 }
 
 // Whether that's so in every millisecond of a frame.
-pub spec fn Hand.is_pressed_in(self, frame: Int) -> Bool {
+pub spec fn Timeline.is_pressed_in(self, frame: Int) -> Bool {
   every ms in frame * ms_per_frame..(frame + 1) * ms_per_frame { @is_pressed_at(ms) }
 }
 
-pub spec fn Hand.is_covered_in(self, frame: Int) -> Bool {
+pub spec fn Timeline.is_covered_in(self, frame: Int) -> Bool {
   every ms in frame * ms_per_frame..(frame + 1) * ms_per_frame { @is_covered_at(ms) }
 }
 
 // Whether the pen is pressed and covered as the motion has it, for as long as that lasts.
-pub spec fn Hand.agrees_with(self, motion: Motion) -> Bool {
+pub spec fn Timeline.agrees_with(self, motion: Motion) -> Bool {
   every ms in motion.start..motion.start + motion.ms {
     @is_pressed_at(ms) == motion.from.is_pressed and @is_covered_at(ms) == motion.from.is_covered
   }
@@ -78,13 +80,11 @@ pub inline fn Hand.add(edit self, motion: Motion) {
   require motion.start == @ms
 
   // The motion's milliseconds are added to those that it had.
-  claim @ms == old @ms + motion.ms and @agrees_with(motion)
-  claim every ms in 0..old @ms {
-    @is_pressed_at(ms) == (old self).is_pressed_at(ms)
-      and @is_covered_at(ms) == (old self).is_covered_at(ms)
-  }
+  claim @ms == old @ms + motion.ms and @timeline.agrees_with(motion)
+  claim identical(@timeline.motions[..old @ms], old @timeline.motions)
 
-  @timeline = proof_only(@timeline + range_list(0, motion.ms).map(_ => motion))
+  @timeline =
+    proof_only(Timeline { motions: @timeline.motions + range_list(0, motion.ms).map(_ => motion) })
   @starts = proof_only(@starts.with_entry(@code_size, @ms))
   if @bookmarks.last() is not some(last) or @ms - last.start >= bookmark_ms {
     @bookmarks.push(Bookmark { at: @code_size, start: @ms, point: motion.from.point })
@@ -130,7 +130,7 @@ pub inline fn Hand.add(edit self, motion: Motion) {
 pub fn Hand.find_motions(self, first_frame: Int, frames: Int, edit motions: List<Motion>) {
   require first_frame >= 0, frames > 0, first_frame + frames <= @frames()
   claim fill_time(motions, first_frame * ms_per_frame, (first_frame + frames) * ms_per_frame)
-  claim every motion in motions { @agrees_with(motion) }
+  claim every motion in motions { @timeline.agrees_with(motion) }
 
   start = first_frame * ms_per_frame
   end = start + frames * ms_per_frame
@@ -146,7 +146,7 @@ pub fn Hand.find_motions(self, first_frame: Int, frames: Int, edit motions: List
         and motions[motions.size - 1].start + motions[motions.size - 1].ms == place.start
     }
 
-    invariant every motion in motions { motion.start < end and @agrees_with(motion) }
+    invariant every motion in motions { motion.start < end and @timeline.agrees_with(motion) }
 
     motion = @read(edit place)
     if place.start > start { motions.push(motion) }
@@ -174,7 +174,7 @@ pub spec fn Motion.end_ms(self) -> Int { @start + @ms }
 inline fn Hand.read(self, edit place: Bookmark) -> Motion {
   claim result.start == old place.start and place.start == result.end_ms()
   claim if @starts.get(old place.at) == old place.start {
-    @agrees_with(result) and @is_place(place.at, place.start)
+    @timeline.agrees_with(result) and @is_place(place.at, place.start)
   }
 
   prove @has_true_code(place.at)

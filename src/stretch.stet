@@ -7,7 +7,7 @@ part proofs/stretch
 
 import masks
 import cpu/simd512
-import ./hand { Hand, Motion, fill_time, pose_at }
+import ./hand { Hand, Motion, Timeline, fill_time, pose_at }
 import ./pen { Passage, Spot, far, near_ms, nowhere, sight }
 import ./placing { block, place }
 import ./raster { Point, fine, first_y, lines_per_ms, ms_per_frame, tube }
@@ -73,7 +73,7 @@ spec fn are_off_tube(spots: [Spot], first: Int, count: Int) -> Bool {
 }
 
 // Whether its frames are pressed just when the hand's are, and blind when those are covered.
-pub spec fn Stretch.is_true_to(self, source: Hand) -> Bool {
+pub spec fn Stretch.is_true_to(self, source: Timeline) -> Bool {
   every frame in 0..@frames {
     @is_pressed(frame) == source.is_pressed_in(@first_frame + frame)
       and (@is_blind(frame) or not source.is_covered_in(@first_frame + frame))
@@ -125,7 +125,7 @@ pub inline fn Stretch.pen_at(self, frame: Int, ms: Int) -> Point {
 
 pub simd fn Stretch.fill(edit self, source: Hand, first_frame: Int, frames: Int) {
   require 0 < frames <= max_frames
-  claim @first_frame == first_frame and @frames == frames and @is_true_to(source)
+  claim @first_frame == first_frame and @frames == frames and @is_true_to(source.timeline)
 
   simd512.enable()
   (@first_frame, @frames) = (first_frame, frames)
@@ -147,13 +147,13 @@ pub simd fn Stretch.fill(edit self, source: Hand, first_frame: Int, frames: Int)
         min(@motions[index - 1].end_ms() - start, frames * ms_per_frame)
       }
 
-    invariant @grips.size > frames and are_counted(@grips, source, first_frame, counted)
+    invariant @grips.size > frames and are_counted(@grips, source.timeline, first_frame, counted)
 
     end = min(motion.start + motion.ms - start, frames * ms_per_frame)
     spec before = @grips
     prove counted == max(motion.start - start, 0) and counted <= end
     add_grips(motion, max(motion.start - start, 0), end, edit @grips)
-    proof counts_on(before, @grips, source, first_frame, motion, counted, end)
+    proof counts_on(before, @grips, source.timeline, first_frame, motion, counted, end)
     spec counted = end
     next = 1 + end / ms_per_frame
     place(motion, start, end_times[done..], next - done, edit @ends[done..])
@@ -172,7 +172,7 @@ pub simd fn Stretch.fill(edit self, source: Hand, first_frame: Int, frames: Int)
   prove counted == frames * ms_per_frame
   prove every frame in 0..frames {
     frame < @grips.size
-      and @grips[frame].counts(source, (first_frame + frame) * ms_per_frame, ms_per_frame)
+      and @grips[frame].counts(source.timeline, (first_frame + frame) * ms_per_frame, ms_per_frame)
   }
 }
 

@@ -65,6 +65,11 @@ spec fn Tracker.speed(self, distance: Int) -> Int {
   }
 }
 
+// Whether both saw the pen in the last frame, and in the same place.
+pub spec fn Tracker.has_just_seen_as(self, other: Tracker) -> Bool {
+  @missed_frames == 0 and other.missed_frames == 0 and @last_seen == other.last_seen
+}
+
 // Returns what to show in the next frame.
 pub inline fn Tracker.overlay(self) -> Overlay {
   match @missed_frames {

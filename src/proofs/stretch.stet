@@ -2,7 +2,7 @@
 part of stretch
 
 // Whether it counts all of these milliseconds just if the pen was pressed, or covered, in them all.
-spec fn Grip.counts(self, source: Hand, start: Int, count: Int) -> Bool {
+spec fn Grip.counts(self, source: Timeline, start: Int, count: Int) -> Bool {
   @pressed_ms <= count
     and (@pressed_ms == count) == (every ms in start..start + count { source.is_pressed_at(ms) })
     and @covered_ms <= count
@@ -10,7 +10,7 @@ spec fn Grip.counts(self, source: Hand, start: Int, count: Int) -> Bool {
 }
 
 // Whether the grips count every millisecond before `end`.
-spec fn are_counted(grips: [Grip], source: Hand, first_frame: Int, end: Int) -> Bool {
+spec fn are_counted(grips: [Grip], source: Timeline, first_frame: Int, end: Int) -> Bool {
   opaque
   every frame in 0..end.ceil_div(ms_per_frame) {
     frame < grips.size
@@ -39,7 +39,7 @@ spec fn Grip.adds(self, earlier: Grip, motion: Motion, ms: Int) -> Bool {
 proof fn counts_on(
   before: [Grip],
   after: [Grip],
-  source: Hand,
+  source: Timeline,
   first_frame: Int,
   motion: Motion,
   start: Int,
