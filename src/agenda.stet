@@ -5,9 +5,9 @@
 // is usually given the same stretch's next, whose data is still in its cache.
 import ./cabinet { Cabinet }
 import ./draft { Draft }
-import ./errors { Tally }
 import ./frame_table { Rows }
 import ./hand { Hand }
+import ./progress { Progress }
 import ./sensor { Delay }
 import ./stretch { max_frames }
 
@@ -19,13 +19,6 @@ pub data Pace {
 
   // Drafts get a new copy of the cabinet once it has had to play or draw this many frames.
   frames_per_copy: Int = 3000,
-}
-
-// The real cabinet, and the tally of the frames that it has been through.
-pub type Progress {
-  pub readonly cabinet: Cabinet,
-  pub readonly tally: Tally = Tally(),
-  frames_since_copy: Int = 0,
 }
 
 // Each holds all that it needs, and is given back to `Agenda.finish` once it has been done.
@@ -46,13 +39,8 @@ pub fn Job.run(edit self) {
       )
     }
     :correct(_, draft, progress, new_copy, pace) => {
-      progress.frames_since_copy += draft.correct(edit progress.cabinet)
-      progress.tally.add(draft.sheet)
-      if progress.frames_since_copy >= pace.frames_per_copy {
-        progress.cabinet.find_solid_ink()
-        progress.frames_since_copy = 0
-        new_copy = Frozen.of(progress.cabinet)
-      }
+      progress.add(edit draft)
+      new_copy = progress.copy_after(pace.frames_per_copy)
     }
     :format(_, draft, rows) => {
       rows.clear()
@@ -85,7 +73,7 @@ pub fn Agenda.new(take hand: Hand, delay: Delay, pace: Pace) -> Agenda {
     hand: Frozen.of(hand),
     pace,
     earlier: Frozen.of(Cabinet(delay)),
-    progress: Progress { cabinet: Cabinet(delay) },
+    progress: Progress(delay),
     spare_drafts: List.filled(pace.drafts, Draft()),
     spare_rows: List.filled(pace.rows, Rows()),
   }

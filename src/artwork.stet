@@ -14,6 +14,8 @@ pub type Mark = dot(Pixel) | line(from: Pixel, to: Pixel)
 pub type Artwork { bytes: List<u8> } where bytes.size == bytes_per_row * height
 
 pub fn Artwork.new() -> Artwork {
+  claim every pixel: Pixel { not result.has_ink(pixel) }
+
   Artwork { bytes: List.filled(bytes_per_row * height, u8(0)) }
 }
 

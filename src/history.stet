@@ -97,10 +97,14 @@ pub proof fn runs_join(
   claim is_run(steps + more, first, last)
 
   chains_join(steps, more, first.controller, middle.controller, last.controller)
-  prove every pixel: Pixel {
+  marks_join(steps, more)
+}
+
+pub proof fn marks_join(steps: [Step], more: [Step]) {
+  claim every pixel: Pixel {
     if is_marked(steps, pixel) or is_marked(more, pixel) { is_marked(steps + more, pixel) }
-  } by {
-    prove every index in 0..steps.size { identical((steps + more)[index], steps[index]) }
-    prove every index in 0..more.size { identical((steps + more)[steps.size + index], more[index]) }
   }
+
+  prove every index in 0..steps.size { identical((steps + more)[index], steps[index]) }
+  prove every index in 0..more.size { identical((steps + more)[steps.size + index], more[index]) }
 }

@@ -4,9 +4,10 @@ import file_changes
 import file_details
 import io
 import tasks
-import ./agenda { Agenda, Job, Pace, Progress }
+import ./agenda { Agenda, Job, Pace }
 import ./frame_table { Rows, header }
 import ./hand { Hand }
+import ./progress { Progress }
 import ./sensor { Delay }
 import ./stretch { max_frames }
 import ./table_file { TableFile }
