@@ -26,6 +26,17 @@ pub fn Artwork.has_ink(self, pixel: Pixel) -> Bool {
 
 pub inline fn Artwork.row(self, y: Int) -> [u8] { @bytes[y * bytes_per_row..][..bytes_per_row] }
 
+// Returns the 64 pixels of a row from column `64 * word`, with the first in the lowest bit.
+pub inline fn Artwork.word(self, y: Int, word: Int) -> u64 {
+  require 0 <= y < height, 0 <= word < width / 64
+  claim every k in 0..64 {
+    has_bit(result, k) == @has_ink(Pixel { x: 64 * word + k, y })
+  }
+
+  proof loads_bits(@bytes, y * bytes_per_row + 8 * word)
+  @bytes.load_le64(y * bytes_per_row + 8 * word)
+}
+
 // How to read the columns of an area that's up to 31 pixels wide.
 pub type Strip {
   byte: Int where 0 <= it <= bytes_per_row - 8,
@@ -104,6 +115,13 @@ pub spec fn Artwork.only_adds(self, earlier: Artwork, mark: Mark) -> Bool {
 pub spec fn Artwork.shows(self, mark: Mark) -> Bool {
   every pixel: Pixel {
     if is_inside(pixel) and mark.crosses(pixel) { @has_ink(pixel) }
+  }
+}
+
+// Whether a rectangle has ink on every pixel.
+pub spec fn Artwork.fills(self, left: Int, top: Int, across: Int, down: Int) -> Bool {
+  0 <= left < width and 0 <= top < height and every pixel: Pixel {
+    if left <= pixel.x < left + across and top <= pixel.y < top + down { @has_ink(pixel) }
   }
 }
 

@@ -5,7 +5,7 @@ import ./controller { Controller, Followed, Follower }
 import ./latch { Pulses, Reading }
 import ./overlay { Overlay }
 import ./pen { Passage }
-import ./raster { Pixel, ms_per_frame }
+import ./raster { Pixel, ms_per_frame, tube }
 import ./scan { scan, scan_usual }
 import ./sensor { Delay }
 import ./solid { Solid }
@@ -17,6 +17,7 @@ pub type Cabinet {
   pub readonly artwork: Artwork,
   pub readonly controller: Controller,
 }
+  claim @solid.is_true_of(@artwork)
 
 pub data Frame { overlay: Overlay, is_tip_held: Bool, contact: Contact?, mark: Mark? }
 
@@ -100,7 +101,7 @@ pub inline fn Cabinet.run_frame(edit self, passage: Passage) -> Frame {
   is_tip_held = passage.pressed_ms == ms_per_frame
   pulses = scan(@artwork, @solid, overlay, passage, @delay, @controller.setting(), edit is_settled)
   decision = @controller.read(Reading { pulses, is_tip_held })
-  if decision.mark is some(mark) { @artwork.draw(mark) }
+  if decision.mark is some(mark) { @draw(mark) }
   Frame { overlay, is_tip_held, contact: decision.contact, mark: decision.mark }
 }
 
@@ -140,14 +141,17 @@ pub inline fn Cabinet.rehearse_usual(
 }
 
 pub inline fn Cabinet.adds_ink(self, mark: Mark?) -> Bool {
+  claim if mark is some(made) and tube.has(made.ends().1) { result or @artwork.shows(made) }
+
   mark is some(made) and not @solid.covers(made) and not @artwork.has(made)
 }
 
-// Draws the mark of a settled frame that was only rehearsed.
+// Drafts use this too, for the marks of settled frames.
 pub fn Cabinet.draw(edit self, mark: Mark) {
   claim @artwork.only_adds(old @artwork, mark) and @artwork.shows(mark)
 
   @artwork.draw(mark)
+  proof solid.stays_true(@solid, old @artwork, @artwork, mark)
 }
 
 // Skips settled frames, by taking the controller that they were rehearsed with.

@@ -67,3 +67,37 @@ proof fn one_is_nearest(nearest: Int, other: Int, top: Int, bottom: Int) {
     nearest == other
   }
 }
+
+// A pixel of a mark is as many steps from its two ends, together, as they are from each other.
+pub proof fn is_between_ends(mark: Mark, pixel: Pixel) {
+  require mark.crosses(pixel)
+
+  spec from = mark.ends().0
+  spec to = mark.ends().1
+  claim distance(from, pixel) + distance(pixel, to) == distance(from, to)
+
+  spec (x, y) = (gap(from.x, pixel.x), gap(from.y, pixel.y))
+  spec (across, down) = (gap(from.x, to.x), gap(from.y, to.y))
+  if across >= down {
+    rises_slowly(x, y, across, down)
+    rises_slowly(across - x, down - y, across, down)
+  } else {
+    rises_slowly(y, x, down, across)
+    rises_slowly(down - y, across - x, down, across)
+  }
+}
+
+proof fn rises_slowly(x: Int, y: Int, across: Int, down: Int) {
+  claim if 0 <= x and 0 <= down <= across and 2 * (y * across - x * down) < across {
+    y <= x or across == 0
+  }
+}
+
+pub spec fn distance(from: Pixel, to: Pixel) -> Int { max(gap(from.x, to.x), gap(from.y, to.y)) }
+
+proof fn loads_bits(bytes: [u8], at: Int) {
+  require 0 <= at <= bytes.size - 8
+  claim every k in 0..64 {
+    has_bit(bytes.load_le64(at), k) == (bytes[at + k / 8] & bit(Pixel { x: k, y: 0 }) != 0)
+  }
+}
