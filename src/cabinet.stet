@@ -29,6 +29,7 @@ spec fn Frame.joins(self, before: Pixel?, after: Pixel?) -> Bool {
   if not @is_tip_held { return after is none and @mark is none }
   to = after else return false
   to.is_nearest_to(point)
+    and tube.has(to)
     and @mark == if before is some(from) { Mark.line(from, to) } else { Mark.dot(to) }
 }
 

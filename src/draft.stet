@@ -13,6 +13,7 @@ import ./controller { Controller, Follower }
 import ./hand { Hand, Timeline }
 import ./history { Step, is_drawn, is_run, runs_join }
 import ./latch { Lag }
+import ./raster { tube }
 import ./sheet { Sheet }
 import ./stretch { Stretch }
 
@@ -119,10 +120,12 @@ inline fn Draft.note(
   proved require 0 <= index < @sheet.samples.size and @last_controller is none
   proved require @is_drafted(index, before) and @has_sheet(0)
   proved require @step(index, before.controller(), after.controller()).keeps_rules()
+  proved require @step(index, before.controller(), after.controller()).mark() == mark
+  proved require mark is not some(made) or tube.has(made.ends().1)
   claim @is_drafted(index + 1, after) and @has_sheet(0)
 
   spec step = @step(index, before.controller(), after.controller())
-  @drafted = proof_only(@drafted + [step])
+  @drafted = proof_only(@drafted + [Step { ..step, copy_drafted_on: earlier.artwork }])
   if is_settled {
     if earlier.adds_ink(mark) { @inking.push(u16(index)) }
   } else if edit @doubts.last() is some(doubt) and doubt.end == index {
@@ -157,6 +160,9 @@ pub fn Draft.correct(edit self, edit cabinet: Cabinet) -> Int {
       and @is_in_step(cabinet)
       and is_run(@steps, first, cabinet)
     invariant @is_drafted(frames, last_controller) and 0 < next
+    invariant every done in 0..index { @doubts[done].end <= next }
+    invariant 0 <= next_inking <= @inking.size
+      and every done in 0..next_inking { @inking[done] < next }
     invariant @sheet.samples.size == frames
       and @sheet.first_frame == old @sheet.first_frame
       and @last_controller is none
@@ -205,16 +211,28 @@ inline fn Draft.skip(
   proved require 0 < start < end <= @drafted.size and @last_controller is none
   proved require @is_corrected(start, cabinet) and @is_in_step(cabinet)
   proved require after.controller() == @drafted[end - 1].after
+  proved require every index in start..end { @is_noted(index) }
+  proved require 0 <= next <= @inking.size and every done in 0..next { @inking[done] < start }
+  claim 0 <= next <= @inking.size and every done in 0..next { @inking[done] < end }
   claim @is_corrected(end, cabinet) and @is_in_step(cabinet)
   claim identical(@steps, old @steps + @steps[start..])
     and is_run(@steps[start..], old cabinet, cabinet)
 
   spec skipped = @drafted[start..end]
-  while next < @inking.size and @inking[next] < start { next += 1 }
+  while next < @inking.size and @inking[next] < start {
+    invariant 0 <= next <= @inking.size and every done in 0..next { @inking[done] < start }
+
+    next += 1
+  }
+
   first = next
   while next < @inking.size and @inking[next] < end {
     invariant next >= @inking.size or @inking[next] >= start
     invariant is_drawn(skipped, old cabinet.artwork, cabinet.artwork)
+    invariant 0 <= next <= @inking.size and every done in 0..next {
+      @inking[done] < end
+        and (@inking[done] < start or @drafted[@inking[done]].is_shown(cabinet.artwork))
+    }
 
     mark = @sheet.mark(@inking[next])
     prove skipped[@inking[next] - start].mark() == mark

@@ -14,6 +14,7 @@ pub spec data Step {
   before: Controller,
   sample: Sample,
   after: Controller,
+  copy_drafted_on: Artwork?,  // This is none if the real cabinet played the frame.
 }
 
 pub spec fn Step.mark(self) -> Mark? { @sample.mark_after(@before.stroke_end) }
@@ -65,6 +66,15 @@ pub spec fn is_drawn(steps: [Step], earlier: Artwork, later: Artwork) -> Bool {
   }
 }
 
+// Whether all of the frame's mark is in this artwork, or was in the copy that it was drafted on.
+pub spec fn Step.is_shown(self, artwork: Artwork) -> Bool {
+  @mark() is not some(mark) or artwork.shows(mark) or @needs_no_ink()
+}
+
+pub spec fn Step.needs_no_ink(self) -> Bool {
+  @mark() is not some(mark) or @copy_drafted_on is some(earlier) and earlier.shows(mark)
+}
+
 pub spec fn is_marked(steps: [Step], pixel: Pixel) -> Bool {
   any step in steps { step.mark() is some(mark) and mark.touches(pixel) }
 }
@@ -73,6 +83,7 @@ pub spec fn is_marked(steps: [Step], pixel: Pixel) -> Bool {
 pub spec fn is_run(steps: [Step], earlier: Cabinet, later: Cabinet) -> Bool {
   is_chain(steps, earlier.controller, later.controller)
     and is_drawn(steps, earlier.artwork, later.artwork)
+    and every step in steps { step.is_shown(later.artwork) }
 }
 
 pub proof fn chains_join(
@@ -98,6 +109,12 @@ pub proof fn runs_join(
 
   chains_join(steps, more, first.controller, middle.controller, last.controller)
   marks_join(steps, more)
+  stay_shown(steps, more, middle.artwork, last.artwork)
+}
+
+pub proof fn stay_shown(steps: [Step], more: [Step], earlier: Artwork, later: Artwork) {
+  require is_drawn(more, earlier, later)
+  claim every step in steps { not step.is_shown(earlier) or step.is_shown(later) }
 }
 
 pub proof fn marks_join(steps: [Step], more: [Step]) {

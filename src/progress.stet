@@ -5,7 +5,7 @@ import ./cabinet { Cabinet }
 import ./controller { Controller }
 import ./draft { Draft }
 import ./errors { Tally }
-import ./history { Step, chains_join, is_chain, is_marked, marks_join }
+import ./history { Step, chains_join, is_chain, is_marked, marks_join, stay_shown }
 import ./raster { Pixel }
 import ./sensor { Delay }
 
@@ -35,6 +35,7 @@ pub fn Progress.add(edit self, edit draft: Draft) {
   @tally.add(draft.sheet)
   proof chains_join(@steps, draft.steps, Controller(), old @cabinet.controller, @cabinet.controller)
   proof marks_join(@steps, draft.steps)
+  proof stay_shown(@steps, draft.steps, old @cabinet.artwork, @cabinet.artwork)
   @steps = proof_only(@steps + draft.steps)
 }
 

@@ -12,6 +12,7 @@ spec fn Draft.step(self, index: Int, before: Controller, after: Controller) -> S
     before,
     sample: @sheet.samples[index],
     after,
+    copy_drafted_on: none,
   }
 }
 
@@ -26,10 +27,23 @@ spec fn Draft.is_drafted(self, frames: Int, follower: Follower) -> Bool {
   @drafted.size == frames <= @sheet.samples.size
     and (frames == 0 or @drafted[frames - 1].after == follower.controller())
     and @has_draft(follower.tracker.lag)
+    and (every at in 0..@doubts.size {
+      every later in at + 1..@doubts.size { @doubts[at].end <= @doubts[later].start }
+    })
+    and (every index in 0..frames {
+      @is_noted(index) or any doubt in @doubts { doubt.start <= index < doubt.end }
+    })
     and (every doubt in @doubts {
       0 <= doubt.start < doubt.end <= frames
         and doubt.controller.controller() == @drafted[doubt.start].before
     })
+}
+
+// Whether a drafted frame's mark is among those to draw, unless it needn't be.
+spec fn Draft.is_noted(self, index: Int) -> Bool {
+  @drafted.get(index) is not some(step)
+    or step.needs_no_ink()
+    or any inked in @inking { inked == index }
 }
 
 // Whether the drafted steps are a chain in which the lag is always this one.
@@ -97,4 +111,5 @@ proof fn frame_keeps_rules(
   require frame.leads(before, after)
   claim draft.step(index, before, after).keeps_rules()
   claim draft.step(index, before, after).mark() == frame.mark
+  claim frame.mark is not some(mark) or tube.has(mark.ends().1)
 }
