@@ -5,12 +5,12 @@ import ./controller { Controller }
 import ./hand { motions_of }
 import ./latch { Reading, latch_all }
 import ./plain
-import ./plain_scan
 import ./script { Script }
+import ./whole_screen
 
 data Played { artwork: Artwork, controller: Controller, rows: Text }
 
-// Plays one frame after another, with the plain hand, scan and table.
+// Plays one frame after another, with the plain hand and table, and the whole screen's light.
 fn play_plainly(hand: Hand, delay: Delay) -> Played {
   var artwork = Artwork(), controller = Controller(), rows = ""
   all_poses = plain.poses(motions_of(hand))
@@ -18,7 +18,7 @@ fn play_plainly(hand: Hand, delay: Delay) -> Played {
     poses = all_poses[20 * number..][..20]
     overlay = controller.overlay()
     is_tip_held = poses.all(pose => pose.is_pressed)
-    pulses = latch_all(plain_scan.pulses(artwork, overlay, poses, delay), controller.setting())
+    pulses = latch_all(whole_screen.pulses(artwork, overlay, poses, delay), controller.setting())
     decision = controller.read(Reading { pulses, is_tip_held })
     if decision.mark is some(mark) { artwork.draw(mark) }
 

@@ -2,10 +2,10 @@ import random
 import ./artwork { all_ink }
 import ./latch { Lag, Setting, latch_all }
 import ./pen { Pose }
-import ./plain_scan
 import ./scan { scan_usual }
 import ./sensor { Delay }
 import ./solid { solid_of }
+import ./whole_screen
 
 // Returns an artwork with ink on about this share of the pixels near a place.
 fn inked_around(place: Pixel, share: F64, edit rng: random.Rng) -> Artwork {
@@ -48,15 +48,15 @@ fn check(
     setting.lag,
     edit is_settled,
   ) else return false
-  expect pulses == latch_all(plain_scan.pulses(artwork, :cross(center), poses, delay), setting)
+  expect pulses == latch_all(whole_screen.pulses(artwork, :cross(center), poses, delay), setting)
   if is_settled {
-    expect pulses == latch_all(plain_scan.pulses(all_ink, :cross(center), poses, delay), setting)
+    expect pulses == latch_all(whole_screen.pulses(all_ink, :cross(center), poses, delay), setting)
   }
 
   true
 }
 
-test "a moving pen latches what the plain scan does, on any ink and at any edge" (
+test "a moving pen latches what the whole screen gives, on any ink and at any edge" (
   seed: Int,
   delay: Delay,
 ) {

@@ -2,7 +2,7 @@
 //
 // A frame has 143,360 dots, but the pen sees only a small window of the screen. So light is worked
 // out just for that window, and only while it matters. What's latched is exactly what the plain
-// version in scan.tests gives, which lights the whole screen and visits every dot.
+// version in whole_screen.tests gives.
 import ./artwork { Artwork }
 import ./band
 import ./cross

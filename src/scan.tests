@@ -4,16 +4,10 @@ import ./bench { Poses, latched, spots_of }
 import ./latch { Pulse, latch_all }
 import ./pen { Pose }
 import ./phosphor { afterglow }
-import ./plain_scan { run_of }
 import ./raster { Point, Rectangle, tube }
+import ./whole_screen
 
-// The whole screen's version shares only the phosphor's afterglow with `scan`.
-
-// Returns how hard the beam strikes a pixel.
-fn plain_drive(artwork: Artwork, overlay: Overlay, pixel: Pixel) -> Int {
-  if run_of(overlay, pixel.y) is some(run) and run.left <= pixel.x <= run.right { return 8 }
-  if artwork.has_ink(pixel) { 1 } else { 0 }
-}
+// The plainest version shares only the phosphor's afterglow with `scan`.
 
 // Returns the glow of a pixel that was struck on one dot, as it is on another.
 fn plain_glow(struck: Int, now: Int) -> Int {
@@ -39,11 +33,11 @@ fn plain_view(screen: [(Pixel, Int)], pose: Pose) -> List<Seen> {
   view
 }
 
-fn whole_screen(artwork: Artwork, overlay: Overlay, poses: Poses, delay: Delay) -> List<Pulse> {
+fn every_dot(artwork: Artwork, overlay: Overlay, poses: Poses, delay: Delay) -> List<Pulse> {
   var screen = List<(Pixel, Int)>()
   for y in -16..256 {
     for x in -16..336 {
-      drive = plain_drive(artwork, overlay, Pixel { x, y })
+      drive = whole_screen.drive(artwork, overlay, Pixel { x, y })
       if drive > 0 { screen.push((Pixel { x, y }, drive)) }
     }
   }
@@ -69,9 +63,9 @@ fn whole_screen(artwork: Artwork, overlay: Overlay, poses: Poses, delay: Delay) 
   pulses
 }
 
-// Returns the plain scan's pulses, having checked that `scan` can latch each of them.
+// Returns the whole screen's pulses, having checked that `scan` can latch each of them.
 fn pulses_of(artwork: Artwork, overlay: Overlay, poses: Poses, delay: Delay) -> List<Pulse> {
-  pulses = plain_scan.pulses(artwork, overlay, poses, delay)
+  pulses = whole_screen.pulses(artwork, overlay, poses, delay)
   lag = Lag { half_dots: 2 * delay + 9 }
   lines = pulses.map(pulse => (pulse.rise - delay) / 448 - 16)
   for index in 0..=lines.size {
@@ -134,20 +128,20 @@ fn random_scene(edit rng: random.Rng) -> Scene {
   Scene { artwork, overlay, poses, delay: rng.below(20_001) }
 }
 
-test "light near the pen gives the same pulses as the whole screen" {
+test "light near the pen gives the same pulses as every pixel on every dot" {
   set_time_limit(120s)
   var rng = random.new(1), frames_with_pulses = 0
   for _ in 0..60 {
     Scene { artwork, overlay, poses, delay } = random_scene(edit rng)
     pulses = pulses_of(artwork, overlay, poses, delay)
-    expect pulses == whole_screen(artwork, overlay, poses, delay)
+    expect pulses == every_dot(artwork, overlay, poses, delay)
     if not pulses.is_empty() { frames_with_pulses += 1 }
   }
 
   expect frames_with_pulses >= 30
 }
 
-test "every pulse is timed as the plain scan times it" (seed: Int) {
+test "every pulse is timed as the whole screen's light times it" (seed: Int) {
   var rng = random.new(seed)
   for _ in 0..20 {
     scene = random_scene(edit rng)
@@ -158,7 +152,7 @@ test "every pulse is timed as the plain scan times it" (seed: Int) {
 test "the longest delay still latches the tube's last pixels within the frame" {
   poses = resting_at(335, 255)
   pulses = pulses_of(Artwork.new(), :flash(tube), poses, 20_000)
-  expect pulses.size == 10 and pulses == whole_screen(Artwork.new(), :flash(tube), poses, 20_000)
+  expect pulses.size == 10 and pulses == every_dot(Artwork.new(), :flash(tube), poses, 20_000)
 }
 
 test "the pen sees a flash on each line of its view" {

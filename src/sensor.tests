@@ -1,5 +1,5 @@
 import ./latch { Pulse }
-import ./plain_scan { Sensor }
+import ./whole_screen { Sensor }
 
 // Shows the sensor a light from dot 100, for this many dots.
 fn pulses_for(light: Int, dots: Int, delay: Delay = 0) -> List<Pulse> {
