@@ -1,9 +1,10 @@
-// Shows an overlay to a pen, for the tests of the controller's modules.
-import ./artwork { Artwork }
+// Shows an overlay to a pen, for the tests of the scan and of the controller's modules.
+import random
+import ./artwork { Artwork, all_ink }
 import ./latch { Pulses, Setting }
 import ./overlay { Overlay }
 import ./pen { Passage, Pose, Spot, nowhere }
-import ./raster { Point }
+import ./raster { Pixel, Point }
 import ./scan { scan }
 import ./sensor { Delay }
 import ./solid { Solid }
@@ -35,4 +36,34 @@ pub fn latched(
     setting,
     edit is_settled,
   )
+}
+
+// Returns an artwork with ink added to about this share of the pixels near a place.
+pub fn speckled(take artwork: Artwork, place: Pixel, share: F64, edit rng: random.Rng) -> Artwork {
+  for y in place.y - 24..=place.y + 24 {
+    for x in place.x - 24..=place.x + 24 {
+      if rng.chance(share) { artwork.draw(:dot(Pixel { x, y })) }
+    }
+  }
+
+  artwork
+}
+
+// Returns the artwork with further ink of several kinds near a place. Ink on one side of the pen
+// moves only one end of a pulse, and ink in a few rows lengthens only some pulses.
+pub fn with_further_ink(artwork: Artwork, place: Pixel, edit rng: random.Rng) -> List<Artwork> {
+  (x, y) = (place.x + rng.between(-8, 8), place.y + rng.between(-8, 8))
+  var left = copy artwork, right = copy artwork, above = copy artwork, striped = copy artwork
+  for row in place.y - 24..=place.y + 24 {
+    (start, middle, end) =
+      (Pixel { x: x - 32, y: row }, Pixel { x, y: row }, Pixel { x: x + 32, y: row })
+    left.draw(:line(start, middle))
+    right.draw(:line(middle, end))
+    if row < y { above.draw(:line(start, end)) }
+    if rng.chance(0.2) { striped.draw(:line(start, end)) }
+  }
+
+  sparse = speckled(artwork, place, 0.1, edit rng)
+  dense = speckled(artwork, place, 0.8, edit rng)
+  [left, right, above, striped, sparse, dense, all_ink]
 }

@@ -1,5 +1,6 @@
 import random
 import ./artwork { all_ink }
+import ./bench { speckled, with_further_ink }
 import ./latch { Lag, Setting, latch_all }
 import ./pen { Pose }
 import ./scan { scan_usual }
@@ -7,22 +8,12 @@ import ./sensor { Delay }
 import ./solid { solid_of }
 import ./whole_screen
 
-// Returns an artwork with ink on about this share of the pixels near a place.
-fn inked_around(place: Pixel, share: F64, edit rng: random.Rng) -> Artwork {
-  var artwork = Artwork.new()
-  for y in place.y - 24..=place.y + 24 {
-    for x in place.x - 24..=place.x + 24 {
-      if rng.chance(share) { artwork.draw(:dot(Pixel { x, y })) }
-    }
-  }
-
-  artwork
-}
-
 // Checks a pen that's at `point` as the beam passes, and moves by `speed` each millisecond. Returns
-// whether the frame could do without a full scan.
+// whether the frame could do without a full scan. If it's settled, it has to be the same on
+// `later`.
 fn check(
   artwork: Artwork,
+  later: [Artwork],
   solid: Solid,
   center: Pixel,
   point: Point,
@@ -50,7 +41,9 @@ fn check(
   ) else return false
   expect pulses == latch_all(whole_screen.pulses(artwork, :cross(center), poses, delay), setting)
   if is_settled {
-    expect pulses == latch_all(whole_screen.pulses(all_ink, :cross(center), poses, delay), setting)
+    for inkier in later {
+      expect pulses == latch_all(whole_screen.pulses(inkier, :cross(center), poses, delay), setting)
+    }
   }
 
   true
@@ -66,8 +59,9 @@ test "a moving pen latches what the whole screen gives, on any ink and at any ed
     y: [rng.between(-20, 12), rng.between(228, 260), rng.below(240)][rng.below(3)],
   }
 
-  artwork = inked_around(place, [0.0, 0.3, 0.9, 0.999, 1.0][rng.below(5)], edit rng)
+  artwork = speckled(Artwork.new(), place, [0.0, 0.3, 0.9, 0.999, 1.0][rng.below(5)], edit rng)
   solid = solid_of(artwork)
+  later = with_further_ink(artwork, place, edit rng)
   for _ in 0..100 {
     center = Pixel { x: place.x + rng.between(-4, 4), y: place.y + rng.between(-4, 4) }
     miss = [12, 48, 96][rng.below(3)]
@@ -77,7 +71,16 @@ test "a moving pen latches what the whole screen gives, on any ink and at any ed
     }
 
     speed = Point { x: rng.between(-24, 24), y: rng.between(-24, 24) }
-    _ = check(artwork, solid, center, point, speed, delay, [9, rng.between(-40, 40)][rng.below(2)])
+    _ = check(
+      artwork,
+      later,
+      solid,
+      center,
+      point,
+      speed,
+      delay,
+      [9, rng.between(-40, 40)][rng.below(2)],
+    )
   }
 }
 
@@ -85,12 +88,12 @@ test "the tables are right from every place that they cover, on bare glass and o
   set_time_limit(120s)
   var rng = random.new(0), quick = 0
   center = Pixel { x: 100, y: 71 }
-  artwork = inked_around(center, each(0.0, 1.0), edit rng)
+  artwork = speckled(Artwork.new(), center, each(0.0, 1.0), edit rng)
   solid = solid_of(artwork)
   for down in -reach..=reach {
     for across in -reach..=reach {
       point = Point { x: 8 * center.x + across, y: 8 * center.y + down }
-      if check(artwork, solid, center, point, Point { x: 0, y: 0 }, 0, 9) { quick += 1 }
+      if check(artwork, [all_ink], solid, center, point, Point { x: 0, y: 0 }, 0, 9) { quick += 1 }
     }
   }
 

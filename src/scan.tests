@@ -1,6 +1,5 @@
 import random
-import ./artwork { all_ink }
-import ./bench { Poses, latched, spots_of }
+import ./bench { Poses, latched, spots_of, with_further_ink }
 import ./latch { Pulse, latch_all }
 import ./pen { Pose }
 import ./phosphor { afterglow }
@@ -87,7 +86,7 @@ fn random_place(edit rng: random.Rng, size: Int) -> Int {
   }
 }
 
-data Scene { artwork: Artwork, overlay: Overlay, poses: Poses, delay: Delay }
+data Scene { center: Pixel, artwork: Artwork, overlay: Overlay, poses: Poses, delay: Delay }
 
 fn random_scene(edit rng: random.Rng) -> Scene {
   center = Pixel { x: random_place(edit rng, 320), y: random_place(edit rng, 240) }
@@ -125,14 +124,14 @@ fn random_scene(edit rng: random.Rng) -> Scene {
     pose.is_covered = rng.chance(0.1)
   }
 
-  Scene { artwork, overlay, poses, delay: rng.below(20_001) }
+  Scene { center, artwork, overlay, poses, delay: rng.below(20_001) }
 }
 
 test "light near the pen gives the same pulses as every pixel on every dot" {
   set_time_limit(120s)
   var rng = random.new(1), frames_with_pulses = 0
   for _ in 0..60 {
-    Scene { artwork, overlay, poses, delay } = random_scene(edit rng)
+    Scene { artwork, overlay, poses, delay, .. } = random_scene(edit rng)
     pulses = pulses_of(artwork, overlay, poses, delay)
     expect pulses == every_dot(artwork, overlay, poses, delay)
     if not pulses.is_empty() { frames_with_pulses += 1 }
@@ -171,15 +170,51 @@ test "a pen that's far off the screen sees nothing" {
   expect pulses_of(Artwork.new(), :flash(tube), poses, 0) == []
 }
 
-test "a frame that's settled is the same when the screen is all ink" (seed: Int) {
+// Returns whether the frame is settled and has a pulse, having checked what being settled promises.
+fn check_settled(scene: Scene, timed_line: Int?, edit rng: random.Rng) -> Bool {
+  Scene { center, artwork, overlay, poses, delay } = scene
+  spots = spots_of(poses)
+  passage = Passage { first_ms: 0, spots, pressed_ms: 0 }
+  setting = Setting { lag: Lag { half_dots: 2 * delay + 9 }, timed_line }
+  var is_settled = true
+  pulses = scan(artwork, Solid(), overlay, passage, delay, setting, edit is_settled)
+  if not is_settled { return false }
+  for later in with_further_ink(artwork, center, edit rng) {
+    expect pulses == latched(poses, overlay, setting, delay, later)
+    expect pulses == latch_all(whole_screen.pulses(later, overlay, poses, delay), setting)
+  }
+
+  pulses is not none
+}
+
+test "a frame that's settled is the same with any further ink" (seed: Int) {
   var rng = random.new(seed)
   for _ in 0..20 {
-    Scene { artwork, overlay, poses, delay } = random_scene(edit rng)
-    spots = spots_of(poses)
-    passage = Passage { first_ms: 0, spots, pressed_ms: 0 }
-    setting = Setting { lag: Lag { half_dots: 2 * delay + 9 } }
-    var is_settled = true
-    pulses = scan(artwork, Solid(), overlay, passage, delay, setting, edit is_settled)
-    expect not is_settled or pulses == latched(poses, overlay, setting, delay, all_ink)
+    scene = random_scene(edit rng)
+    timed_line = if rng.chance(0.5) { some(scene.center.y) } else { none }
+    _ = check_settled(scene, timed_line, edit rng)
   }
+}
+
+test "so is one with a single blank row or column near the pen, wherever that is" {
+  var rng = random.new(0), settled = 0
+  center = Pixel { x: 100, y: each(63, 71) }
+  overlay: Overlay = each(:dash(center), :cross(center), :flash(center.around(5, 5)))
+  for gap in -14..=14 {
+    var without_row = Artwork.new(), without_column = Artwork.new()
+    for y in center.y - 24..=center.y + 24 {
+      for x in center.x - 24..=center.x + 24 {
+        if y != center.y + gap { without_row.draw(:dot(Pixel { x, y })) }
+        if x != center.x + gap { without_column.draw(:dot(Pixel { x, y })) }
+      }
+    }
+
+    for artwork in [without_row, without_column] {
+      scene = Scene { center, artwork, overlay, poses: resting_at(center.x, center.y), delay: 0 }
+      if check_settled(scene, center.y, edit rng) { settled += 1 }
+    }
+  }
+
+  // Those are the gaps beyond the pen's view.
+  expect settled >= 12
 }
