@@ -70,6 +70,22 @@ test "a pen that's lost while pressed leaves a gap, and not a line" {
   expect ink.all(pixel => pixel.x < 172 or pixel.x > 248)
 }
 
+test "a pen that's far off the screen is never seen, even if 16 bits would put it back on" {
+  away = each(
+    "move -28 120 0",
+    "move 347 120 0",
+    "move 160 -28 0",
+    "move 160 267 0",
+    "move 8352 120 0",
+    "move 160 -8072 0",
+    "move 160 65656 0\narc 160 120 360 2000",
+  )
+
+  played = play("wait 200\n{away}\ndown\nwait 500")
+  expect played.frames[10..].all(frame => frame.contact is some(:lost))
+  expect inked(played.artwork).is_empty()
+}
+
 test "the cross and the flashes pass over a drawing and leave it as it was" {
   drawn = play(circle)
   chased = play(circle + "\narc 160 120 360 2000\nmove 240 120 0\nwait 200\ncover\ndown\nwait 500")
