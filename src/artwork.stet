@@ -33,7 +33,6 @@ pub inline fn Artwork.word(self, y: Int, word: Int) -> u64 {
     has_bit(result, k) == @has_ink(Pixel { x: 64 * word + k, y })
   }
 
-  proof loads_bits(@bytes, y * bytes_per_row + 8 * word)
   @bytes.load_le64(y * bytes_per_row + 8 * word)
 }
 
@@ -66,9 +65,8 @@ pub fn Artwork.draw(edit self, mark: Mark) {
 
   var walk = Walk(mark)
   for step in 0..walk.steps() + 1 {
-    invariant walk.has_gone(mark, step)
-    invariant @only_adds(old self, mark)
-    invariant @shows_start(mark, step)
+    // The walk is on the line, and all of the mark that's behind it has ink.
+    invariant walk.has_gone(mark, step) and @shows_start(mark, step)
 
     proof stays_on_line(walk, mark, step)
     @ink(walk.pixel)
@@ -82,7 +80,6 @@ pub fn Artwork.has(self, mark: Mark) -> Bool {
 
   var walk = Walk(mark), has_all = true
   for step in 0..walk.steps() + 1 {
-    invariant walk.has_gone(mark, step)
     invariant if has_all { @shows_start(mark, step) }
 
     proof stays_on_line(walk, mark, step)
@@ -173,8 +170,6 @@ inline fn Walk.advance(edit self) {
     every steps in 0..mark.length() + 1 {
       if (old self).has_gone(mark, steps) { @has_gone(mark, steps + 1) }
     }
-  } by {
-    cases @across > @down
   }
 
   (goes_across, goes_down) = (Int(2 * @error > -@down), Int(2 * @error < @across))

@@ -34,6 +34,8 @@ pub type Draft {
   pub readonly steps: ProofOnly<List<Step>> = proof_only([]),
 }
   claim @has_stretch()
+
+  // Until it's corrected, the sheet holds a run of frames that keeps the rules by itself.
   claim if @last_controller is some(last) {
     @is_drafted(@sheet.samples.size, last) and @has_sheet(0) and @drafted.size > 0
   }
@@ -58,13 +60,11 @@ pub simd fn Draft.play(edit self, earlier: Cabinet, hand: Hand, first_frame: Int
   var follower = earlier.controller.searching() else return
   var index = 0
   while index < frames {
-    invariant 0 <= index <= frames and @sheet.samples.size == frames and @last_controller is none
     invariant @is_drafted(index, follower) and @has_sheet(0)
 
     before = follower
     (frame, is_settled) = earlier.rehearse(edit follower, @stretch.passage(index))
     @sheet.set(index, frame, ms => @stretch.pen_at(index, ms))
-    proof frame_keeps_rules(self, index, frame, before.controller(), follower.controller())
     @note(earlier, index, before, proof_only(follower), frame.mark, is_settled)
     index += 1
     if frame.contact is not some(:lost) { index = @play_usual(earlier, edit follower, index) }
@@ -84,7 +84,6 @@ simd fn Draft.play_usual(edit self, earlier: Cabinet, edit follower: Follower, s
 
   var index = start, now = copy follower
   while index < @stretch.frames {
-    invariant start <= index <= @sheet.samples.size == old @sheet.samples.size
     invariant @is_drafted(index, now) and @has_sheet(0)
 
     passage = @stretch.short_passage(index) else break
@@ -92,13 +91,6 @@ simd fn Draft.play_usual(edit self, earlier: Cabinet, edit follower: Follower, s
     var is_settled = true
     followed = earlier.rehearse_usual(edit now, passage, edit is_settled) else break
     @sheet.set_tracked(index, passage, followed)
-    proof frame_keeps_rules(
-      self,
-      index,
-      usual_frame(followed),
-      before.controller(),
-      now.controller(),
-    )
     @note(earlier, index, before, proof_only(now), followed.mark, is_settled)
     index += 1
   }
@@ -161,11 +153,6 @@ pub fn Draft.correct(edit self, edit cabinet: Cabinet) -> Int {
       and is_run(@steps, first, cabinet)
     invariant @is_drafted(frames, last_controller) and 0 < next
     invariant every done in 0..index { @doubts[done].end <= next }
-    invariant 0 <= next_inking <= @inking.size
-      and every done in 0..next_inking { @inking[done] < next }
-    invariant @sheet.samples.size == frames
-      and @sheet.first_frame == old @sheet.first_frame
-      and @last_controller is none
 
     (start, end) = (@doubts[index].start, @doubts[index].end)
     if next < start {
@@ -176,17 +163,13 @@ pub fn Draft.correct(edit self, edit cabinet: Cabinet) -> Int {
     }
 
     if next < end {
-      spec (steps, middle) = (@steps, cabinet)
       stop = @replay(edit cabinet, next, end, true)
-      proof runs_join(steps, @steps[next..], first, middle, cabinet)
       (next, work) = (stop, work + stop - next)
     }
   }
 
   if next < frames {
-    spec (steps, middle) = (@steps, cabinet)
     work += @skip(edit cabinet, next, frames, last_controller, edit next_inking)
-    proof runs_join(steps, @steps[next..], first, middle, cabinet)
   }
 
   work
@@ -269,11 +252,10 @@ simd fn Draft.replay(
   var index = start, is_in_step = starts_in_step, had_same_sighting = false
   spec var played = List<Step>()
   while index < @sheet.samples.size and (index < end or not is_in_step) {
-    invariant start <= index and (starts_in_step or index > 0 or not is_in_step)
-    invariant @sheet.samples.size == old @sheet.samples.size
-      and @sheet.first_frame == old @sheet.first_frame
     invariant @is_corrected(index, cabinet)
     invariant identical(@steps, old @steps + played) and is_run(played, old cabinet, cabinet)
+
+    // In step, the two controllers are equal. One sighting in common brings them halfway there.
     invariant not is_in_step or @is_in_step(cabinet)
     invariant not had_same_sighting or @has_just_seen_alike(cabinet)
 
@@ -284,7 +266,6 @@ simd fn Draft.replay(
     proof frame_keeps_rules(self, index, frame, before.controller, cabinet.controller)
     spec step = @step(index, before.controller, cabinet.controller)
     prove is_run([step], before, cabinet)
-    proof runs_join(played, [step], old cabinet, before, cabinet)
     spec played = played + [step]
     @steps = proof_only(@steps + [step])
 
@@ -296,7 +277,6 @@ simd fn Draft.replay(
     index += 1
   }
 
-  prove identical(@steps[start..], played)
   index
 }
 

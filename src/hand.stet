@@ -116,14 +116,10 @@ pub inline fn Hand.add(edit self, motion: Motion) {
     @code_size += 5 + 8 * number_counts[shape]
   }
 
+  // The earlier code is untouched, and the new code has the motion's switches.
   prove every k in 0..at { @code[k] == (old @code)[k] }
-  prove (@code[at] & 4 != 0) == motion.from.is_pressed
+  prove (@code[at] & is_pressed_bit != 0) == motion.from.is_pressed
   prove @has_true_code(at)
-  prove every place: Int { @has_true_code(place) } by {
-    prove (old self).has_true_code(place)
-    unfold (old self).has_true_code(place)
-    unfold @has_true_code(place)
-  }
 }
 
 // Replaces `motions` with those that fill these frames, and any among them that take no time.
@@ -177,7 +173,6 @@ inline fn Hand.read(self, edit place: Bookmark) -> Motion {
     @timeline.agrees_with(result) and @is_place(place.at, place.start)
   }
 
-  prove @has_true_code(place.at)
   code = @code[place.at..][..longest_code]
   kind = code[0]
   var numbers = [0; 4], ms = u32(0)

@@ -1,6 +1,6 @@
 // The rules of the drawing, as they read for a run of frames. Only claims use this module.
 import ./artwork { Artwork, Mark }
-import ./cabinet { Cabinet, Frame }
+import ./cabinet { Cabinet }
 import ./controller { Controller }
 import ./hand { Timeline }
 import ./raster { Pixel, Point }
@@ -108,20 +108,4 @@ pub proof fn runs_join(
   claim is_run(steps + more, first, last)
 
   chains_join(steps, more, first.controller, middle.controller, last.controller)
-  marks_join(steps, more)
-  stay_shown(steps, more, middle.artwork, last.artwork)
-}
-
-pub proof fn stay_shown(steps: [Step], more: [Step], earlier: Artwork, later: Artwork) {
-  require is_drawn(more, earlier, later)
-  claim every step in steps { not step.is_shown(earlier) or step.is_shown(later) }
-}
-
-pub proof fn marks_join(steps: [Step], more: [Step]) {
-  claim every pixel: Pixel {
-    if is_marked(steps, pixel) or is_marked(more, pixel) { is_marked(steps + more, pixel) }
-  }
-
-  prove every index in 0..steps.size { identical((steps + more)[index], steps[index]) }
-  prove every index in 0..more.size { identical((steps + more)[steps.size + index], more[index]) }
 }

@@ -5,7 +5,7 @@ import ./cabinet { Cabinet }
 import ./controller { Controller }
 import ./draft { Draft }
 import ./errors { Tally }
-import ./history { Step, chains_join, is_chain, is_marked, marks_join, stay_shown }
+import ./history { Step, chains_join, is_chain, is_marked }
 import ./raster { Pixel }
 import ./sensor { Delay }
 
@@ -34,8 +34,6 @@ pub fn Progress.add(edit self, edit draft: Draft) {
   @frames += draft.sheet.samples.size
   @tally.add(draft.sheet)
   proof chains_join(@steps, draft.steps, Controller(), old @cabinet.controller, @cabinet.controller)
-  proof marks_join(@steps, draft.steps)
-  proof stay_shown(@steps, draft.steps, old @cabinet.artwork, @cabinet.artwork)
   @steps = proof_only(@steps + draft.steps)
 }
 
@@ -66,7 +64,6 @@ pub proof fn all_ink_is_the_pens(progress: Progress, pixel: Pixel) {
     }
   } by {
     unfold is_chain(progress.steps, Controller(), progress.cabinet.controller)
-    unfold step.keeps_rules()
     if frame > 0 { unfold progress.steps[frame - 1].keeps_rules() }
   }
 }

@@ -147,11 +147,11 @@ pub simd fn Stretch.fill(edit self, source: Hand, first_frame: Int, frames: Int)
         min(@motions[index - 1].end_ms() - start, frames * ms_per_frame)
       }
 
-    invariant @grips.size > frames and are_counted(@grips, source.timeline, first_frame, counted)
+    // The grips count every millisecond of the motions so far.
+    invariant are_counted(@grips, source.timeline, first_frame, counted)
 
     end = min(motion.start + motion.ms - start, frames * ms_per_frame)
     spec before = @grips
-    prove counted == max(motion.start - start, 0) and counted <= end
     add_grips(motion, max(motion.start - start, 0), end, edit @grips)
     proof counts_on(before, @grips, source.timeline, first_frame, motion, counted, end)
     spec counted = end
@@ -169,7 +169,6 @@ pub simd fn Stretch.fill(edit self, source: Hand, first_frame: Int, frames: Int)
   }
 
   @check_guesses()
-  prove counted == frames * ms_per_frame
   prove every frame in 0..frames {
     frame < @grips.size
       and @grips[frame].counts(source.timeline, (first_frame + frame) * ms_per_frame, ms_per_frame)
@@ -247,8 +246,6 @@ inline fn Stretch.check_guesses(edit self) {
 
   @whole_frames.clear()
   for first in 0..@frames by block {
-    invariant @has_marked_covers(first)
-
     (grips, first_ms) = (@grips[first..][..block], @first_ms[first..][..block])
     spots = @spots[near_ms * first..][..near_ms * block]
     var firsts = [i32(0); block], lasts = [i32(0); block], speeds = [i32(0); block]

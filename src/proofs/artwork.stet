@@ -13,6 +13,7 @@ spec fn Artwork.shows_start(self, mark: Mark, steps: Int) -> Bool {
   }
 }
 
+// Whether it's at the mark's pixel that's so many steps along, or has passed the end.
 spec fn Walk.has_gone(self, mark: Mark, steps: Int) -> Bool {
   opaque
   (from, to) = mark.ends()
@@ -78,6 +79,8 @@ pub proof fn is_between_ends(mark: Mark, pixel: Pixel) {
 
   spec (x, y) = (gap(from.x, pixel.x), gap(from.y, pixel.y))
   spec (across, down) = (gap(from.x, to.x), gap(from.y, to.y))
+
+  // From either end, the pixel is no farther the short way than the long way.
   if across >= down {
     rises_slowly(x, y, across, down)
     rises_slowly(across - x, down - y, across, down)
@@ -93,11 +96,5 @@ proof fn rises_slowly(x: Int, y: Int, across: Int, down: Int) {
   }
 }
 
+// The number of steps between two pixels, each of which may be diagonal.
 pub spec fn distance(from: Pixel, to: Pixel) -> Int { max(gap(from.x, to.x), gap(from.y, to.y)) }
-
-proof fn loads_bits(bytes: [u8], at: Int) {
-  require 0 <= at <= bytes.size - 8
-  claim every k in 0..64 {
-    has_bit(bytes.load_le64(at), k) == (bytes[at + k / 8] & bit(Pixel { x: k, y: 0 }) != 0)
-  }
-}

@@ -55,11 +55,4 @@ proof fn grows_across(word: u64, next: u64, at: Int, artwork: Artwork, size: Int
 
   spec grown = word & ((word >> step) | (next <<% (64 - step)))
   claim is_true_word(grown, at, artwork, size + step, size + step)
-
-  prove every bit in 0..64 {
-    if has_bit(grown, bit) {
-      has_bit(word, bit)
-        and if bit + step < 64 { has_bit(word, bit + step) } else { has_bit(next, bit + step - 64) }
-    }
-  } by bits
 }

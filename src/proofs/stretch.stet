@@ -50,22 +50,6 @@ proof fn counts_on(
   require motion.start <= first_frame * ms_per_frame + start,
     first_frame * ms_per_frame + end <= motion.end_ms()
   claim are_counted(after, source, first_frame, end)
-
-  prove every frame in 0..end.ceil_div(ms_per_frame) {
-    frame < after.size
-      and after[frame].counts(
-        source,
-        (first_frame + frame) * ms_per_frame,
-        min(end - frame * ms_per_frame, ms_per_frame),
-      )
-  } by {
-    unfold are_counted(before, source, first_frame, start)
-    spec first = first_frame * ms_per_frame + max(start, frame * ms_per_frame)
-    prove if first < first_frame * ms_per_frame + end {
-      source.is_pressed_at(first) == motion.from.is_pressed
-        and source.is_covered_at(first) == motion.from.is_covered
-    }
-  }
 }
 
 spec fn Stretch.has_marked_covers(self, end: Int) -> Bool {
