@@ -44,6 +44,13 @@ test "the drawing is the same, however late the sensor is" (delay: Delay) {
   expect play(circle, delay) == play(circle, 0)
 }
 
+test "a pen that sets off before it's calibrated still inks what's under it" {
+  // It comes to rest just off the tube, or circles about once in two frames.
+  start = each("move -24 158 697", "move 343 97 617", "move 117 -25 572", "arc 156 120 3203 489")
+  played = play("{start}\nwait 400\nmove 100 100 1000\ndown\nup")
+  expect inked(played.artwork) == [Pixel { x: 100, y: 100 }]
+}
+
 test "the pen can ink the very edges of the artwork" {
   played = play(
     "wait 100\nmove 0 0 900\ndown\nmove 319 0 900\nmove 319 239 900\nmove 0 239 900\nmove 0 0 900\nup"
