@@ -1,4 +1,6 @@
+import random
 import ./bench { latched, resting_at }
+import ./raster { tube }
 import ./sensor { Delay }
 
 // Runs a frame with the pen at each of these places, until the calibration ends.
@@ -41,6 +43,46 @@ test "a pen that passes over the target never teaches a wrong lag" {
       if calibrate(places, 0) is some(calibrated) { expect calibrated.lag.half_dots == 9 }
     }
   }
+}
+
+// Two thirds of the places are close to an end.
+fn random_between(edit rng: random.Rng, low: Int, high: Int) -> Int {
+  [low + rng.below(8), high - rng.below(8), rng.between(low, high)][rng.below(3)]
+}
+
+fn random_point_near(edit rng: random.Rng, pixel: Pixel) -> Point {
+  (center, reach) = (pixel.center(), [24, 112][rng.below(2)])
+  Point { x: center.x + rng.between(-reach, reach), y: center.y + rng.between(-reach, reach) }
+}
+
+test "whatever the pen does, and wherever it has led the dash, a lag that's learned is right" (
+  seed: Int,
+  delay: Delay,
+) {
+  var rng = random.new(seed), learned = 0
+  for _ in 0..200 {
+    dash = Pixel {
+      x: random_between(edit rng, tube.left, tube.right),
+      y: random_between(edit rng, tube.top, tube.bottom),
+    }
+
+    // The pen has a place for even frames and one for odd. It may rest, wobble or wander.
+    var calibration = Calibration { dash }, places = [random_point_near(edit rng, dash); 2]
+    for frame in 0..16 {
+      if rng.chance(0.2) {
+        places[frame % 2] = random_point_near(edit rng, calibration.dash)
+      }
+
+      pulses =
+        latched(resting_at(places[frame % 2]), calibration.overlay(), calibration.setting(), delay)
+      calibrated = calibration.read(pulses) else continue
+      expect calibrated.lag == Lag { half_dots: 2 * delay + 9 }
+      learned += 1
+      break
+    }
+  }
+
+  expect learned >= 20
 }
 
 test "the dash goes back to the target when the pen leaves" {
