@@ -22,7 +22,8 @@
 - The pen is tracked up to about 5 pixels outside the artwork, where it leaves no ink. Farther out,
   it counts as lost, since the tube's edge cuts off its view.
 - The lag is learned once. The pen has to see the target, from within about 9 pixels, for four to
-  eight frames, and draws nothing until then.
+  eight frames, and draws nothing until then. The target follows a pen that sets off slowly, but a
+  lag is only learned from a full view of it.
 - The hand moves once a millisecond, in eighths of a pixel. The tip's switch changes halfway through
   `down` and `up`. A script that ends within a frame rests until that frame is over.
 - The summary's errors cover frames on the cross, and compare with where the pen was as the beam

@@ -13,11 +13,22 @@ const rim_half_dots = 1
 // How far from the rim of the pen's view the ends of a chord may seem to be: a pixel and a half.
 const rim_tolerance = 3 * fine / 2
 
+// The pulse lasts this many dots if the pen sees the whole dash. Less light can only make it start
+// later or end sooner, so any pulse of this length has its middle in the right place.
+const whole_dash_dots = 12
+
+// A lag that isn't exact may be a few dots out.
+pub data Timing { lag: Lag, is_exact: Bool }
+
 // The dash is one row high, and the controller knows when the beam drew it. So its pulse gives the
-// lag, wherever the pen is, as long as it sees the whole dash.
-pub fn lag_of_dash(pulses: Pulses, center: Pixel) -> Lag? {
+// lag, wherever the pen is.
+pub fn time_dash(pulses: Pulses, center: Pixel) -> Timing? {
   if pulses.count != 1 { return none }
-  Lag { half_dots: (try pulses.timed).middle() - 2 * center.dot() + rim_half_dots }
+  pulse = try pulses.timed
+  Timing {
+    lag: Lag { half_dots: pulse.middle() - 2 * center.dot() + rim_half_dots },
+    is_exact: pulse.length() == whole_dash_dots,
+  }
 }
 
 // Returns the middle of what the pen saw of a flash. That's off center if the pen is over the

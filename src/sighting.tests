@@ -21,11 +21,27 @@ test "the dash gives the same lag wherever the pen sees all of it" (delay: Delay
   for x in 95..=105 {
     for y in 77..=83 {
       pulses = seen_from(Pixel { x, y }.center(), :dash(center), delay)
-      expect lag_of_dash(pulses, center) == Lag { half_dots: 2 * delay + 9 }
+      expect time_dash(pulses, center)
+        == Timing { lag: Lag { half_dots: 2 * delay + 9 }, is_exact: true }
     }
   }
 
-  expect lag_of_dash(seen_from(center.center(), :flash(tube), delay), center) is none
+  expect time_dash(seen_from(center.center(), :flash(tube), delay), center) is none
+}
+
+test "a timing that's called exact is so, from any place and however the tube cuts the dash" {
+  dash = Pixel { x: each(100, -18, -17, -16, -15, -14, 333, 334, 335, 336, 337), y: 80 }
+  for down in -88..=88 {
+    for across in -112..=112 {
+      poses = resting_at(Point { x: 8 * dash.x + across, y: 8 * dash.y + down })
+      pulses = latched(poses, :dash(dash), Setting { lag: lag_without_delay }) else continue
+      timing = time_dash(pulses, dash) else panic("a dash makes one pulse")
+      if timing.is_exact { expect timing.lag == lag_without_delay }
+
+      // Any other is still good enough to read the flash that follows.
+      expect timing.lag.keeps_lines()
+    }
+  }
 }
 
 test "a flash finds the pen anywhere on the artwork" (x: u16, y: u16, delay: Delay) {
