@@ -23,6 +23,16 @@ END
 "$PROGRAM" far.pen > out
 expect_text out 'and not tracked again'
 
+# A script that comes on standard input isn't overwritten either.
+printf 'wait 100\n' > kept.pen
+for option in --drawing --errors; do
+  status=0
+  "$PROGRAM" $option kept.pen < kept.pen > out 2> error || status=$?
+  expect_text kept.pen 'wait 100'
+  expect_text error 'a file of their own'
+  [ "$status" = 2 ]
+done
+
 # A table that's sent to a pipe, or through a link, is the same as one that's saved in a file.
 printf 'wait 100\nmove 160 40 900\ndown\narc 160 120 36000 400000\n' > circles.pen
 "$PROGRAM" circles.pen --errors plain.csv > out
