@@ -60,6 +60,15 @@ test "no output overwrites the script or the other output" with scenarios {
   })
 }
 
+test "a command that's refused leaves the last drawing as it was" with scenarios {
+  with_tool(() => {
+    expect run_command("stroke.pen --drawing a.png").exit_code == 0
+    picture = read_file_bytes("a.png")
+    expect run_command("stroke.pen --drawing a.png --errors a.png").exit_code == 2
+    expect read_file_bytes("a.png") == picture
+  })
+}
+
 test "an output that can't be saved" with scenarios {
   with_tool(() => {
     expect run_command("stroke.pen {each("--drawing", "--errors")} no/a")
