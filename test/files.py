@@ -1,0 +1,64 @@
+#!/usr/bin/env python3
+# Gives two of the script, the drawing and the errors one file, by every kind of name. That has to be
+# refused, and change nothing in the folder. The same names for two files have to be accepted.
+import itertools
+import os
+import subprocess
+import tempfile
+
+SCRIPT = "wait 100\ndown\nup\n"
+NAMES = ["{}", "./{}", "folder/../{}", "here/{}", "{}.link", "{}.hard"]
+ROLES = ["script", "standard input", "--drawing", "--errors"]
+
+
+def contents():
+    files = {}
+    for name in filter(os.path.isfile, os.listdir()):
+        with open(name, "rb") as file:
+            files[name] = file.read()
+    return files
+
+
+def play(names, exists):
+    """Runs in a new folder, with a name for some roles. Returns the code and what files changed."""
+    os.chdir(tempfile.mkdtemp(dir=top))
+    os.mkdir("folder")
+    os.symlink(".", "here")
+    for name in ["a", "b"]:
+        os.symlink(name, name + ".link")
+        if exists:
+            with open(name, "w") as file:
+                file.write(SCRIPT)
+            os.link(name, name + ".hard")
+
+    command = [os.environ["PROGRAM"]]
+    for role, name in names.items():
+        command += {"script": [name], "standard input": []}.get(role, [role, name])
+
+    before = contents()
+    if "standard input" in names:
+        with open(names["standard input"]) as script:
+            result = subprocess.run(command, stdin=script, capture_output=True)
+    else:
+        result = subprocess.run(command, input=SCRIPT.encode(), capture_output=True)
+    return result.returncode, {name for name, _ in contents().items() ^ before.items()}
+
+
+top = os.getcwd()
+wrong = []
+for roles in itertools.combinations(ROLES, 2):
+    for first, second, exists in itertools.product(NAMES, NAMES, [True, False]):
+        has_script = not roles[0].startswith("--")
+        if not roles[1].startswith("--") or not exists and (has_script or "hard" in first + second):
+            continue
+
+        same = dict(zip(roles, [first.format("a"), second.format("a")]))
+        if play(same, exists) != (2, set()):
+            wrong.append((same, exists))
+
+        apart = dict(zip(roles, [first.format("a"), second.format("b")]))
+        code, changed = play(apart, exists)
+        if code != 0 or {name[0] for name in changed} != ({"b"} if has_script else {"a", "b"}):
+            wrong.append((apart, exists))
+
+assert not wrong, f"{len(wrong)} cases went wrong, such as {wrong[0]} and {wrong[-1]}"
