@@ -29,4 +29,5 @@
 - The summary's errors cover frames on the cross, and compare with where the pen was as the beam
   passed it. It lists only the first ten losses.
 - A pen that's never calibrated gives no drawing and no summary, but the table of frames is saved.
-- An output may not be the script, or the other output.
+- An output may not be the script, even one that's redirected to standard input, or the other output.
+  That's refused before anything is saved.

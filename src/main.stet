@@ -2,6 +2,7 @@
 //
 // Plays a script of hand movements on the cabinet, and prints the drawing and the tracking errors.
 import cli
+import file_details
 import io
 import system
 import ./calibration { target }
@@ -32,20 +33,30 @@ Options is cli.Cli {
 // The ways that a run can fail. Each one holds the message for the user.
 type Failure = bad_script(Text) | bad_file(Text) | write_failed(Text)
 
-fn read_hand(file: cli.File?) -> Hand {
+// Also returns what file the script was in, if any.
+fn read_hand(file: cli.File?) -> (Hand, io.Stat?) {
   var script = Script(), line_number = 0
-  add_lines(file, edit script, edit line_number) catch e {
+  source = add_script(file, edit script, edit line_number) catch e {
     fail match e {
       Mistake(mistake) => Failure.bad_script("line {line_number}: {mistake.message()}")
       io.Error(error) => Failure.bad_file("{error}")
     }
   }
 
-  script.hand
+  (script.hand, source)
 }
 
-fn add_lines(file: cli.File?, edit script: Script, edit line_number: Int) {
-  var input = io.reader_or_stdin(file?.path())
+fn add_script(file: cli.File?, edit script: Script, edit line_number: Int) -> io.Stat? {
+  if file is none and io.open_stdin() is some(redirected) {
+    add_lines(redirected.reader(), edit script, edit line_number)
+    return redirected.stat()
+  }
+
+  add_lines(io.reader_or_stdin(file?.path()), edit script, edit line_number)
+  io.stat(try file?.path())
+}
+
+fn add_lines(take input: io.Reader, edit script: Script, edit line_number: Int) {
   while input.read_line() is some(line) {
     line_number += 1
     script.add_line(line)
@@ -55,18 +66,32 @@ fn add_lines(file: cli.File?, edit script: Script, edit line_number: Int) {
   }
 }
 
-fn refuse_to_overwrite(kept: cli.File?, output: cli.File?) {
-  (some(first), some(second)) = (kept, output) else return
-  is_same = io.is_same_file(first.path(), second.path()) catch e { fail Failure.bad_file("{e}") }
-  if is_same {
+fn refuse_shared_file(options: Options, script: io.Stat?) {
+  outputs = [options.drawing, options.errors].filter_map(file => file?.path())
+  is_shared = has_shared_file(script, outputs) catch e { fail Failure.write_failed("{e}") }
+  if is_shared {
     fail Failure.bad_file("the script, the drawing and the errors each need a file of their own")
   }
 }
 
+fn has_shared_file(script: io.Stat?, outputs: [Path]) -> Bool {
+  for output in outputs {
+    if (script, io.stat(output)) is (some(kept), some(found)) and kept.is_same_file(found) {
+      return true
+    }
+  }
+
+  [one, other] = outputs else return false
+  if outputs.any(output => io.stat(output) is not none) { return io.is_same_file(one, other) }
+
+  // Neither file exists yet, so only their full paths can be compared.
+  (first, second) = (file_details.resolve_link(one), file_details.resolve_link(other))
+  io.is_within(first, second) and io.is_within(second, first)
+}
+
 fn run(options: Options) {
-  hand = read_hand(options.script)
-  refuse_to_overwrite(options.script, options.errors)
-  refuse_to_overwrite(options.script, options.drawing)
+  (hand, script) = read_hand(options.script)
+  refuse_shared_file(options, script)
 
   played = player.play(hand, options.delay, options.errors?.path()) catch e {
     fail Failure.write_failed("{e}")
@@ -78,7 +103,8 @@ fn run(options: Options) {
   )
 
   if options.drawing is some(file) {
-    refuse_to_overwrite(options.errors, file)  // Until now, the table's file may not have existed.
+    // On a disk that ignores case, two new names may have turned out to be one file.
+    refuse_shared_file(options, script: none)
     io.save_or_print(file.path(), add => add(png.encode(cabinet.artwork))) catch e {
       fail Failure.write_failed("{e}")
     }
