@@ -23,6 +23,9 @@ pub type Progress {
     not @cabinet.artwork.has_ink(pixel) or is_marked(@steps, pixel)
   }
 
+  // And no frame's mark has gone missing since it was made.
+  claim every step in @steps { step.is_shown(@cabinet.artwork) }
+
 pub fn Progress.new(delay: Delay) -> Progress { Progress { cabinet: Cabinet(delay) } }
 
 // Corrects the draft of the next frames, and tallies them.
