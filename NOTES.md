@@ -4,6 +4,15 @@
 - SPEC.md gives no script language, screen or output formats. README.md has the ones that were chosen.
 - Should the pen be able to see the artwork? Here ink lights the sensor, but too dimly to trip it, so
   the whole screen counts as a dark area, and the pen is only ever found by the cross or a flash.
+- Should a violent jerk leave ink off the pen's path? Here one sighting can be about 5 pixels out, and
+  is inked, which bends rule 5. Holding each mark until the next frame confirms it would catch some
+  of those, but would shorten every stroke that ends in a loss.
+- Is a pen "lost" if the cabinet can't tell? Here a cover of under a frame, or a jump that lands within
+  about 10 pixels of the cross, may be joined by a line. Timing alone can't show either.
+- Should a pen that rests just outside the artwork make the screen flicker? Here a small flash finds
+  it and the cross refuses it, 25 times a second, for as long as it stays. It could count as put down.
+- May an output go where the summary goes? Here `--errors /dev/stdout` is followed by the drawing and
+  the summary, and `--errors a > a` loses those two. Both could be refused.
 
 ## Rules that must always hold
 1. The controller learns where the pen is only from when the sensor fires. It's told neither the
@@ -29,5 +38,5 @@
 - The summary's errors cover frames on the cross, and compare with where the pen was as the beam
   passed it. It lists only the first ten losses.
 - A pen that's never calibrated gives no drawing and no summary, but the table of frames is saved.
-- An output may not be the script, even one that's redirected to standard input, or the other output.
-  That's refused before anything is saved.
+- An output may not be the script, even one that's given by `< FILE`, or the other output. That's
+  refused before anything is saved. A script that comes through a pipe can't be traced to its file.
