@@ -1,18 +1,8 @@
 # Notes
 
 ## Open questions
-- SPEC.md gives no script language, screen or output formats. README.md has the ones that were chosen.
-- Should the pen be able to see the artwork? Here ink lights the sensor, but too dimly to trip it, so
-  the whole screen counts as a dark area, and the pen is only ever found by the cross or a flash.
-- Should a violent jerk leave ink off the pen's path? Here one sighting can be about 5 pixels out, and
-  is inked, which bends rule 5. Holding each mark until the next frame confirms it would catch some
-  of those, but would shorten every stroke that ends in a loss.
-- Is a pen "lost" if the cabinet can't tell? Here a cover of under a frame, or a jump that lands within
-  about 10 pixels of the cross, may be joined by a line. Timing alone can't show either.
-- Should a pen that rests just outside the artwork make the screen flicker? Here a small flash finds
-  it and the cross refuses it, 25 times a second, for as long as it stays. It could count as put down.
-- May an output go where the summary goes? Here `--errors /dev/stdout` is followed by the drawing and
-  the summary, and `--errors a > a` loses those two. Both could be refused.
+- Does a film have "a file of its own" if the summary goes there too? Here it's treated as the other
+  outputs are, which the owner settled, so `--film a > a` isn't refused, and loses the summary.
 
 ## Rules that must always hold
 1. The controller learns where the pen is only from when the sensor fires. It's told neither the
@@ -23,6 +13,9 @@
 5. The ink lands under my pen, however late the sensor is.
 6. Calculating light only near the pen gives just the timing that the whole screen would.
 7. The results are those of one frame after another, on any number of cores.
+8. What's explained or filmed is what the cabinet really did in that frame, with its own pulses and no
+   later ink, on any number of cores.
+9. Looking changes nothing: the drawing, the table and the summary keep their bytes.
 
 ## Other rules
 - The pen counts as lost as soon as one frame's cross fails to place it. A cover or a detour that
@@ -37,6 +30,12 @@
   `down` and `up`. A script that ends within a frame rests until that frame is over.
 - The summary's errors cover frames on the cross, and compare with where the pen was as the beam
   passed it. It lists only the first ten losses.
-- A pen that's never calibrated gives no drawing and no summary, but the table of frames is saved.
-- An output may not be the script, even one that's given by `< FILE`, or the other output. That's
+- A pen that's never calibrated gives no drawing and no summary, but the table of frames and the
+  film are saved, and the explanation is printed alone.
+- An output may not be the script, even one that's given by `< FILE`, or another output. That's
   refused before anything is saved. A script that comes through a pipe can't be traced to its file.
+- `--from` and `--to` are compared as they're given, so `--from 15 --to 5` is refused, though both are
+  in one frame. A slow film has all twenty milliseconds of its first and last frames.
+- A script that takes no time has no frames, so a film of it is refused with 2.
+- The film is saved after the table and the drawing. If it can't be, they stay, and nothing is printed.
+- The frame that finishes calibration is still `calibrating`, so none of its pulses gives an `x`.
