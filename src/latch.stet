@@ -81,7 +81,7 @@ pub inline fn Pulses.delayed(self, delay: Int) -> Pulses {
   Pulses { ..self, timed: @timed.map(pulse => pulse.delayed(delay)) }
 }
 
-inline fn Pulse.delayed(self, delay: Int) -> Pulse {
+pub inline fn Pulse.delayed(self, delay: Int) -> Pulse {
   Pulse { rise: @rise + delay, fall: @fall + delay }
 }
 

@@ -6,10 +6,10 @@
 import ./artwork { Artwork }
 import ./band
 import ./cross
-import ./latch { Lag, Pulses, Setting }
+import ./latch { Lag, Pulse, Pulses, Setting }
 import ./overlay { Overlay }
 import ./pen { Passage }
-import ./raster { Pixel }
+import ./raster { Pixel, dots_per_line, first_y }
 import ./sensor { Delay }
 import ./solid { Solid }
 
@@ -60,13 +60,50 @@ simd fn scan_bands(
 ) -> Pulses? {
   claim if passage.is_blind() { result is none }
 
+  var latched: Pulses? = none
+  sweep_bands(
+    artwork,
+    overlay,
+    passage,
+    edit is_settled,
+    pulse => setting.latch(edit latched, pulse),
+  )
+  latched
+}
+
+// A pulse as it reaches the latch, and the row that caused it. A row causes at most one.
+pub data RowPulse { row: Int, pulse: Pulse }
+
+// Returns all of a frame's pulses in order, including those that the latch only counts.
+pub simd fn list_pulses(
+  artwork: Artwork,
+  overlay: Overlay,
+  passage: Passage,
+  delay: Delay,
+) -> List<RowPulse> {
+  var pulses = List<RowPulse>(), is_settled = true
+  sweep_bands(artwork, overlay, passage, edit is_settled, pulse => {
+    pulses.push(RowPulse { row: first_y + pulse.rise / dots_per_line, pulse: pulse.delayed(delay) })
+  })
+
+  pulses
+}
+
+// Passes each pulse to `visit`, as it leaves the trigger.
+inline fn sweep_bands(
+  artwork: Artwork,
+  overlay: Overlay,
+  passage: Passage,
+  edit is_settled: Bool,
+  visit: fn(Pulse),
+) {
   var end = passage.spots.size
   while end > 0
       and not band.is_bright(overlay, passage.spots[end - 1].view(), passage.first_line(end - 1)) {
     end -= 1
   }
 
-  var latched: Pulses? = none, level = 0
+  var level = 0
   for index, spot in passage.spots[..end] {
     band.sweep(
       artwork,
@@ -75,9 +112,7 @@ simd fn scan_bands(
       passage.first_line(index),
       edit level,
       edit is_settled,
-      pulse => setting.latch(edit latched, pulse),
+      visit,
     )
   }
-
-  latched
 }

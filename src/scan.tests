@@ -1,6 +1,6 @@
 import random
 import ./bench { Poses, latched, spots_of, with_further_ink }
-import ./latch { Pulse, latch_all }
+import ./latch { latch_all }
 import ./pen { Pose }
 import ./phosphor { afterglow }
 import ./raster { Point, Rectangle, tube }
@@ -62,7 +62,7 @@ fn every_dot(artwork: Artwork, overlay: Overlay, poses: Poses, delay: Delay) -> 
   pulses
 }
 
-// Returns the whole screen's pulses, having checked that `scan` can latch each of them.
+// Returns the whole screen's pulses, having checked that each of them can be latched and listed.
 fn pulses_of(artwork: Artwork, overlay: Overlay, poses: Poses, delay: Delay) -> List<Pulse> {
   pulses = whole_screen.pulses(artwork, overlay, poses, delay)
   lag = Lag { half_dots: 2 * delay + 9 }
@@ -72,6 +72,10 @@ fn pulses_of(artwork: Artwork, overlay: Overlay, poses: Poses, delay: Delay) -> 
     expect latched(poses, overlay, setting, delay, artwork) == latch_all(pulses, setting)
   }
 
+  spots = spots_of(poses)
+  listed = list_pulses(artwork, overlay, Passage { first_ms: 0, spots, pressed_ms: 0 }, delay)
+  expect listed.map(each => each.pulse) == pulses and listed.map(each => each.row) == lines
+  expect lines.is_sorted() and Set.of(lines).size == lines.size
   pulses
 }
 
