@@ -8,6 +8,7 @@ import ./draft { Draft }
 import ./frame_table { Rows }
 import ./hand { Hand }
 import ./progress { Progress }
+import ./replay { Replay }
 import ./sensor { Delay }
 import ./stretch { max_frames }
 
@@ -49,9 +50,21 @@ pub fn Job.run(edit self) {
   }
 }
 
+// What a whole script has left.
+pub data Outcome {
+  progress: Progress,
+  replays: Map<Int, Replay>,  // For each frame that was watched, one from the start of its stretch.
+}
+
+pub fn Outcome.replay(self, watched: Int) -> Replay {
+  @replays.get(watched) else panic("only a frame that was watched is replayed")
+}
+
 pub type Agenda {
   hand: Frozen<Hand>,
   pace: Pace,
+  watched: List<Int>,
+  replays: Map<Int, Replay> = Map(),
   earlier: Frozen<Cabinet>,
   progress: Progress?,  // This is none while a job has it.
   pub readonly running: Int = 0,
@@ -68,10 +81,12 @@ pub type Agenda {
   formatted: Map<Int, Rows> = Map(),
 }
 
-pub fn Agenda.new(take hand: Hand, delay: Delay, pace: Pace) -> Agenda {
+// `watched` has the numbers of the frames that are to be replayed afterward.
+pub fn Agenda.new(take hand: Hand, delay: Delay, pace: Pace, watched: [Int]) -> Agenda {
   Agenda {
     hand: Frozen.of(hand),
     pace,
+    watched,
     earlier: Frozen.of(Cabinet(delay)),
     progress: Progress(delay),
     spare_drafts: List.filled(pace.drafts, Draft()),
@@ -106,6 +121,10 @@ fn Agenda.take_job(edit self) -> Job? {
   if @drafted.has(@next_correct) and @progress.take() is some(progress) {
     number = @next_correct
     @next_correct += 1
+    for frame in @watched {
+      if frame / @pace.frames_per_draft == number { @replays[frame] = Replay(@hand, progress) }
+    }
+
     return :correct(
       number,
       @drafted.swap_remove(number) else panic("it's there"),
@@ -144,8 +163,9 @@ pub fn Agenda.finish(edit self, take job: Job) {
   }
 }
 
-pub fn Agenda.take_progress(edit self) -> Progress {
+pub fn Agenda.take_outcome(edit self) -> Outcome {
   require @is_done()
 
-  @progress.take() else panic("no job has it")
+  progress = @progress.take() else panic("no job has it")
+  Outcome { progress, replays: replace(edit @replays, Map()) }
 }

@@ -1,38 +1,57 @@
 import random
 import ./artwork { Artwork }
-import ./cabinet { Frame }
+import ./cabinet { Frame, Signal }
 import ./controller { Controller }
 import ./hand { motions_of }
 import ./latch { Reading, latch_all }
 import ./plain
+import ./replay { Snapshot }
+import ./scan { RowPulse }
 import ./script { Script }
+import ./sheet { State }
 import ./whole_screen
 
-data Played { artwork: Artwork, controller: Controller, rows: Text }
+data Played { artwork: Artwork, controller: Controller, rows: Text, snapshots: List<Snapshot> }
+
+// Frames from `first` to `last` are replayed, in one go.
+data Clip { first: Int, last: Int }
 
 // Plays one frame after another, with the plain hand and table, and the whole screen's light.
-fn play_plainly(hand: Hand, delay: Delay) -> Played {
+fn play_plainly(hand: Hand, delay: Delay, clips: [Clip]) -> Played {
   var artwork = Artwork(), controller = Controller(), rows = ""
+  var snapshots = clips.map(_ => List<Snapshot>())
   all_poses = plain.poses(motions_of(hand))
   for number in 0..all_poses.size / 20 {
     poses = all_poses[20 * number..][..20]
-    overlay = controller.overlay()
+    (overlay, lag) = (controller.overlay(), controller.lag())
     is_tip_held = poses.all(pose => pose.is_pressed)
-    pulses = latch_all(whole_screen.pulses(artwork, overlay, poses, delay), controller.setting())
-    decision = controller.read(Reading { pulses, is_tip_held })
-    if decision.mark is some(mark) { artwork.draw(mark) }
+    pulses = whole_screen.pulses(artwork, overlay, poses, delay)
+    latched = latch_all(pulses, controller.setting())
+    decision = controller.read(Reading { pulses: latched, is_tip_held })
 
     frame = Frame { overlay, is_tip_held, contact: decision.contact, mark: decision.mark }
     ms = if plain.sighting(frame) is some(point) { (point.nearest_pixel().y + 16) / 16 } else { 19 }
-    rows += plain.table_row(number, frame, poses[ms].point)
+    pen = poses[ms].point
+    row = plain.table_row(number, frame, pen)
+    rows += row
+    for index, clip in clips {
+      if not (clip.first <= number <= clip.last) { continue }
+      listed = pulses.map(pulse => RowPulse { row: (pulse.rise - delay) / 448 - 16, pulse })
+      signal = Signal { pulses: listed, latched }
+      state = State.from_name(row.split(',').list()[2]) else panic("the row has a state")
+      snapshots[index].push(Snapshot { number, artwork, lag, poses, signal, frame, state, pen })
+    }
+
+    if decision.mark is some(mark) { artwork.draw(mark) }
   }
 
-  Played { artwork, controller, rows }
+  Played { artwork, controller, rows, snapshots: snapshots.flat_map(clip => clip) }
 }
 
 // Plays as several cores would, which take jobs and finish them in any order.
-fn play(hand: Hand, delay: Delay, pace: Pace, edit rng: random.Rng) -> Played {
-  var agenda = Agenda(hand, delay, pace), text = "", running = List<Job>()
+fn play(hand: Hand, delay: Delay, pace: Pace, clips: [Clip], edit rng: random.Rng) -> Played {
+  var agenda = Agenda(hand, delay, pace, watched: clips.map(clip => clip.first))
+  var text = "", running = List<Job>()
   while not agenda.is_done() {
     match rng.below(3) {
       0 => if agenda.next_job() is some(job) { running.push(job) }
@@ -48,15 +67,36 @@ fn play(hand: Hand, delay: Delay, pace: Pace, edit rng: random.Rng) -> Played {
     }
   }
 
-  cabinet = agenda.take_progress().cabinet
-  Played { artwork: cabinet.artwork, controller: cabinet.controller, rows: text }
+  outcome = agenda.take_outcome()
+  var snapshots = List<Snapshot>()
+  for clip in clips {
+    var replay = outcome.replay(clip.first)
+    for number in clip.first..=clip.last { snapshots.push(replay.snapshot(number)) }
+  }
+
+  cabinet = outcome.progress.cabinet
+  Played { artwork: cabinet.artwork, controller: cabinet.controller, rows: text, snapshots }
+}
+
+// Returns the whole script, its last frame, and some short clips.
+fn random_clips(frames: Int, edit rng: random.Rng) -> List<Clip> {
+  if frames == 0 { return [] }
+  last = frames - 1
+  var clips: List<Clip> = [Clip { first: 0, last }, Clip { first: last, last }]
+  for _ in 0..4 {
+    first = rng.below(frames)
+    clips.push(Clip { first, last: min(first + rng.below(30), last) })
+  }
+
+  clips
 }
 
 fn expect_plain_results(text: Str, delay: Delay, pace: Pace, edit rng: random.Rng) {
   var script = Script()
   for line in text.lines() { script.add_line(line) }
-  expected = play_plainly(script.hand, delay)
-  expect play(script.hand, delay, pace, edit rng)
+  clips = random_clips(script.hand.frames(), edit rng)
+  expected = play_plainly(script.hand, delay, clips)
+  expect play(script.hand, delay, pace, clips, edit rng)
     == if pace.rows > 0 { expected } else { Played { ..expected, rows: "" } }
 }
 
@@ -85,7 +125,7 @@ fn scribble(edit rng: random.Rng) -> Text {
   text
 }
 
-test "however the work is divided, the results are those of one frame after another" (
+test "however the work is divided, the results and replays are those of one frame after another" (
   seed: Int,
   delay: Delay,
 ) {
@@ -107,4 +147,10 @@ test "the example, and scripts that are hardly there" {
   var rng = random.new(0)
   pace = Pace { frames_per_draft: each(50, max_frames), drafts: 3, rows: 3, frames_per_copy: 1 }
   expect_plain_results(text, 300, pace, edit rng)
+}
+
+test "a replay goes on past the end of its stretch" {
+  var rng = random.new(0)
+  pace = Pace { drafts: 2, rows: 0, frames_per_copy: 1 }
+  expect_plain_results("wait 100\ndown\narc 160 90 3600 {max_frames * 20}", 300, pace, edit rng)
 }

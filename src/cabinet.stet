@@ -6,7 +6,7 @@ import ./latch { Pulses, Reading }
 import ./overlay { Overlay }
 import ./pen { Passage }
 import ./raster { Pixel, ms_per_frame, tube }
-import ./scan { scan, scan_usual }
+import ./scan { RowPulse, list_pulses, scan, scan_usual }
 import ./sensor { Delay }
 import ./solid { Solid }
 import ./tracker { Contact }
@@ -20,6 +20,9 @@ pub type Cabinet {
   claim @solid.is_true_of(@artwork)
 
 pub data Frame { overlay: Overlay, is_tip_held: Bool, contact: Contact?, mark: Mark? }
+
+// All of a frame's pulses, and what the latch kept of them. Only the latter reaches the controller.
+pub data Signal { pulses: List<RowPulse>, latched: Pulses? }
 
 // Whether the frame takes a stroke that ended at `before` on to `after`, where none is no stroke.
 // It inks just if the cross has a pressed pen, and then where that was seen.
@@ -104,6 +107,18 @@ pub inline fn Cabinet.run_frame(edit self, passage: Passage) -> Frame {
   decision = @controller.read(Reading { pulses, is_tip_held })
   if decision.mark is some(mark) { @draw(mark) }
   Frame { overlay, is_tip_held, contact: decision.contact, mark: decision.mark }
+}
+
+// Returns the signal of the next frame, without running it.
+pub fn Cabinet.probe(self, passage: Passage) -> Signal {
+  pulses = list_pulses(@artwork, @controller.overlay(), passage, @delay)
+  Signal { pulses, latched: @latched(passage) }
+}
+
+fn Cabinet.latched(self, passage: Passage) -> Pulses? {
+  var is_settled = true
+  (overlay, setting) = (@controller.overlay(), @controller.setting())
+  scan(@artwork, @solid, overlay, passage, @delay, setting, edit is_settled)
 }
 
 // Runs a frame with another controller, and draws nothing. Also returns whether the frame is
@@ -201,13 +216,6 @@ pub fn only_timing_is_told(
 
   var first = copy one, second = copy other
   first.run_frame(passage) == second.run_frame(elsewhere) and first.controller == second.controller
-}
-
-// Only that claim uses this.
-fn Cabinet.latched(self, passage: Passage) -> Pulses? {
-  var is_settled = true
-  (overlay, setting) = (@controller.overlay(), @controller.setting())
-  scan(@artwork, @solid, overlay, passage, @delay, setting, edit is_settled)
 }
 
 // If a later sensor has taught its controller that much more lag, it makes no other difference.

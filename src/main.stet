@@ -93,11 +93,11 @@ fn run(options: Options) {
   (hand, script) = read_hand(options.script)
   refuse_shared_file(options, script)
 
-  played = player.play(hand, options.delay, options.errors?.path()) catch e {
+  played = player.play(hand, options.delay, options.errors?.path(), watched: []) catch e {
     fail Failure.write_failed("{e}")
   }
 
-  cabinet = played.cabinet
+  cabinet = played.progress.cabinet
   lag = cabinet.controller.lag() else fail Failure.bad_script(
     "the pen never rested on the target at ({target.x}, {target.y}), so it wasn't calibrated. Begin with `wait 100`"
   )
@@ -111,7 +111,9 @@ fn run(options: Options) {
   }
 
   learned = "Lag      {F64(lag.half_dots) / 2.0} dots learned, for a delay of {options.delay}\n"
-  io.with_stdout(add => add(preview(cabinet.artwork) + learned + played.tally.summary())) catch e {
+  io.with_stdout(
+    add => add(preview(cabinet.artwork) + learned + played.progress.tally.summary())
+  ) catch e {
     fail Failure.write_failed("the output is incomplete: {e.text()}")
   }
 }

@@ -4,10 +4,9 @@ import file_changes
 import file_details
 import io
 import tasks
-import ./agenda { Agenda, Job, Pace }
+import ./agenda { Agenda, Job, Outcome, Pace }
 import ./frame_table { Rows, header }
 import ./hand { Hand }
-import ./progress { Progress }
 import ./sensor { Delay }
 import ./stretch { max_frames }
 import ./table_file { TableFile }
@@ -18,10 +17,11 @@ const most_cores = 8
 // Stretches take unequal times, and are finished in order. This many for each core keeps them busy.
 const stretches_per_core = 2
 
-pub fn play(take hand: Hand, delay: Delay, table_path: Path?) -> Progress {
+pub fn play(take hand: Hand, delay: Delay, table_path: Path?, watched: [Int]) -> Outcome {
   size = min(hand.frames().ceil_div(max_frames), most_cores).clamp(1, cores.count())
   drafts = size * stretches_per_core
-  agenda = Agenda(hand, delay, Pace { drafts, rows: if table_path is none { 0 } else { drafts } })
+  pace = Pace { drafts, rows: if table_path is none { 0 } else { drafts } }
+  agenda = Agenda(hand, delay, pace, watched)
   crew = Crew { size, changed: tasks.Notify.new() }
   with Jobs = Board { agenda, changed: crew.changed } {
     match table_path {
@@ -30,7 +30,7 @@ pub fn play(take hand: Hand, delay: Delay, table_path: Path?) -> Progress {
       some(path) => crew.work_and_send(path)
     }
 
-    Jobs.take_progress()
+    Jobs.take_outcome()
   }
 }
 
@@ -96,7 +96,7 @@ locked port Jobs = Board {
   is_done,
   next_rows,
   give_back,
-  take_progress,
+  take_outcome,
   take_table,
   leave_table,
 }
@@ -120,7 +120,7 @@ fn Board.exchange(edit self, take done: Turn, has_table: Bool, is_writer: Bool) 
 fn Board.is_done(self) -> Bool { @agenda.is_done() }
 fn Board.next_rows(edit self) -> Rows? { @agenda.next_rows() }
 fn Board.give_back(edit self, take rows: Rows) { @agenda.give_back(rows) }
-fn Board.take_progress(edit self) -> Progress { @agenda.take_progress() }
+fn Board.take_outcome(edit self) -> Outcome { @agenda.take_outcome() }
 
 fn Board.take_table(edit self) -> TableFile {
   @table.take() else panic("only one core has it at a time")

@@ -12,7 +12,7 @@ import ./sensor { Delay }
 pub type Progress {
   pub readonly cabinet: Cabinet,
   pub readonly tally: Tally = Tally(),
-  frames: Int = 0,
+  pub readonly frames: Int = 0,
   frames_since_copy: Int = 0,
   steps: ProofOnly<List<Step>> = proof_only([]),
 }

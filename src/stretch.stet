@@ -8,7 +8,7 @@ part proofs/stretch
 import masks
 import cpu/simd512
 import ./hand { Hand, Motion, Timeline, fill_time, pose_at }
-import ./pen { Passage, Spot, far, near_ms, nowhere, sight }
+import ./pen { Passage, Pose, Spot, far, near_ms, nowhere, sight }
 import ./placing { block, place }
 import ./raster { Point, fine, first_y, lines_per_ms, ms_per_frame, tube }
 
@@ -120,7 +120,11 @@ pub inline fn Stretch.pen_at(self, frame: Int, ms: Int) -> Point {
   }
 
   if spot.is_exact() { return spot.point() }
-  pose_at(@motions, (@first_frame + frame) * ms_per_frame + ms).point
+  @pose(frame, ms).point
+}
+
+pub inline fn Stretch.pose(self, frame: Int, ms: Int) -> Pose {
+  pose_at(@motions, (@first_frame + frame) * ms_per_frame + ms)
 }
 
 pub simd fn Stretch.fill(edit self, source: Hand, first_frame: Int, frames: Int) {

@@ -1,0 +1,70 @@
+// Plays part of a script again, one frame after another, to see all that happened in each. It runs
+// on its own copy of the real cabinet, so nothing here can change the results.
+import ./artwork { Artwork }
+import ./cabinet { Cabinet, Frame, Signal }
+import ./hand { Hand }
+import ./latch { Lag }
+import ./pen { Pose }
+import ./progress { Progress }
+import ./raster { Point, ms_per_frame }
+import ./sheet { Sheet, State }
+import ./stretch { Stretch, max_frames }
+
+// All that happened in one frame.
+pub data Snapshot {
+  number: Int,
+  artwork: Artwork,   // As the frame began, so without its own mark.
+  lag: Lag?,          // What the controller had learned by then.
+  poses: List<Pose>,  // One for each millisecond.
+  signal: Signal,
+  frame: Frame,
+
+  // These are as the table of frames has them.
+  state: State,
+  pen: Point,
+}
+
+pub type Replay {
+  hand: Frozen<Hand>,
+  cabinet: Cabinet,  // It has played every frame before the next.
+  next_frame: Int,
+  stretch: Stretch = Stretch(),
+}
+
+// Returns one that goes on from where the real cabinet has got to.
+pub fn Replay.new(take hand: Frozen<Hand>, progress: Progress) -> Replay {
+  Replay { hand, cabinet: progress.cabinet, next_frame: progress.frames }
+}
+
+// Plays on to the end of a frame that it hasn't played yet.
+pub fn Replay.snapshot(edit self, number: Int) -> Snapshot {
+  require @next_frame <= number < @hand.frames()
+
+  while @next_frame < number {
+    skipped = @advance()
+    _ = @cabinet.run_frame(@stretch.passage(skipped))
+  }
+
+  index = @advance()
+  passage = @stretch.passage(index)
+  (artwork, lag) = (@cabinet.artwork, @cabinet.controller.lag())
+  signal = @cabinet.probe(passage)
+  frame = @cabinet.run_frame(passage)
+
+  var sheet = Sheet()
+  sheet.start(number, 1)
+  sheet.set(0, frame, ms => @stretch.pen_at(index, ms))
+  poses = List.filled_by(ms_per_frame, ms => @stretch.pose(index, ms))
+  (state, pen) = (sheet.samples[0].state, sheet.pen(0))
+  Snapshot { number, artwork, lag, poses, signal, frame, state, pen }
+}
+
+// Moves past the next frame, and returns its place in the stretch.
+fn Replay.advance(edit self) -> Int {
+  if @next_frame >= @stretch.first_frame + @stretch.frames {
+    @stretch.fill(@hand.value, @next_frame, min(@hand.frames() - @next_frame, max_frames))
+  }
+
+  @next_frame += 1
+  @next_frame - 1 - @stretch.first_frame
+}
