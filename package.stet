@@ -6,7 +6,7 @@ limits src/main.stet
   may edit $--drawing, $--errors
 
   // The controller's modules can't reach the hand, the light or the sensor.
-  only src/agenda, src/player, src/placing, src/replay, src/script, src/stretch may use src/hand.stet
+  only src/agenda, src/main, src/player, src/placing, src/replay, src/script, src/stretch may use src/hand.stet
   only src/stretch may use src/placing.stet
   only src/draft, src/replay may use src/stretch.stet
   only src/agenda may use src/replay.stet

@@ -8,7 +8,7 @@ import ./draft { Draft }
 import ./frame_table { Rows }
 import ./hand { Hand }
 import ./progress { Progress }
-import ./replay { Replay }
+import ./replay { Replay, Snapshot }
 import ./sensor { Delay }
 import ./stretch { max_frames }
 
@@ -58,6 +58,11 @@ pub data Outcome {
 
 pub fn Outcome.replay(self, watched: Int) -> Replay {
   @replays.get(watched) else panic("only a frame that was watched is replayed")
+}
+
+pub fn Outcome.snapshot(self, watched: Int) -> Snapshot {
+  var replay = @replay(watched)
+  replay.snapshot(watched)
 }
 
 pub type Agenda {

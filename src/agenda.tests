@@ -5,7 +5,6 @@ import ./controller { Controller }
 import ./hand { motions_of }
 import ./latch { Reading, latch_all }
 import ./plain
-import ./replay { Snapshot }
 import ./scan { RowPulse }
 import ./script { Script }
 import ./sheet { State }

@@ -112,7 +112,8 @@ fn Loss.description(self) -> Text {
   "{start}, and tracked again {time(end.frame - @first_frame)} later at ({end.at.x}, {end.at.y})"
 }
 
-fn time(frames: Int) -> Text {
+// Returns how long so many frames take, which is when the next one starts.
+pub fn time(frames: Int) -> Text {
   ms = frames * ms_per_frame
   "{ms / 1000}.{(ms % 1000 / 10).zero_pad(2)} s"
 }

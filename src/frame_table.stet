@@ -90,8 +90,11 @@ fn Rows.add_any(edit self, sheet: Sheet, index: Int) {
   @size += row.size
 }
 
+// Writes one of a Point's coordinates.
+pub fn in_pixels(steps: Int) -> Text { "{F64(steps) / F64(fine)}" }
+
 fn label(showing: Showing, state: State) -> Text { ",{showing.name},{state.name}," }
-fn place(steps: Int) -> Text { "{F64(steps) / F64(fine)}," }
+fn place(steps: Int) -> Text { "{in_pixels(steps)}," }
 fn error(pixels: F64) -> Text { pixels.to_fixed(2) }
 
 fn ending(is_tip_held: Bool, ink: Ink) -> Text {

@@ -1,4 +1,4 @@
-// lightpen [SCRIPT] [--delay DOTS] [--drawing FILE.png] [--errors FILE.csv]
+// lightpen [SCRIPT] [--delay DOTS] [--drawing FILE.png] [--errors FILE.csv] [--explain MS]
 //
 // Plays a script of hand movements on the cabinet, and prints the drawing and the tracking errors.
 import cli
@@ -6,6 +6,7 @@ import file_details
 import io
 import system
 import ./calibration { target }
+import ./explanation { explain }
 import ./frame_table { Rows }
 import ./hand { Hand }
 import ./player
@@ -13,6 +14,7 @@ import ./png
 import ./preview { preview }
 import ./script { Mistake, Script }
 import ./sensor { Delay }
+import ./viewing { frame_at }
 
 // Plays a script of hand movements on a light pen drawing cabinet. With no SCRIPT, it reads
 // standard input.
@@ -21,17 +23,19 @@ data Options {
   delay: Delay = 300,  // how late the sensor is, which the controller has to learn
   drawing: cli.File?,  // save the drawing as a PNG picture
   errors: cli.File?,   // save each frame's tracking error as CSV
+  explain: Int?,       // explain the frame that holds this millisecond
 }
 
 Options is cli.Cli {
   script as "SCRIPT",
   delay as "--delay DOTS",
   drawing as "--drawing FILE",
-  errors as "--errors FILE"
+  errors as "--errors FILE",
+  explain as "--explain MS"
 }
 
 // The ways that a run can fail. Each one holds the message for the user.
-type Failure = bad_script(Text) | bad_file(Text) | write_failed(Text)
+type Failure = bad_script(Text) | bad_file(Text) | bad_option(Text) | write_failed(Text)
 
 // Also returns what file the script was in, if any.
 fn read_hand(file: cli.File?) -> (Hand, io.Stat?) {
@@ -92,17 +96,18 @@ fn has_shared_file(script: io.Stat?, outputs: [Path]) -> Bool {
 fn run(options: Options) {
   (hand, script) = read_hand(options.script)
   refuse_shared_file(options, script)
+  explained = options.explain.map(ms => frame_at(ms, hand.frames())) catch refusal {
+    fail Failure.bad_option(refusal.message())
+  }
 
-  played = player.play(hand, options.delay, options.errors?.path(), watched: []) catch e {
+  watched = [explained].filter_map(frame => frame)
+  played = player.play(hand, options.delay, options.errors?.path(), watched) catch e {
     fail Failure.write_failed("{e}")
   }
 
   cabinet = played.progress.cabinet
-  lag = cabinet.controller.lag() else fail Failure.bad_script(
-    "the pen never rested on the target at ({target.x}, {target.y}), so it wasn't calibrated. Begin with `wait 100`"
-  )
-
-  if options.drawing is some(file) {
+  lag = cabinet.controller.lag()
+  if lag is not none and options.drawing is some(file) {
     // On a disk that ignores case, two new names may have turned out to be one file.
     refuse_shared_file(options, script: none)
     io.save_or_print(file.path(), add => add(png.encode(cabinet.artwork))) catch e {
@@ -110,11 +115,21 @@ fn run(options: Options) {
     }
   }
 
-  learned = "Lag      {F64(lag.half_dots) / 2.0} dots learned, for a delay of {options.delay}\n"
-  io.with_stdout(
-    add => add(preview(cabinet.artwork) + learned + played.progress.tally.summary())
-  ) catch e {
+  var sections = List<Text>()
+  if lag is some(known) {
+    learned = "Lag      {F64(known.half_dots) / 2.0} dots learned, for a delay of {options.delay}\n"
+    sections.push(preview(cabinet.artwork) + learned + played.progress.tally.summary())
+  }
+
+  if explained is some(frame) { sections.push(explain(played.snapshot(frame))) }
+  io.with_stdout(add => add(sections.join("\n"))) catch e {
     fail Failure.write_failed("the output is incomplete: {e.text()}")
+  }
+
+  if lag is none {
+    fail Failure.bad_script(
+      "the pen never rested on the target at ({target.x}, {target.y}), so it wasn't calibrated. Begin with `wait 100`"
+    )
   }
 }
 
@@ -128,7 +143,7 @@ fn main() -> u8 {
   run(options) catch failure {
     return match failure {
       :bad_script(message) => report_error(1, message)
-      :bad_file(message) => report_error(2, message)
+      :bad_file(message) | :bad_option(message) => report_error(2, message)
       :write_failed(message) => report_error(3, message)
     }
   }

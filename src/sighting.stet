@@ -3,7 +3,7 @@
 // The pen's view is round, so the middle of any chord of it is level with its center. A flat chord
 // is one pulse, whose middle gives x. An upright chord is a pulse on each of several lines, whose
 // middle gives y.
-import ./latch { Lag, Pulses }
+import ./latch { Lag, Pulse, Pulses }
 import ./pen { view_radius, view_reach }
 import ./raster { Pixel, Point, dots_per_line, fine, first_x, tube }
 
@@ -34,7 +34,12 @@ pub fn time_dash(pulses: Pulses, center: Pixel) -> Timing? {
 // Returns the middle of what the pen saw of a flash. That's off center if the pen is over the
 // flash's edge, so it's only good for placing the cross.
 pub fn in_flash(pulses: Pulses, lag: Lag) -> Point? {
-  middle_of(pulses, ((try pulses.timed).middle() - lag.half_dots).floor_mod(2 * dots_per_line))
+  Point { x: column(try pulses.timed, lag), y: middle_y(pulses) }
+}
+
+// Returns the beam's x at the pulse's middle, less the lag, in a Point's steps.
+pub inline fn column(pulse: Pulse, lag: Lag) -> Int {
+  x_after((pulse.middle() - lag.half_dots).floor_mod(2 * dots_per_line))
 }
 
 // Returns the pen's center, or none unless it had a clear view of both arms of the cross. The pulse
@@ -44,7 +49,8 @@ pub inline fn on_cross(pulses: Pulses, lag: Lag, center: Pixel) -> Point? {
   if not has_every_line or not (pulses.first_line < center.y < pulses.last_line) { return none }
 
   line_start = Pixel { x: first_x, y: center.y }.dot()
-  point = middle_of(pulses, (try pulses.timed).middle() - lag.half_dots - 2 * line_start)
+  x = x_after((try pulses.timed).middle() - lag.half_dots - 2 * line_start)
+  point = Point { x, y: middle_y(pulses) }
   if not is_view_on_tube(point.nearest_pixel()) { return none }
 
   // The upright chord has to reach the rim. It doesn't if the pen was covered or jerked away while
@@ -64,10 +70,8 @@ inline fn is_view_on_tube(pen: Pixel) -> Bool {
     and tube.top + view_reach <= pen.y <= tube.bottom - view_reach
 }
 
-// Returns the point that's level with the middle of the lines, and this far along one of them.
-inline fn middle_of(pulses: Pulses, half_dots: Int) -> Point {
-  Point {
-    x: first_x * fine + half_dots * (fine / 2),
-    y: (pulses.first_line + pulses.last_line) * (fine / 2),
-  }
-}
+// Returns the x that's this far along a line.
+inline fn x_after(half_dots: Int) -> Int { first_x * fine + half_dots * (fine / 2) }
+
+// Returns the y that's level with the middle of the lines.
+inline fn middle_y(pulses: Pulses) -> Int { (pulses.first_line + pulses.last_line) * (fine / 2) }
