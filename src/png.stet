@@ -2,15 +2,13 @@
 import crc
 import ./artwork { Artwork }
 import ./raster { Pixel, height, width }
+import ./zlib
 
 // Each pixel of the artwork is a square of this size.
 const scale = 3
 
 const signature: [u8] = [0x89, 'P', 'N', 'G', '\r', '\n', 0x1a, '\n']
 const palette: [u8] = [0x07, 0x12, 0x0b, 0x7d, 0xff, 0x9c]
-
-// The most that one uncompressed block of DEFLATE can hold.
-const max_block_size = 65_535
 
 pub fn encode(artwork: Artwork) -> List<u8> {
   var header = List<u8>()
@@ -22,7 +20,7 @@ pub fn encode(artwork: Artwork) -> List<u8> {
     signature,
     chunk("IHDR", header),
     chunk("PLTE", palette),
-    chunk("IDAT", zlib_stored(scanlines(artwork))),
+    chunk("IDAT", zlib.stored(scanlines(artwork))),
     chunk("IEND", []),
   ])
 }
@@ -51,32 +49,4 @@ fn chunk(name: Str, contents: [u8]) -> List<u8> {
   bytes
 }
 
-// Wraps the bytes as a zlib stream, without compressing them.
-fn zlib_stored(bytes: [u8]) -> List<u8> {
-  require not bytes.is_empty()
-
-  var stream: List<u8> = [0x78, 0x01]
-  for start in 0..bytes.size by max_block_size {
-    end = min(start + max_block_size, bytes.size)
-    stream.push(if end == bytes.size { 1 } else { 0 })
-    stream.put_le16(u16(end - start))
-    stream.put_le16(~u16(end - start))
-    stream.extend(bytes[start..end])
-  }
-
-  stream.put_be32(adler32(bytes))
-  stream
-}
-
-fn adler32(bytes: [u8]) -> u32 {
-  var low: u32 = 1, high: u32 = 0
-  for byte in bytes {
-    low = (low + byte) % 65_521
-    high = (high + low) % 65_521
-  }
-
-  (high << 16) | low
-}
-
-expect adler32("Wikipedia") == 0x11e6_0398
 expect chunk("IEND", []) == [0, 0, 0, 0, 'I', 'E', 'N', 'D', 0xae, 0x42, 0x60, 0x82]
