@@ -4,26 +4,34 @@ import ./artwork { Artwork }
 import ./raster { Pixel, height, width }
 import ./zlib
 
-// Each pixel of the artwork is a square of this size.
-const scale = 3
+// Each pixel of the screen is a square of this size.
+pub const scale = 3
+
+// Red, green and blue.
+pub type Color = [u8; 3]
 
 const signature: [u8] = [0x89, 'P', 'N', 'G', '\r', '\n', 0x1a, '\n']
-const palette: [u8] = [0x07, 0x12, 0x0b, 0x7d, 0xff, 0x9c]
+const drawing_palette: [Color; 2] = [[0x07, 0x12, 0x0b], [0x7d, 0xff, 0x9c]]
 
 pub fn encode(artwork: Artwork) -> List<u8> {
-  var header = List<u8>()
-  header.put_be32(width * scale)
-  header.put_be32(height * scale)
-  header.extend([1, 3, 0, 0, 0])  // One bit a pixel, with a palette, and not interlaced.
-
   concat([
-    signature,
-    chunk("IHDR", header),
-    chunk("PLTE", palette),
+    start(width, height, bits_per_pixel: 1, drawing_palette),
     chunk("IDAT", zlib.stored(scanlines(artwork))),
-    chunk("IEND", []),
+    end(),
   ])
 }
+
+// Returns the start of any PNG file, whose size is given before it's scaled.
+pub fn start(across: Int, down: Int, bits_per_pixel: u8, palette: [Color]) -> List<u8> {
+  var header = List<u8>(), colors = List<u8>()
+  header.put_be32(u32(across * scale))
+  header.put_be32(u32(down * scale))
+  header.extend([bits_per_pixel, 3, 0, 0, 0])  // It has a palette, and isn't interlaced.
+  for color in palette { colors.extend(color) }
+  concat([signature, chunk("IHDR", header), chunk("PLTE", colors)])
+}
+
+pub fn end() -> List<u8> { chunk("IEND", []) }
 
 fn scanlines(artwork: Artwork) -> List<u8> {
   var all = List<u8>()
@@ -40,7 +48,7 @@ fn scanlines(artwork: Artwork) -> List<u8> {
   all
 }
 
-fn chunk(name: Str, contents: [u8]) -> List<u8> {
+pub fn chunk(name: Str, contents: [u8]) -> List<u8> {
   var bytes = List<u8>()
   bytes.put_be32(u32(contents.size))
   bytes.extend(name)
@@ -49,4 +57,4 @@ fn chunk(name: Str, contents: [u8]) -> List<u8> {
   bytes
 }
 
-expect chunk("IEND", []) == [0, 0, 0, 0, 'I', 'E', 'N', 'D', 0xae, 0x42, 0x60, 0x82]
+expect end() == [0, 0, 0, 0, 'I', 'E', 'N', 'D', 0xae, 0x42, 0x60, 0x82]
