@@ -3,13 +3,13 @@ stet 55 sha384:26ddffcae810c9e652173bd82c143449b901fbec22662ef3d37be99e9c436ea6b
 // All that this program may access. If its code needs more, stet check says what to add.
 limits src/main.stet
   may read $1
-  may edit $--drawing, $--errors
+  may edit $--drawing, $--errors, $--film
 
   // The controller's modules can't reach the hand, the light or the sensor.
   only src/agenda, src/main, src/player, src/placing, src/replay, src/script, src/stretch may use src/hand.stet
   only src/stretch may use src/placing.stet
   only src/draft, src/replay may use src/stretch.stet
-  only src/agenda may use src/replay.stet
+  only src/agenda, src/film may use src/replay.stet
   only src/cabinet may use src/scan.stet
   only src/scan may use src/band.stet
   only src/scan may use src/cross.stet

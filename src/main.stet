@@ -1,4 +1,5 @@
 // lightpen [SCRIPT] [--delay DOTS] [--drawing FILE.png] [--errors FILE.csv] [--explain MS]
+//          [--film FILE.png [--from MS] [--to MS]]
 //
 // Plays a script of hand movements on the cabinet, and prints the drawing and the tracking errors.
 import cli
@@ -7,6 +8,7 @@ import io
 import system
 import ./calibration { target }
 import ./explanation { explain }
+import ./film
 import ./frame_table { Rows }
 import ./hand { Hand }
 import ./player
@@ -14,7 +16,7 @@ import ./png
 import ./preview { preview }
 import ./script { Mistake, Script }
 import ./sensor { Delay }
-import ./viewing { frame_at }
+import ./viewing { Reel, frame_at }
 
 // Plays a script of hand movements on a light pen drawing cabinet. With no SCRIPT, it reads
 // standard input.
@@ -24,14 +26,20 @@ data Options {
   drawing: cli.File?,  // save the drawing as a PNG picture
   errors: cli.File?,   // save each frame's tracking error as CSV
   explain: Int?,       // explain the frame that holds this millisecond
-}
+  film: cli.File?,     // save a film of the screen as an animated PNG
+  from: Int?,          // start the film with the frame that holds this millisecond
+  to: Int?,            // end the film with the frame that holds this millisecond
+} where film is not none or from is none and to is none, "--from and --to need --film"
 
 Options is cli.Cli {
   script as "SCRIPT",
   delay as "--delay DOTS",
   drawing as "--drawing FILE",
   errors as "--errors FILE",
-  explain as "--explain MS"
+  explain as "--explain MS",
+  film as "--film FILE",
+  from as "--from MS",
+  to as "--to MS"
 }
 
 // The ways that a run can fail. Each one holds the message for the user.
@@ -71,36 +79,55 @@ fn add_lines(take input: io.Reader, edit script: Script, edit line_number: Int) 
 }
 
 fn refuse_shared_file(options: Options, script: io.Stat?) {
-  outputs = [options.drawing, options.errors].filter_map(file => file?.path())
+  outputs = [options.drawing, options.errors, options.film].filter_map(file => file?.path())
   is_shared = has_shared_file(script, outputs) catch e { fail Failure.write_failed("{e}") }
   if is_shared {
-    fail Failure.bad_file("the script, the drawing and the errors each need a file of their own")
+    last = if options.film is none { " and the errors" } else { ", the errors and the film" }
+    fail Failure.bad_file("the script, the drawing{last} each need a file of their own")
   }
 }
 
 fn has_shared_file(script: io.Stat?, outputs: [Path]) -> Bool {
-  for output in outputs {
+  for index, output in outputs {
     if (script, io.stat(output)) is (some(kept), some(found)) and kept.is_same_file(found) {
       return true
     }
+
+    if outputs[..index].any(earlier => is_one_file(earlier, output)) { return true }
   }
 
-  [one, other] = outputs else return false
-  if outputs.any(output => io.stat(output) is not none) { return io.is_same_file(one, other) }
+  false
+}
+
+fn is_one_file(one: Path, other: Path) -> Bool {
+  if io.stat(one) is not none or io.stat(other) is not none { return io.is_same_file(one, other) }
 
   // Neither file exists yet, so only their full paths can be compared.
   (first, second) = (file_details.resolve_link(one), file_details.resolve_link(other))
   io.is_within(first, second) and io.is_within(second, first)
 }
 
+// Returns the frame to explain and the frames to film, in a script of so many.
+fn choose_frames(options: Options, frames: Int) -> (Int?, Reel?) {
+  explained = options.explain.map(ms => frame_at(ms, frames))
+  (explained, options.film.map(_ => Reel(options.from, options.to, frames)))
+}
+
+fn save(options: Options, path: Path, fill: fn(fn([u8]) fails io.Error) fails io.Error) {
+  // On a disk that ignores case, two new names may have turned out to be one file.
+  refuse_shared_file(options, script: none)
+  io.save_or_print(path, fill) catch e { fail Failure.write_failed("{e}") }
+}
+
 fn run(options: Options) {
   (hand, script) = read_hand(options.script)
-  refuse_shared_file(options, script)
-  explained = options.explain.map(ms => frame_at(ms, hand.frames())) catch refusal {
+  (explained, reel) = choose_frames(options, hand.frames()) catch refusal {
     fail Failure.bad_option(refusal.message())
   }
 
-  watched = [explained].filter_map(frame => frame)
+  refuse_shared_file(options, script)
+
+  watched = [explained, reel?.first].filter_map(frame => frame)
   played = player.play(hand, options.delay, options.errors?.path(), watched) catch e {
     fail Failure.write_failed("{e}")
   }
@@ -108,11 +135,11 @@ fn run(options: Options) {
   cabinet = played.progress.cabinet
   lag = cabinet.controller.lag()
   if lag is not none and options.drawing is some(file) {
-    // On a disk that ignores case, two new names may have turned out to be one file.
-    refuse_shared_file(options, script: none)
-    io.save_or_print(file.path(), add => add(png.encode(cabinet.artwork))) catch e {
-      fail Failure.write_failed("{e}")
-    }
+    save(options, file.path(), add => add(png.encode(cabinet.artwork)))
+  }
+
+  if options.film is some(file) and reel is some(frames) {
+    save(options, file.path(), add => film.write(played.replay(frames.first), frames, add))
   }
 
   var sections = List<Text>()

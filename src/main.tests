@@ -71,7 +71,7 @@ test "a command that's refused leaves the last drawing as it was" with scenarios
 
 test "an output that can't be saved" with scenarios {
   with_tool(() => {
-    expect run_command("stroke.pen {each("--drawing", "--errors")} no/a")
+    expect run_command("stroke.pen {each("--drawing", "--errors", "--film")} no/a")
       == failure(3, "\"no/a\": no such file or folder")
   })
 }
@@ -125,6 +125,11 @@ fn success(output: [u8]) -> CommandResult {
   CommandResult { exit_code: 0, stdout: output.utf8_lossy() }
 }
 
+fn pictures_in(name: Str) -> u32? {
+  file = try read_file_bytes(name)
+  file.be32(4 + try file.find_bytes("acTL"))
+}
+
 test "it explains a frame on the cross, a flash past the tube's edge, and a dark frame"
     with scenarios {
   with_tool(() => {
@@ -148,18 +153,22 @@ const slow_strokes = "wait 100\nmove 60 60 600\ndown\nmove 260 60 1000\nup\nwait
 test "an explanation has the ink of earlier stretches, and none of later ones" with scenarios {
   with_tool(() => {
     expect run_command("--explain 87560", input: slow_strokes) == success(dot_output)
+    expect run_command("--explain 87560 --film f.png --from 87000 --to 87999", input: slow_strokes)
+      == success(dot_output)
+    expect pictures_in("f.png") == 50
   })
 }
 
 const early_jump = "wait 12\nmove 40 200 0\nwait 100\n"
 
-test "a pen that's never calibrated has its explanation printed alone" with scenarios {
+test "a pen that's never calibrated has its film saved, and its explanation printed alone"
+    with scenarios {
   with_tool(() => {
     refused = run_command("", input: early_jump)
     expect refused.exit_code == 1
-    expect run_command("--explain 0 --drawing a.png", input: early_jump)
+    expect run_command("--explain 0 --film f.png --drawing a.png", input: early_jump)
       == CommandResult { ..refused, stdout: uncalibrated_output.utf8_lossy() }
-    expect read_file_bytes("a.png") is none
+    expect read_file_bytes("a.png") is none and pictures_in("f.png") == 6
   })
 }
 
@@ -172,5 +181,37 @@ test "only a time that's in a frame can be explained" with scenarios {
     expect run_command("--explain 119", input: "wait 101\n").stdout.contains("Frame    at 0.10 s")
     expect run_command("--explain 0", input: "")
       == failure(2, "the script takes no time, so it has no frames")
+  })
+}
+
+test "a film that's refused leaves nothing printed or saved" with scenarios {
+  with_tool(() => {
+    options = each(
+      "--from 0",
+      "--to 0",
+      "--film f.png --from 60020",
+      "--film f.png --to 60020",
+      "--film f.png --from -1",
+      "--film f.png --from 40 --to 39",
+      "--film f.png --to 20 --explain 60020",
+      "--film f.png",
+      "--film a.png --to 20",
+      "--film ./a.csv --to 20",
+    )
+
+    result = run_command("--drawing a.png --errors a.csv {options}", input: "wait 60001")
+    expect result.exit_code == 2 and result.stdout == ""
+    expect ["a.png", "a.csv", "f.png"].all(name => read_file_bytes(name) is none)
+  })
+}
+
+test "looking changes nothing" with scenarios {
+  with_tool(() => {
+    plain = run_command("stroke.pen --drawing a.png --errors a.csv")
+    looking = "--explain 300 --film f.png --from 280 --to 340"
+    looked = run_command("stroke.pen --drawing b.png --errors b.csv {looking}")
+    expect looked.exit_code == 0 and looked.stdout.starts_with("{plain.stdout}\nFrame    at 0.30 s")
+    expect read_file_bytes("b.png") == read_file_bytes("a.png")
+    expect read_file("b.csv") == read_file("a.csv")
   })
 }

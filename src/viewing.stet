@@ -1,13 +1,17 @@
 // Works out which of a script's frames the command line asks to see.
 import ./raster { ms_per_frame }
 
-pub type Refusal = no_frame(ms: Int, frames: Int)
+const max_pictures = 3000
+
+pub type Refusal = no_frame(ms: Int, frames: Int) | backward | too_long(pictures: Int)
 
 pub fn Refusal.message(self) -> Text {
   match self {
     :no_frame(_, 0) => "the script takes no time, so it has no frames"
     :no_frame(ms, frames) =>
       "no frame holds {ms} ms, since the frames run from 0 to {frames * ms_per_frame - 1} ms"
+    :backward => "--from is later than --to"
+    :too_long(pictures) => "the film would have {pictures} pictures, and the most is {max_pictures}. Shorten it with --from and --to"
   }
 }
 
@@ -19,3 +23,18 @@ pub fn frame_at(ms: Int, frames: Int) -> Int {
   if ms < 0 or ms / ms_per_frame >= frames { fail Refusal.no_frame(ms, frames) }
   ms / ms_per_frame
 }
+
+// The frames of a film, from the first to the last, including both.
+pub type Reel { pub readonly first: Int, pub readonly last: Int }
+
+pub fn Reel.new(from: Int?, to: Int?, frames: Int) -> Reel {
+  first = frame_at(from else 0, frames)
+  last = if to is some(ms) { frame_at(ms, frames) } else { frames - 1 }
+  if (from, to) is (some(start), some(end)) and start > end { fail Refusal.backward }
+
+  reel = Reel { first, last }
+  if reel.pictures() > max_pictures { fail Refusal.too_long(reel.pictures()) }
+  reel
+}
+
+pub fn Reel.pictures(self) -> Int { @last + 1 - @first }

@@ -1,6 +1,6 @@
 #!/usr/bin/env python3
-# Gives two of the script, the drawing and the errors one file, by every kind of name. That has to be
-# refused, and change nothing in the folder. The same names for two files have to be accepted.
+# Gives two of the script, the drawing, the errors and the film one file, by every kind of name. That
+# has to be refused, and change nothing in the folder. The same names for two files have to be accepted.
 import itertools
 import os
 import subprocess
@@ -8,7 +8,7 @@ import tempfile
 
 SCRIPT = "wait 100\ndown\nup\n"
 NAMES = ["{}", "./{}", "folder/../{}", "here/{}", "{}.link", "{}.hard"]
-ROLES = ["script", "standard input", "--drawing", "--errors"]
+ROLES = ["script", "standard input", "--drawing", "--errors", "--film"]
 
 
 def contents():

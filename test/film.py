@@ -1,0 +1,107 @@
+#!/usr/bin/env python3
+# Plays the built program's films with another implementation of zlib and CRC-32, and compares their
+# pictures with what the table of frames and the explanations say.
+import csv
+import os
+import struct
+import subprocess
+import zlib
+
+WIDTH, HEIGHT = 3 * 352, 3 * 272
+BOAT = os.path.join(os.path.dirname(os.path.abspath(__file__)), "../examples/boat.pen")
+
+# README.md's key.
+GLASS, INK, TARGET, FLASH, FLASHED_INK = "07120b", "7dff9c", "ff4cd6", "14245c", "7df5e6"
+RING, LIT_RING = "808898", "ffb020"
+
+
+def run(*options, script="", cores=4):
+    return subprocess.run([os.environ["PROGRAM"], *options], input=script.encode(), check=True,
+                          stdout=subprocess.PIPE, env={**os.environ, "STET_CORES": str(cores)}).stdout
+
+
+def read(name):
+    with open(name, "rb") as file:
+        return file.read()
+
+
+def chunks(data):
+    assert data[:8] == b"\x89PNG\r\n\x1a\n"
+    at = 8
+    while at < len(data):
+        end = at + 8 + struct.unpack_from(">I", data, at)[0]
+        assert data[end:end + 4] == struct.pack(">I", zlib.crc32(data[at + 4:end]))
+        yield data[at + 4:at + 8], data[at + 8:end]
+        at = end + 4
+
+
+def play(name, count, ms):
+    """Yields a function for each picture, which gives the color of a pixel of the tube."""
+    parts = list(chunks(read(name)))
+    assert [name for name, _ in parts] == ([b"IHDR", b"PLTE", b"acTL", b"fcTL", b"IDAT"]
+                                           + [b"fcTL", b"fdAT"] * (count - 1) + [b"IEND"])
+    assert struct.unpack(">IIBBBBB", parts[0][1]) == (WIDTH, HEIGHT, 8, 3, 0, 0, 0)
+    assert struct.unpack(">II", parts[2][1]) == (count, 0)
+    numbers = [part[:4] for name, part in parts if name in (b"fcTL", b"fdAT")]
+    assert numbers == [struct.pack(">I", number) for number in range(2 * count - 1)]
+    palette, canvas = parts[1][1], bytearray(WIDTH * HEIGHT)
+
+    def color(x, y):
+        at = 3 * (y + 16) * WIDTH + 3 * (x + 16)
+        [index] = {canvas[at + row * WIDTH + column] for row in range(3) for column in range(3)}
+        return palette[3 * index:3 * index + 3].hex()
+
+    for (_, control), (name, data) in zip(parts[3::2], parts[4::2]):
+        across, down, left, top, *rest = struct.unpack(">IIIIHHBB", control[4:])
+        assert rest == [ms, 1000, 0, 0] and left + across <= WIDTH and top + down <= HEIGHT
+        assert name == b"fdAT" or (across, down) == (WIDTH, HEIGHT)
+        lines = zlib.decompress(data[4:] if name == b"fdAT" else data)
+        assert len(lines) == (1 + across) * down and lines[::1 + across] == bytes(down)
+        for y in range(down):
+            at = (top + y) * WIDTH + left
+            canvas[at:at + across] = lines[y * (1 + across) + 1:(y + 1) * (1 + across)]
+        yield color
+
+
+def is_on_tube(x, y):
+    return -16 <= x < 336 and -16 <= y < 256
+
+
+def check_close_up(color, row):
+    lines = run(BOAT, "--explain", row["ms"]).decode().split("\nPen ")[1].splitlines()[1:-1]
+    symbols = {int(line[:4]): line.ljust(50)[5:50:2] for line in lines}
+    ring = LIT_RING if any(" to " in line for line in lines) else RING
+    lit = [FLASH, FLASHED_INK] if row["showing"] == "flash" else [TARGET]
+    pen_x, pen_y = float(row["pen_x"]), float(row["pen_y"])
+    left, top = int((pen_x + 0.5) // 1) - 11, int((pen_y + 0.5) // 1) - 11
+    for y in range(top, top + 23):
+        for x, symbol in enumerate(symbols[y], left):
+            is_rim = 9.5 ** 2 <= (x - pen_x) ** 2 + (y - pen_y) ** 2 <= 10.5 ** 2
+            colors = [ring] if is_rim else {"#": lit, "o": [INK]}.get(symbol, [GLASS])
+            assert not is_on_tube(x, y) or color(x, y) in colors, (row, x, y)
+
+
+def check_boat():
+    plain = run(BOAT, "--drawing", "plain.png", "--errors", "plain.csv")
+    assert run(BOAT, "--drawing", "a.png", "--errors", "a.csv", "--film", "boat.png") == plain
+    assert (read("a.png"), read("a.csv")) == (read("plain.png"), read("plain.csv"))
+    assert len(read("boat.png")) < 5_000_000
+
+    rows = list(csv.DictReader(read("a.csv").decode().splitlines()))
+    for number, color in enumerate(play("boat.png", len(rows), 20)):
+        if number % 10 == 0 or rows[number]["state"] != "tracked":
+            check_close_up(color, rows[number])
+
+
+def check_cores():
+    script = "wait 100\nmove 160 60 900\ndown\narc 150 110 7200 200000\narc 170 130 3600 200000\n"
+    results = set()
+    for cores in [1, 2, 8]:
+        printed = run("--explain", "300000", "--film", "f.png", "--from", "286000", "--to", "287999",
+                      script=script, cores=cores)
+        results.add((printed, read("f.png")))
+    assert len(results) == 1 and len(list(play("f.png", 100, 20))) == 100
+
+
+check_boat()
+check_cores()
