@@ -1,5 +1,5 @@
 // lightpen [SCRIPT] [--delay DOTS] [--drawing FILE.png] [--errors FILE.csv] [--explain MS]
-//          [--film FILE.png [--from MS] [--to MS]]
+//          [--film FILE.png [--from MS] [--to MS] [--slow]]
 //
 // Plays a script of hand movements on the cabinet, and prints the drawing and the tracking errors.
 import cli
@@ -29,7 +29,10 @@ data Options {
   film: cli.File?,     // save a film of the screen as an animated PNG
   from: Int?,          // start the film with the frame that holds this millisecond
   to: Int?,            // end the film with the frame that holds this millisecond
-} where film is not none or from is none and to is none, "--from and --to need --film"
+  slow: Bool,          // film each millisecond, to show the beam
+}
+  where film is not none or from is none and to is none and not slow,
+    "--from, --to and --slow need --film"
 
 Options is cli.Cli {
   script as "SCRIPT",
@@ -110,7 +113,7 @@ fn is_one_file(one: Path, other: Path) -> Bool {
 // Returns the frame to explain and the frames to film, in a script of so many.
 fn choose_frames(options: Options, frames: Int) -> (Int?, Reel?) {
   explained = options.explain.map(ms => frame_at(ms, frames))
-  (explained, options.film.map(_ => Reel(options.from, options.to, frames)))
+  (explained, options.film.map(_ => Reel(options.from, options.to, options.slow, frames)))
 }
 
 fn save(options: Options, path: Path, fill: fn(fn([u8]) fails io.Error) fails io.Error) {

@@ -189,6 +189,8 @@ test "a film that's refused leaves nothing printed or saved" with scenarios {
     options = each(
       "--from 0",
       "--to 0",
+      "--slow",
+      "--film f.png --slow --to 3000",
       "--film f.png --from 60020",
       "--film f.png --to 60020",
       "--film f.png --from -1",

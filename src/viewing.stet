@@ -24,17 +24,20 @@ pub fn frame_at(ms: Int, frames: Int) -> Int {
   ms / ms_per_frame
 }
 
-// The frames of a film, from the first to the last, including both.
-pub type Reel { pub readonly first: Int, pub readonly last: Int }
+// The frames of a film, from the first to the last, including both. A slow one has a picture for
+// each of their milliseconds.
+pub type Reel { pub readonly first: Int, pub readonly last: Int, pub readonly is_slow: Bool }
 
-pub fn Reel.new(from: Int?, to: Int?, frames: Int) -> Reel {
+pub fn Reel.new(from: Int?, to: Int?, is_slow: Bool, frames: Int) -> Reel {
   first = frame_at(from else 0, frames)
   last = if to is some(ms) { frame_at(ms, frames) } else { frames - 1 }
   if (from, to) is (some(start), some(end)) and start > end { fail Refusal.backward }
 
-  reel = Reel { first, last }
+  reel = Reel { first, last, is_slow }
   if reel.pictures() > max_pictures { fail Refusal.too_long(reel.pictures()) }
   reel
 }
 
-pub fn Reel.pictures(self) -> Int { @last + 1 - @first }
+pub fn Reel.pictures(self) -> Int {
+  (@last + 1 - @first) * if @is_slow { ms_per_frame } else { 1 }
+}

@@ -1,5 +1,5 @@
 fn frames_of(from: Int?, to: Int?, frames: Int) -> (Int, Int) {
-  reel = Reel(from, to, frames)
+  reel = Reel(from, to, is_slow: false, frames)
   (reel.first, reel.last)
 }
 
@@ -18,6 +18,8 @@ test "its times have to be in frames, and in order" {
 }
 
 test "it can have 3,000 pictures, and no more" {
-  expect Reel(20, none, 3001).pictures() == 3000
+  expect Reel(20, none, is_slow: false, 3001).pictures() == 3000
   expect frames_of(19, none, 3001) fails :too_long(3001)
+  expect Reel(119, 3080, is_slow: true, 155).pictures() == 3000
+  expect Reel(99, none, is_slow: true, 155) fails :too_long(3020)
 }

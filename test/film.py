@@ -2,7 +2,9 @@
 # Plays the built program's films with another implementation of zlib and CRC-32, and compares their
 # pictures with what the table of frames and the explanations say.
 import csv
+import math
 import os
+import re
 import struct
 import subprocess
 import zlib
@@ -12,7 +14,7 @@ BOAT = os.path.join(os.path.dirname(os.path.abspath(__file__)), "../examples/boa
 
 # README.md's key.
 GLASS, INK, TARGET, FLASH, FLASHED_INK = "07120b", "7dff9c", "ff4cd6", "14245c", "7df5e6"
-RING, LIT_RING = "808898", "ffb020"
+RING, LIT_RING, BEAM = "808898", "ffb020", "f0f0f0"
 
 
 def run(*options, script="", cores=4):
@@ -103,5 +105,31 @@ def check_cores():
     assert len(results) == 1 and len(list(play("f.png", 100, 20))) == 100
 
 
+def check_longest_slow_film():
+    script, delay = "wait 100\ndown\narc 160 150 360 2800\nup\n", ["--delay", "20000"]
+    printed = run(*delay, "--film", "slow.png", "--slow", "--from", "100", script=script)
+    assert printed == run(*delay, script=script)
+    assert printed.decode().endswith("""
+Lag      20004.5 dots learned, for a delay of 20000
+Frames   155 in 3.10 s: 4 calibrating, 151 on the cross, 0 searching
+Error    0.24 pixels on average, and 0.53 at worst, at 1.32 s
+Ink      1 stroke, and 0 frames pressed without ink
+Lost     0 times
+""")
+    for ms, color in enumerate(play("slow.png", 3000, 50), 100):
+        if ms % 20 == 0:
+            explained = run(*delay, "--explain", str(ms), script=script).decode()
+            lit = {int(rise) // 7168 for rise in re.findall(r"  (\d+) to \d+", explained)}
+        assert ms % 20 >= 17 or color(-16, 16 * (ms % 20) - 1) == BEAM
+
+        # The hand eases round its circle, and the ring is about 10 pixels to the right of it.
+        along = min(max((ms - 199) / 2800, 0), 1)
+        angle = 2 * math.pi * along * along * (3 - 2 * along)
+        x, y = round(160 + 30 * math.sin(angle)), round(150 - 30 * math.cos(angle))
+        rings = {color(x + step, y) for step in (9, 10, 11)} & {RING, LIT_RING}
+        assert rings == {LIT_RING if ms % 20 in lit else RING}, ms
+
+
 check_boat()
 check_cores()
+check_longest_slow_film()
