@@ -123,13 +123,20 @@ fn save(options: Options, path: Path, fill: fn(fn([u8]) fails io.Error) fails io
 }
 
 fn run(options: Options) {
+  // Nothing is played, saved or printed until the times and the files have been accepted.
+  claim before player.play(_, _, _, _) {
+    choose_frames returned _ and refuse_shared_file returned _
+  }
+
+  claim before save(_, _, _) { player.play returned _ }
+  claim before io.with_stdout(_) { choose_frames returned _ and refuse_shared_file returned _ }
+
   (hand, script) = read_hand(options.script)
   (explained, reel) = choose_frames(options, hand.frames()) catch refusal {
     fail Failure.bad_option(refusal.message())
   }
 
   refuse_shared_file(options, script)
-
   watched = [explained, reel?.first].filter_map(frame => frame)
   played = player.play(hand, options.delay, options.errors?.path(), watched) catch e {
     fail Failure.write_failed("{e}")

@@ -30,6 +30,7 @@ pub type Replay {
   next_frame: Int,
   stretch: Stretch = Stretch(),
 }
+  claim @stretch.first_frame <= @next_frame and @stretch.is_true_to(@hand.timeline)
 
 // Returns one that goes on from where the real cabinet has got to.
 pub fn Replay.new(take hand: Frozen<Hand>, progress: Progress) -> Replay {
@@ -39,12 +40,36 @@ pub fn Replay.new(take hand: Frozen<Hand>, progress: Progress) -> Replay {
 // Plays on to the end of a frame that it hasn't played yet.
 pub fn Replay.snapshot(edit self, number: Int) -> Snapshot {
   require @next_frame <= number < @hand.frames()
+  claim result.number == number and @next_frame == number + 1
 
   while @next_frame < number {
+    invariant @next_frame <= number
+
     skipped = @advance()
     _ = @cabinet.run_frame(@stretch.passage(skipped))
   }
 
+  @record()
+}
+
+// Plays the next frame.
+fn Replay.record(edit self) -> Snapshot {
+  claim result.number == old @next_frame and @next_frame == result.number + 1
+
+  // It has the ink from before the frame, and the frame is all that happened to the cabinet.
+  claim identical(result.artwork, old @cabinet.artwork)
+  claim result.frame.overlay == (old @cabinet.controller).overlay()
+    and result.frame.leads(old @cabinet.controller, @cabinet.controller)
+  claim match result.frame.mark {
+    some(mark) => @cabinet.artwork.only_adds(result.artwork, mark) and @cabinet.artwork.shows(mark)
+    none => identical(@cabinet.artwork, result.artwork)
+  }
+
+  // A visitor is never told that a lifted pen was pressed, or that a covered one saw something.
+  claim result.frame.is_tip_held == @hand.timeline.is_pressed_in(result.number)
+  claim if @hand.timeline.is_covered_in(result.number) { result.signal.pulses.is_empty() }
+
+  number = @next_frame
   index = @advance()
   passage = @stretch.passage(index)
   (artwork, lag) = (@cabinet.artwork, @cabinet.controller.lag())
@@ -61,6 +86,9 @@ pub fn Replay.snapshot(edit self, number: Int) -> Snapshot {
 
 // Moves past the next frame, and returns its place in the stretch.
 fn Replay.advance(edit self) -> Int {
+  claim @next_frame == old @next_frame + 1
+  claim 0 <= result < @stretch.frames and @stretch.first_frame + result == old @next_frame
+
   if @next_frame >= @stretch.first_frame + @stretch.frames {
     @stretch.fill(@hand.value, @next_frame, min(@hand.frames() - @next_frame, max_frames))
   }

@@ -81,6 +81,8 @@ pub simd fn list_pulses(
   passage: Passage,
   delay: Delay,
 ) -> List<RowPulse> {
+  claim if passage.is_blind() { result.is_empty() }
+
   var pulses = List<RowPulse>(), is_settled = true
   sweep_bands(artwork, overlay, passage, edit is_settled, pulse => {
     pulses.push(RowPulse { row: first_y + pulse.rise / dots_per_line, pulse: pulse.delayed(delay) })

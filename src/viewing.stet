@@ -29,9 +29,22 @@ pub fn frame_at(ms: Int, frames: Int) -> Int {
 pub type Reel { pub readonly first: Int, pub readonly last: Int, pub readonly is_slow: Bool }
 
 pub fn Reel.new(from: Int?, to: Int?, is_slow: Bool, frames: Int) -> Reel {
+  spec start = from else 0
+  spec end = to else (20 * frames - 1)
+  spec count = (end / 20 + 1 - start / 20) * if is_slow { 20 } else { 1 }
+  claim succeeds == (0 <= start <= end < 20 * frames and count <= 3000)
+  claim if succeeds {
+    result.first == start / 20 and result.last == end / 20 and result.is_slow == is_slow
+  }
+
+  // A film is never empty or too long, and has no frame that the script lacks.
+  claim if succeeds {
+    1 <= result.pictures() <= 3000 and 0 <= result.first and result.last < frames
+  }
+
   first = frame_at(from else 0, frames)
   last = if to is some(ms) { frame_at(ms, frames) } else { frames - 1 }
-  if (from, to) is (some(start), some(end)) and start > end { fail Refusal.backward }
+  if (from, to) is (some(from_ms), some(to_ms)) and from_ms > to_ms { fail Refusal.backward }
 
   reel = Reel { first, last, is_slow }
   if reel.pictures() > max_pictures { fail Refusal.too_long(reel.pictures()) }
