@@ -10,12 +10,13 @@ pub const height = tube.bottom + 1 - tube.top
 
 const dots_per_ms = lines_per_ms * dots_per_line
 
+// The target is the dash or the cross.
 // A flash only tints what's under it. If it hid the ink, a full drawing would blink like a strobe.
 // In slow motion, a paint is `struck` under the beam, and fades from there until it's `faint`.
 table Paint   | color: Color       | struck: Color      | faint: Color {
   glass       | [0x07, 0x12, 0x0b] | [0x26, 0x30, 0x2a] | [0x07, 0x12, 0x0b]
   ink         | [0x7d, 0xff, 0x9c] | [0x7d, 0xff, 0x9c] | [0x26, 0x58, 0x33]
-  target      | [0xff, 0x4c, 0xd6] | [0xff, 0x4c, 0xd6] | [0x60, 0x24, 0x52]  // The dash or the cross.
+  target      | [0xff, 0x4c, 0xd6] | [0xff, 0x4c, 0xd6] | [0x60, 0x24, 0x52]
   flash       | [0x14, 0x24, 0x5c] | [0x24, 0x3c, 0x98] | [0x0d, 0x18, 0x38]
   flashed_ink | [0x7d, 0xf5, 0xe6] | [0x7d, 0xf5, 0xe6] | [0x26, 0x56, 0x54]
 }
@@ -31,10 +32,12 @@ const ring = shades * Paint.all.size
 const lit_ring = ring + 1
 const beam = ring + 2
 
-pub const palette: List<Color> = List.filled_by(
-  ring,
-  index => Paint.all[index % Paint.all.size].shade(index / Paint.all.size),
-) + [[0x80, 0x88, 0x98], [0xff, 0xb0, 0x20], [0xf0, 0xf0, 0xf0]]
+pub const palette: List<Color> = List.filled_by(beam + 1, index => match index {
+  picture.ring => [0x80, 0x88, 0x98]
+  picture.lit_ring => [0xff, 0xb0, 0x20]
+  picture.beam => [0xf0, 0xf0, 0xf0]
+  else => Paint.all[index % Paint.all.size].shade(index / Paint.all.size)
+})
 
 fn Paint.shade(self, shade: Int) -> Color {
   if shade < beam_shade { return @color }
