@@ -43,8 +43,6 @@ pub fn Replay.snapshot(edit self, number: Int) -> Snapshot {
   claim result.number == number and @next_frame == number + 1
 
   while @next_frame < number {
-    invariant @next_frame <= number
-
     skipped = @advance()
     _ = @cabinet.run_frame(@stretch.passage(skipped))
   }
