@@ -217,3 +217,13 @@ test "looking changes nothing" with scenarios {
     expect read_file("b.csv") == read_file("a.csv")
   })
 }
+
+test "a slow film has all of its first frame, which can make it too long" with scenarios {
+  with_tool(() => {
+    input = "wait 100\ndown\narc 160 150 360 2800\nup\n"
+    expect run_command("--film f.png --slow --from 99", input: input) == failure(
+      2,
+      "the film would have 3020 pictures, and the most is 3000. Shorten it with --from and --to",
+    )
+  })
+}

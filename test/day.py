@@ -71,6 +71,17 @@ def take(name):
     return contents
 
 
+def check_explanation(printed, row):
+    """Compares it with the frame's row in the table."""
+    ms, showing, state, pen_x, pen_y, seen_x, seen_y, _, pressed, ink = row.split(",")
+    frame, pen, *_, result = printed.decode().split("\n\n")[-1].splitlines()
+    assert frame.startswith(f"Frame    at {int(ms) / 1000:.2f} s: {showing}"), (frame, row)
+    grip = "pressed" if pressed == "1" else "lifted"
+    assert pen.startswith(f"Pen      at ({pen_x}, {pen_y}), {grip}"), (pen, row)
+    start = f"Result   {state}" + (f" at ({seen_x}, {seen_y})" if seen_x else "")
+    assert result.startswith(f"{start}, {ink} ") if ink else result == start, (result, row)
+
+
 def check(script, delay, expected):
     with open("day.pen", "w") as file:
         file.write(script)
@@ -79,6 +90,17 @@ def check(script, delay, expected):
     outputs = [printed, take("day.png"), take("day.csv")]
     digests = [hashlib.sha256(output).hexdigest()[:16] for output in outputs]
     assert digests == expected, digests
+
+    # Explaining the last frame and filming the last minute change none of that.
+    rows = outputs[2].decode().splitlines()[1:]
+    looked = play("--delay", delay, "--drawing", "day.png", "--errors", "day.csv",
+                  "--explain", str(20 * len(rows) - 1),
+                  "--film", "film.png", "--from", str(20 * (len(rows) - 3000)))
+    assert [looked[:len(printed)], take("day.png"), take("day.csv")] == outputs
+    assert b"acTL" + (3000).to_bytes(4, "big") in take("film.png")
+    check_explanation(looked, rows[-1])
+    for row in random.Random(0).sample(rows, 4):
+        check_explanation(play("--delay", delay, "--explain", row.split(",")[0]), row)
 
 
 if len(sys.argv) > 1:

@@ -10,7 +10,8 @@ import subprocess
 import zlib
 
 WIDTH, HEIGHT = 3 * 352, 3 * 272
-BOAT = os.path.join(os.path.dirname(os.path.abspath(__file__)), "../examples/boat.pen")
+PROJECT = os.path.dirname(os.path.dirname(os.path.abspath(__file__)))
+BOAT = os.path.join(PROJECT, "examples/boat.pen")
 
 # README.md's key.
 GLASS, INK, TARGET, FLASH, FLASHED_INK = "07120b", "7dff9c", "ff4cd6", "14245c", "7df5e6"
@@ -108,14 +109,7 @@ def check_cores():
 def check_longest_slow_film():
     script, delay = "wait 100\ndown\narc 160 150 360 2800\nup\n", ["--delay", "20000"]
     printed = run(*delay, "--film", "slow.png", "--slow", "--from", "100", script=script)
-    assert printed == run(*delay, script=script)
-    assert printed.decode().endswith("""
-Lag      20004.5 dots learned, for a delay of 20000
-Frames   155 in 3.10 s: 4 calibrating, 151 on the cross, 0 searching
-Error    0.24 pixels on average, and 0.53 at worst, at 1.32 s
-Ink      1 stroke, and 0 frames pressed without ink
-Lost     0 times
-""")
+    assert printed == read(os.path.join(PROJECT, "src/cases/circle.txt"))
     for ms, color in enumerate(play("slow.png", 3000, 50), 100):
         if ms % 20 == 0:
             explained = run(*delay, "--explain", str(ms), script=script).decode()
