@@ -1,8 +1,7 @@
 # Notes
 
 ## Open questions
-- Does a film have "a file of its own" if the summary goes there too? Here it's treated as the other
-  outputs are, which the owner settled, so `--film a > a` isn't refused, and loses the summary.
+None.
 
 ## Rules that must always hold
 1. The controller learns where the pen is only from when the sensor fires. It's told neither the
@@ -16,6 +15,8 @@
 8. What's explained or filmed is what the cabinet really did in that frame, with its own pulses and no
    later ink, on any number of cores.
 9. Looking changes nothing: the drawing, the table and the summary keep their bytes.
+10. Ink that was cleared never comes back, and the next visitor's drawing is all there.
+11. A script without `clear` gives the same bytes as it did before there was one, as quickly.
 
 ## Other rules
 - The pen counts as lost as soon as one frame's cross fails to place it. A cover or a detour that
@@ -39,3 +40,7 @@
 - A script that takes no time has no frames, so a film of it is refused with 2.
 - The film is saved after the table and the drawing. If it can't be, they stay, and nothing is printed.
 - The frame that finishes calibration is still `calibrating`, so none of its pulses gives an `x`.
+- A stroke that carries on over a wipe starts from the pixel where its last mark ended, so it inks that
+  one pixel again.
+- A wipe after the script's last frame blanks the drawing, but adds no frame, so no film shows it.
+- Several `clear`s before one frame make one wipe, and each is counted.
