@@ -24,26 +24,19 @@ pub data Pace {
 
 // Each holds all that it needs, and is given back to `Agenda.finish` once it has been done.
 pub type Job =
-  | draft(Int, Draft, Frozen<Cabinet>, Frozen<Hand>, Pace)
-  | correct(Int, Draft, Progress, Frozen<Cabinet>?, Pace)
-  | format(Int, Draft, Rows)
+  | draft(first: Int, end: Int, Draft, Frozen<Cabinet>, Frozen<Hand>)
+  | correct(Draft, Progress, Frozen<Cabinet>?, Pace)
+  | format(Draft, Rows)
 
 pub fn Job.run(edit self) {
   match edit self {
-    :draft(number, draft, earlier, hand, pace) => {
-      first = number * pace.frames_per_draft
-      draft.play(
-        earlier.value,
-        hand.value,
-        first,
-        min(hand.frames() - first, pace.frames_per_draft),
-      )
-    }
-    :correct(_, draft, progress, new_copy, pace) => {
+    :draft(first, end, draft, earlier, hand) =>
+      draft.play(earlier.value, hand.value, first, end - first)
+    :correct(draft, progress, new_copy, pace) => {
       progress.add(edit draft)
       new_copy = progress.copy_after(pace.frames_per_copy)
     }
-    :format(_, draft, rows) => {
+    :format(draft, rows) => {
       rows.clear()
       rows.add(draft.sheet)
     }
@@ -74,7 +67,7 @@ pub type Agenda {
   progress: Progress?,  // This is none while a job has it.
   pub readonly running: Int = 0,
 
-  // The number of the next stretch for each kind of job.
+  // The first frame of the next stretch for each kind of job. The maps' keys are first frames too.
   next_draft: Int = 0,
   next_correct: Int = 0,
   next_write: Int = 0,
@@ -82,7 +75,7 @@ pub type Agenda {
   spare_drafts: List<Draft>,
   spare_rows: List<Rows>,
   drafted: Map<Int, Draft> = Map(),
-  corrected: Deque<(Int, Draft)> = Deque(),
+  corrected: Deque<Draft> = Deque(),
   formatted: Map<Int, Rows> = Map(),
 }
 
@@ -99,16 +92,17 @@ pub fn Agenda.new(take hand: Hand, delay: Delay, pace: Pace, watched: [Int]) -> 
   }
 }
 
-fn Agenda.stretches(self) -> Int { @hand.frames().ceil_div(@pace.frames_per_draft) }
+// Returns the frame after the stretch that starts with this one.
+fn Agenda.end_of(self, first: Int) -> Int { min(first + @pace.frames_per_draft, @hand.frames()) }
 
 pub fn Agenda.is_done(self) -> Bool {
-  @running == 0 and @stretches() == if @pace.rows > 0 { @next_write } else { @next_correct }
+  @running == 0 and @hand.frames() == if @pace.rows > 0 { @next_write } else { @next_correct }
 }
 
 // Returns the table's next rows, if they're ready. They have to be given back once they're written.
 pub fn Agenda.next_rows(edit self) -> Rows? {
   rows = try @formatted.swap_remove(@next_write)
-  @next_write += 1
+  @next_write = @end_of(@next_write)
   rows
 }
 
@@ -124,29 +118,23 @@ pub fn Agenda.next_job(edit self) -> Job? {
 
 fn Agenda.take_job(edit self) -> Job? {
   if @drafted.has(@next_correct) and @progress.take() is some(progress) {
-    number = @next_correct
-    @next_correct += 1
+    first = @next_correct
+    @next_correct = @end_of(first)
     for frame in @watched {
-      if frame / @pace.frames_per_draft == number { @replays[frame] = Replay(@hand, progress) }
+      if first <= frame < @next_correct { @replays[frame] = Replay(@hand, progress) }
     }
 
-    return :correct(
-      number,
-      @drafted.swap_remove(number) else panic("it's there"),
-      progress,
-      none,
-      @pace,
-    )
+    return :correct(@drafted.swap_remove(first) else panic("it's there"), progress, none, @pace)
   }
 
   if not @corrected.is_empty() and @spare_rows.pop() is some(rows) {
-    (number, draft) = @corrected.pop_front() else panic("it's there")
-    return :format(number, draft, rows)
+    return :format(@corrected.pop_front() else panic("it's there"), rows)
   }
 
-  if @next_draft < @stretches() and @spare_drafts.pop() is some(draft) {
-    @next_draft += 1
-    return :draft(@next_draft - 1, draft, @earlier, @hand, @pace)
+  if @next_draft < @hand.frames() and @spare_drafts.pop() is some(draft) {
+    first = @next_draft
+    @next_draft = @end_of(first)
+    return :draft(first, @next_draft, draft, @earlier, @hand)
   }
 
   none
@@ -155,14 +143,14 @@ fn Agenda.take_job(edit self) -> Job? {
 pub fn Agenda.finish(edit self, take job: Job) {
   @running -= 1
   match take job {
-    :draft(number, draft, _, _, _) => @drafted.put(number, draft)
-    :correct(number, draft, progress, new_copy, _) => {
+    :draft(first, _, draft, _, _) => @drafted.put(first, draft)
+    :correct(draft, progress, new_copy, _) => {
       @progress = progress
       if take new_copy is some(cabinet) { @earlier = cabinet }
-      if @pace.rows > 0 { @corrected.push_back((number, draft)) } else { @spare_drafts.push(draft) }
+      if @pace.rows > 0 { @corrected.push_back(draft) } else { @spare_drafts.push(draft) }
     }
-    :format(number, draft, rows) => {
-      @formatted.put(number, rows)
+    :format(draft, rows) => {
+      @formatted.put(draft.sheet.first_frame, rows)
       @spare_drafts.push(draft)
     }
   }
