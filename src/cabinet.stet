@@ -69,6 +69,14 @@ pub fn Cabinet.new(delay: Delay) -> Cabinet {
 // results.
 pub fn Cabinet.find_solid_ink(edit self) { @solid.update(@artwork) }
 
+// Removes all of the ink. The controller isn't told, so it keeps its lag, the pen and the stroke.
+pub fn Cabinet.wipe(edit self) {
+  claim every pixel: Pixel { not @artwork.has_ink(pixel) }
+  claim @controller == old @controller and @delay == old @delay
+
+  (@artwork, @solid) = (Artwork(), Solid())
+}
+
 pub inline fn Cabinet.run_frame(edit self, passage: Passage) -> Frame {
   // Whatever overlay is showing, the controller's mark is the only change to the artwork.
   claim match result.mark {

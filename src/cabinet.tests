@@ -1,4 +1,5 @@
 import random
+import ./artwork { all_ink }
 import ./hand { motions_of }
 import ./pen { Pose }
 import ./plain
@@ -100,6 +101,16 @@ test "the cross and the flashes pass over a drawing and leave it as it was" {
   expect later.any(frame => frame.contact is some(:tracked(_)))
   expect later.any(frame => frame.contact is some(:found(_)))
   expect chased.artwork == drawn.artwork
+}
+
+test "a wipe leaves blank glass, with none of it mapped as solid" {
+  var cabinet = Cabinet { ..Cabinet(300), artwork: all_ink }
+  cabinet.find_solid_ink()
+  dot = Mark.dot(Pixel { x: 160, y: 120 })
+  expect not cabinet.adds_ink(dot)
+
+  cabinet.wipe()
+  expect cabinet.adds_ink(dot) and inked(cabinet.artwork).is_empty()
 }
 
 // A hand that mixes strokes, jerks and covering the pen, on and off the screen.

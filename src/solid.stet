@@ -1,5 +1,5 @@
-// Where the pen would see nothing but ink. Since ink is never removed, a map that's out of date is
-// still right about the places that it has.
+// Where the pen would see nothing but ink. Until the glass is wiped, ink is only added, so a map
+// that's out of date is still right about the places that it has.
 part proofs/solid
 
 import ./artwork { Artwork, Mark, distance, is_between_ends }
