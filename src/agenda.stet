@@ -3,6 +3,8 @@
 // Each stretch of frames is drafted, then corrected and tallied, and then made into rows, which are
 // written. Stretches are corrected and written in order, one at a time. A core that finishes a job
 // is usually given the same stretch's next, whose data is still in its cache.
+//
+// A wipe always comes between two stretches, so that within one, ink is only ever added.
 import ./cabinet { Cabinet }
 import ./draft { Draft }
 import ./frame_table { Rows }
@@ -63,8 +65,9 @@ pub type Agenda {
   pace: Pace,
   watched: List<Int>,
   replays: Map<Int, Replay> = Map(),
-  earlier: Frozen<Cabinet>,
-  progress: Progress?,  // This is none while a job has it.
+  earlier: Frozen<Cabinet>,  // The copy that drafts are played on.
+  earlier_frames: Int = 0,   // How many frames the real cabinet had played when that was made.
+  progress: Progress?,       // This is none while a job has it.
   pub readonly running: Int = 0,
 
   // The first frame of the next stretch for each kind of job. The maps' keys are first frames too.
@@ -81,19 +84,23 @@ pub type Agenda {
 
 // `watched` has the numbers of the frames that are to be replayed afterward.
 pub fn Agenda.new(take hand: Hand, delay: Delay, pace: Pace, watched: [Int]) -> Agenda {
+  progress = Progress(delay, hand.clears)
   Agenda {
     hand: Frozen.of(hand),
     pace,
     watched,
     earlier: Frozen.of(Cabinet(delay)),
-    progress: Progress(delay),
+    progress,
     spare_drafts: List.filled(pace.drafts, Draft()),
     spare_rows: List.filled(pace.rows, Rows()),
   }
 }
 
 // Returns the frame after the stretch that starts with this one.
-fn Agenda.end_of(self, first: Int) -> Int { min(first + @pace.frames_per_draft, @hand.frames()) }
+fn Agenda.end_of(self, first: Int) -> Int {
+  end = min(first + @pace.frames_per_draft, @hand.frames())
+  if @hand.clears.next_wipe(first) is some(wipe) { min(wipe, end) } else { end }
+}
 
 pub fn Agenda.is_done(self) -> Bool {
   @running == 0 and @hand.frames() == if @pace.rows > 0 { @next_write } else { @next_correct }
@@ -134,10 +141,17 @@ fn Agenda.take_job(edit self) -> Job? {
   if @next_draft < @hand.frames() and @spare_drafts.pop() is some(draft) {
     first = @next_draft
     @next_draft = @end_of(first)
-    return :draft(first, @next_draft, draft, @earlier, @hand)
+    return :draft(first, @next_draft, draft, @copy_for(first), @hand)
   }
 
   none
+}
+
+// A draft's copy may lack some ink, but it mustn't have any that will have been wiped by then.
+fn Agenda.copy_for(self, first: Int) -> Frozen<Cabinet> {
+  var cabinet = @earlier
+  if @hand.clears.wipe_between(@earlier_frames, first) { cabinet.edit_value(stale => stale.wipe()) }
+  cabinet
 }
 
 pub fn Agenda.finish(edit self, take job: Job) {
@@ -145,8 +159,8 @@ pub fn Agenda.finish(edit self, take job: Job) {
   match take job {
     :draft(first, _, draft, _, _) => @drafted.put(first, draft)
     :correct(draft, progress, new_copy, _) => {
+      if take new_copy is some(cabinet) { (@earlier, @earlier_frames) = (cabinet, progress.frames) }
       @progress = progress
-      if take new_copy is some(cabinet) { @earlier = cabinet }
       if @pace.rows > 0 { @corrected.push_back(draft) } else { @spare_drafts.push(draft) }
     }
     :format(draft, rows) => {

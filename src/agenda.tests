@@ -16,7 +16,8 @@ data Played { artwork: Artwork, controller: Controller, rows: Text, snapshots: L
 data Clip { first: Int, last: Int }
 
 // Plays one frame after another, with the plain hand and table, and the whole screen's light.
-fn play_plainly(hand: Hand, delay: Delay, clips: [Clip]) -> Played {
+// `clears` has the time of each `clear`.
+fn play_plainly(hand: Hand, clears: [Int], delay: Delay, clips: [Clip]) -> Played {
   var artwork = Artwork(), controller = Controller(), rows = ""
   var snapshots = clips.map(_ => List<Snapshot>())
   all_poses = plain.poses(motions_of(hand))
@@ -42,6 +43,9 @@ fn play_plainly(hand: Hand, delay: Delay, clips: [Clip]) -> Played {
     }
 
     if decision.mark is some(mark) { artwork.draw(mark) }
+
+    // The frame's end is the first multiple of 20 ms that's at or after these times.
+    if clears.any(time => 20 * number < time <= 20 * number + 20) { artwork = Artwork() }
   }
 
   Played { artwork, controller, rows, snapshots: snapshots.flat_map(clip => clip) }
@@ -91,10 +95,14 @@ fn random_clips(frames: Int, edit rng: random.Rng) -> List<Clip> {
 }
 
 fn expect_plain_results(text: Str, delay: Delay, pace: Pace, edit rng: random.Rng) {
-  var script = Script()
-  for line in text.lines() { script.add_line(line) }
+  var script = Script(), clears = List<Int>()
+  for line in text.lines() {
+    if line == "clear" { clears.push(script.hand.ms) }
+    script.add_line(line)
+  }
+
   clips = random_clips(script.hand.frames(), edit rng)
-  expected = play_plainly(script.hand, delay, clips)
+  expected = play_plainly(script.hand, clears, delay, clips)
   expect play(script.hand, delay, pace, clips, edit rng)
     == if pace.rows > 0 { expected } else { Played { ..expected, rows: "" } }
 }
@@ -124,19 +132,49 @@ fn scribble(edit rng: random.Rng) -> Text {
   text
 }
 
-test "however the work is divided, the results and replays are those of one frame after another" (
-  seed: Int,
-  delay: Delay,
-) {
-  var rng = random.new(seed)
-  pace = Pace {
+fn random_pace(edit rng: random.Rng) -> Pace {
+  Pace {
     frames_per_draft: [1, 9, 64, max_frames][rng.below(4)],
     drafts: rng.between(1, 8),
     rows: rng.below(5),
     frames_per_copy: [1, 40, 500][rng.below(3)],
   }
+}
 
+test "however the work is divided, the results and replays are those of one frame after another" (
+  seed: Int,
+  delay: Delay,
+) {
+  var rng = random.new(seed)
+  pace = random_pace(edit rng)
   expect_plain_results(scribble(edit rng), delay, pace, edit rng)
+}
+
+test "the same holds if the screen is cleared, seldom or often" (seed: Int, delay: Delay) {
+  var rng = random.new(seed), text = ""
+  share = [0.02, 0.1, 0.6][rng.below(3)]
+  for line in scribble(edit rng).lines() {
+    while rng.chance(share) { text += "clear\n" }
+    text += "{line}\n"
+  }
+
+  pace = random_pace(edit rng)
+  expect_plain_results(text, delay, pace, edit rng)
+}
+
+test "a patch that's shaded, cleared and drawn over again has just the new ink" {
+  var rng = random.new(each(0..3)), text = "wait 100\nmove 140 100 300\ndown\n"
+  for row in 100..136 { text += "move 180 {row} 200\nmove 140 {row + 1} 200\n" }
+  text += "move 160 118 300\nwait 2000\nclear\nwait 500\narc 160 122 720 2000\nup\n"
+  pace = Pace { frames_per_draft: each(9, 64), drafts: 4, rows: 2, frames_per_copy: each(1, 700) }
+  expect_plain_results(text, 300, pace, edit rng)
+}
+
+test "a clear comes at any moment of a frame, even the first or the last" {
+  var rng = random.new(0)
+  rest = each("", "wait 1", "move 190 110 100")
+  text = "clear\nwait 30\nclear\nwait 70\ndown\nmove 170 130 {each(99..=121)}\nclear\n{rest}"
+  expect_plain_results(text, 300, Pace { drafts: 3, rows: 3, frames_per_copy: 1 }, edit rng)
 }
 
 const boat: [u8] = embed "../examples/boat.pen"

@@ -42,7 +42,8 @@ pub type Draft {
 
 pub fn Draft.new() -> Draft { Draft {} }
 
-// `earlier` is the cabinet as it was at any time up to the first of these frames.
+// `earlier` is the cabinet as it was at any time up to the first of these frames, without any ink
+// that's wiped before them.
 pub simd fn Draft.play(edit self, earlier: Cabinet, hand: Hand, first_frame: Int, frames: Int) {
   claim identical(@hand, hand.timeline)
     and @sheet.first_frame == first_frame

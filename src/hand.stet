@@ -1,6 +1,7 @@
 // The visitor's hand, which moves the pen through a list of motions, a millisecond at a time.
 part proofs/hand
 
+import ./clears { Clears }
 import ./pen { Pose }
 import ./raster { Point, fine, ms_per_frame }
 
@@ -32,6 +33,7 @@ pub type Hand {
   code_size: Size = 0,
   bookmarks: List<Bookmark> = [],
   pub readonly ms: Int = 0,
+  pub readonly clears: Clears = Clears(),
 
   // What has been added, and when the motion at each place in the code starts.
   pub readonly timeline: ProofOnly<Timeline> = proof_only(Timeline {}),
@@ -121,6 +123,9 @@ pub inline fn Hand.add(edit self, motion: Motion) {
   prove (@code[at] & is_pressed_bit != 0) == motion.from.is_pressed
   prove @has_true_code(at)
 }
+
+// Presses the button that wipes the drawing, as the motions so far end.
+pub fn Hand.press_clear(edit self) { @clears.add(@ms) }
 
 // Replaces `motions` with those that fill these frames, and any among them that take no time.
 pub fn Hand.find_motions(self, first_frame: Int, frames: Int, edit motions: List<Motion>) {

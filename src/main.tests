@@ -84,8 +84,10 @@ test "a mistake in the script is reported with its line" with scenarios {
       "",
       input: "\u{feff}" + "wait 1\n".repeat(3000) + "wait -1\n" + stroke.repeat(9),
     ) == failure(1, "line 3001: a time can't be negative")
-    expect run_command("", input: "jump")
-      == failure(1, "line 1: expected one of move, curve, arc, wait, down, up, cover, uncover")
+    expect run_command("", input: "jump") == failure(
+      1,
+      "line 1: expected one of move, curve, arc, wait, down, up, cover, uncover, clear",
+    )
   })
 }
 

@@ -2,6 +2,7 @@
 // finished drawing, so the claims here hold of whatever the program prints or saves.
 import ./artwork { Mark }
 import ./cabinet { Cabinet }
+import ./clears { Clears }
 import ./controller { Controller }
 import ./draft { Draft }
 import ./errors { Tally }
@@ -10,7 +11,8 @@ import ./raster { Pixel }
 import ./sensor { Delay }
 
 pub type Progress {
-  pub readonly cabinet: Cabinet,
+  pub readonly clears: Clears,
+  pub readonly cabinet: Cabinet,  // It has had any wipe that comes before the next frame.
   pub readonly tally: Tally = Tally(),
   pub readonly frames: Int = 0,
   frames_since_copy: Int = 0,
@@ -26,11 +28,14 @@ pub type Progress {
   // And no frame's mark has gone missing since it was made.
   claim every step in @steps { step.is_shown(@cabinet.artwork) }
 
-pub fn Progress.new(delay: Delay) -> Progress { Progress { cabinet: Cabinet(delay) } }
+pub fn Progress.new(delay: Delay, take clears: Clears) -> Progress {
+  Progress { clears, cabinet: Cabinet(delay) }
+}
 
-// Corrects the draft of the next frames, and tallies them.
+// Corrects the draft of the next frames, and tallies them. A wipe can only come after the last.
 pub fn Progress.add(edit self, edit draft: Draft) {
   require draft.sheet.first_frame == @frames
+  require not @clears.wipe_between(@frames, @frames + draft.sheet.samples.size - 1)
   claim identical(@steps, old @steps + draft.steps)
 
   @frames_since_copy += draft.correct(edit @cabinet)
@@ -38,6 +43,7 @@ pub fn Progress.add(edit self, edit draft: Draft) {
   @tally.add(draft.sheet)
   proof chains_join(@steps, draft.steps, Controller(), old @cabinet.controller, @cabinet.controller)
   @steps = proof_only(@steps + draft.steps)
+  if @clears.wipe_between(draft.sheet.first_frame, @frames) { @cabinet.wipe() }
 }
 
 // Returns a copy for drafts, if the cabinet has had to play or draw so many frames since the last.

@@ -82,11 +82,13 @@ fn Replay.record(edit self) -> Snapshot {
   Snapshot { number, artwork, lag, poses, signal, frame, state, pen }
 }
 
-// Moves past the next frame, and returns its place in the stretch.
+// Makes any wipe that comes before the next frame, moves past that frame, and returns its place in
+// the stretch.
 fn Replay.advance(edit self) -> Int {
   claim @next_frame == old @next_frame + 1
   claim 0 <= result < @stretch.frames and @stretch.first_frame + result == old @next_frame
 
+  if @hand.clears.wipe_between(@next_frame - 1, @next_frame) { @cabinet.wipe() }
   if @next_frame >= @stretch.first_frame + @stretch.frames {
     @stretch.fill(@hand.value, @next_frame, min(@hand.frames() - @next_frame, max_frames))
   }

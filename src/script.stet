@@ -24,6 +24,7 @@ table Command | operands: Str {
   up          | ""
   cover       | ""
   uncover     | ""
+  clear       | ""
 }
 
 pub type Mistake = unknown_command | wrong_operands(Command) | bad_number | bad_time | out_of_range
@@ -130,6 +131,7 @@ inline fn Script.add_command(edit self, command: Command, numbers: [i32]) {
     (:up, []) => @press(false)
     (:cover, []) => @pose.is_covered = true
     (:uncover, []) => @pose.is_covered = false
+    (:clear, []) => @hand.press_clear()
     else => fail Mistake.wrong_operands(command)
   }
 }

@@ -42,10 +42,15 @@ test "the switch changes halfway through down and up, and covering takes no time
   ]
 }
 
+test "clearing takes no time, and leaves the pen as it was" {
+  expect motions("down\ncover\nclear\nwait 1") == motions("down\ncover\nwait 1")
+}
+
 test "mistakes" {
   expect motions(each("jump 1", "MOVE 1 2 3", "12")) fails :unknown_command
   expect motions(each("move 1 2", "move 1 2 3 4")) fails :wrong_operands(:move)
   expect motions("down 1") fails :wrong_operands(:down)
+  expect motions("clear 5") fails :wrong_operands(:clear)
   expect motions(each("wait soon", "wait 1.5", "wait 2147483648")) fails :bad_number
   expect motions("wait -1") fails :bad_time
   expect motions("arc 2147483647 0 180 1") fails :out_of_range
