@@ -87,7 +87,8 @@ fn Tally.end_loss(edit self, frame: Int, at: Pixel) {
   if @loss_count <= listed_losses { @first_losses[@loss_count - 1].end = Recovery { frame, at } }
 }
 
-pub fn Tally.summary(self) -> Text {
+// `clears` is how many the script has.
+pub fn Tally.summary(self, clears: Int) -> Text {
   searching_frames = @frames - @calibrating_frames - @tracked_frames
   var text = "Frames   {@frames} in {time(@frames)}: {@calibrating_frames} calibrating, "
   text += "{@tracked_frames} on the cross, {searching_frames} searching\n"
@@ -100,6 +101,7 @@ pub fn Tally.summary(self) -> Text {
 
   text += "Ink      {@strokes.with_noun("stroke", "strokes")}, "
   text += "and {@dry_frames.with_noun("frame", "frames")} pressed without ink\n"
+  if clears > 0 { text += "Cleared  {clears.with_noun("time", "times")}\n" }
   text += "Lost     {@loss_count.with_noun("time", "times")}\n"
   for loss in @first_losses { text += "         {loss.description()}\n" }
   if @loss_count > listed_losses { text += "         and {@loss_count - listed_losses} more\n" }

@@ -13,7 +13,7 @@ test "a summary, worked by hand" {
   tally.add(sample(4, tracked(13, 24), :dot(here)))
   tally.add(sample(5, tracked(11, 20), :line(here, here)))
   tally.add(sample(6, :lost))
-  expect tally.summary() == """
+  expect tally.summary(clears: 0) == """
     Frames   7 in 0.14 s: 1 calibrating, 3 on the cross, 3 searching
     Error    2.00 pixels on average, and 5.00 at worst, at 0.08 s
     Ink      2 strokes, and 4 frames pressed without ink
@@ -30,8 +30,8 @@ test "only the first ten losses are listed" {
     tally.add(sample(number, if number % 2 == 0 { :lost } else { tracked(10, 20) }))
   }
 
-  expect tally.summary().contains("Lost     13 times")
-  expect tally.summary().ends_with(
+  expect tally.summary(clears: 0).contains("Lost     13 times")
+  expect tally.summary(clears: 0).ends_with(
     "0.36 s near (10, 20), and tracked again 0.02 s later at (10, 20)\n         and 3 more\n"
   )
 }

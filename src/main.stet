@@ -155,7 +155,8 @@ fn run(options: Options) {
   var sections = List<Text>()
   if lag is some(known) {
     learned = "Lag      {F64(known.half_dots) / 2.0} dots learned, for a delay of {options.delay}\n"
-    sections.push(preview(cabinet.artwork) + learned + played.progress.tally.summary())
+    summary = played.progress.tally.summary(played.progress.clears.count())
+    sections.push(preview(cabinet.artwork) + learned + summary)
   }
 
   if explained is some(frame) { sections.push(explain(played.snapshot(frame))) }
