@@ -125,7 +125,11 @@ pub inline fn Hand.add(edit self, motion: Motion) {
 }
 
 // Presses the button that wipes the drawing, as the motions so far end.
-pub fn Hand.press_clear(edit self) { @clears.add(@ms) }
+pub fn Hand.press_clear(edit self) {
+  claim @clears.times == old @clears.times + [@ms] and @ms == old @ms
+
+  @clears.add(@ms)
+}
 
 // Replaces `motions` with those that fill these frames, and any among them that take no time.
 pub fn Hand.find_motions(self, first_frame: Int, frames: Int, edit motions: List<Motion>) {

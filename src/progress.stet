@@ -6,7 +6,7 @@ import ./clears { Clears }
 import ./controller { Controller }
 import ./draft { Draft }
 import ./errors { Tally }
-import ./history { Step, chains_join, is_chain, is_marked }
+import ./history { Step, chains_join, is_chain }
 import ./raster { Pixel }
 import ./sensor { Delay }
 
@@ -18,15 +18,21 @@ pub type Progress {
   frames_since_copy: Int = 0,
   steps: ProofOnly<List<Step>> = proof_only([]),
 }
-  // Every frame so far has kept the rules, and the ink is all on their marks.
+  // Every frame so far has kept the rules, and the ink is all on the marks of those since the
+  // latest wipe.
   claim @steps.size == @frames and every number, step in @steps { step.number == number }
   claim is_chain(@steps, Controller(), @cabinet.controller)
   claim every pixel: Pixel {
-    not @cabinet.artwork.has_ink(pixel) or is_marked(@steps, pixel)
+    not @cabinet.artwork.has_ink(pixel) or any step in @steps {
+      not @is_wiped(step.number) and step.mark() is some(mark) and mark.touches(pixel)
+    }
   }
 
-  // And no frame's mark has gone missing since it was made.
-  claim every step in @steps { step.is_shown(@cabinet.artwork) }
+  // And none of those marks has gone missing since it was made.
+  claim every step in @steps { @is_wiped(step.number) or step.is_shown(@cabinet.artwork) }
+
+// Whether the glass has been wiped since a frame.
+pub spec fn Progress.is_wiped(self, frame: Int) -> Bool { @clears.separates(frame, @frames) }
 
 pub fn Progress.new(delay: Delay, take clears: Clears) -> Progress {
   Progress { clears, cabinet: Cabinet(delay) }
@@ -56,11 +62,13 @@ pub fn Progress.copy_after(edit self, frames: Int) -> Frozen<Cabinet>? {
 
 // The harm that must never happen. Every pixel of the drawing is where a pressed pen was seen on
 // the cross, or on the line between two such sightings in frames that follow each other. So none
-// comes from an overlay, a lifted pen, or a line across a loss.
+// comes from an overlay, a lifted pen, or a line across a loss. And none comes from a frame before
+// a wipe.
 pub proof fn all_ink_is_the_pens(progress: Progress, pixel: Pixel) {
   require progress.cabinet.artwork.has_ink(pixel)
   claim any frame in 0..progress.frames {
-    progress.pressed_at(frame) is some(to)
+    not progress.is_wiped(frame)
+      and progress.pressed_at(frame) is some(to)
       and (pixel == to
         or progress.pressed_at(frame - 1) is some(from) and Mark.line(from, to).touches(pixel))
   }

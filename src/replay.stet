@@ -6,7 +6,7 @@ import ./hand { Hand }
 import ./latch { Lag }
 import ./pen { Pose }
 import ./progress { Progress }
-import ./raster { Point, ms_per_frame }
+import ./raster { Pixel, Point, ms_per_frame }
 import ./sheet { Sheet, State }
 import ./stretch { Stretch, max_frames }
 
@@ -54,8 +54,14 @@ pub fn Replay.snapshot(edit self, number: Int) -> Snapshot {
 fn Replay.record(edit self) -> Snapshot {
   claim result.number == old @next_frame and @next_frame == result.number + 1
 
-  // It has the ink from before the frame, and the frame is all that happened to the cabinet.
-  claim identical(result.artwork, old @cabinet.artwork)
+  // It has the ink from before the frame, unless a wipe came between. The frame is all else that
+  // happened to the cabinet.
+  claim if @hand.clears.separates(result.number - 1, result.number) {
+    every pixel: Pixel { not result.artwork.has_ink(pixel) }
+  } else {
+    identical(result.artwork, old @cabinet.artwork)
+  }
+
   claim result.frame.overlay == (old @cabinet.controller).overlay()
     and result.frame.leads(old @cabinet.controller, @cabinet.controller)
   claim match result.frame.mark {
