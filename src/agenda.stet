@@ -35,6 +35,7 @@ pub fn Job.run(edit self) {
     :draft(first, end, draft, earlier, hand) =>
       draft.play(earlier.value, hand.value, first, end - first)
     :correct(draft, progress, new_copy, pace) => {
+      // allow(slow-guard): it's one binary search of the clears for a whole stretch.
       progress.add(edit draft)
       new_copy = progress.copy_after(pace.frames_per_copy)
     }

@@ -90,6 +90,26 @@ pub fn Artwork.has(self, mark: Mark) -> Bool {
   has_all
 }
 
+// Whether all of the other's ink is here too.
+pub simd fn Artwork.has_all_of(self, other: Artwork) -> Bool {
+  claim if result { @includes(other) }
+
+  var missing = u8(0)
+  for at in 0..bytes_per_row * height {
+    invariant if missing == 0 {
+      every done in 0..at { other.bytes[done] & ~@bytes[done] == 0 }
+    }
+
+    missing |= other.bytes[at] & ~@bytes[at]
+  }
+
+  missing == 0
+}
+
+pub spec fn Artwork.includes(self, other: Artwork) -> Bool {
+  every pixel: Pixel { @has_ink(pixel) or not other.has_ink(pixel) }
+}
+
 pub inline fn Mark.ends(self) -> (Pixel, Pixel) {
   match self {
     :dot(pixel) => (pixel, pixel)

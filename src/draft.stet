@@ -7,7 +7,7 @@
 // and draw the marks of the rest.
 part proofs/draft
 
-import ./artwork { Mark }
+import ./artwork { Artwork, Mark }
 import ./cabinet { Cabinet, Frame, usual_frame }
 import ./controller { Controller, Follower }
 import ./hand { Hand, Timeline }
@@ -24,6 +24,7 @@ data Doubt { start: Int, end: Int, controller: Follower }
 pub type Draft {
   pub readonly sheet: Sheet = Sheet(),
   stretch: Stretch = Stretch(),
+  glass: Artwork = Artwork(),  // The ink that the frames were played on.
   doubts: List<Doubt> = [],
   inking: List<u16> = [],             // The settled frames whose marks might be new.
   last_controller: Follower? = none,  // This is none if the frames weren't played.
@@ -59,6 +60,7 @@ pub simd fn Draft.play(edit self, earlier: Cabinet, hand: Hand, first_frame: Int
 
   // A draft mustn't learn a lag of its own.
   var follower = earlier.controller.searching() else return
+  @glass = earlier.artwork
   var index = 0
   while index < frames {
     invariant @is_drafted(index, follower) and @has_sheet(0)
@@ -79,6 +81,7 @@ pub simd fn Draft.play(edit self, earlier: Cabinet, hand: Hand, first_frame: Int
 simd fn Draft.play_usual(edit self, earlier: Cabinet, edit follower: Follower, start: Int) -> Int {
   proved require 0 < start <= @sheet.samples.size and @last_controller is none
   proved require @is_drafted(start, follower) and @has_sheet(0)
+  proved require identical(@glass, earlier.artwork)
   claim start <= result <= @sheet.samples.size == old @sheet.samples.size
     and @sheet.first_frame == old @sheet.first_frame
   claim @is_drafted(result, follower) and @has_sheet(0)
@@ -112,13 +115,14 @@ inline fn Draft.note(
 ) {
   proved require 0 <= index < @sheet.samples.size and @last_controller is none
   proved require @is_drafted(index, before) and @has_sheet(0)
+  proved require identical(@glass, earlier.artwork)
   proved require @step(index, before.controller(), after.controller()).keeps_rules()
   proved require @step(index, before.controller(), after.controller()).mark() == mark
   proved require mark is not some(made) or tube.has(made.ends().1)
   claim @is_drafted(index + 1, after) and @has_sheet(0)
 
   spec step = @step(index, before.controller(), after.controller())
-  @drafted = proof_only(@drafted + [Step { ..step, copy_drafted_on: earlier.artwork }])
+  @drafted = proof_only(@drafted + [step])
   if is_settled {
     if earlier.adds_ink(mark) { @inking.push(u16(index)) }
   } else if edit @doubts.last() is some(doubt) and doubt.end == index {
@@ -176,9 +180,11 @@ pub fn Draft.correct(edit self, edit cabinet: Cabinet) -> Int {
   work
 }
 
-// Whether the frames were drafted with the lag that this cabinet has learned, if they were at all.
+// Whether the frames were drafted with the lag that this cabinet has learned, and on no ink that it
+// lacks, if they were at all.
 fn Draft.fits(self, cabinet: Cabinet) -> Bool {
-  @last_controller is not some(last) or cabinet.controller.lag() == last.tracker.lag
+  @last_controller is not some(last)
+    or cabinet.controller.lag() == last.tracker.lag and cabinet.artwork.has_all_of(@glass)
 }
 
 // Takes the cabinet past a run of settled frames, which leave the draft's controller as `after`. It

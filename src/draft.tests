@@ -12,3 +12,15 @@ test "once a circle has been drawn, the cabinet hardly has to play the frames th
   // Until it's calibrated, and while the ink is new, it has to play or draw nearly all of them.
   expect played[0] == 200 and played[1] > 190 and played[4] < 60
 }
+
+test "a draft that was played on ink doesn't fit the cabinet once that's wiped" {
+  var script = Script(), cabinet = Cabinet(300), draft = Draft()
+  for line in ["wait 100", "down", "wait 600"] { script.add_line(line) }
+  draft.play(cabinet, script.hand, 0, 20)
+  _ = draft.correct(edit cabinet)
+
+  draft.play(cabinet, script.hand, 20, 20)
+  expect draft.fits(cabinet)
+  cabinet.wipe()
+  expect not draft.fits(cabinet)
+}

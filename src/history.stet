@@ -14,7 +14,6 @@ pub spec data Step {
   before: Controller,
   sample: Sample,
   after: Controller,
-  copy_drafted_on: Artwork?,  // This is none if the real cabinet played the frame.
 }
 
 pub spec fn Step.mark(self) -> Mark? { @sample.mark_after(@before.stroke_end) }
@@ -66,13 +65,9 @@ pub spec fn is_drawn(steps: [Step], earlier: Artwork, later: Artwork) -> Bool {
   }
 }
 
-// Whether all of the frame's mark is in this artwork, or was in the copy that it was drafted on.
+// Whether all of the frame's mark is in this artwork.
 pub spec fn Step.is_shown(self, artwork: Artwork) -> Bool {
-  @mark() is not some(mark) or artwork.shows(mark) or @needs_no_ink()
-}
-
-pub spec fn Step.needs_no_ink(self) -> Bool {
-  @mark() is not some(mark) or @copy_drafted_on is some(earlier) and earlier.shows(mark)
+  @mark() is not some(mark) or artwork.shows(mark)
 }
 
 pub spec fn is_marked(steps: [Step], pixel: Pixel) -> Bool {

@@ -12,7 +12,6 @@ spec fn Draft.step(self, index: Int, before: Controller, after: Controller) -> S
     before,
     sample: @sheet.samples[index],
     after,
-    copy_drafted_on: none,
   }
 }
 
@@ -42,7 +41,7 @@ spec fn Draft.is_drafted(self, frames: Int, follower: Follower) -> Bool {
 // Whether a drafted frame's mark is among those to draw, unless it needn't be.
 spec fn Draft.is_noted(self, index: Int) -> Bool {
   @drafted.get(index) is not some(step)
-    or step.needs_no_ink()
+    or step.is_shown(@glass)
     or any inked in @inking { inked == index }
 }
 
@@ -70,6 +69,7 @@ spec fn Draft.is_corrected(self, frames: Int, cabinet: Cabinet) -> Bool {
     and (@drafted.is_empty()
       or @drafted.size == @sheet.samples.size
         and @has_draft(cabinet.controller.lag())
+        and cabinet.artwork.includes(@glass)
         and @has_sheet(frames))
 }
 
