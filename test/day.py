@@ -1,12 +1,14 @@
 #!/usr/bin/env python3
 # Plays ten-hour days at the exhibit, and checks every byte that the program writes. The digests came
 # from the program as it was before it was tuned. `test/day.py SEED [wide]` prints a day, for timing.
+# Days with `clear` have no digests, and their drawings are compared with their tables.
 import hashlib
 import math
 import os
 import random
 import subprocess
 import sys
+import zlib
 
 
 def day(seed, has_wide_arcs):
@@ -59,9 +61,9 @@ def day(seed, has_wide_arcs):
     return "\n".join(lines) + "\n"
 
 
-def play(*options):
+def play(*options, **variables):
     return subprocess.run([os.environ["PROGRAM"], "day.pen", *options], check=True,
-                          stdout=subprocess.PIPE).stdout
+                          stdout=subprocess.PIPE, env={**os.environ, **variables}).stdout
 
 
 def take(name):
@@ -103,8 +105,54 @@ def check(script, delay, expected):
         check_explanation(play("--delay", delay, "--explain", row.split(",")[0]), row)
 
 
+def ink_of(png):
+    start = png.index(b"IDAT") + 4
+    rows = zlib.decompress(png[start:start + int.from_bytes(png[start - 8:start - 4], "big")])
+    return {(x, y) for y in range(240) for x in range(320)
+            if rows[121 * 3 * y + 1 + 3 * x // 8] << 3 * x % 8 & 0x80}
+
+
+def marks_of(rows):
+    """Yields the pixels that may be inked at each step of a mark, in all but the first row."""
+    def seen(row):
+        return [math.floor(float(number) + 0.5) for number in row.split(",")[5:7]]
+
+    for before, row in zip(rows, rows[1:]):
+        if row.endswith(("dot", "line")):
+            (x, y), (to_x, to_y) = seen(before if row.endswith("line") else row), seen(row)
+            steps = max(abs(to_x - x), abs(to_y - y), 1)
+            for step in range(steps + 1):
+                at = x + (to_x - x) * step / steps, y + (to_y - y) * step / steps
+                yield {tuple(math.floor(each + half) for each in at) for half in (0.499, 0.501)}
+
+
+def check_cleared(script, lines_per_clear):
+    """Checks that the drawing has just the marks that the table lists since the last wipe."""
+    lines = script.splitlines()
+    ends = range(len(lines), 0, -lines_per_clear)
+    parts = [lines[max(end - lines_per_clear, 0):end] for end in reversed(ends)]
+    with open("day.pen", "w") as file:
+        file.write("\nclear\n".join("\n".join(part) for part in parts))
+    results = set()
+    for cores in ["1", "4"]:
+        printed = play("--drawing", "day.png", "--errors", "day.csv", STET_CORES=cores)
+        results.add((printed, take("day.png"), take("day.csv")))
+    [(printed, png, table)] = results
+    assert f"\nCleared  {len(parts) - 1:,} times\n" in printed.decode()
+
+    ms = sum(int(line.split()[-1]) if " " in line else 100 * (line in ("down", "up"))
+             for line in lines[:-lines_per_clear])
+    rows = table.decode().splitlines()[1:]
+    marks, ink = list(marks_of(rows[math.ceil(ms / 20) - 1:])), ink_of(png)
+    assert ink and ink <= set().union(*marks)
+    for pixels in marks:
+        assert pixels & ink or any(not (0 <= x < 320 and 0 <= y < 240) for x, y in pixels), pixels
+
+
 if len(sys.argv) > 1:
     print(day(int(sys.argv[1]), sys.argv[2:] == ["wide"]), end="")
 else:
     check(day(1, False), "300", ["41b13060efab4b24", "d10cc3c588a6b073", "30435ee73b84fde8"])
     check(day(2, True), "19999", ["f0d0d72e89c2c59f", "6bce66d812975525", "a8b9647e5acc8bfa"])
+    for lines_per_clear in [7, 1000, 20_000]:
+        check_cleared(day(1, False), lines_per_clear)

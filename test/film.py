@@ -106,6 +106,30 @@ def check_cores():
     assert len(results) == 1 and len(list(play("f.png", 100, 20))) == 100
 
 
+def check_wipes():
+    """Each visitor leaves a dot in a place of their own. The wipes come at 1,400 and 2,720 ms."""
+    places, wipes = [(60, 60), (260, 60), (60, 200)], [0, 1400, 2720, 4020]
+    script = "wait 100\n" + "clear\n".join(
+        f"move {x} {y} 600\ndown\nup\nmove 160 120 {500 + number}\n"
+        for number, (x, y) in enumerate(places))
+
+    def check(color, ms):
+        for number, place in enumerate(places):
+            if not wipes[number] <= ms < wipes[number + 1]:
+                assert color(*place) != INK, (ms, place)
+            elif ms >= wipes[number + 1] - 200:
+                assert color(*place) == INK, (ms, place)
+
+    for start in [0, 1380, 1400, 2700, 2720]:
+        run("--film", "f.png", "--from", str(start), script=script)
+        for number, color in enumerate(play("f.png", (wipes[-1] - start) // 20, 20)):
+            check(color, start + 20 * number)
+
+    run("--film", "f.png", "--slow", "--from", "2700", "--to", "2720", script=script)
+    shows_dot = [color(260, 60) != color(300, 60) for color in play("f.png", 40, 50)]
+    assert shows_dot == [True] * 20 + [False] * 20
+
+
 def check_longest_slow_film():
     script, delay = "wait 100\ndown\narc 160 150 360 2800\nup\n", ["--delay", "20000"]
     printed = run(*delay, "--film", "slow.png", "--slow", "--from", "100", script=script)
@@ -126,4 +150,5 @@ def check_longest_slow_film():
 
 check_boat()
 check_cores()
+check_wipes()
 check_longest_slow_film()
