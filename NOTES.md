@@ -43,4 +43,5 @@ None.
 - A stroke that carries on over a wipe starts from the pixel where its last mark ended, so it inks that
   one pixel again.
 - A wipe after the script's last frame blanks the drawing, but adds no frame, so no film shows it.
-- Several `clear`s before one frame make one wipe, and each is counted.
+- Several `clear`s before one frame make one wipe, and each is counted. From 1,000, the count has commas,
+  as those of strokes and losses do.
