@@ -175,6 +175,8 @@ pub fn Cabinet.draw(edit self, mark: Mark) {
   claim @artwork.only_adds(old @artwork, mark) and @artwork.shows(mark)
 
   @artwork.draw(mark)
+
+  // Unlike a wipe, a mark only adds ink, so the map needn't change.
   proof solid.stays_true(@solid, old @artwork, @artwork, mark)
 }
 
