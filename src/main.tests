@@ -60,6 +60,16 @@ test "no output overwrites the script or the other output" with scenarios {
   })
 }
 
+const pen_refusal = "an output's name can't end in .pen, since it might be a script"
+
+test "a script that comes by a pipe isn't replaced by its table" with scenarios {
+  with_tool(() => {
+    result = run_command("--errors stroke.pen", input: stroke)
+    expect read_file("stroke.pen") == stroke
+    expect result == failure(2, pen_refusal)
+  })
+}
+
 test "a command that's refused leaves the last drawing as it was" with scenarios {
   with_tool(() => {
     expect run_command("stroke.pen --drawing a.png").exit_code == 0
