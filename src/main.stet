@@ -123,6 +123,17 @@ fn save(options: Options, path: Path, fill: fn(fn([u8]) fails io.Error) fails io
 }
 
 fn run(options: Options) {
+  // If an output is named like a script, nothing is read, saved or printed.
+  claim if options.drawing is some(drawing) and drawing.text().ends_with(".pen")
+      or options.errors is some(errors) and errors.text().ends_with(".pen")
+      or options.film is some(animation) and animation.text().ends_with(".pen") {
+    fails :bad_option(_)
+      and read_hand never called
+      and player.play never called
+      and save never called
+      and io.with_stdout never called
+  }
+
   // Nothing is played, saved or printed until the times and the files have been accepted.
   claim before player.play(_, _, _, _) {
     choose_frames returned _ and refuse_shared_file returned _

@@ -1,10 +1,12 @@
 #!/usr/bin/env python3
 # Gives two of the script, the drawing, the errors and the film one file, by every kind of name. That
 # has to be refused, and change nothing in the folder. The same names for two files have to be accepted.
+# An output whose name ends in .pen has to be refused too, however the script comes.
 import itertools
 import os
 import subprocess
 import tempfile
+from subprocess import PIPE
 
 SCRIPT = "wait 100\ndown\nup\n"
 NAMES = ["{}", "./{}", "folder/../{}", "here/{}", "{}.link", "{}.hard"]
@@ -44,6 +46,19 @@ def play(names, exists):
     return result.returncode, {name for name, _ in contents().items() ^ before.items()}
 
 
+def is_refused_as_pen(command):
+    """Runs a shell command beside a.pen, with a standard input that stays open and empty."""
+    os.chdir(tempfile.mkdtemp(dir=top))
+    os.mkdir("folder")
+    with open("a.pen", "w") as file:
+        file.write(SCRIPT)
+
+    before = contents()
+    with subprocess.Popen(command, shell=True, stdin=PIPE, stdout=PIPE, stderr=PIPE) as run:
+        code, printed, errors = run.wait(timeout=30), run.stdout.read(), run.stderr.readlines()
+    return (code, printed, len(errors), contents()) == (2, b"", 1, before) and b".pen" in errors[0]
+
+
 top = os.getcwd()
 wrong = []
 for roles in itertools.combinations(ROLES, 2):
@@ -62,3 +77,14 @@ for roles in itertools.combinations(ROLES, 2):
             wrong.append((apart, exists))
 
 assert not wrong, f"{len(wrong)} cases went wrong, such as {wrong[0]} and {wrong[-1]}"
+
+WAYS = ["cat a.pen | {}", "{} <> a.pen", "{} < a.pen", "{} a.pen", "{} missing", "echo hop | {}", "{}"]
+PEN_NAMES = ["a.pen", "folder/../a.pen", "new.pen", "a.csv.pen", ".pen", "missing/a.pen"]
+for option in ROLES[2:]:
+    others = " ".join(f"{other} {other[2:]}" for other in ROLES[2:] if other != option)
+    for way, name in itertools.product(WAYS, PEN_NAMES):
+        command = way.format(f'"$PROGRAM" {others} {option} {name}')
+        assert is_refused_as_pen(command), command
+
+    for name in ["a.pen.csv", "open", "a.pens", "a.PEN"]:
+        assert play({option: name}, exists=False) == (0, {name}), (option, name)
