@@ -16,7 +16,9 @@ None.
    later ink, on any number of cores.
 9. Looking changes nothing: the drawing, the table and the summary keep their bytes.
 10. Ink that was cleared never comes back, and the next visitor's drawing is all there.
-11. A script without `clear` gives the same bytes as it did before there was one, as quickly.
+11. A script without `clear` gives the same bytes as it did before there was one, as quickly. That
+    gives way only to rule 12.
+12. An output whose name ends in `.pen` is refused before the script is read.
 
 ## Other rules
 - The pen counts as lost as soon as one frame's cross fails to place it. A cover or a detour that
@@ -34,7 +36,9 @@ None.
 - A pen that's never calibrated gives no drawing and no summary, but the table of frames and the
   film are saved, and the explanation is printed alone.
 - An output may not be the script, even one that's given by `< FILE`, or another output. That's
-  refused before anything is saved. A script that comes through a pipe can't be traced to its file.
+  refused before anything is saved.
+- `.pen` is looked for in an output's name as it's given, in lower case. So `a.PEN` is accepted, and so
+  is a link to `a.pen` that has another name.
 - `--from` and `--to` are compared as they're given, so `--from 15 --to 5` is refused, though both are
   in one frame. A slow film has all twenty milliseconds of its first and last frames.
 - A script that takes no time has no frames, so a film of it is refused with 2.

@@ -81,6 +81,15 @@ fn add_lines(take input: io.Reader, edit script: Script, edit line_number: Int) 
   }
 }
 
+// A script that comes by a pipe can't be traced to its file, so only its name can protect it.
+fn refuse_script_names(options: Options) {
+  for output in [options.drawing, options.errors, options.film] {
+    if output is some(file) and file.text().ends_with(".pen") {
+      fail Failure.bad_option("an output's name can't end in .pen, since it might be a script")
+    }
+  }
+}
+
 fn refuse_shared_file(options: Options, script: io.Stat?) {
   outputs = [options.drawing, options.errors, options.film].filter_map(file => file?.path())
   is_shared = has_shared_file(script, outputs) catch e { fail Failure.write_failed("{e}") }
@@ -142,6 +151,7 @@ fn run(options: Options) {
   claim before save(_, _, _) { player.play returned _ }
   claim before io.with_stdout(_) { choose_frames returned _ and refuse_shared_file returned _ }
 
+  refuse_script_names(options)
   (hand, script) = read_hand(options.script)
   (explained, reel) = choose_frames(options, hand.frames()) catch refusal {
     fail Failure.bad_option(refusal.message())

@@ -1,5 +1,7 @@
 // These tests run the real main on a simulated machine.
-import server/scenarios { CommandResult, read_file, read_file_bytes, run_command, start_command }
+import server/scenarios {
+  CommandResult, read_file, read_file_bytes, run_command, start_command, write_file,
+}
 
 const stroke = "wait 100\ndown\nmove 200 120 400\nup\n"
 
@@ -51,12 +53,17 @@ test "several cores share a long script, and its rows come out in order" with sc
 
 test "no output overwrites the script or the other output" with scenarios {
   with_tool(() => {
-    for outputs in ["--drawing stroke.pen", "--errors ./stroke.pen", "--drawing a --errors a"] {
-      expect run_command("stroke.pen {outputs}")
+    write_file("stroke.txt", stroke)
+    for outputs in ["--drawing stroke.txt", "--errors ./stroke.txt", "--drawing a --errors a"] {
+      expect run_command("stroke.txt {outputs}")
         == failure(2, "the script, the drawing and the errors each need a file of their own")
     }
 
-    expect read_file("stroke.pen") == stroke
+    for outputs in ["--drawing stroke.pen", "--errors ./stroke.pen"] {
+      expect run_command("stroke.pen {outputs}") == failure(2, pen_refusal)
+    }
+
+    expect read_file("stroke.txt") == stroke and read_file("stroke.pen") == stroke
   })
 }
 

@@ -24,11 +24,11 @@ END
 expect_text out 'and not tracked again'
 
 # A script that comes on standard input isn't overwritten either.
-printf 'wait 100\n' > kept.pen
+printf 'wait 100\n' > kept.txt
 for option in --drawing --errors; do
   status=0
-  "$PROGRAM" $option kept.pen < kept.pen > out 2> error || status=$?
-  expect_text kept.pen 'wait 100'
+  "$PROGRAM" $option kept.txt < kept.txt > out 2> error || status=$?
+  expect_text kept.txt 'wait 100'
   expect_text error 'a file of their own'
   [ "$status" = 2 ]
 done
