@@ -308,3 +308,18 @@ test "clear takes no numbers, and has no other name" with scenarios {
     )
   })
 }
+
+const last_cover_output: [u8] = embed "cases/last_cover.txt"
+const last_jump_output: [u8] = embed "cases/last_jump.txt"
+
+test "a script's last cover, uncover or jump is played" with scenarios {
+  with_tool(() => {
+    expect run_command("--explain 200", input: "wait 100\ndown\nmove 166 120 1\ncover\n")
+      == success(last_cover_output)
+    expect run_command("--explain 200", input: "wait 101\ndown\nmove 20 20 0\n")
+      == success(last_jump_output)
+
+    uncovered = run_command("", input: "wait 100\ndown\ncover\nwait 1\nuncover\n")
+    expect uncovered.stdout.ends_with("Lost     0 times\n")
+  })
+}
