@@ -323,3 +323,40 @@ test "a script's last cover, uncover or jump is played" with scenarios {
     expect uncovered.stdout.ends_with("Lost     0 times\n")
   })
 }
+
+table LastCommand | line: Str             | ms: Int {
+  cover           | "cover"               | 0
+  uncover         | "uncover"             | 0
+  clear           | "clear"               | 0
+  far_jump        | "move 20 20 0"        | 0
+  near_jump       | "curve 0 0 163 124 0" | 0
+  swing           | "arc 160 122 180 0"   | 0
+  no_wait         | "wait 0"              | 0
+  nudge           | "move 166 120 1"      | 1
+  down            | "down"                | 100
+  up              | "up"                  | 100
+}
+
+type LastCommands = List<LastCommand> where it.size <= 5
+
+// Returns all that's printed and saved, with the frame that holds `ms` explained and filmed.
+fn outputs_of(input: Str, ms: Int) -> (CommandResult, List<List<u8>?>) {
+  looking = "--explain {ms} --film f.png --slow --from {ms}"
+  result = run_command("--drawing a.png --errors a.csv {looking}", input: input)
+  expect result.exit_code == 0
+  (result, ["a.png", "a.csv", "f.png"].map(name => read_file_bytes(name)))
+}
+
+test "however a script ends, it gives just what it would with a wait to the frame's end" (
+  pause: u8,
+  commands: LastCommands,
+) with scenarios {
+  with_tool(() => {
+    input = "wait 100\ndown\nwait {pause}\n" + commands.map(command => command.line).join("\n")
+    ms = 200 + Int(pause) + commands.sum(command => command.ms)
+    end = ms.round_up(20)
+    outputs = outputs_of(input, end - 1)
+    expect outputs.0.stdout.contains("Frames   {end / 20} in ")
+    expect outputs == outputs_of("{input}\nwait {end - ms}", end - 1)
+  })
+}
