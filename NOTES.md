@@ -17,8 +17,9 @@ None.
 9. Looking changes nothing: the drawing, the table and the summary keep their bytes.
 10. Ink that was cleared never comes back, and the next visitor's drawing is all there.
 11. A script without `clear` gives the same bytes as it did before there was one, as quickly. That
-    gives way only to rule 12.
+    gives way only to rules 12 and 13.
 12. An output whose name ends in `.pen` is refused before the script is read.
+13. Every command in my script is played as written, wherever it stops.
 
 ## Other rules
 - The pen counts as lost as soon as one frame's cross fails to place it. A cover or a detour that
@@ -30,7 +31,7 @@ None.
   eight frames, and draws nothing until then. The target follows a pen that sets off slowly, but a
   lag is only learned from a full view of it.
 - The hand moves once a millisecond, in eighths of a pixel. The tip's switch changes halfway through
-  `down` and `up`. A script that ends within a frame rests until that frame is over.
+  `down` and `up`.
 - The summary's errors cover frames on the cross, and compare with where the pen was as the beam
   passed it. It lists only the first ten losses.
 - A pen that's never calibrated gives no drawing and no summary, but the table of frames and the

@@ -6,7 +6,7 @@ import ./hand { motions_of }
 import ./latch { Reading, latch_all }
 import ./plain
 import ./scan { RowPulse }
-import ./script { Script }
+import ./script { Script, elapsed_ms }
 import ./sheet { State }
 import ./whole_screen
 
@@ -97,13 +97,14 @@ fn random_clips(frames: Int, edit rng: random.Rng) -> List<Clip> {
 fn expect_plain_results(text: Str, delay: Delay, pace: Pace, edit rng: random.Rng) {
   var script = Script(), clears = List<Int>()
   for line in text.lines() {
-    if line == "clear" { clears.push(script.hand.ms) }
+    if line == "clear" { clears.push(elapsed_ms(script)) }
     script.add_line(line)
   }
 
-  clips = random_clips(script.hand.frames(), edit rng)
-  expected = play_plainly(script.hand, clears, delay, clips)
-  expect play(script.hand, delay, pace, clips, edit rng)
+  hand = script.finish()
+  clips = random_clips(hand.frames(), edit rng)
+  expected = play_plainly(hand, clears, delay, clips)
+  expect play(hand, delay, pace, clips, edit rng)
     == if pace.rows > 0 { expected } else { Played { ..expected, rows: "" } }
 }
 

@@ -4,21 +4,20 @@ import ./hand { motions_of }
 import ./pen { Pose }
 import ./plain
 import ./raster { Pixel, Point }
-import ./script { Script }
+import ./script { script_of }
 import ./stretch { Stretch }
 
 data Played { artwork: Artwork, frames: List<Frame>, poses: List<Pose> }
 
 fn play(text: Str, delay: Delay = 1000) -> Played {
-  var script = Script()
-  for line in text.lines() { script.add_line(line) }
+  hand = script_of(text).finish()
   var stretch = Stretch(), cabinet = Cabinet(delay), frames = List<Frame>()
-  for first in 0..script.hand.frames() by 100 {
-    stretch.fill(script.hand, first, min(100, script.hand.frames() - first))
+  for first in 0..hand.frames() by 100 {
+    stretch.fill(hand, first, min(100, hand.frames() - first))
     for index in 0..stretch.frames { frames.push(cabinet.run_frame(stretch.passage(index))) }
   }
 
-  Played { artwork: cabinet.artwork, frames, poses: plain.poses(motions_of(script.hand)) }
+  Played { artwork: cabinet.artwork, frames, poses: plain.poses(motions_of(hand)) }
 }
 
 fn inked(artwork: Artwork) -> List<Pixel> {

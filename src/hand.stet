@@ -47,13 +47,13 @@ pub type Hand {
 // The motion that each millisecond of a script is part of.
 pub spec data Timeline { motions: List<Motion> = [] }
 
-// How the hand holds the pen in a millisecond, which is as the last motion did once they're over.
+// How the hand holds the pen in a millisecond.
 pub spec fn Timeline.is_pressed_at(self, ms: Int) -> Bool {
-  @motions.get(min(ms, @motions.size - 1)) is some(motion) and motion.from.is_pressed
+  @motions.get(ms) is some(motion) and motion.from.is_pressed
 }
 
 pub spec fn Timeline.is_covered_at(self, ms: Int) -> Bool {
-  @motions.get(min(ms, @motions.size - 1)) is some(motion) and motion.from.is_covered
+  @motions.get(ms) is some(motion) and motion.from.is_covered
 }
 
 // Whether that's so in every millisecond of a frame.
@@ -74,7 +74,7 @@ pub spec fn Timeline.agrees_with(self, motion: Motion) -> Bool {
 
 pub fn Hand.new() -> Hand { Hand {} }
 
-// If the motions end within a frame, the hand rests for the rest of it.
+// This counts a frame that has only begun, which has to be filled before it can be played.
 pub fn Hand.frames(self) -> Int { @ms.ceil_div(ms_per_frame) }
 
 // Adds a motion, which has to start when and where the last one ended.
@@ -133,7 +133,7 @@ pub fn Hand.press_clear(edit self) {
 
 // Replaces `motions` with those that fill these frames, and any among them that take no time.
 pub fn Hand.find_motions(self, first_frame: Int, frames: Int, edit motions: List<Motion>) {
-  require first_frame >= 0, frames > 0, first_frame + frames <= @frames()
+  require first_frame >= 0, frames > 0, (first_frame + frames) * ms_per_frame <= @ms
   claim fill_time(motions, first_frame * ms_per_frame, (first_frame + frames) * ms_per_frame)
   claim every motion in motions { @timeline.agrees_with(motion) }
 
@@ -141,13 +141,13 @@ pub fn Hand.find_motions(self, first_frame: Int, frames: Int, edit motions: List
   end = start + frames * ms_per_frame
   var place = @bookmarks[@bookmarks.partition_point(bookmark => bookmark.start <= start) - 1]
   motions.clear()
-  while place.start < min(end, @ms) {
+  while place.start < end {
     invariant @is_place(place.at, place.start)
     invariant if motions.is_empty() {
       place.start <= start
     } else {
       fill_time(motions, start, place.start)
-        and motions[motions.size - 1].start < min(end, @ms)
+        and motions[motions.size - 1].start < end
         and motions[motions.size - 1].start + motions[motions.size - 1].ms == place.start
     }
 
@@ -155,11 +155,6 @@ pub fn Hand.find_motions(self, first_frame: Int, frames: Int, edit motions: List
 
     motion = @read(edit place)
     if place.start > start { motions.push(motion) }
-  }
-
-  if @ms < end {
-    from = motions[motions.size - 1].end()
-    motions.push(Motion { start: @ms, from, shape: :rest, ms: u32(end - @ms) })
   }
 }
 

@@ -9,6 +9,13 @@ pub fn hand_of(motions: [Motion]) -> Hand {
   hand
 }
 
+// Returns the motions, and then a rest that fills their last frame.
+pub fn in_whole_frames(motions: [Motion]) -> List<Motion> {
+  last = motions[motions.size - 1]
+  end = last.start + last.ms
+  motions + [Motion { start: end, from: last.end(), shape: :rest, ms: u32(end.round_up(20) - end) }]
+}
+
 // Returns all of a hand's motions, even those at its ends that take no time.
 pub fn motions_of(hand: Hand) -> List<Motion> {
   var motions = List<Motion>(), place = hand.bookmarks.first() else return []
@@ -17,7 +24,7 @@ pub fn motions_of(hand: Hand) -> List<Motion> {
 }
 
 fn points(shape: Shape, ms: u32) -> List<Point> {
-  hand = hand_of([Motion { start: 0, from: start, shape, ms }])
+  hand = hand_of(in_whole_frames([Motion { start: 0, from: start, shape, ms }]))
   var motions = List<Motion>()
   hand.find_motions(0, hand.frames(), edit motions)
   List.filled_by(hand.frames() * 20, time => pose_at(motions, time).point)
@@ -51,7 +58,7 @@ pub fn random_motions(seed: Int, count: Int) -> List<Motion> {
   motions
 }
 
-test "a line starts and stops gently, and the hand then rests to the end of the frame" {
+test "a line starts and stops gently, and a rest keeps the pen where it ended" {
   xs = points(:line(Point { x: 1800, y: 0 }), 10).map(point => point.x)
   expect xs[..10] == [828, 904, 1016, 1152, 1300, 1448, 1584, 1696, 1772, 1800]
   expect xs[10..] == [1800; 10]
@@ -79,7 +86,7 @@ test "there are just enough frames for the motions" (durations: List<u8>) {
 }
 
 test "a hand gives the plain poses, wherever it's picked up" (seed: u16) {
-  motions = random_motions(seed, 200)
+  motions = in_whole_frames(random_motions(seed, 200))
   hand = hand_of(motions)
   expect motions_of(hand) == motions
 

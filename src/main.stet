@@ -58,7 +58,7 @@ fn read_hand(file: cli.File?) -> (Hand, io.Stat?) {
     }
   }
 
-  (script.hand, source)
+  (script.finish(), source)
 }
 
 fn add_script(file: cli.File?, edit script: Script, edit line_number: Int) -> io.Stat? {

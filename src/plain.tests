@@ -4,7 +4,7 @@ import ./hand { Motion }
 import ./pen { Pose }
 import ./raster { Point }
 
-// Returns the pose in each millisecond, to the end of the last frame.
+// Returns the pose in each millisecond.
 pub fn poses(motions: [Motion]) -> List<Pose> {
   var all = List<Pose>()
   for motion in motions {
@@ -14,7 +14,6 @@ pub fn poses(motions: [Motion]) -> List<Pose> {
     }
   }
 
-  while all.size % 20 != 0 { all.push(all[all.size - 1]) }
   all
 }
 

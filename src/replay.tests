@@ -1,9 +1,8 @@
-import ./script { Script }
+import ./script { script_of }
 
 pub fn replay_of(text: Str, delay: Int = 300) -> Replay {
-  var script = Script()
-  for line in text.lines() { script.add_line(line) }
-  Replay(Frozen.of(script.hand), Progress(delay, script.hand.clears))
+  hand = script_of(text).finish()
+  Replay(Frozen.of(hand), Progress(delay, hand.clears))
 }
 
 pub fn snapshot_of(script: Str, ms: Int, delay: Int = 300) -> Snapshot {

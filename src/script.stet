@@ -2,7 +2,7 @@
 import ./calibration { target }
 import ./hand { Hand, Motion, Shape }
 import ./pen { Pose }
-import ./raster { Pixel, Point }
+import ./raster { Pixel, Point, ms_per_frame }
 
 // Pressing or lifting the pen takes 100 ms, and its switch changes halfway. That leaves a whole
 // frame for ink at each end of a stroke.
@@ -41,11 +41,24 @@ pub fn Mistake.message(self) -> Text {
 }
 
 pub type Script {
-  pub readonly hand: Hand = Hand(),
+  hand: Hand = Hand(),
   pose: Pose = Pose { point: target.center() },  // Where the motions so far leave the pen.
 }
 
 pub fn Script.new() -> Script { Script {} }
+
+// Returns the hand, which rests as the script left it until the last frame is over.
+pub fn Script.finish(take self) -> Hand {
+  spec end = (old @hand).ms
+  claim result.ms % 20 == 0 and end <= result.ms < end + 20
+  claim every ms in end..result.ms {
+    result.timeline.motions[ms].from == old @pose and result.timeline.motions[ms].shape is :rest
+  }
+
+  ms = u32(@hand.frames() * ms_per_frame - @hand.ms)
+  @hand.add(Motion { start: @hand.ms, from: @pose, shape: :rest, ms })
+  @hand
+}
 
 pub fn Script.add_line(edit self, line: [u8]) {
   var at = 0

@@ -1,11 +1,15 @@
 import random
 import ./hand { motions_of }
 
-fn motions(text: Str) -> List<Motion> {
+pub fn script_of(text: Str) -> Script {
   var script = Script()
   for line in text.lines() { script.add_line(line) }
-  motions_of(script.hand)
+  script
 }
+
+pub fn elapsed_ms(script: Script) -> Int { script.hand.ms }
+
+fn motions(text: Str) -> List<Motion> { motions_of(script_of(text).hand) }
 
 test "each motion starts where the last one ended, and the first at the target" {
   expect motions(

@@ -1,4 +1,4 @@
-import ./hand { Shape, hand_of, random_motions }
+import ./hand { Shape, hand_of, in_whole_frames, random_motions }
 import ./pen { Pose }
 import ./plain
 
@@ -10,8 +10,9 @@ fn may_see_beam(pose: Pose, ms: Int) -> Bool {
 
 // Returns how many passages have three spots.
 fn expect_plain_poses(motions: [Motion], frames_at_once: Int) -> Int {
-  hand = hand_of(motions)
-  all_poses = plain.poses(motions)
+  filled = in_whole_frames(motions)
+  hand = hand_of(filled)
+  all_poses = plain.poses(filled)
   var stretch = Stretch(), short_passages = 0
   for first in 0..hand.frames() by frames_at_once {
     stretch.fill(hand, first, min(frames_at_once, hand.frames() - first))
