@@ -360,3 +360,15 @@ test "however a script ends, it gives just what it would with a wait to the fram
     expect outputs == outputs_of("{input}\nwait {end - ms}", end - 1)
   })
 }
+
+const one_dot_output: [u8] = embed "cases/one_dot.txt"
+
+test "a bare CR ends a line and its comment" with scenarios {
+  with_tool(() => {
+    expect run_command("", input: "wait 100 # rest\rdown\rup\r") == success(one_dot_output)
+    expect run_command("", input: "wait 100\r\ndown # tip\r\rhop\n") == failure(
+      1,
+      "line 4: expected one of move, curve, arc, wait, down, up, cover, uncover, clear",
+    )
+  })
+}
