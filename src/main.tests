@@ -1,4 +1,5 @@
 // These tests run the real main on a simulated machine.
+import random
 import server/scenarios {
   CommandResult, read_file, read_file_bytes, run_command, start_command, write_file,
 }
@@ -370,5 +371,47 @@ test "a bare CR ends a line and its comment" with scenarios {
       1,
       "line 4: expected one of move, curve, arc, wait, down, up, cover, uncover, clear",
     )
+  })
+}
+
+// Returns commands, comments and blank lines. A few are longer than the program reads at once.
+fn random_lines(edit rng: random.Rng) -> List<Text> {
+  List.filled_by(rng.below(200), _ => {
+    place = "{rng.between(155, 165)} {rng.between(115, 125)}"
+    commands: List<Text> = ["move {place} 9", "wait 7", "down", "up", "clear", " wait\t3 ", ""]
+    comment = " # hop".repeat(if rng.chance(0.02) { rng.below(2000) } else { rng.below(2) })
+    commands[rng.below(commands.size)] + comment
+  })
+}
+
+test "any mixture of line endings gives the same results, and the same number for a line" (
+  seed: Int,
+) with scenarios {
+  with_tool(() => {
+    var rng = random.new(seed), mixed = ["", "\u{feff}"][rng.below(2)] + "wait 100\n"
+    lines = random_lines(edit rng)
+    for line in lines {
+      mixed += line
+
+      // An LF just after a CR would be part of the same ending.
+      mixed += ["\r", "\r\n", "\n"][rng.below(if mixed.ends_with("\r") { 2 } else { 3 })]
+    }
+
+    expected = run_command("--errors a.csv", input: "wait 100\n" + lines.join("\n"))
+    write_file("mixed.pen", mixed)
+    expect expected.exit_code == 0
+    expect run_command("mixed.pen --errors b.csv") == expected
+    expect read_file("b.csv") == read_file("a.csv")
+    expect run_command("", input: "{mixed}down 1")
+      == failure(1, "line {lines.size + 2}: down takes no numbers")
+  })
+}
+
+test "an ending counts once, even if it's split between two reads" with scenarios {
+  with_tool(() => {
+    // With one of these paddings or the other, each read stops just after a CR.
+    blanks = each("", " ") + each("\r\n", "\r", "\n").repeat(20_000)
+    write_file("blank.pen", "{blanks}down 1")
+    expect run_command("blank.pen") == failure(1, "line 20001: down takes no numbers")
   })
 }
