@@ -19,7 +19,7 @@ None.
 11. A script without `clear` gives the same bytes as it did before there was one, as quickly. That
     gives way only to rules 12 and 13.
 12. An output whose name ends in `.pen` is refused before the script is read.
-13. Every command in my script is played as written, wherever it stops.
+13. Every command in my script is played as written, however its lines end and wherever it stops.
 
 ## Other rules
 - The pen counts as lost as soon as one frame's cross fails to place it. A cover or a detour that

@@ -18,6 +18,9 @@ import ./script { Mistake, Script }
 import ./sensor { Delay }
 import ./viewing { Reel, frame_at }
 
+const byte_order_mark = "\u{feff}"
+const line_ends = ascii_set("\r\n")
+
 // Plays a script of hand movements on a light pen drawing cabinet. With no SCRIPT, it reads
 // standard input.
 data Options {
@@ -72,13 +75,34 @@ fn add_script(file: cli.File?, edit script: Script, edit line_number: Int) -> io
 }
 
 fn add_lines(take input: io.Reader, edit script: Script, edit line_number: Int) {
-  while input.read_line() is some(line) {
+  skip_if_next(edit input, byte_order_mark)
+  while input.fill(1) > 0 {
     line_number += 1
-    script.add_line(line)
+    script.add_line(read_line(edit input))
     (bytes, lines) = script.add_usual_lines(input.buffered())
     input.skip(bytes)
     line_number += lines
   }
+}
+
+// Returns the next line without its ending. Unlike the Reader's own, this also stops at a bare CR.
+fn read_line(edit input: io.Reader) -> List<u8> {
+  var line = List<u8>()
+  while input.fill(1) > 0 {
+    size = input.buffered().find_in(line_ends) else input.buffered().size
+    line.extend(input.buffered()[..size])
+    input.skip(size)
+    if not input.buffered().is_empty() { break }
+  }
+
+  skip_if_next(edit input, "\r")
+  skip_if_next(edit input, "\n")
+  line
+}
+
+inline fn skip_if_next(edit input: io.Reader, bytes: [u8]) {
+  _ = input.fill(bytes.size)
+  if input.buffered().starts_with(bytes) { input.skip(bytes.size) }
 }
 
 // A script that comes by a pipe can't be traced to its file, so only its name can protect it.

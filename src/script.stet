@@ -108,10 +108,12 @@ inline fn starts_with(bytes: u64, name: [u8]) -> Bool {
 inline fn Script.add_usual<count>(edit self, text: [u8], command: Command) -> Int? {
   var at = command.name.size, numbers = [i32(0); count]
   for edit number in numbers { number = try short_number(text, edit at) }
+  end = at
   at += Int(text[at] == '\r')
-  if text[at] != '\n' { return none }
+  at += Int(text[at] == '\n')
+  if at == end { return none }
   @add_command(command, numbers) catch _ { return none }
-  at + 1
+  at
 }
 
 // Reads a space and a number of up to seven digits, with no branch on how many there are.

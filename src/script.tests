@@ -74,7 +74,7 @@ fn random_line(edit rng: random.Rng) -> List<u8> {
     line += " {rng.between(-limit / 8, limit)}"
   }
 
-  var bytes = (line + ["\n", "\r\n"][rng.below(2)]).into_bytes()
+  var bytes = (line + ["\n", "\r\n", "\r"][rng.below(3)]).into_bytes()
   if rng.chance(0.3) {
     odd: List<u8> = [' ', '\t', '\r', '-', '+', '0', '/', ':', '#', 'e', 0, 0xb1, 0xff]
     bytes.insert(rng.below(bytes.size), odd[rng.below(odd.size)])
@@ -87,10 +87,11 @@ test "a line that's taken as usual is read as any other would be" {
   var rng = random.new(5), quick = Script(), plain = Script(), usual_lines = 0
   for _ in 0..5000 {
     line = random_line(edit rng)
-    (bytes, lines) = quick.add_usual_lines(concat([line, "\n".repeat(64)]))
+    (bytes, lines) = quick.add_usual_lines(concat([line, "#".repeat(64)]))
     if lines > 0 {
-      plain.add_line(line)
-      expect lines == 1 and bytes == line.size
+      end = line.find_where(byte => byte is '\r' | '\n') else panic("every line has an ending")
+      plain.add_line(line[..end])
+      expect lines == 1 and bytes == end + if line[end..].starts_with("\r\n") { 2 } else { 1 }
       usual_lines += 1
     }
 
