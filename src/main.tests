@@ -415,3 +415,19 @@ test "an ending counts once, even if it's split between two reads" with scenario
     expect run_command("blank.pen") == failure(1, "line 20001: down takes no numbers")
   })
 }
+
+const outside_output: [u8] = embed "cases/outside.txt"
+
+// Its first stroke starts outside the artwork, and comes in twice, in different stretches.
+const in_and_out = "wait 100\nmove 323 100 1000\ndown\nwait 45000\nmove 290 110 600\n"
+  + "move 323 120 600\nwait 45000\nmove 290 130 600\nup\ndown\nup\n"
+
+test "the summary doesn't count ink that's outside the artwork" with scenarios {
+  with_tool(() => {
+    expect run_command("", input: "wait 100\nmove 323 100 1000\ndown\nmove 323 140 600\nup\n")
+      == success(outside_output)
+
+    summary = run_command("", input: in_and_out).stdout
+    expect summary.contains("Ink      2 strokes, and 4,519 frames pressed without ink\n")
+  })
+}
