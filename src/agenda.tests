@@ -10,7 +10,13 @@ import ./script { Script, elapsed_ms }
 import ./sheet { State }
 import ./whole_screen
 
-data Played { artwork: Artwork, controller: Controller, rows: Text, snapshots: List<Snapshot> }
+data Played {
+  artwork: Artwork,
+  controller: Controller,
+  rows: Text,
+  ink_line: Text,
+  snapshots: List<Snapshot>,
+}
 
 // Frames from `first` to `last` are replayed, in one go.
 data Clip { first: Int, last: Int }
@@ -18,7 +24,7 @@ data Clip { first: Int, last: Int }
 // Plays one frame after another, with the plain hand and table, and the whole screen's light.
 // `clears` has the time of each `clear`.
 fn play_plainly(hand: Hand, clears: [Int], delay: Delay, clips: [Clip]) -> Played {
-  var artwork = Artwork(), controller = Controller(), rows = ""
+  var artwork = Artwork(), controller = Controller(), rows = "", frames = List<Frame>()
   var snapshots = clips.map(_ => List<Snapshot>())
   all_poses = plain.poses(motions_of(hand))
   for number in 0..all_poses.size / 20 {
@@ -34,6 +40,7 @@ fn play_plainly(hand: Hand, clears: [Int], delay: Delay, clips: [Clip]) -> Playe
     pen = poses[ms].point
     row = plain.table_row(number, frame, pen)
     rows += row
+    frames.push(frame)
     for index, clip in clips {
       if not (clip.first <= number <= clip.last) { continue }
       listed = pulses.map(pulse => RowPulse { row: (pulse.rise - delay) / 448 - 16, pulse })
@@ -48,7 +55,8 @@ fn play_plainly(hand: Hand, clears: [Int], delay: Delay, clips: [Clip]) -> Playe
     if clears.any(time => 20 * number < time <= 20 * number + 20) { artwork = Artwork() }
   }
 
-  Played { artwork, controller, rows, snapshots: snapshots.flat_map(clip => clip) }
+  ink_line = plain.ink_line(frames)
+  Played { artwork, controller, rows, ink_line, snapshots: snapshots.flat_map(clip => clip) }
 }
 
 // Plays as several cores would, which take jobs and finish them in any order.
@@ -78,7 +86,15 @@ fn play(hand: Hand, delay: Delay, pace: Pace, clips: [Clip], edit rng: random.Rn
   }
 
   cabinet = outcome.progress.cabinet
-  Played { artwork: cabinet.artwork, controller: cabinet.controller, rows: text, snapshots }
+  summary = outcome.progress.tally.summary(clears: 0)
+  ink_line = summary.lines().filter(line => line.starts_with("Ink")).join("")
+  Played {
+    artwork: cabinet.artwork,
+    controller: cabinet.controller,
+    rows: text,
+    ink_line,
+    snapshots,
+  }
 }
 
 // Returns the whole script, its last frame, and some short clips.
@@ -161,6 +177,23 @@ test "the same holds if the screen is cleared, seldom or often" (seed: Int, dela
 
   pace = random_pace(edit rng)
   expect_plain_results(text, delay, pace, edit rng)
+}
+
+test "the same holds for strokes that wander in and out at a corner" (seed: Int) {
+  var rng = random.new(seed)
+  (x, y) = ([0, 319][rng.below(2)], [0, 239][rng.below(2)])
+  var text = "wait 100\nmove {x} {y} 900\ndown\n"
+  for _ in 0..150 {
+    text += match rng.below(20) {
+      0 | 1 => "up\ndown\n"
+      2 => "cover\nwait 20\nuncover\n"
+      3 => "clear\n"
+      else => "move {x + rng.between(-4, 4)} {y + rng.between(-4, 4)} 0\nwait {rng.below(80)}\n"
+    }
+  }
+
+  pace = random_pace(edit rng)
+  expect_plain_results(text, 300, pace, edit rng)
 }
 
 test "a patch that's shaded, cleared and drawn over again has just the new ink" {

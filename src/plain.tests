@@ -1,4 +1,5 @@
 // Plain versions of what has been tuned, to compare the tuned ones with.
+import ./artwork { Artwork }
 import ./cabinet { Frame }
 import ./hand { Motion }
 import ./pen { Pose }
@@ -84,4 +85,22 @@ pub fn sighting(frame: Frame) -> Point? {
     :tracked(point) | :found(point) => point
     :lost => none
   }
+}
+
+// Returns the summary's line about ink, by drawing each frame's mark on a blank artwork.
+pub fn ink_line(frames: [Frame]) -> Text {
+  blank = Artwork()
+  var stroke = 0, inked_strokes = Set<Int>(), dry_frames = 0
+  for frame in frames {
+    var artwork = Artwork()
+    if frame.mark is some(mark) { artwork.draw(mark) } else { stroke += 1 }
+    if artwork != blank {
+      inked_strokes.add(stroke)
+    } else if frame.is_tip_held {
+      dry_frames += 1
+    }
+  }
+
+  strokes = inked_strokes.size.with_noun("stroke")
+  "Ink      {strokes}, and {dry_frames.with_noun("frame")} pressed without ink"
 }
