@@ -17,9 +17,10 @@ None.
 9. Looking changes nothing: the drawing, the table and the summary keep their bytes.
 10. Ink that was cleared never comes back, and the next visitor's drawing is all there.
 11. A script without `clear` gives the same bytes as it did before there was one, as quickly. That
-    gives way only to rules 12 and 13.
+    gives way only to rules 12 to 14.
 12. An output whose name ends in `.pen` is refused before the script is read.
 13. Every command in my script is played as written, however its lines end and wherever it stops.
+14. The summary counts only ink that reached the artwork, on any number of cores.
 
 ## Other rules
 - The pen counts as lost as soon as one frame's cross fails to place it. A cover or a detour that

@@ -90,6 +90,24 @@ pub fn Artwork.has(self, mark: Mark) -> Bool {
   has_all
 }
 
+const blank = Artwork()
+
+// Whether any pixel of the mark is on the artwork. A line can cut a corner with both ends outside.
+pub inline fn Mark.reaches_artwork(self) -> Bool {
+  claim if result {
+    any pixel: Pixel { is_inside(pixel) and @touches(pixel) }
+  } else {
+    every pixel: Pixel { not (is_inside(pixel) and @crosses(pixel)) }
+  }
+
+  (from, to) = @ends()
+  is_past_an_edge = max(from.x, to.x) < 0
+    or min(from.x, to.x) >= width
+    or max(from.y, to.y) < 0
+    or min(from.y, to.y) >= height
+  not is_past_an_edge and not blank.has(self)
+}
+
 // Whether all of the other's ink is here too.
 pub simd fn Artwork.has_all_of(self, other: Artwork) -> Bool {
   claim if result { @includes(other) }

@@ -45,6 +45,18 @@ test "a line has both ends, no gap, and stays within half a pixel" (across: Offs
   }
 }
 
+test "a mark reaches the artwork just if drawing it leaves ink, at every corner" {
+  corner = Pixel { x: each(0, width - 1), y: each(0, height - 1) }
+  near = List.filled_by(49, at => Pixel { x: corner.x + at % 7 - 3, y: corner.y + at / 7 - 3 })
+  for from in near {
+    for to in near {
+      var artwork = Artwork()
+      artwork.draw(:line(from, to))
+      expect Mark.line(from, to).reaches_artwork() == near.any(pixel => artwork.has_ink(pixel))
+    }
+  }
+}
+
 test "ink_in agrees with has_ink, at and beyond every edge" {
   var artwork = Artwork.new()
   for index, edit byte in artwork.bytes { byte = u8.wrap(index * index / 7 + 1) }

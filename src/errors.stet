@@ -1,6 +1,8 @@
 // Marks the controller's work against where the pen really was. Nothing here goes back to it.
+import ./artwork
+import ./pen { Spot, nowhere }
 import ./raster { Pixel, fine, ms_per_frame }
-import ./sheet { Ink, Sample, Sheet }
+import ./sheet { Sample, Sheet }
 
 // The summary lists only this many losses. The table of frames has them all.
 const listed_losses = 10
@@ -16,8 +18,10 @@ pub type Tally {
   total_error: F64 = 0.0,
   worst_error: F64 = -1.0,  // Any error is worse than this.
   worst_frame: Int = 0,
-  strokes: Int = 0,
-  dry_frames: Int = 0,  // The pen was pressed, but left no ink.
+  strokes: Int = 0,  // Each is counted when its ink first reaches the artwork.
+  has_uncounted_stroke: Bool = false,  // One is under way, and has been outside so far.
+  dry_frames: Int = 0,  // The pen was pressed, but left no ink on the artwork.
+  last_seen: Spot = nowhere,  // At the end of the last sheet, where the next one's line may start.
   is_lost: Bool = false,
   loss_count: Int = 0,
   first_losses: List<Loss> = [],
@@ -30,16 +34,18 @@ pub simd fn Tally.add(edit self, sheet: Sheet) {
   while index < sheet.samples.size {
     @add_any(sheet, index)
     index += 1
-    if @tracked_frames > 0 and not @is_lost { index = @add_usual(sheet.samples, index) }
+    if @tracked_frames > 0 and not @is_lost and not @has_uncounted_stroke {
+      index = @add_usual(sheet.samples, index)
+    }
   }
 
   @frames += sheet.samples.size
+  if sheet.samples.last() is some(last) { @last_seen = last.seen }
 }
 
 inline fn Tally.add_any(edit self, sheet: Sheet, index: Int) {
   (sample, number) = (sheet.samples[index], @frames + index)
-  @strokes += Int(sample.ink is :dot)
-  @dry_frames += Int(sample.is_tip_held & (sample.ink is :blank))
+  @add_ink(sample, if index > 0 { sheet.samples[index - 1].seen } else { @last_seen })
   match sample.state {
     :tracked => {
       error = sample.seen.point().distance_to(sheet.pen(index))
@@ -53,11 +59,19 @@ inline fn Tally.add_any(edit self, sheet: Sheet, index: Int) {
   }
 }
 
+inline fn Tally.add_ink(edit self, sample: Sample, seen_before: Spot) {
+  has_ink = sample.ink is not :blank and sample.mark(seen_before).reaches_artwork()
+  is_uncounted = sample.ink is :dot or sample.ink is :line and @has_uncounted_stroke
+  @strokes += Int(is_uncounted and has_ink)
+  @has_uncounted_stroke = is_uncounted and not has_ink
+  @dry_frames += Int(sample.is_tip_held and not has_ink)
+}
+
 // An error in pixels, by its square in a Point's steps.
 const small_errors: List<F64> = List.filled_by(256, squared => F64(squared).sqrt() / F64(fine))
 
-// Adds frames on the cross that start no stroke and set no record, and returns the first that's not
-// one. The errors are still summed in order, so that the total is the same to its last bit.
+// Adds frames on the cross that change no count of ink and set no record, and returns the first
+// that's not one. The errors are still summed in order, so the total is the same to its last bit.
 inline fn Tally.add_usual(edit self, samples: [Sample], start: Int) -> Int {
   var index = start, total_error = @total_error
   worst_error = @worst_error
@@ -65,7 +79,12 @@ inline fn Tally.add_usual(edit self, samples: [Sample], start: Int) -> Int {
     sample = samples[index]
     squared = sample.seen.point().squared_distance_to(sample.pen.point())
     is_usual = sample.state is :tracked
-      and sample.ink == if sample.is_tip_held { Ink.line } else { Ink.blank }
+      and if sample.is_tip_held {
+        sample.ink is :line and artwork.whole.has(sample.seen.point().nearest_pixel())
+      } else {
+        sample.ink is :blank
+      }
+
     if not is_usual or squared >= small_errors.size or small_errors[squared] > worst_error { break }
     total_error += small_errors[squared]
     index += 1

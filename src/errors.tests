@@ -24,6 +24,15 @@ test "a summary, worked by hand" {
     """
 }
 
+test "a line that cuts a corner has ink, though both of its ends are outside" {
+  (from, to) = (Pixel { x: -1, y: 2 }, Pixel { x: 2, y: -1 })
+  var tally = Tally()
+  tally.add(sample(0, tracked(from.x, from.y), :dot(from)))
+  tally.add(sample(1, tracked(to.x, to.y), :line(from, to)))
+  tally.add(sample(2, tracked(to.x, to.y), :line(to, to)))
+  expect tally.summary(clears: 0).contains("1 stroke, and 2 frames pressed without ink")
+}
+
 test "only the first ten losses are listed" {
   var tally = Tally()
   for number in 0..26 {

@@ -94,11 +94,7 @@ pub fn ink_line(frames: [Frame]) -> Text {
   for frame in frames {
     var artwork = Artwork()
     if frame.mark is some(mark) { artwork.draw(mark) } else { stroke += 1 }
-    if artwork != blank {
-      inked_strokes.add(stroke)
-    } else if frame.is_tip_held {
-      dry_frames += 1
-    }
+    if artwork != blank { inked_strokes.add(stroke) } else if frame.is_tip_held { dry_frames += 1 }
   }
 
   strokes = inked_strokes.size.with_noun("stroke")

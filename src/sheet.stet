@@ -140,9 +140,14 @@ pub fn Sheet.mark(self, index: Int) -> Mark {
     result == mark
   }
 
-  to = @samples[index].seen.point().nearest_pixel()
-  match @samples[index].ink {
-    :line => :line(@samples[index - 1].seen.point().nearest_pixel(), to)
+  @samples[index].mark(@samples[index - 1].seen)
+}
+
+// Returns the mark of a frame that made one, given where the pen was seen in the frame before.
+pub inline fn Sample.mark(self, seen_before: Spot) -> Mark {
+  to = @seen.point().nearest_pixel()
+  match @ink {
+    :line => :line(seen_before.point().nearest_pixel(), to)
     :dot => :dot(to)
     :blank => panic("only a frame with ink has a mark")
   }

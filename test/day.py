@@ -1,6 +1,7 @@
 #!/usr/bin/env python3
-# Plays ten-hour days at the exhibit, and checks every byte that the program writes. The digests came
-# from the program as it was before it was tuned. `test/day.py SEED [wide]` prints a day, for timing.
+# Plays ten-hour days at the exhibit, and checks every byte that the program writes. The digests of the
+# drawings and the tables came from the program as it was before it was tuned.
+# `test/day.py SEED [wide]` prints a day, for timing.
 # Days with `clear` have no digests, and their drawings are compared with their tables.
 import hashlib
 import math
@@ -152,7 +153,7 @@ def check_cleared(script, lines_per_clear):
 if len(sys.argv) > 1:
     print(day(int(sys.argv[1]), sys.argv[2:] == ["wide"]), end="")
 else:
-    check(day(1, False), "300", ["41b13060efab4b24", "d10cc3c588a6b073", "30435ee73b84fde8"])
-    check(day(2, True), "19999", ["f0d0d72e89c2c59f", "6bce66d812975525", "a8b9647e5acc8bfa"])
+    check(day(1, False), "300", ["2e8ea1ff3a45cfcc", "d10cc3c588a6b073", "30435ee73b84fde8"])
+    check(day(2, True), "19999", ["9d0ef6658dc7abef", "6bce66d812975525", "a8b9647e5acc8bfa"])
     for lines_per_clear in [7, 1000, 20_000]:
         check_cleared(day(1, False), lines_per_clear)
