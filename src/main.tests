@@ -45,7 +45,7 @@ test "several cores share a long script, and its rows come out in order" with sc
   with_tool(() => {
     input = "wait 100\nmove 160 60 900\ndown\narc 160 120 7200 138900\n"
     result = run_command("--errors a.csv", input: input)
-    expect result.stdout.contains("Frames   7000 in 140.00 s: 4 calibrating, 6996 on the cross")
+    expect result.stdout.contains("Frames   7,000 in 140.00 s: 4 calibrating, 6,996 on the cross")
     csv = read_file("a.csv") else panic("the table should be saved")
     expect csv.lines()[1..].map(row => row.cut(',').0.to_int())
       == List.filled_by(7000, n => some(20 * n))
@@ -429,5 +429,23 @@ test "the summary doesn't count ink that's outside the artwork" with scenarios {
 
     summary = run_command("", input: in_and_out).stdout
     expect summary.contains("Ink      2 strokes, and 4,519 frames pressed without ink\n")
+  })
+}
+
+const in_and_out_output: [u8] = embed "cases/in_and_out.txt"
+const many_losses_output: [u8] = embed "cases/many_losses.txt"
+
+test "from 1,000, the summary's counts have commas, and its other numbers don't" with scenarios {
+  with_tool(() => {
+    expect run_command("", input: in_and_out) == success(in_and_out_output)
+    blinks = "cover\nwait 20\nuncover\nwait 40\n".repeat(1011)
+    expect run_command("", input: "wait 100\n{blinks}") == success(many_losses_output)
+
+    input = "cover\nwait 20000\nuncover\nwait 20080\nmove 5000 0 0\nwait 1000000\n"
+    lines = run_command("--delay 5000", input: input).stdout.lines()
+    expect lines[32] == "Lag      5004.5 dots learned, for a delay of 5000"
+    expect lines[33]
+      == "Frames   52,004 in 1040.08 s: 1,004 calibrating, 1,000 on the cross, 50,000 searching"
+    expect lines[37] == "         at 40.08 s near (5000, 0), and not tracked again"
   })
 }

@@ -31,7 +31,7 @@
 
 ────────────────────────────────────────────────────────────────────────────────
 Lag      304.5 dots learned, for a delay of 300
-Frames   6720 in 134.40 s: 4 calibrating, 6716 on the cross, 0 searching
+Frames   6,720 in 134.40 s: 4 calibrating, 6,716 on the cross, 0 searching
 Error    0.01 pixels on average, and 0.50 at worst, at 87.98 s
 Ink      3 strokes, and 0 frames pressed without ink
 Lost     0 times
