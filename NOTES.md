@@ -17,7 +17,7 @@ None.
 9. Looking changes nothing: the drawing, the table and the summary keep their bytes.
 10. Ink that was cleared never comes back, and the next visitor's drawing is all there.
 11. A script without `clear` gives the same bytes as it did before there was one, as quickly. That
-    gives way only to rules 12 to 14.
+    gives way only to rules 12 to 14, and to the commas in the summary's counts.
 12. An output whose name ends in `.pen` is refused before the script is read.
 13. Every command in my script is played as written, however its lines end and wherever it stops.
 14. The summary counts only ink that reached the artwork, on any number of cores.
@@ -49,5 +49,5 @@ None.
 - A stroke that carries on over a wipe starts from the pixel where its last mark ended, so it inks that
   one pixel again.
 - A wipe after the script's last frame blanks the drawing, but adds no frame, so no film shows it.
-- Several `clear`s before one frame make one wipe, and each is counted. From 1,000, the count has commas,
-  as those of strokes and losses do.
+- Several `clear`s before one frame make one wipe, and each is counted.
+- From 1,000, every count in the summary has commas. Times, places, the lag and the delay have none.

@@ -109,8 +109,10 @@ fn Tally.end_loss(edit self, frame: Int, at: Pixel) {
 // `clears` is how many the script has.
 pub fn Tally.summary(self, clears: Int) -> Text {
   searching_frames = @frames - @calibrating_frames - @tracked_frames
-  var text = "Frames   {@frames} in {time(@frames)}: {@calibrating_frames} calibrating, "
-  text += "{@tracked_frames} on the cross, {searching_frames} searching\n"
+  var text = "Frames   {@frames.with_commas()} in {time(@frames)}: "
+  text += "{@calibrating_frames.with_commas()} calibrating, "
+  text += "{@tracked_frames.with_commas()} on the cross, "
+  text += "{searching_frames.with_commas()} searching\n"
 
   if @tracked_frames > 0 {
     mean = @total_error / F64(@tracked_frames)
@@ -123,7 +125,8 @@ pub fn Tally.summary(self, clears: Int) -> Text {
   if clears > 0 { text += "Cleared  {clears.with_noun("time", "times")}\n" }
   text += "Lost     {@loss_count.with_noun("time", "times")}\n"
   for loss in @first_losses { text += "         {loss.description()}\n" }
-  if @loss_count > listed_losses { text += "         and {@loss_count - listed_losses} more\n" }
+  unlisted = @loss_count - listed_losses
+  if unlisted > 0 { text += "         and {unlisted.with_commas()} more\n" }
   text
 }
 

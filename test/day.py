@@ -153,7 +153,7 @@ def check_cleared(script, lines_per_clear):
 if len(sys.argv) > 1:
     print(day(int(sys.argv[1]), sys.argv[2:] == ["wide"]), end="")
 else:
-    check(day(1, False), "300", ["2e8ea1ff3a45cfcc", "d10cc3c588a6b073", "30435ee73b84fde8"])
-    check(day(2, True), "19999", ["9d0ef6658dc7abef", "6bce66d812975525", "a8b9647e5acc8bfa"])
+    check(day(1, False), "300", ["696542814ab09459", "d10cc3c588a6b073", "30435ee73b84fde8"])
+    check(day(2, True), "19999", ["3941dd60dbc7b146", "6bce66d812975525", "a8b9647e5acc8bfa"])
     for lines_per_clear in [7, 1000, 20_000]:
         check_cleared(day(1, False), lines_per_clear)
