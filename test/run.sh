@@ -10,7 +10,7 @@ expect_text() {
 printf 'wait 100\nmove 160 40 900\ndown\narc 160 120 360000 3598900\n' > hour.pen
 "$PROGRAM" hour.pen --delay 20000 > out
 expect_text out 'Lag      20004.5 dots'
-expect_text out 'Frames   180000 in 3600.00 s: 4 calibrating, 179996 on the cross'
+expect_text out 'Frames   180,000 in 3600.00 s: 4 calibrating, 179,996 on the cross'
 
 # The largest numbers are safe.
 cat > far.pen <<END
