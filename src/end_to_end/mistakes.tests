@@ -1,0 +1,39 @@
+// Mistakes in a script, and how they're reported.
+import server/scenarios { run_command }
+import ../main { failure, stroke, with_tool }
+
+test "a mistake in the script is reported with its line" with scenarios {
+  with_tool(() => {
+    expect run_command("", input: "wait 100\n\nmove 1 2\n")
+      == failure(1, "line 3: expected move X Y MS")
+    expect run_command(
+      "",
+      input: "\u{feff}" + "wait 1\n".repeat(3000) + "wait -1\n" + stroke.repeat(9),
+    ) == failure(1, "line 3001: a time can't be negative")
+    expect run_command("", input: "jump") == failure(
+      1,
+      "line 1: expected one of move, curve, arc, wait, down, up, cover, uncover, clear",
+    )
+  })
+}
+
+test "clear takes no numbers, and has no other name" with scenarios {
+  with_tool(() => {
+    expect run_command("", input: "wait 100\nclear 5\n")
+      == failure(1, "line 2: clear takes no numbers")
+    expect run_command("", input: "wait 100\nwipe\n") == failure(
+      1,
+      "line 2: expected one of move, curve, arc, wait, down, up, cover, uncover, clear",
+    )
+  })
+}
+
+test "a pen that never sees the target can't draw" with scenarios {
+  with_tool(() => {
+    for input in ["", "move 0 0 0\n{stroke}", "cover\n{stroke}"] {
+      result = run_command("", input: input)
+      expect result.exit_code == 1 and result.stdout == ""
+      expect result.stderr.contains("never rested on the target at (160, 120)")
+    }
+  })
+}
