@@ -2,6 +2,7 @@
 import random
 import server/scenarios { CommandResult, read_file, read_file_bytes, run_command, write_file }
 import ../main { failure, success, with_tool }
+import ./mistakes { unknown_command }
 
 const last_cover_output: [u8] = embed "../cases/last_cover.txt"
 const last_jump_output: [u8] = embed "../cases/last_jump.txt"
@@ -10,10 +11,7 @@ const one_dot_output: [u8] = embed "../cases/one_dot.txt"
 test "a bare CR ends a line and its comment" with scenarios {
   with_tool(() => {
     expect run_command("", input: "wait 100 # rest\rdown\rup\r") == success(one_dot_output)
-    expect run_command("", input: "wait 100\r\ndown # tip\r\rhop\n") == failure(
-      1,
-      "line 4: expected one of move, curve, arc, wait, down, up, cover, uncover, clear",
-    )
+    expect run_command("", input: "wait 100\r\ndown # tip\r\rhop\n") == unknown_command(line: 4)
   })
 }
 

@@ -1,6 +1,10 @@
 // Mistakes in a script, and how they're reported.
-import server/scenarios { run_command }
+import server/scenarios { CommandResult, run_command }
 import ../main { failure, stroke, with_tool }
+
+pub fn unknown_command(line: Int) -> CommandResult {
+  failure(1, "line {line}: expected one of move, curve, arc, wait, down, up, cover, uncover, clear")
+}
 
 test "a mistake in the script is reported with its line" with scenarios {
   with_tool(() => {
@@ -10,10 +14,7 @@ test "a mistake in the script is reported with its line" with scenarios {
       "",
       input: "\u{feff}" + "wait 1\n".repeat(3000) + "wait -1\n" + stroke.repeat(9),
     ) == failure(1, "line 3001: a time can't be negative")
-    expect run_command("", input: "jump") == failure(
-      1,
-      "line 1: expected one of move, curve, arc, wait, down, up, cover, uncover, clear",
-    )
+    expect run_command("", input: "jump") == unknown_command(line: 1)
   })
 }
 
@@ -21,10 +22,7 @@ test "clear takes no numbers, and has no other name" with scenarios {
   with_tool(() => {
     expect run_command("", input: "wait 100\nclear 5\n")
       == failure(1, "line 2: clear takes no numbers")
-    expect run_command("", input: "wait 100\nwipe\n") == failure(
-      1,
-      "line 2: expected one of move, curve, arc, wait, down, up, cover, uncover, clear",
-    )
+    expect run_command("", input: "wait 100\nwipe\n") == unknown_command(line: 2)
   })
 }
 

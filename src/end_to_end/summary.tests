@@ -6,23 +6,25 @@ const outside_output: [u8] = embed "../cases/outside.txt"
 const in_and_out_output: [u8] = embed "../cases/in_and_out.txt"
 const many_losses_output: [u8] = embed "../cases/many_losses.txt"
 
-// Its first stroke starts outside the artwork, and comes in twice, in different stretches.
-const in_and_out = "wait 100\nmove 323 100 1000\ndown\nwait 45000\nmove 290 110 600\n"
-  + "move 323 120 600\nwait 45000\nmove 290 130 600\nup\ndown\nup\n"
-
 test "the summary doesn't count ink that's outside the artwork" with scenarios {
   with_tool(() => {
     expect run_command("", input: "wait 100\nmove 323 100 1000\ndown\nmove 323 140 600\nup\n")
       == success(outside_output)
+  })
+}
 
-    summary = run_command("", input: in_and_out).stdout
-    expect summary.contains("Ink      2 strokes, and 4,519 frames pressed without ink\n")
+// Its first stroke starts outside the artwork, and comes in twice, in different stretches.
+const in_and_out = "wait 100\nmove 323 100 1000\ndown\nwait 45000\nmove 290 110 600\n"
+  + "move 323 120 600\nwait 45000\nmove 290 130 600\nup\ndown\nup\n"
+
+test "a stroke that comes onto the artwork twice counts once" with scenarios {
+  with_tool(() => {
+    expect run_command("", input: in_and_out) == success(in_and_out_output)
   })
 }
 
 test "from 1,000, the summary's counts have commas, and its other numbers don't" with scenarios {
   with_tool(() => {
-    expect run_command("", input: in_and_out) == success(in_and_out_output)
     blinks = "cover\nwait 20\nuncover\nwait 40\n".repeat(1011)
     expect run_command("", input: "wait 100\n{blinks}") == success(many_losses_output)
 
