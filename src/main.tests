@@ -2,6 +2,8 @@
 // end_to_end/ has a file for each other subject.
 import server/scenarios { CommandResult, read_file, read_file_bytes, run_command, start_command }
 
+const hill_output: [u8] = embed "cases/hill.txt"
+
 pub const stroke = "wait 100\ndown\nmove 200 120 400\nup\n"
 
 // Runs a test's commands on a machine that starts with one script.
@@ -27,6 +29,14 @@ test "it prints the drawing and the errors" with scenarios {
     expect lines[33] == "Frames   35 in 0.70 s: 4 calibrating, 31 on the cross, 0 searching"
     expect lines[35] == "Ink      1 stroke, and 0 frames pressed without ink"
     expect run_command("--delay 1234", input: stroke.replace("\n", "\r\n")) == result
+  })
+}
+
+test "it draws a curve and an arc with no delay, however the script is spaced" with scenarios {
+  with_tool(() => {
+    input = "\u{feff}wait 100\n\tmove 60 180  700\ndown\ncurve 160 -40 260 180 1500 # a hill\n"
+      + "\narc 230 180 -270 1200\nup"
+    expect run_command("--delay 0", input: input) == success(hill_output)
   })
 }
 

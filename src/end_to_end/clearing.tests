@@ -8,6 +8,7 @@ const wiped_at_1000_output: [u8] = embed "../cases/wiped_at_1000.txt"
 const not_yet_wiped_output: [u8] = embed "../cases/not_yet_wiped.txt"
 const wiped_at_1020_output: [u8] = embed "../cases/wiped_at_1020.txt"
 const cleared_thrice_output: [u8] = embed "../cases/cleared_thrice.txt"
+const cleared_before_up_output: [u8] = embed "../cases/cleared_before_up.txt"
 
 test "only what's drawn after the last clear is printed, and the summary covers it all"
     with scenarios {
@@ -31,6 +32,13 @@ test "a wipe waits for the next frame, and the stroke carries on" with scenarios
     expect run_command("--explain 1019", input: cleared_at(1001)) == success(not_yet_wiped_output)
     expect run_command("--delay 5000 --explain 1020", input: cleared_at(1001))
       == success(wiped_at_1020_output)
+  })
+}
+
+test "a clear just before up leaves a dot" with scenarios {
+  with_tool(() => {
+    expect run_command("", input: "wait 100\ndown\nmove 200 120 800\nclear\nup\n")
+      == success(cleared_before_up_output)
   })
 }
 

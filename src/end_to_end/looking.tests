@@ -7,6 +7,7 @@ const flash_output: [u8] = embed "../cases/flash.txt"
 const dark_output: [u8] = embed "../cases/dark.txt"
 const dot_output: [u8] = embed "../cases/dot.txt"
 const uncalibrated_output: [u8] = embed "../cases/uncalibrated.txt"
+const off_target_output: [u8] = embed "../cases/off_target.txt"
 
 fn pictures_in(name: Str) -> u32? {
   file = try read_file_bytes(name)
@@ -25,6 +26,13 @@ test "it explains a frame on the cross, a flash past the tube's edge, and a dark
 
     covered = "wait 100\ndown\nmove 190 120 300\nup\ncover\nmove 185 123 300\nuncover\nwait 500\n"
     expect run_command("--explain 899", input: covered) == success(dark_output)
+  })
+}
+
+test "it explains a flash that calibrates a pen beside the target" with scenarios {
+  with_tool(() => {
+    expect run_command("--explain 60", input: "move 166 124 0\nwait 200\ndown\nup\n")
+      == success(off_target_output)
   })
 }
 

@@ -1,5 +1,5 @@
 // Mistakes in a script, and how they're reported.
-import server/scenarios { CommandResult, run_command }
+import server/scenarios { CommandResult, read_file_bytes, run_command }
 import ../main { failure, stroke, with_tool }
 
 pub fn unknown_command(line: Int) -> CommandResult {
@@ -14,6 +14,8 @@ test "a mistake in the script is reported with its line" with scenarios {
       "",
       input: "\u{feff}" + "wait 1\n".repeat(3000) + "wait -1\n" + stroke.repeat(9),
     ) == failure(1, "line 3001: a time can't be negative")
+    expect run_command("", input: "wait 100\n# back in time\nwait -1\n")
+      == failure(1, "line 3: a time can't be negative")
     expect run_command("", input: "jump") == unknown_command(line: 1)
   })
 }
@@ -28,10 +30,12 @@ test "clear takes no numbers, and has no other name" with scenarios {
 
 test "a pen that never sees the target can't draw" with scenarios {
   with_tool(() => {
-    for input in ["", "move 0 0 0\n{stroke}", "cover\n{stroke}"] {
-      result = run_command("", input: input)
+    options = each("", "--drawing a.png")
+    for input in ["", "move 0 0 0\n{stroke}", "cover\n{stroke}", "cover\nwait 500\ndown\nup\n"] {
+      result = run_command(options, input: input)
       expect result.exit_code == 1 and result.stdout == ""
       expect result.stderr.contains("never rested on the target at (160, 120)")
+      expect result.stderr.contains("wasn't calibrated") and read_file_bytes("a.png") is none
     }
   })
 }

@@ -2,6 +2,7 @@
 import server/scenarios { read_file, read_file_bytes, run_command, write_file }
 import ../main { failure, stroke, with_tool }
 
+const shared_refusal = "the script, the drawing and the errors each need a file of their own"
 const pen_refusal = "an output's name can't end in .pen, since it might be a script"
 
 test "a bad command line" with scenarios {
@@ -16,8 +17,7 @@ test "no output overwrites the script or the other output" with scenarios {
   with_tool(() => {
     write_file("stroke.txt", stroke)
     for outputs in ["--drawing stroke.txt", "--errors ./stroke.txt", "--drawing a --errors a"] {
-      expect run_command("stroke.txt {outputs}")
-        == failure(2, "the script, the drawing and the errors each need a file of their own")
+      expect run_command("stroke.txt {outputs}") == failure(2, shared_refusal)
     }
 
     for outputs in ["--drawing stroke.pen", "--errors ./stroke.pen"] {
@@ -25,6 +25,15 @@ test "no output overwrites the script or the other output" with scenarios {
     }
 
     expect read_file("stroke.txt") == stroke and read_file("stroke.pen") == stroke
+  })
+}
+
+test "a script isn't replaced by its table under another spelling of its name" with scenarios {
+  with_tool(() => {
+    script = "wait 100\ndown\nup\n"
+    write_file("s.txt", script)
+    expect run_command("s.txt --errors ./s.txt") == failure(2, shared_refusal)
+    expect read_file("s.txt") == script
   })
 }
 
@@ -84,6 +93,14 @@ test "a film that's refused leaves nothing printed or saved" with scenarios {
     result = run_command("--drawing a.png --errors a.csv {options}", input: "wait 60001")
     expect result.exit_code == 2 and result.stdout == ""
     expect ["a.png", "a.csv", "f.png"].all(name => read_file_bytes(name) is none)
+  })
+}
+
+test "a film's times can't be out of order, even within one frame" with scenarios {
+  with_tool(() => {
+    expect run_command("--film f.png --from 15 --to 5", input: "wait 100\n")
+      == failure(2, "--from is later than --to")
+    expect read_file_bytes("f.png") is none
   })
 }
 

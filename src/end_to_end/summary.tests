@@ -5,6 +5,7 @@ import ../main { success, with_tool }
 const outside_output: [u8] = embed "../cases/outside.txt"
 const in_and_out_output: [u8] = embed "../cases/in_and_out.txt"
 const many_losses_output: [u8] = embed "../cases/many_losses.txt"
+const hasty_strokes_output: [u8] = embed "../cases/hasty_strokes.txt"
 
 test "the summary doesn't count ink that's outside the artwork" with scenarios {
   with_tool(() => {
@@ -20,6 +21,14 @@ const in_and_out = "wait 100\nmove 323 100 1000\ndown\nwait 45000\nmove 290 110 
 test "a stroke that comes onto the artwork twice counts once" with scenarios {
   with_tool(() => {
     expect run_command("", input: in_and_out) == success(in_and_out_output)
+  })
+}
+
+test "hasty strokes lose the pen, and each loss is listed" with scenarios {
+  with_tool(() => {
+    input = "wait 100\nmove 60 100 600\ndown\nmove 260 100 200\nup\n"
+      + "move 60 140 800\ndown\nmove 260 140 150\nwait 200\nup\n"
+    expect run_command("", input: input) == success(hasty_strokes_output)
   })
 }
 
