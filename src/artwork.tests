@@ -2,7 +2,8 @@ pub const all_ink = Artwork { bytes: List.filled(bytes_per_row * height, u8(0xff
 
 fn Artwork.ink_count(self) -> Int { @bytes.sum(byte => Int(byte.count_ones())) }
 
-fn inked(artwork: Artwork) -> List<Pixel> {
+// Returns the pixels that have ink, row by row. It also looks just outside the artwork.
+pub fn inked(artwork: Artwork) -> List<Pixel> {
   var pixels = List<Pixel>()
   for y in -1..=height {
     for x in -1..=width {

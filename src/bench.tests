@@ -1,7 +1,7 @@
 // Shows an overlay to a pen, for the tests of the scan and of the controller's modules.
 import random
 import ./artwork { Artwork, all_ink }
-import ./latch { Pulses, Setting }
+import ./latch { Lag, Pulses, Setting }
 import ./overlay { Overlay }
 import ./pen { Passage, Pose, Spot, nowhere }
 import ./raster { Pixel, Point }
@@ -17,6 +17,9 @@ pub fn spots_of(poses: Poses) -> List<Spot> {
 }
 
 pub fn resting_at(point: Point) -> Poses { [Pose { point }; 20] }
+
+// The lag that calibration should learn: the delay, and 4.5 dots for the fading and the photocell.
+pub fn right_lag(delay: Delay) -> Lag { Lag { half_dots: 2 * delay + 9 } }
 
 pub fn latched(
   poses: Poses,

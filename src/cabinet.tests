@@ -1,5 +1,5 @@
 import random
-import ./artwork { all_ink }
+import ./artwork { all_ink, inked }
 import ./hand { motions_of }
 import ./pen { Pose }
 import ./plain
@@ -18,12 +18,6 @@ fn play(text: Str, delay: Delay = 1000) -> Played {
   }
 
   Played { artwork: cabinet.artwork, frames, poses: plain.poses(motions_of(hand)) }
-}
-
-fn inked(artwork: Artwork) -> List<Pixel> {
-  List
-    .filled_by(320 * 240, i => Pixel { x: i % 320, y: i / 320 })
-    .filter(pixel => artwork.has_ink(pixel))
 }
 
 fn has_ink_near(ink: [Pixel], point: Point) -> Bool {

@@ -1,5 +1,5 @@
 import random
-import ./bench { latched, resting_at }
+import ./bench { latched, resting_at, right_lag }
 import ./raster { tube }
 import ./sensor { Delay }
 
@@ -18,7 +18,7 @@ fn calibrate(places: [Pixel], delay: Delay) -> Calibrated? {
 test "a pen on the target is calibrated in four frames" (delay: Delay) {
   expect calibrate([target; 3], delay) is none
   calibrated = calibrate([target; 4], delay) else panic("it should be calibrated")
-  expect calibrated.lag == Lag { half_dots: 2 * delay + 9 }
+  expect calibrated.lag == right_lag(delay)
 
   // The latch counts whole dots, so a pulse's middle is only known to half a pixel.
   expect calibrated.pen.distance_to(target.center()) <= 0.5
@@ -29,7 +29,7 @@ test "a badly aimed pen learns the same lag, or none" {
     for x in 144..=176 {
       place = Pixel { x, y }
       match calibrate([place; 8], 1000) {
-        some(calibrated) => expect calibrated.lag == Lag { half_dots: 2009 }
+        some(calibrated) => expect calibrated.lag == right_lag(1000)
         none => expect place.center().distance_to(target.center()) > 9.0
       }
     }
@@ -40,7 +40,7 @@ test "a pen that passes over the target never teaches a wrong lag" {
   for speed in 1..=12 {
     for start in 130..160 {
       places = List.filled_by(20, frame => Pixel { x: start + speed * frame, y: 120 })
-      if calibrate(places, 0) is some(calibrated) { expect calibrated.lag.half_dots == 9 }
+      if calibrate(places, 0) is some(calibrated) { expect calibrated.lag == right_lag(0) }
     }
   }
 }
@@ -76,7 +76,7 @@ test "whatever the pen does, and wherever it has led the dash, a lag that's lear
       pulses =
         latched(resting_at(places[frame % 2]), calibration.overlay(), calibration.setting(), delay)
       calibrated = calibration.read(pulses) else continue
-      expect calibrated.lag == Lag { half_dots: 2 * delay + 9 }
+      expect calibrated.lag == right_lag(delay)
       learned += 1
       break
     }

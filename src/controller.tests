@@ -1,8 +1,10 @@
-import ./bench { latched, resting_at }
+import ./bench { latched, resting_at, right_lag }
+
+const delay = 700
 
 // Runs a frame with the pen at this x on the target's row, and returns what it draws.
 fn Controller.mark_at(edit self, x: Int, is_tip_held: Bool = true) -> Mark? {
-  pulses = latched(resting_at(at(x).center()), @overlay(), @setting(), 700)
+  pulses = latched(resting_at(at(x).center()), @overlay(), @setting(), delay)
   @read(Reading { pulses, is_tip_held }).mark
 }
 
@@ -15,7 +17,7 @@ fn calibrated() -> Controller {
     expect controller.mark_at(160) is none
   }
 
-  expect controller.lag() == Lag { half_dots: 1409 }
+  expect controller.lag() == right_lag(delay)
   controller
 }
 
@@ -47,7 +49,7 @@ test "a follower does just what its controller does" {
     (30, true),
     (90, true),
   ] {
-    pulses = latched(resting_at(at(x).center()), controller.overlay(), controller.setting(), 700)
+    pulses = latched(resting_at(at(x).center()), controller.overlay(), controller.setting(), delay)
     var quick = copy follower
     decision = controller.read(Reading { pulses, is_tip_held })
     expect follower.read(Reading { pulses, is_tip_held }) == decision

@@ -1,6 +1,6 @@
 import random
 import ./artwork { all_ink }
-import ./bench { speckled, with_further_ink }
+import ./bench { right_lag, speckled, with_further_ink }
 import ./latch { Lag, Setting, latch_all }
 import ./pen { Pose }
 import ./scan { scan_usual }
@@ -19,7 +19,7 @@ fn check(
   point: Point,
   speed: Point,
   delay: Delay,
-  lag: Int,
+  lag: Lag,
 ) -> Bool {
   first_ms = ((point.y + 4) >> 7).clamp(0, 14)
   poses = List.filled_by(20, ms => {
@@ -28,7 +28,7 @@ fn check(
   })
 
   spots = poses[first_ms..first_ms + 3].map(pose => Spot.of(pose.point))
-  setting = Setting { lag: Lag { half_dots: 2 * delay + lag }, timed_line: center.y }
+  setting = Setting { lag, timed_line: center.y }
   var is_settled = true
   pulses = scan_usual(
     artwork,
@@ -36,7 +36,7 @@ fn check(
     center,
     Passage { first_ms, spots, pressed_ms: 0 },
     delay,
-    setting.lag,
+    lag,
     edit is_settled,
   ) else return false
   expect pulses == latch_all(whole_screen.pulses(artwork, :cross(center), poses, delay), setting)
@@ -71,16 +71,8 @@ test "a moving pen latches what the whole screen gives, on any ink and at any ed
     }
 
     speed = Point { x: rng.between(-24, 24), y: rng.between(-24, 24) }
-    _ = check(
-      artwork,
-      later,
-      solid,
-      center,
-      point,
-      speed,
-      delay,
-      [9, rng.between(-40, 40)][rng.below(2)],
-    )
+    lags = [right_lag(delay), Lag { half_dots: 2 * delay + rng.between(-40, 40) }]
+    _ = check(artwork, later, solid, center, point, speed, delay, lags[rng.below(2)])
   }
 }
 
@@ -93,7 +85,9 @@ test "the tables are right from every place that they cover, on bare glass and o
   for down in -reach..=reach {
     for across in -reach..=reach {
       point = Point { x: 8 * center.x + across, y: 8 * center.y + down }
-      if check(artwork, [all_ink], solid, center, point, Point { x: 0, y: 0 }, 0, 9) { quick += 1 }
+      if check(artwork, [all_ink], solid, center, point, Point { x: 0, y: 0 }, 0, right_lag(0)) {
+        quick += 1
+      }
     }
   }
 

@@ -2,17 +2,17 @@ import random
 import ./artwork { Mark }
 import ./cabinet { Frame }
 import ./raster { Point }
-import ./sheet { here, sample, tracked }
+import ./sheet { here, sheet_of, tracked }
 
 test "a summary, worked by hand" {
   var tally = Tally()
-  tally.add(sample(0, none))
-  tally.add(sample(1, tracked(10, 20), :dot(here)))
-  tally.add(sample(2, :lost))
-  tally.add(sample(3, :found(Point { x: 0, y: 0 })))
-  tally.add(sample(4, tracked(13, 24), :dot(here)))
-  tally.add(sample(5, tracked(11, 20), :line(here, here)))
-  tally.add(sample(6, :lost))
+  tally.add(sheet_of(0, none))
+  tally.add(sheet_of(1, tracked(10, 20), :dot(here)))
+  tally.add(sheet_of(2, :lost))
+  tally.add(sheet_of(3, :found(Point { x: 0, y: 0 })))
+  tally.add(sheet_of(4, tracked(13, 24), :dot(here)))
+  tally.add(sheet_of(5, tracked(11, 20), :line(here, here)))
+  tally.add(sheet_of(6, :lost))
   expect tally.summary(clears: 0) == """
     Frames   7 in 0.14 s: 1 calibrating, 3 on the cross, 3 searching
     Error    2.00 pixels on average, and 5.00 at worst, at 0.08 s
@@ -27,16 +27,16 @@ test "a summary, worked by hand" {
 test "a line that cuts a corner has ink, though both of its ends are outside" {
   (from, to) = (Pixel { x: -1, y: 2 }, Pixel { x: 2, y: -1 })
   var tally = Tally()
-  tally.add(sample(0, tracked(from.x, from.y), :dot(from)))
-  tally.add(sample(1, tracked(to.x, to.y), :line(from, to)))
-  tally.add(sample(2, tracked(to.x, to.y), :line(to, to)))
+  tally.add(sheet_of(0, tracked(from.x, from.y), :dot(from)))
+  tally.add(sheet_of(1, tracked(to.x, to.y), :line(from, to)))
+  tally.add(sheet_of(2, tracked(to.x, to.y), :line(to, to)))
   expect tally.summary(clears: 0).contains("1 stroke, and 2 frames pressed without ink")
 }
 
 test "only the first ten losses are listed" {
   var tally = Tally()
   for number in 0..26 {
-    tally.add(sample(number, if number % 2 == 0 { :lost } else { tracked(10, 20) }))
+    tally.add(sheet_of(number, if number % 2 == 0 { :lost } else { tracked(10, 20) }))
   }
 
   expect tally.summary(clears: 0).contains("Lost     13 times")

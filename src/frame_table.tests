@@ -4,7 +4,7 @@ import ./cabinet { Frame }
 import ./overlay { Overlay }
 import ./plain
 import ./raster { Point, tube }
-import ./sheet { here, sample }
+import ./sheet { here, sheet_of }
 import ./tracker { Contact }
 
 fn text_of(sheet: Sheet) -> Text {
@@ -14,9 +14,9 @@ fn text_of(sheet: Sheet) -> Text {
 }
 
 test "rows of the table" {
-  expect text_of(sample(3, :tracked(Point { x: 84, y: 160 }), :dot(here)))
+  expect text_of(sheet_of(3, :tracked(Point { x: 84, y: 160 }), :dot(here)))
     == "60,cross,tracked,10,20,10.5,20,0.50,1,dot\n"
-  expect text_of(sample(54, :lost)) == "1080,cross,lost,10,20,,,,1,\n"
+  expect text_of(sheet_of(54, :lost)) == "1080,cross,lost,10,20,,,,1,\n"
 }
 
 test "rows are the plain ones, in the tables or out of them" (seed: Int) {

@@ -1,5 +1,5 @@
 import random
-import ./bench { Poses, latched, spots_of, with_further_ink }
+import ./bench { Poses, latched, resting_at, right_lag, spots_of, with_further_ink }
 import ./latch { latch_all }
 import ./pen { Pose }
 import ./phosphor { afterglow }
@@ -65,7 +65,7 @@ fn every_dot(artwork: Artwork, overlay: Overlay, poses: Poses, delay: Delay) -> 
 // Returns the whole screen's pulses, having checked that each of them can be latched and listed.
 fn pulses_of(artwork: Artwork, overlay: Overlay, poses: Poses, delay: Delay) -> List<Pulse> {
   pulses = whole_screen.pulses(artwork, overlay, poses, delay)
-  lag = Lag { half_dots: 2 * delay + 9 }
+  lag = right_lag(delay)
   lines = pulses.map(pulse => (pulse.rise - delay) / 448 - 16)
   for index in 0..=lines.size {
     setting = Setting { lag, timed_line: lines.get(index) }
@@ -78,8 +78,6 @@ fn pulses_of(artwork: Artwork, overlay: Overlay, poses: Poses, delay: Delay) -> 
   expect lines.is_sorted() and Set.of(lines).size == lines.size
   pulses
 }
-
-fn resting_at(x: Int, y: Int) -> Poses { [Pose { point: Pixel { x, y }.center() }; 20] }
 
 // Half of the places are close to an edge of the tube or the artwork.
 fn random_place(edit rng: random.Rng, size: Int) -> Int {
@@ -120,7 +118,7 @@ fn random_scene(edit rng: random.Rng) -> Scene {
   overlay = overlays[rng.below(overlays.size)]
 
   // The pen shakes from one millisecond to the next, and is sometimes covered.
-  var poses = resting_at(center.x, center.y)
+  var poses = resting_at(center.center())
   shake = [0, 4, 60][rng.below(3)]
   for edit pose in poses {
     pose.point.x += rng.between(-shake, shake)
@@ -153,25 +151,26 @@ test "every pulse is timed as the whole screen's light times it" (seed: Int) {
 }
 
 test "the longest delay still latches the tube's last pixels within the frame" {
-  poses = resting_at(335, 255)
+  poses = resting_at(Pixel { x: 335, y: 255 }.center())
   pulses = pulses_of(Artwork.new(), :flash(tube), poses, 20_000)
   expect pulses.size == 10 and pulses == every_dot(Artwork.new(), :flash(tube), poses, 20_000)
 }
 
 test "the pen sees a flash on each line of its view" {
-  pulses = pulses_of(Artwork.new(), :flash(tube), resting_at(100, 50), 0)
+  poses = resting_at(Pixel { x: 100, y: 50 }.center())
+  pulses = pulses_of(Artwork.new(), :flash(tube), poses, 0)
   expect pulses.map(pulse => pulse.rise / 448 - 16) == List.filled_by(21, i => 40 + i)
 }
 
 test "even solid ink is too dim to trigger the sensor" {
   var artwork = Artwork.new()
   for y in 0..100 { artwork.draw(:line(Pixel { x: 0, y }, Pixel { x: 200, y })) }
-  expect pulses_of(artwork, :dark, resting_at(100, 50), 0) == []
+  expect pulses_of(artwork, :dark, resting_at(Pixel { x: 100, y: 50 }.center()), 0) == []
 }
 
 test "a pen that's far off the screen sees nothing" {
-  poses = resting_at(each(-(1 << 40), 100, 1 << 40), each(-(1 << 40), 1 << 40))
-  expect pulses_of(Artwork.new(), :flash(tube), poses, 0) == []
+  place = Pixel { x: each(-(1 << 40), 100, 1 << 40), y: each(-(1 << 40), 1 << 40) }
+  expect pulses_of(Artwork.new(), :flash(tube), resting_at(place.center()), 0) == []
 }
 
 // Returns whether the frame is settled and has a pulse, having checked what being settled promises.
@@ -179,7 +178,7 @@ fn check_settled(scene: Scene, timed_line: Int?, edit rng: random.Rng) -> Bool {
   Scene { center, artwork, overlay, poses, delay } = scene
   spots = spots_of(poses)
   passage = Passage { first_ms: 0, spots, pressed_ms: 0 }
-  setting = Setting { lag: Lag { half_dots: 2 * delay + 9 }, timed_line }
+  setting = Setting { lag: right_lag(delay), timed_line }
   var is_settled = true
   pulses = scan(artwork, Solid(), overlay, passage, delay, setting, edit is_settled)
   if not is_settled { return false }
@@ -214,7 +213,7 @@ test "so is one with a single blank row or column near the pen, wherever that is
     }
 
     for artwork in [without_row, without_column] {
-      scene = Scene { center, artwork, overlay, poses: resting_at(center.x, center.y), delay: 0 }
+      scene = Scene { center, artwork, overlay, poses: resting_at(center.center()), delay: 0 }
       if check_settled(scene, center.y, edit rng) { settled += 1 }
     }
   }

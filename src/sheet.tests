@@ -5,7 +5,7 @@ import ./tracker { Contact }
 pub const here = Pixel { x: 10, y: 20 }
 
 // Returns a sheet of one frame, with the pen at `here`.
-pub fn sample(number: Int, contact: Contact?, mark: Mark? = none) -> Sheet {
+pub fn sheet_of(number: Int, contact: Contact?, mark: Mark? = none) -> Sheet {
   var sheet = Sheet()
   sheet.start(number, 1)
   sheet.set(

@@ -1,15 +1,15 @@
 import ./artwork { Artwork }
-import ./bench { Poses, latched, resting_at }
+import ./bench { Poses, latched, resting_at, right_lag }
 import ./latch { Setting }
 import ./overlay { Overlay }
 import ./raster { tube }
 import ./sensor { Delay }
 
 const center = Pixel { x: 100, y: 80 }
-const lag_without_delay = Lag { half_dots: 9 }
+const lag_without_delay = right_lag(0)
 
 fn seen_from(point: Point, overlay: Overlay, delay: Delay) -> Pulses {
-  setting = Setting { lag: Lag { half_dots: 2 * delay + 9 } }
+  setting = Setting { lag: right_lag(delay) }
   latched(resting_at(point), overlay, setting, delay) else panic("the pen should see it")
 }
 
@@ -21,8 +21,7 @@ test "the dash gives the same lag wherever the pen sees all of it" (delay: Delay
   for x in 95..=105 {
     for y in 77..=83 {
       pulses = seen_from(Pixel { x, y }.center(), :dash(center), delay)
-      expect time_dash(pulses, center)
-        == Timing { lag: Lag { half_dots: 2 * delay + 9 }, is_exact: true }
+      expect time_dash(pulses, center) == Timing { lag: right_lag(delay), is_exact: true }
     }
   }
 
@@ -46,7 +45,7 @@ test "a timing that's called exact is so, from any place and however the tube cu
 
 test "a flash finds the pen anywhere on the artwork" (x: u16, y: u16, delay: Delay) {
   point = Point { x: x % (320 * 8), y: y % (240 * 8) }
-  found = in_flash(seen_from(point, :flash(tube), delay), Lag { half_dots: 2 * delay + 9 })
+  found = in_flash(seen_from(point, :flash(tube), delay), right_lag(delay))
   expect found is some(place) and place.distance_to(point) <= 1.0
 }
 

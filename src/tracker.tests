@@ -1,7 +1,7 @@
-import ./bench { latched, resting_at }
+import ./bench { latched, resting_at, right_lag }
 import ./raster { Rectangle }
 
-fn tracker_at(x: Int, y: Int) -> Tracker { Tracker(Lag { half_dots: 9 }, Pixel { x, y }.center()) }
+fn tracker_at(x: Int, y: Int) -> Tracker { Tracker(right_lag(0), Pixel { x, y }.center()) }
 
 // Runs a frame with the pen at this pixel.
 fn Tracker.see(edit self, x: Int, y: Int, is_tip_held: Bool = false) -> Contact {
