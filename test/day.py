@@ -7,9 +7,9 @@ import hashlib
 import math
 import os
 import random
-import subprocess
 import sys
-import zlib
+
+from helpers import ink_of, read, run
 
 
 def day(seed, has_wide_arcs):
@@ -62,14 +62,8 @@ def day(seed, has_wide_arcs):
     return "\n".join(lines) + "\n"
 
 
-def play(*options, **variables):
-    return subprocess.run([os.environ["PROGRAM"], "day.pen", *options], check=True,
-                          stdout=subprocess.PIPE, env={**os.environ, **variables}).stdout
-
-
 def take(name):
-    with open(name, "rb") as file:
-        contents = file.read()
+    contents = read(name)
     os.remove(name)
     return contents
 
@@ -88,29 +82,26 @@ def check_explanation(printed, row):
 def check(script, delay, expected):
     with open("day.pen", "w") as file:
         file.write(script)
-    printed = play("--delay", delay)
-    assert play("--delay", delay, "--drawing", "day.png", "--errors", "day.csv") == printed
+
+    def play(*options):
+        return run("day.pen", "--delay", delay, *options, cores=os.cpu_count())
+
+    printed = play()
+    assert play("--drawing", "day.png", "--errors", "day.csv") == printed
     outputs = [printed, take("day.png"), take("day.csv")]
     digests = [hashlib.sha256(output).hexdigest()[:16] for output in outputs]
     assert digests == expected, digests
 
     # Explaining the last frame and filming the last minute change none of that.
     rows = outputs[2].decode().splitlines()[1:]
-    looked = play("--delay", delay, "--drawing", "day.png", "--errors", "day.csv",
+    looked = play("--drawing", "day.png", "--errors", "day.csv",
                   "--explain", str(20 * len(rows) - 1),
                   "--film", "film.png", "--from", str(20 * (len(rows) - 3000)))
     assert [looked[:len(printed)], take("day.png"), take("day.csv")] == outputs
     assert b"acTL" + (3000).to_bytes(4, "big") in take("film.png")
     check_explanation(looked, rows[-1])
     for row in random.Random(0).sample(rows, 4):
-        check_explanation(play("--delay", delay, "--explain", row.split(",")[0]), row)
-
-
-def ink_of(png):
-    start = png.index(b"IDAT") + 4
-    rows = zlib.decompress(png[start:start + int.from_bytes(png[start - 8:start - 4], "big")])
-    return {(x, y) for y in range(240) for x in range(320)
-            if rows[121 * 3 * y + 1 + 3 * x // 8] << 3 * x % 8 & 0x80}
+        check_explanation(play("--explain", row.split(",")[0]), row)
 
 
 def marks_of(rows):
@@ -135,8 +126,8 @@ def check_cleared(script, lines_per_clear):
     with open("day.pen", "w") as file:
         file.write("\nclear\n".join("\n".join(part) for part in parts))
     results = set()
-    for cores in ["1", "4"]:
-        printed = play("--drawing", "day.png", "--errors", "day.csv", STET_CORES=cores)
+    for cores in [1, 4]:
+        printed = run("day.pen", "--drawing", "day.png", "--errors", "day.csv", cores=cores)
         results.add((printed, take("day.png"), take("day.csv")))
     [(printed, png, table)] = results
     assert f"\nCleared  {len(parts) - 1:,} times\n" in printed.decode()
@@ -144,7 +135,8 @@ def check_cleared(script, lines_per_clear):
     ms = sum(int(line.split()[-1]) if " " in line else 100 * (line in ("down", "up"))
              for line in lines[:-lines_per_clear])
     rows = table.decode().splitlines()[1:]
-    marks, ink = list(marks_of(rows[math.ceil(ms / 20) - 1:])), ink_of(png)
+    marks = list(marks_of(rows[math.ceil(ms / 20) - 1:]))
+    ink = {(x // 3, y // 3) for x, y in ink_of(png) if x % 3 == y % 3 == 0}
     assert ink and ink <= set().union(*marks)
     for pixels in marks:
         assert pixels & ink or any(not (0 <= x < 320 and 0 <= y < 240) for x, y in pixels), pixels

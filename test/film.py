@@ -6,8 +6,9 @@ import math
 import os
 import re
 import struct
-import subprocess
 import zlib
+
+from helpers import chunks, read, run
 
 WIDTH, HEIGHT = 3 * 352, 3 * 272
 PROJECT = os.path.dirname(os.path.dirname(os.path.abspath(__file__)))
@@ -16,26 +17,6 @@ BOAT = os.path.join(PROJECT, "examples/boat.pen")
 # README.md's key.
 GLASS, INK, TARGET, FLASH, FLASHED_INK = "07120b", "7dff9c", "ff4cd6", "14245c", "7df5e6"
 RING, LIT_RING, BEAM = "808898", "ffb020", "f0f0f0"
-
-
-def run(*options, script="", cores=4):
-    return subprocess.run([os.environ["PROGRAM"], *options], input=script.encode(), check=True,
-                          stdout=subprocess.PIPE, env={**os.environ, "STET_CORES": str(cores)}).stdout
-
-
-def read(name):
-    with open(name, "rb") as file:
-        return file.read()
-
-
-def chunks(data):
-    assert data[:8] == b"\x89PNG\r\n\x1a\n"
-    at = 8
-    while at < len(data):
-        end = at + 8 + struct.unpack_from(">I", data, at)[0]
-        assert data[end:end + 4] == struct.pack(">I", zlib.crc32(data[at + 4:end]))
-        yield data[at + 4:at + 8], data[at + 8:end]
-        at = end + 4
 
 
 def play(name, count, ms):
