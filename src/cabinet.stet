@@ -5,7 +5,7 @@ import ./controller { Controller, Followed, Follower }
 import ./latch { Pulses, Reading }
 import ./overlay { Overlay }
 import ./pen { Passage }
-import ./raster { Pixel, ms_per_frame, tube }
+import ./raster { Pixel, tube }
 import ./scan { RowPulse, list_pulses, scan, scan_usual }
 import ./sensor { Delay }
 import ./solid { Solid }
@@ -20,6 +20,9 @@ pub type Cabinet {
   claim @solid.is_true_of(@artwork)
 
 pub data Frame { overlay: Overlay, is_tip_held: Bool, contact: Contact?, mark: Mark? }
+
+// What a frame gives the controller. It's settled if more ink wouldn't change that.
+data Sensed { reading: Reading, is_settled: Bool }
 
 // All of a frame's pulses, and what the latch kept of them. Only the latter reaches the controller.
 pub data Signal { pulses: List<RowPulse>, latched: Pulses? }
@@ -44,7 +47,7 @@ pub spec fn Frame.leads(self, before: Controller, after: Controller) -> Bool {
 
 // Whether it has the tip as the passage does, and no sight of a pen that could see nothing.
 pub spec fn Frame.fits(self, passage: Passage) -> Bool {
-  @is_tip_held == (passage.pressed_ms == ms_per_frame)
+  @is_tip_held == passage.is_pressed()
     and (not passage.is_blind() or @contact is none | some(:lost))
 }
 
@@ -86,7 +89,7 @@ pub inline fn Cabinet.run_frame(edit self, passage: Passage) -> Frame {
 
   // The dash and the flashes change no byte, and nor does a cross under a pen that isn't pressed.
   claim if not identical(@artwork, old @artwork) {
-    (old @controller).overlay() is :cross(_) and passage.pressed_ms == ms_per_frame
+    (old @controller).overlay() is :cross(_) and passage.is_pressed()
   }
 
   // A frame that didn't have the pen on the cross ends the stroke, and a line needs a stroke to
@@ -104,17 +107,20 @@ pub inline fn Cabinet.run_frame(edit self, passage: Passage) -> Frame {
   claim result.leads(old @controller, @controller)
 
   // A cabinet that never drew would meet all of those.
-  claim if result.contact is some(:tracked(point)) and passage.pressed_ms == ms_per_frame {
+  claim if result.contact is some(:tracked(point)) and passage.is_pressed() {
     result.mark is some(:dot(end) | :line(_, end)) and end == point.nearest_pixel()
   }
 
-  var is_settled = true
   overlay = @controller.overlay()
-  is_tip_held = passage.pressed_ms == ms_per_frame
-  pulses = scan(@artwork, @solid, overlay, passage, @delay, @controller.setting(), edit is_settled)
-  decision = @controller.read(Reading { pulses, is_tip_held })
+  reading = @sense(@controller, passage).reading
+  decision = @controller.read(reading)
   if decision.mark is some(mark) { @draw(mark) }
-  Frame { overlay, is_tip_held, contact: decision.contact, mark: decision.mark }
+  Frame {
+    overlay,
+    is_tip_held: reading.is_tip_held,
+    contact: decision.contact,
+    mark: decision.mark,
+  }
 }
 
 // Returns the signal of the next frame, without running it.
@@ -123,25 +129,33 @@ pub fn Cabinet.probe(self, passage: Passage) -> Signal {
   Signal { pulses, latched: @latched(passage) }
 }
 
-fn Cabinet.latched(self, passage: Passage) -> Pulses? {
+// Scans a frame, with the screen and the latch as this controller has set them.
+inline fn Cabinet.sense(self, controller: Controller, passage: Passage) -> Sensed {
   var is_settled = true
-  (overlay, setting) = (@controller.overlay(), @controller.setting())
-  scan(@artwork, @solid, overlay, passage, @delay, setting, edit is_settled)
+  (overlay, setting) = (controller.overlay(), controller.setting())
+  pulses = scan(@artwork, @solid, overlay, passage, @delay, setting, edit is_settled)
+  Sensed { reading: Reading { pulses, is_tip_held: passage.is_tip_held() }, is_settled }
 }
 
-// Runs a frame with another controller, and draws nothing. Also returns whether the frame is
-// settled, which means that more ink wouldn't change it.
+fn Cabinet.latched(self, passage: Passage) -> Pulses? {
+  @sense(@controller, passage).reading.pulses
+}
+
+// Runs a frame with another controller, and draws nothing. Also returns whether it's settled.
 pub inline fn Cabinet.rehearse(self, edit follower: Follower, passage: Passage) -> (Frame, Bool) {
   claim result.0.fits(passage)
     and result.0.leads((old follower).controller(), follower.controller())
 
-  var is_settled = true
   overlay = follower.tracker.overlay()
-  is_tip_held = passage.pressed_ms == ms_per_frame
-  pulses =
-    scan(@artwork, @solid, overlay, passage, @delay, follower.tracker.setting(), edit is_settled)
-  decision = follower.read(Reading { pulses, is_tip_held })
-  frame = Frame { overlay, is_tip_held, contact: decision.contact, mark: decision.mark }
+  Sensed { reading, is_settled } = @sense(follower.controller(), passage)
+  decision = follower.read(reading)
+  frame = Frame {
+    overlay,
+    is_tip_held: reading.is_tip_held,
+    contact: decision.contact,
+    mark: decision.mark,
+  }
+
   (frame, is_settled)
 }
 
@@ -161,7 +175,7 @@ pub inline fn Cabinet.rehearse_usual(
 
   (center, lag) = (try follower.tracker.cross(), follower.tracker.lag)
   pulses = try scan_usual(@artwork, @solid, center, passage, @delay, lag, edit is_settled)
-  follower.follow(pulses, passage.pressed_ms == ms_per_frame)
+  follower.follow(pulses, passage.is_tip_held())
 }
 
 pub inline fn Cabinet.adds_ink(self, mark: Mark?) -> Bool {
@@ -221,7 +235,7 @@ pub fn only_timing_is_told(
 
   is_alike = one.controller == other.controller
     and one.latched(passage) == other.latched(elsewhere)
-    and (passage.pressed_ms == ms_per_frame) == (elsewhere.pressed_ms == ms_per_frame)
+    and passage.is_tip_held() == elsewhere.is_tip_held()
   if not is_alike { return true }
 
   var first = copy one, second = copy other

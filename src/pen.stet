@@ -1,5 +1,5 @@
 // Where the pen is, and what its lens can see from there.
-import ./raster { Pixel, Point, Rectangle, fine, first_y, lines_per_ms, tube }
+import ./raster { Pixel, Point, Rectangle, fine, first_y, lines_per_ms, ms_per_frame, tube }
 
 pub data Pose {
   point: Point,
@@ -26,6 +26,16 @@ pub inline fn Spot.is_exact(self) -> Bool { (-far < @x < far) & (-far < @y < far
 // The pen in one frame. It has a spot for each millisecond from `first_ms` on. Before those, the
 // pen sees no light, and after them, it sees no pixel being struck.
 pub data Passage { first_ms: Size, spots: [Spot], pressed_ms: Int }
+
+// The tip counts as held only if it's pressed for the whole frame.
+pub inline fn Passage.is_tip_held(self) -> Bool {
+  claim result == @is_pressed()
+
+  @pressed_ms == ms_per_frame
+}
+
+// The same for claims, which mustn't rest on the code that they check.
+pub spec fn Passage.is_pressed(self) -> Bool { @pressed_ms == ms_per_frame }
 
 // Whether the pen is covered, or 12 pixels or more beyond the tube's edge, at all of its spots.
 pub spec fn Passage.is_blind(self) -> Bool {

@@ -81,7 +81,7 @@ pub spec fn Stretch.is_true_to(self, source: Timeline) -> Bool {
 }
 
 pub inline fn Stretch.passage(self, frame: Int) -> Passage {
-  claim (result.pressed_ms == ms_per_frame) == @is_pressed(frame)
+  claim result.is_pressed() == @is_pressed(frame)
   claim result.is_blind() == @is_blind(frame)
 
   if @short_passage(frame) is some(passage) { return passage }
@@ -97,8 +97,7 @@ pub inline fn Stretch.passage(self, frame: Int) -> Passage {
 // Returns the passage if it has three spots.
 pub inline fn Stretch.short_passage(self, frame: Int) -> Passage? {
   claim if result is some(passage) {
-    (passage.pressed_ms == ms_per_frame) == @is_pressed(frame)
-      and passage.is_blind() == @is_blind(frame)
+    passage.is_pressed() == @is_pressed(frame) and passage.is_blind() == @is_blind(frame)
   }
 
   first_ms = Int(@first_ms[frame])
