@@ -1,7 +1,8 @@
 import random
 import ./artwork { Artwork }
-import ./cabinet { Frame, Signal }
+import ./cabinet { Signal }
 import ./controller { Controller }
+import ./frame { Frame }
 import ./hand { motions_of }
 import ./latch { Reading, latch_all }
 import ./plain

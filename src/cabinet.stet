@@ -1,15 +1,14 @@
 // The whole machine. The pen's true place goes to the screen and the sensor, and only the latch's
 // reading comes back to the controller.
 import ./artwork { Artwork, Mark }
-import ./controller { Controller, Followed, Follower }
+import ./controller { Controller, Follower }
+import ./frame { Frame }
 import ./latch { Pulses, Reading }
-import ./overlay { Overlay }
 import ./pen { Passage }
 import ./raster { Pixel, tube }
 import ./scan { RowPulse, list_pulses, scan, scan_usual }
 import ./sensor { Delay }
 import ./solid { Solid }
-import ./tracker { Contact }
 
 pub type Cabinet {
   delay: Delay,
@@ -19,47 +18,11 @@ pub type Cabinet {
 }
   claim @solid.is_true_of(@artwork)
 
-pub data Frame { overlay: Overlay, is_tip_held: Bool, contact: Contact?, mark: Mark? }
-
 // What a frame gives the controller. It's settled if more ink wouldn't change that.
 data Sensed { reading: Reading, is_settled: Bool }
 
 // All of a frame's pulses, and what the latch kept of them. Only the latter reaches the controller.
 pub data Signal { pulses: List<RowPulse>, latched: Pulses? }
-
-// Whether the frame takes a stroke that ended at `before` on to `after`, where none is no stroke.
-// It inks just if the cross has a pressed pen, and then where that was seen.
-spec fn Frame.joins(self, before: Pixel?, after: Pixel?) -> Bool {
-  some(:tracked(point)) = @contact else return after is none and @mark is none
-  if @overlay is not :cross(_) { return false }
-  if not @is_tip_held { return after is none and @mark is none }
-  to = after else return false
-  to.is_nearest_to(point)
-    and tube.has(to)
-    and @mark == if before is some(from) { Mark.line(from, to) } else { Mark.dot(to) }
-}
-
-// Whether it takes one controller to the other.
-pub spec fn Frame.leads(self, before: Controller, after: Controller) -> Bool {
-  @joins(before.stroke_end, after.stroke_end)
-    and before.becomes(after, @contact?.seen(), @is_tip_held)
-}
-
-// Whether it has the tip as the passage does, and no sight of a pen that could see nothing.
-pub spec fn Frame.fits(self, passage: Passage) -> Bool {
-  @is_tip_held == passage.is_pressed()
-    and (not passage.is_blind() or @contact is none | some(:lost))
-}
-
-// A usual frame, for claims, none of which depends on where the cross was.
-pub spec fn usual_frame(followed: Followed) -> Frame {
-  Frame {
-    overlay: :cross(Pixel { x: 0, y: 0 }),
-    is_tip_held: followed.is_tip_held,
-    contact: :tracked(followed.seen),
-    mark: followed.mark,
-  }
-}
 
 pub fn Cabinet.new(delay: Delay) -> Cabinet {
   // The controller starts out the same, whatever the delay.
@@ -111,16 +74,9 @@ pub inline fn Cabinet.run_frame(edit self, passage: Passage) -> Frame {
     result.mark is some(:dot(end) | :line(_, end)) and end == point.nearest_pixel()
   }
 
-  overlay = @controller.overlay()
-  reading = @sense(@controller, passage).reading
-  decision = @controller.read(reading)
-  if decision.mark is some(mark) { @draw(mark) }
-  Frame {
-    overlay,
-    is_tip_held: reading.is_tip_held,
-    contact: decision.contact,
-    mark: decision.mark,
-  }
+  frame = @controller.read(@sense(@controller, passage).reading)
+  if frame.mark is some(mark) { @draw(mark) }
+  frame
 }
 
 // Returns the signal of the next frame, without running it.
@@ -146,17 +102,8 @@ pub inline fn Cabinet.rehearse(self, edit follower: Follower, passage: Passage) 
   claim result.0.fits(passage)
     and result.0.leads((old follower).controller(), follower.controller())
 
-  overlay = follower.tracker.overlay()
   Sensed { reading, is_settled } = @sense(follower.controller(), passage)
-  decision = follower.read(reading)
-  frame = Frame {
-    overlay,
-    is_tip_held: reading.is_tip_held,
-    contact: decision.contact,
-    mark: decision.mark,
-  }
-
-  (frame, is_settled)
+  (follower.read(reading), is_settled)
 }
 
 // Rehearses a usual frame, in which the cross has the pen, and clears `is_settled` as `scan` does.
@@ -166,10 +113,10 @@ pub inline fn Cabinet.rehearse_usual(
   edit follower: Follower,
   passage: Passage,
   edit is_settled: Bool,
-) -> Followed? {
+) -> Frame? {
   claim match result {
-    some(followed) => usual_frame(followed).fits(passage)
-      and usual_frame(followed).leads((old follower).controller(), follower.controller())
+    some(frame) =>
+      frame.fits(passage) and frame.leads((old follower).controller(), follower.controller())
     none => follower == old follower
   }
 
@@ -212,14 +159,7 @@ pub fn usual_is_rehearsing(cabinet: Cabinet, start: Follower, passage: Passage) 
   claim result
 
   var quick = start, full = start, is_settled = true
-  usual = cabinet.rehearse_usual(edit quick, passage, edit is_settled) else return quick == start
-  frame = Frame {
-    overlay: start.tracker.overlay(),
-    is_tip_held: usual.is_tip_held,
-    contact: :tracked(usual.seen),
-    mark: usual.mark,
-  }
-
+  frame = cabinet.rehearse_usual(edit quick, passage, edit is_settled) else return quick == start
   cabinet.rehearse(edit full, passage) == (frame, is_settled) and quick == full
 }
 

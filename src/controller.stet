@@ -1,7 +1,7 @@
 // The cabinet's controller. It chooses each frame's overlay, and decides what the pen has drawn.
 // A Reading is all that it's ever given, so it knows the pen only by the sensor's timing.
-import ./artwork { Mark }
 import ./calibration { Calibration }
+import ./frame { Frame }
 import ./latch { Lag, Pulses, Reading, Setting }
 import ./overlay { Overlay }
 import ./raster { Pixel, Point }
@@ -12,11 +12,6 @@ type Phase = calibrating(Calibration) | tracking(Tracker)
 pub type Controller {
   phase: Phase,
   pub readonly stroke_end: Pixel? = none,  // Where the last frame inked, if it did.
-}
-
-pub data Decision {
-  contact: Contact?,  // This is none during calibration.
-  mark: Mark?,
 }
 
 pub fn Controller.new() -> Controller { Controller { phase: :calibrating(Calibration()) } }
@@ -53,7 +48,7 @@ pub inline fn Controller.setting(self) -> Setting {
 }
 
 // Takes the reading of a frame that showed `overlay()`.
-pub inline fn Controller.read(edit self, reading: Reading) -> Decision {
+pub inline fn Controller.read(edit self, reading: Reading) -> Frame {
   // The pen inks exactly when it's pressed and on the cross, and it inks the pixel it was seen at.
   claim if result.contact is some(:tracked(point)) and reading.is_tip_held {
     @stroke_end == point.nearest_pixel()
@@ -74,17 +69,24 @@ pub inline fn Controller.read(edit self, reading: Reading) -> Decision {
 
   claim (old self).becomes(self, result.contact?.seen(), reading.is_tip_held)
 
-  decide(@phase.read(reading), reading.is_tip_held, edit @stroke_end)
+  overlay = @overlay()
+  decide(overlay, @phase.read(reading), reading.is_tip_held, edit @stroke_end)
 }
 
-inline fn decide(contact: Contact?, is_tip_held: Bool, edit stroke_end: Pixel?) -> Decision {
+inline fn decide(
+  overlay: Overlay,
+  contact: Contact?,
+  is_tip_held: Bool,
+  edit stroke_end: Pixel?,
+) -> Frame {
   previous = stroke_end.take()
-  if not is_tip_held { return Decision { contact, mark: none } }
-  some(:tracked(point)) = contact else return Decision { contact, mark: none }
+  unmarked = Frame { overlay, is_tip_held, contact, mark: none }
+  if not is_tip_held { return unmarked }
+  some(:tracked(point)) = contact else return unmarked
 
   pixel = point.nearest_pixel()
   stroke_end = pixel
-  Decision { contact, mark: if previous is some(from) { :line(from, pixel) } else { :dot(pixel) } }
+  Frame { ..unmarked, mark: if previous is some(from) { :line(from, pixel) } else { :dot(pixel) } }
 }
 
 inline fn Phase.read(edit self, reading: Reading) -> Contact? {
@@ -101,9 +103,6 @@ inline fn Phase.read(edit self, reading: Reading) -> Contact? {
 // A controller that has been calibrated. Drafts use it, since it has no Phase to test or to copy.
 pub type Follower { pub readonly tracker: Tracker, pub readonly stroke_end: Pixel? }
 
-// A frame in which the cross had the pen.
-pub data Followed { seen: Point, is_tip_held: Bool, mark: Mark? }
-
 // Returns one that knows this controller's lag, and is about to flash the whole screen.
 pub fn Controller.searching(self) -> Follower? {
   Follower { tracker: Tracker.searching(try @lag()), stroke_end: none }
@@ -118,16 +117,18 @@ pub inline fn Follower.controller(self) -> Controller {
   Controller { phase: :tracking(@tracker), stroke_end: @stroke_end }
 }
 
-pub inline fn Follower.read(edit self, reading: Reading) -> Decision {
+pub inline fn Follower.read(edit self, reading: Reading) -> Frame {
   claim (@controller(), result) == after_reading((old self).controller(), reading)
 
-  decide(@tracker.read(reading), reading.is_tip_held, edit @stroke_end)
+  overlay = @tracker.overlay()
+  decide(overlay, @tracker.read(reading), reading.is_tip_held, edit @stroke_end)
 }
 
 // The same if the cross has the pen. For any other frame, it returns none and changes nothing.
-pub inline fn Follower.follow(edit self, pulses: Pulses, is_tip_held: Bool) -> Followed? {
+pub inline fn Follower.follow(edit self, pulses: Pulses, is_tip_held: Bool) -> Frame? {
+  overlay = @tracker.overlay()
   seen = try @tracker.follow(pulses, is_tip_held)
-  Followed { seen, is_tip_held, mark: decide(:tracked(seen), is_tip_held, edit @stroke_end).mark }
+  decide(overlay, :tracked(seen), is_tip_held, edit @stroke_end)
 }
 
 // The harm that must never happen, for any controller and any readings: a frame in which the sensor
@@ -143,19 +144,19 @@ pub fn lost_pen_draws_no_line(start: Controller, lost: Reading, next: Reading) -
 }
 
 // Only claims use this.
-fn after_reading(start: Controller, reading: Reading) -> (Controller, Decision) {
+fn after_reading(start: Controller, reading: Reading) -> (Controller, Frame) {
   var controller = start
-  decision = controller.read(reading)
-  (controller, decision)
+  frame = controller.read(reading)
+  (controller, frame)
 }
 
-// A draft's shortcut for a usual frame leaves the same controller and mark as reading it would.
+// A draft's shortcut for a usual frame gives the same controller and frame as reading it would.
 pub fn following_is_reading(start: Follower, pulses: Pulses, is_tip_held: Bool) -> Bool {
   claim result
 
   var follower = start
-  followed = follower.follow(pulses, is_tip_held) else return follower == start
-  (follower.controller(), Decision { contact: :tracked(followed.seen), mark: followed.mark })
+  frame = follower.follow(pulses, is_tip_held) else return follower == start
+  (follower.controller(), frame)
     == after_reading(start.controller(), Reading { pulses, is_tip_held })
 }
 

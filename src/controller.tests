@@ -1,3 +1,4 @@
+import ./artwork { Mark }
 import ./bench { latched, resting_at, right_lag }
 
 const delay = 700
@@ -51,12 +52,12 @@ test "a follower does just what its controller does" {
   ] {
     pulses = latched(resting_at(at(x).center()), controller.overlay(), controller.setting(), delay)
     var quick = copy follower
-    decision = controller.read(Reading { pulses, is_tip_held })
-    expect follower.read(Reading { pulses, is_tip_held }) == decision
+    frame = controller.read(Reading { pulses, is_tip_held })
+    expect follower.read(Reading { pulses, is_tip_held }) == frame
     expect follower.controller() == controller
-    if decision.contact is some(:tracked(point)) {
+    if frame.contact is some(:tracked(_)) {
       followed = quick.follow(pulses else panic("it saw the cross"), is_tip_held)
-      expect followed == Followed { seen: point, is_tip_held, mark: decision.mark }
+      expect followed == frame
       expect quick == follower
     }
   }

@@ -8,8 +8,9 @@
 part proofs/draft
 
 import ./artwork { Artwork, Mark }
-import ./cabinet { Cabinet, Frame, usual_frame }
+import ./cabinet { Cabinet }
 import ./controller { Controller, Follower }
+import ./frame { Frame }
 import ./hand { Hand, Timeline }
 import ./history { Step, is_drawn, is_run, runs_join }
 import ./latch { Lag }
@@ -93,9 +94,9 @@ simd fn Draft.play_usual(edit self, earlier: Cabinet, edit follower: Follower, s
     passage = @stretch.short_passage(index) else break
     before = now
     var is_settled = true
-    followed = earlier.rehearse_usual(edit now, passage, edit is_settled) else break
-    @sheet.set_tracked(index, passage, followed)
-    @note(earlier, index, before, proof_only(now), followed.mark, is_settled)
+    frame = earlier.rehearse_usual(edit now, passage, edit is_settled) else break
+    @sheet.set_tracked(index, passage, frame)
+    @note(earlier, index, before, proof_only(now), frame.mark, is_settled)
     index += 1
   }
 

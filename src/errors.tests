@@ -1,6 +1,6 @@
 import random
 import ./artwork { Mark }
-import ./cabinet { Frame }
+import ./frame { Frame }
 import ./raster { Point }
 import ./sheet { here, sheet_of, tracked }
 

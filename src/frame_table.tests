@@ -1,6 +1,6 @@
 import random
 import ./artwork { Mark }
-import ./cabinet { Frame }
+import ./frame { Frame }
 import ./overlay { Overlay }
 import ./plain
 import ./raster { Point, tube }

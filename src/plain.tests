@@ -1,6 +1,6 @@
 // Plain versions of what has been tuned, to compare the tuned ones with.
 import ./artwork { Artwork }
-import ./cabinet { Frame }
+import ./frame { Frame }
 import ./hand { Motion }
 import ./pen { Pose }
 import ./raster { Point }

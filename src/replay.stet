@@ -1,7 +1,8 @@
 // Plays part of a script again, one frame after another, to see all that happened in each. It runs
 // on its own copy of the real cabinet, so nothing here can change the results.
 import ./artwork { Artwork }
-import ./cabinet { Cabinet, Frame, Signal }
+import ./cabinet { Cabinet, Signal }
+import ./frame { Frame }
 import ./hand { Hand }
 import ./latch { Lag }
 import ./pen { Pose }

@@ -1,8 +1,8 @@
 // The record of a run of frames: what the controller did in each, and where the pen really was.
 // Nothing here goes back to the controller.
 import ./artwork { Mark }
-import ./cabinet { Cabinet, Frame, usual_frame }
-import ./controller { Followed }
+import ./cabinet { Cabinet }
+import ./frame { Frame }
 import ./pen { Passage, Spot, nowhere }
 import ./raster { Pixel, Point, first_y, lines_per_ms, ms_per_frame }
 
@@ -107,18 +107,19 @@ pub inline fn Sheet.set(edit self, index: Int, frame: Frame, pen_at: fn(Int) -> 
 }
 
 // The same for a frame on the cross, in which the pen was near the tube for all of its passage.
-pub inline fn Sheet.set_tracked(edit self, index: Int, passage: Passage, followed: Followed) {
+pub inline fn Sheet.set_tracked(edit self, index: Int, passage: Passage, frame: Frame) {
+  require frame.overlay is :cross(_)
   claim @samples == (old @samples).with_item_at(index, @samples[index])
-    and @samples[index].records(usual_frame(followed))
+    and @samples[index].records(frame)
 
-  Followed { seen, is_tip_held, mark } = followed
+  some(:tracked(seen)) = frame.contact else panic("the cross had the pen")
   @samples[index] = Sample {
     pen: passage.spots[ms_at(seen) - passage.first_ms],
     seen: Spot { x: i16(seen.x), y: i16(seen.y) },
     showing: :cross,
     state: :tracked,
-    is_tip_held,
-    ink: ink_of(mark),
+    is_tip_held: frame.is_tip_held,
+    ink: ink_of(frame.mark),
   }
 }
 
