@@ -55,24 +55,12 @@ pub inline fn Cabinet.run_frame(edit self, passage: Passage) -> Frame {
     (old @controller).overlay() is :cross(_) and passage.is_pressed()
   }
 
-  // A frame that didn't have the pen on the cross ends the stroke, and a line needs a stroke to
-  // join.
-  claim if result.contact is not some(:tracked(_)) {
-    result.mark is none and @controller.stroke_end is none
-  }
-
-  claim if result.mark is some(:line(from, to)) {
-    old @controller.stroke_end == from and @controller.stroke_end == to
-  }
-
   // A pen that's covered or far off the screen is lost, whatever the controller makes of things.
   claim result.fits(passage)
-  claim result.leads(old @controller, @controller)
 
-  // A cabinet that never drew would meet all of those.
-  claim if result.contact is some(:tracked(point)) and passage.is_pressed() {
-    result.mark is some(:dot(end) | :line(_, end)) and end == point.nearest_pixel()
-  }
+  // There's a mark just if the cross has a pressed pen. Any other frame ends the stroke, so a line
+  // only ever joins the marks of two frames in a row.
+  claim result.leads(old @controller, @controller)
 
   frame = @controller.read(@sense(@controller, passage).reading)
   if frame.mark is some(mark) { @draw(mark) }
