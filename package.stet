@@ -6,7 +6,8 @@ limits src/main.stet
   may edit $--drawing, $--errors, $--film
 
   // The controller's modules can't reach the hand, the light or the sensor.
-  only src/agenda, src/main, src/player, src/placing, src/replay, src/script, src/stretch may use src/hand.stet
+  only src/agenda, src/main, src/player, src/placing, src/replay, src/script, src/script_file, src/stretch may use src/hand.stet
+  only src/main may use src/script_file.stet
   only src/stretch may use src/placing.stet
   only src/draft, src/replay may use src/stretch.stet
   only src/agenda, src/film may use src/replay.stet

@@ -8,18 +8,15 @@ import io
 import system
 import ./calibration { target }
 import ./explanation { explain }
+import ./failure { Failure }
 import ./film
 import ./frame_table { Rows }
-import ./hand { Hand }
 import ./player
 import ./png
 import ./preview { preview }
-import ./script { Mistake, Script }
+import ./script_file { read_hand }
 import ./sensor { Delay }
 import ./viewing { Reel, frame_at }
-
-const byte_order_mark = "\u{feff}"
-const line_ends = ascii_set("\r\n")
 
 // Plays a script of hand movements on a light pen drawing cabinet. With no SCRIPT, it reads
 // standard input.
@@ -46,63 +43,6 @@ Options is cli.Cli {
   film as "--film FILE",
   from as "--from MS",
   to as "--to MS"
-}
-
-// The ways that a run can fail. Each one holds the message for the user.
-type Failure = bad_script(Text) | bad_file(Text) | bad_option(Text) | write_failed(Text)
-
-// Also returns what file the script was in, if any.
-fn read_hand(file: cli.File?) -> (Hand, io.Stat?) {
-  var script = Script(), line_number = 0
-  source = add_script(file, edit script, edit line_number) catch e {
-    fail match e {
-      Mistake(mistake) => Failure.bad_script("line {line_number}: {mistake.message()}")
-      io.Error(error) => Failure.bad_file("{error}")
-    }
-  }
-
-  (script.finish(), source)
-}
-
-fn add_script(file: cli.File?, edit script: Script, edit line_number: Int) -> io.Stat? {
-  if file is none and io.open_stdin() is some(redirected) {
-    add_lines(redirected.reader(), edit script, edit line_number)
-    return redirected.stat()
-  }
-
-  add_lines(io.reader_or_stdin(file?.path()), edit script, edit line_number)
-  io.stat(try file?.path())
-}
-
-fn add_lines(take input: io.Reader, edit script: Script, edit line_number: Int) {
-  skip_if_next(edit input, byte_order_mark)
-  while input.fill(1) > 0 {
-    line_number += 1
-    script.add_line(read_line(edit input))
-    (bytes, lines) = script.add_usual_lines(input.buffered())
-    input.skip(bytes)
-    line_number += lines
-  }
-}
-
-// Returns the next line without its ending. Unlike the Reader's own, this also stops at a bare CR.
-fn read_line(edit input: io.Reader) -> List<u8> {
-  var line = List<u8>()
-  while input.fill(1) > 0 {
-    size = input.buffered().find_in(line_ends) else input.buffered().size
-    line.extend(input.buffered()[..size])
-    input.skip(size)
-    if not input.buffered().is_empty() { break }
-  }
-
-  skip_if_next(edit input, "\r")
-  skip_if_next(edit input, "\n")
-  line
-}
-
-inline fn skip_if_next(edit input: io.Reader, bytes: [u8]) {
-  _ = input.fill(bytes.size)
-  if input.buffered().starts_with(bytes) { input.skip(bytes.size) }
 }
 
 // A script that comes by a pipe can't be traced to its file, so only its name can protect it.
