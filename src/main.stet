@@ -3,7 +3,6 @@
 //
 // Plays a script of hand movements on the cabinet, and prints the drawing and the tracking errors.
 import cli
-import file_details
 import io
 import system
 import ./calibration { target }
@@ -11,6 +10,7 @@ import ./explanation { explain }
 import ./failure { Failure }
 import ./film
 import ./frame_table { Rows }
+import ./outputs { Outputs }
 import ./player
 import ./png
 import ./preview { preview }
@@ -45,53 +45,15 @@ Options is cli.Cli {
   to as "--to MS"
 }
 
-// A script that comes by a pipe can't be traced to its file, so only its name can protect it.
-fn refuse_script_names(options: Options) {
-  for output in [options.drawing, options.errors, options.film] {
-    if output is some(file) and file.text().ends_with(".pen") {
-      fail Failure.bad_option("an output's name can't end in .pen, since it might be a script")
-    }
-  }
-}
-
-fn refuse_shared_file(options: Options, script: io.Stat?) {
-  outputs = [options.drawing, options.errors, options.film].filter_map(file => file?.path())
-  is_shared = has_shared_file(script, outputs) catch e { fail Failure.write_failed("{e}") }
-  if is_shared {
-    last = if options.film is none { " and the errors" } else { ", the errors and the film" }
-    fail Failure.bad_file("the script, the drawing{last} each need a file of their own")
-  }
-}
-
-fn has_shared_file(script: io.Stat?, outputs: [Path]) -> Bool {
-  for index, output in outputs {
-    if (script, io.stat(output)) is (some(kept), some(found)) and kept.is_same_file(found) {
-      return true
-    }
-
-    if outputs[..index].any(earlier => is_one_file(earlier, output)) { return true }
-  }
-
-  false
-}
-
-fn is_one_file(one: Path, other: Path) -> Bool {
-  if io.stat(one) is not none or io.stat(other) is not none { return io.is_same_file(one, other) }
-
-  // Neither file exists yet, so only their full paths can be compared.
-  (first, second) = (file_details.resolve_link(one), file_details.resolve_link(other))
-  io.is_within(first, second) and io.is_within(second, first)
-}
-
 // Returns the frame to explain and the frames to film, in a script of so many.
 fn choose_frames(options: Options, frames: Int) -> (Int?, Reel?) {
   explained = options.explain.map(ms => frame_at(ms, frames))
   (explained, options.film.map(_ => Reel(options.from, options.to, options.slow, frames)))
 }
 
-fn save(options: Options, path: Path, fill: fn(fn([u8]) fails io.Error) fails io.Error) {
+fn save(outputs: Outputs, path: Path, fill: fn(fn([u8]) fails io.Error) fails io.Error) {
   // On a disk that ignores case, two new names may have turned out to be one file.
-  refuse_shared_file(options, script: none)
+  outputs.refuse_shared_file(script: none)
   io.save_or_print(path, fill) catch e { fail Failure.write_failed("{e}") }
 }
 
@@ -109,19 +71,22 @@ fn run(options: Options) {
 
   // Nothing is played, saved or printed until the times and the files have been accepted.
   claim before player.play(_, _, _, _) {
-    choose_frames returned _ and refuse_shared_file returned _
+    choose_frames returned _ and Outputs.refuse_shared_file returned _
   }
 
   claim before save(_, _, _) { player.play returned _ }
-  claim before io.with_stdout(_) { choose_frames returned _ and refuse_shared_file returned _ }
+  claim before io.with_stdout(_) {
+    choose_frames returned _ and Outputs.refuse_shared_file returned _
+  }
 
-  refuse_script_names(options)
+  outputs = Outputs { drawing: options.drawing, errors: options.errors, film: options.film }
+  outputs.refuse_script_names()
   (hand, script) = read_hand(options.script)
   (explained, reel) = choose_frames(options, hand.frames()) catch refusal {
     fail Failure.bad_option(refusal.message())
   }
 
-  refuse_shared_file(options, script)
+  outputs.refuse_shared_file(script)
   watched = [explained, reel?.first].filter_map(frame => frame)
   played = player.play(hand, options.delay, options.errors?.path(), watched) catch e {
     fail Failure.write_failed("{e}")
@@ -130,11 +95,11 @@ fn run(options: Options) {
   cabinet = played.progress.cabinet
   lag = cabinet.controller.lag()
   if lag is not none and options.drawing is some(file) {
-    save(options, file.path(), add => add(png.encode(cabinet.artwork)))
+    save(outputs, file.path(), add => add(png.encode(cabinet.artwork)))
   }
 
   if options.film is some(file) and reel is some(frames) {
-    save(options, file.path(), add => film.write(played.replay(frames.first), frames, add))
+    save(outputs, file.path(), add => film.write(played.replay(frames.first), frames, add))
   }
 
   var sections = List<Text>()
