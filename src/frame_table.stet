@@ -1,5 +1,5 @@
 // Writes the table of frames as CSV. Nearly every field is copied from a table of its texts.
-import ./raster { Point, fine, ms_per_frame }
+import ./raster { fine, ms_per_frame }
 import ./sheet { Ink, Sheet, Showing, State }
 
 pub const header = "ms,showing,state,pen_x,pen_y,seen_x,seen_y,error,pressed,ink\n"

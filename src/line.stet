@@ -3,7 +3,7 @@ import ./artwork { Artwork, Strip }
 import ./latch { Pulse }
 import ./pen { Spot, Square }
 import ./phosphor { Strength, afterglow, flash_dots }
-import ./raster { Pixel, fine, lines_per_ms, tube }
+import ./raster { Pixel, lines_per_ms, tube }
 import ./overlay { upright_reach }
 import ./sensor { light_shift, trigger_level }
 

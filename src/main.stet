@@ -9,7 +9,6 @@ import ./calibration { target }
 import ./explanation { explain }
 import ./failure { Failure }
 import ./film
-import ./frame_table { Rows }
 import ./outputs { Outputs }
 import ./player
 import ./png

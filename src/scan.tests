@@ -3,7 +3,7 @@ import ./bench { Poses, latched, resting_at, right_lag, spots_of, with_further_i
 import ./latch { latch_all }
 import ./pen { Pose }
 import ./phosphor { afterglow }
-import ./raster { Point, Rectangle, tube }
+import ./raster { Rectangle, tube }
 import ./whole_screen
 
 // The plainest version shares only the phosphor's afterglow with `scan`.
