@@ -9,6 +9,7 @@ import ./plain
 import ./scan { RowPulse }
 import ./script { Script, elapsed_ms }
 import ./sheet { State }
+import ./summary { summary_of }
 import ./whole_screen
 
 data Played {
@@ -87,7 +88,7 @@ fn play(hand: Hand, delay: Delay, pace: Pace, clips: [Clip], edit rng: random.Rn
   }
 
   cabinet = outcome.progress.cabinet
-  summary = outcome.progress.tally.summary(clears: 0)
+  summary = summary_of(outcome.progress.tally)
   ink_line = summary.lines().filter(line => line.starts_with("Ink")).join("")
   Played {
     artwork: cabinet.artwork,

@@ -1,10 +1,9 @@
 // Explains one frame in words, with a close-up of the glass around the pen.
 import ./artwork { Mark }
-import ./errors { time }
 import ./frame_table { in_pixels }
 import ./overlay { Overlay }
 import ./pen { view_radius, view_reach, view_size }
-import ./raster { Pixel, Point }
+import ./raster { Pixel, Point, time_text }
 import ./replay { Snapshot }
 import ./sighting
 
@@ -15,7 +14,7 @@ const close_up_width = label_width + 2 * view_size
 pub fn explain(snapshot: Snapshot) -> Text {
   grip = if snapshot.frame.is_tip_held { "pressed" } else { "lifted" }
   cover = if snapshot.poses.any(pose => pose.is_covered) { ", covered" } else { "" }
-  var text = "Frame    at {time(snapshot.number)}: {overlay_text(snapshot.frame.overlay)}\n"
+  var text = "Frame    at {time_text(snapshot.number)}: {overlay_text(snapshot.frame.overlay)}\n"
   text += "Pen      at {point_text(snapshot.pen)}, {grip}{cover}\n"
   text += close_up(snapshot)
   text += "Result   {snapshot.state.name}"

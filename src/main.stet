@@ -15,6 +15,7 @@ import ./png
 import ./preview { preview }
 import ./script_file { read_hand }
 import ./sensor { Delay }
+import ./summary { summarize }
 import ./viewing { Reel, frame_at }
 
 // Plays a script of hand movements on a light pen drawing cabinet. With no SCRIPT, it reads
@@ -103,9 +104,9 @@ fn run(options: Options) {
 
   var sections = List<Text>()
   if lag is some(known) {
-    learned = "Lag      {F64(known.half_dots) / 2.0} dots learned, for a delay of {options.delay}\n"
-    summary = played.progress.tally.summary(played.progress.clears.count())
-    sections.push(preview(cabinet.artwork) + learned + summary)
+    clears = played.progress.clears.count()
+    summary = summarize(played.progress.tally, known, options.delay, clears)
+    sections.push(preview(cabinet.artwork) + summary)
   }
 
   if explained is some(frame) { sections.push(explain(played.snapshot(frame))) }

@@ -5,10 +5,10 @@ import ./cabinet { Cabinet }
 import ./clears { Clears }
 import ./controller { Controller }
 import ./draft { Draft }
-import ./errors { Tally }
 import ./history { Step, chains_join, is_chain }
 import ./raster { Pixel }
 import ./sensor { Delay }
+import ./tally { Tally }
 
 pub type Progress {
   pub readonly clears: Clears,

@@ -40,6 +40,12 @@ pub const tube = Rectangle {
   bottom: height + border - 1,
 }
 
+// Returns how long so many frames take, which is when the next one starts.
+pub fn time_text(frames: Int) -> Text {
+  ms = frames * ms_per_frame
+  "{ms / 1000}.{(ms % 1000 / 10).zero_pad(2)} s"
+}
+
 // Returns the tick of a frame at which the beam passes this pixel.
 pub fn Pixel.dot(self) -> Int { (@y - first_y) * dots_per_line + (@x - first_x) }
 

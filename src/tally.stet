@@ -1,30 +1,30 @@
 // Marks the controller's work against where the pen really was. Nothing here goes back to it.
 import ./artwork
 import ./pen { Spot, nowhere }
-import ./raster { Pixel, fine, ms_per_frame }
+import ./raster { Pixel, fine }
 import ./sheet { Sample, Sheet }
 
 // The summary lists only this many losses. The table of frames has them all.
 const listed_losses = 10
 
 // A run of frames after calibration in which the pen wasn't on the cross.
-data Loss { first_frame: Int, from: Pixel, end: Recovery? = none }
-data Recovery { frame: Int, at: Pixel }
+pub data Loss { first_frame: Int, from: Pixel, end: Recovery? = none }
+pub data Recovery { frame: Int, at: Pixel }
 
 pub type Tally {
-  frames: Int = 0,
-  calibrating_frames: Int = 0,
-  tracked_frames: Int = 0,
-  total_error: F64 = 0.0,
-  worst_error: F64 = -1.0,  // Any error is worse than this.
-  worst_frame: Int = 0,
-  strokes: Int = 0,  // Each is counted when its ink first reaches the artwork.
+  pub readonly frames: Int = 0,
+  pub readonly calibrating_frames: Int = 0,
+  pub readonly tracked_frames: Int = 0,
+  pub readonly total_error: F64 = 0.0,
+  pub readonly worst_error: F64 = -1.0,  // Any error is worse than this.
+  pub readonly worst_frame: Int = 0,
+  pub readonly strokes: Int = 0,  // Each is counted when its ink first reaches the artwork.
   has_uncounted_stroke: Bool = false,  // One is under way, and has been outside so far.
-  dry_frames: Int = 0,  // The pen was pressed, but left no ink on the artwork.
+  pub readonly dry_frames: Int = 0,  // The pen was pressed, but left no ink on the artwork.
   last_seen: Spot = nowhere,  // At the end of the last sheet, where the next one's line may start.
   is_lost: Bool = false,
-  loss_count: Int = 0,
-  first_losses: List<Loss> = [],
+  pub readonly loss_count: Int = 0,
+  pub readonly first_losses: List<Loss> = [],
 }
 
 pub fn Tally.new() -> Tally { Tally {} }
@@ -104,40 +104,4 @@ fn Tally.start_loss(edit self, first_frame: Int, from: Pixel) {
 fn Tally.end_loss(edit self, frame: Int, at: Pixel) {
   @is_lost = false
   if @loss_count <= listed_losses { @first_losses[@loss_count - 1].end = Recovery { frame, at } }
-}
-
-// `clears` is how many the script has.
-pub fn Tally.summary(self, clears: Int) -> Text {
-  searching_frames = @frames - @calibrating_frames - @tracked_frames
-  var text = "Frames   {@frames.with_commas()} in {time(@frames)}: "
-  text += "{@calibrating_frames.with_commas()} calibrating, "
-  text += "{@tracked_frames.with_commas()} on the cross, "
-  text += "{searching_frames.with_commas()} searching\n"
-
-  if @tracked_frames > 0 {
-    mean = @total_error / F64(@tracked_frames)
-    text += "Error    {mean.to_fixed(2)} pixels on average, "
-    text += "and {@worst_error.to_fixed(2)} at worst, at {time(@worst_frame)}\n"
-  }
-
-  text += "Ink      {@strokes.with_noun("stroke", "strokes")}, "
-  text += "and {@dry_frames.with_noun("frame", "frames")} pressed without ink\n"
-  if clears > 0 { text += "Cleared  {clears.with_noun("time", "times")}\n" }
-  text += "Lost     {@loss_count.with_noun("time", "times")}\n"
-  for loss in @first_losses { text += "         {loss.description()}\n" }
-  unlisted = @loss_count - listed_losses
-  if unlisted > 0 { text += "         and {unlisted.with_commas()} more\n" }
-  text
-}
-
-fn Loss.description(self) -> Text {
-  start = "at {time(@first_frame)} near ({@from.x}, {@from.y})"
-  end = @end else return "{start}, and not tracked again"
-  "{start}, and tracked again {time(end.frame - @first_frame)} later at ({end.at.x}, {end.at.y})"
-}
-
-// Returns how long so many frames take, which is when the next one starts.
-pub fn time(frames: Int) -> Text {
-  ms = frames * ms_per_frame
-  "{ms / 1000}.{(ms % 1000 / 10).zero_pad(2)} s"
 }
