@@ -1,4 +1,5 @@
 // Writes the summary, which is printed below the drawing.
+import ./ink_count { InkCount }
 import ./latch { Lag }
 import ./raster { time_text }
 import ./sensor { Delay }
@@ -9,7 +10,7 @@ pub fn summarize(tally: Tally, lag: Lag, delay: Delay, clears: Int) -> Text {
   var text = "Lag      {F64(lag.half_dots) / 2.0} dots learned, for a delay of {delay}\n"
   text += "Frames   {frames_text(tally)}\n"
   if tally.tracked_frames > 0 { text += "Error    {error_text(tally)}\n" }
-  text += "Ink      {ink_text(tally)}\n"
+  text += "Ink      {ink_text(tally.ink)}\n"
   if clears > 0 { text += "Cleared  {clears.with_noun("time", "times")}\n" }
   text += "Lost     {tally.loss_count.with_noun("time", "times")}\n"
   for loss in tally.first_losses { text += "         {loss_text(loss)}\n" }
@@ -32,9 +33,9 @@ fn error_text(tally: Tally) -> Text {
     + "and {tally.worst_error.to_fixed(2)} at worst, at {time_text(tally.worst_frame)}"
 }
 
-fn ink_text(tally: Tally) -> Text {
-  "{tally.strokes.with_noun("stroke", "strokes")}, "
-    + "and {tally.dry_frames.with_noun("frame", "frames")} pressed without ink"
+fn ink_text(ink: InkCount) -> Text {
+  "{ink.strokes.with_noun("stroke", "strokes")}, "
+    + "and {ink.dry_frames.with_noun("frame", "frames")} pressed without ink"
 }
 
 fn loss_text(loss: Loss) -> Text {

@@ -1,6 +1,5 @@
 // Marks the controller's work against where the pen really was. Nothing here goes back to it.
-import ./artwork
-import ./pen { Spot, nowhere }
+import ./ink_count { InkCount }
 import ./raster { Pixel, fine }
 import ./sheet { Sample, Sheet }
 
@@ -18,10 +17,7 @@ pub type Tally {
   pub readonly total_error: F64 = 0.0,
   pub readonly worst_error: F64 = -1.0,  // Any error is worse than this.
   pub readonly worst_frame: Int = 0,
-  pub readonly strokes: Int = 0,  // Each is counted when its ink first reaches the artwork.
-  has_uncounted_stroke: Bool = false,  // One is under way, and has been outside so far.
-  pub readonly dry_frames: Int = 0,  // The pen was pressed, but left no ink on the artwork.
-  last_seen: Spot = nowhere,  // At the end of the last sheet, where the next one's line may start.
+  pub readonly ink: InkCount = InkCount(),
   is_lost: Bool = false,
   pub readonly loss_count: Int = 0,
   pub readonly first_losses: List<Loss> = [],
@@ -34,18 +30,15 @@ pub simd fn Tally.add(edit self, sheet: Sheet) {
   while index < sheet.samples.size {
     @add_any(sheet, index)
     index += 1
-    if @tracked_frames > 0 and not @is_lost and not @has_uncounted_stroke {
-      index = @add_usual(sheet.samples, index)
-    }
+    if @tracked_frames > 0 and not @is_lost { index = @add_usual(sheet.samples, index) }
   }
 
   @frames += sheet.samples.size
-  if sheet.samples.last() is some(last) { @last_seen = last.seen }
 }
 
 inline fn Tally.add_any(edit self, sheet: Sheet, index: Int) {
   (sample, number) = (sheet.samples[index], @frames + index)
-  @add_ink(sample, if index > 0 { sheet.samples[index - 1].seen } else { @last_seen })
+  @ink.add(sample)
   match sample.state {
     :tracked => {
       error = sample.seen.point().distance_to(sheet.pen(index))
@@ -59,14 +52,6 @@ inline fn Tally.add_any(edit self, sheet: Sheet, index: Int) {
   }
 }
 
-inline fn Tally.add_ink(edit self, sample: Sample, seen_before: Spot) {
-  has_ink = sample.ink is not :blank and sample.mark(seen_before).reaches_artwork()
-  is_uncounted = sample.ink is :dot or sample.ink is :line and @has_uncounted_stroke
-  @strokes += Int(is_uncounted and has_ink)
-  @has_uncounted_stroke = is_uncounted and not has_ink
-  @dry_frames += Int(sample.is_tip_held and not has_ink)
-}
-
 // An error in pixels, by its square in a Point's steps.
 const small_errors: List<F64> = List.filled_by(256, squared => F64(squared).sqrt() / F64(fine))
 
@@ -74,22 +59,17 @@ const small_errors: List<F64> = List.filled_by(256, squared => F64(squared).sqrt
 // that's not one. The errors are still summed in order, so the total is the same to its last bit.
 inline fn Tally.add_usual(edit self, samples: [Sample], start: Int) -> Int {
   var index = start, total_error = @total_error
-  worst_error = @worst_error
+  (worst_error, ink) = (@worst_error, @ink)
   while index < samples.size {
     sample = samples[index]
+    if sample.state is not :tracked or not ink.can_skip(sample) { break }
     squared = sample.seen.point().squared_distance_to(sample.pen.point())
-    is_usual = sample.state is :tracked
-      and if sample.is_tip_held {
-        sample.ink is :line and artwork.whole.has(sample.seen.point().nearest_pixel())
-      } else {
-        sample.ink is :blank
-      }
-
-    if not is_usual or squared >= small_errors.size or small_errors[squared] > worst_error { break }
+    if squared >= small_errors.size or small_errors[squared] > worst_error { break }
     total_error += small_errors[squared]
     index += 1
   }
 
+  @ink.skip_through(samples[index - 1])
   @total_error = total_error
   @tracked_frames += index - start
   index
