@@ -74,9 +74,9 @@ pub fn Artwork.draw(edit self, mark: Mark) {
   }
 }
 
-// Whether drawing the mark would change nothing.
-pub fn Artwork.has(self, mark: Mark) -> Bool {
-  claim if result { @shows(mark) }
+// Whether drawing the mark would ink any pixel that's blank.
+pub fn Artwork.is_changed_by(self, mark: Mark) -> Bool {
+  claim if not result { @shows(mark) }
 
   var walk = Walk(mark), has_all = true
   for step in 0..walk.steps() + 1 {
@@ -87,7 +87,7 @@ pub fn Artwork.has(self, mark: Mark) -> Bool {
     walk.advance()
   }
 
-  has_all
+  not has_all
 }
 
 const blank = Artwork()
@@ -105,7 +105,9 @@ pub inline fn Mark.reaches_artwork(self) -> Bool {
     or min(from.x, to.x) >= width
     or max(from.y, to.y) < 0
     or min(from.y, to.y) >= height
-  not is_past_an_edge and not blank.has(self)
+
+  // Only a pixel that's on the artwork can change a blank one. The test of the edges saves a walk.
+  not is_past_an_edge and blank.is_changed_by(self)
 }
 
 // Whether all of the other's ink is here too.

@@ -35,9 +35,9 @@ test "a line has both ends, no gap, and stays within half a pixel" (across: Offs
   from = Pixel { x: 100, y: 100 }
   to = Pixel { x: 100 + across, y: 100 + down }
   var artwork = Artwork.new()
-  expect not artwork.has(:line(from, to))
+  expect artwork.is_changed_by(:line(from, to))
   artwork.draw(:line(from, to))
-  expect artwork.has(:line(from, to))
+  expect not artwork.is_changed_by(:line(from, to))
 
   steps = max(across.abs(), down.abs())
   expect artwork.has_ink(from) and artwork.has_ink(to) and artwork.ink_count() == steps + 1

@@ -116,7 +116,7 @@ pub inline fn Cabinet.rehearse_usual(
 pub inline fn Cabinet.adds_ink(self, mark: Mark?) -> Bool {
   claim if mark is some(made) and tube.has(made.ends().1) { result or @artwork.shows(made) }
 
-  mark is some(made) and not @solid.covers(made) and not @artwork.has(made)
+  mark is some(made) and not @solid.covers(made) and @artwork.is_changed_by(made)
 }
 
 // Drafts use this too, for the marks of settled frames.

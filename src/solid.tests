@@ -26,7 +26,7 @@ test "a square is solid unless it has a blank pixel, or crosses an edge" {
       expect solid.is_around(pixel) == (is_inside and not blanks.any(blank => square.has(blank)))
 
       mark = Mark.line(Pixel { x: x + rng.between(-28, 28), y: y + rng.between(-28, 28) }, pixel)
-      expect not solid.covers(mark) or artwork.has(mark)
+      expect not solid.covers(mark) or not artwork.is_changed_by(mark)
     }
   }
 }
