@@ -6,7 +6,7 @@ import ./frame { Frame }
 import ./latch { Pulses, Reading }
 import ./pen { Passage }
 import ./raster { Pixel, tube }
-import ./scan { RowPulse, list_pulses, scan, scan_usual }
+import ./scan { RowPulse, list_pulses, scan, scan_by_tables }
 import ./sensor { Delay }
 import ./solid { Solid }
 
@@ -94,9 +94,9 @@ pub inline fn Cabinet.rehearse(self, edit follower: Follower, passage: Passage) 
   (follower.read(reading), is_settled)
 }
 
-// Rehearses a usual frame, in which the cross has the pen, and clears `is_settled` as `scan` does.
-// For any other, it returns none and leaves the follower as it was.
-pub inline fn Cabinet.rehearse_usual(
+// Rehearses a frame that the cross's tables cover, and in which the cross has the pen. It clears
+// `is_settled` as `scan` does. For any other, it returns none and leaves the follower as it was.
+pub inline fn Cabinet.rehearse_by_tables(
   self,
   edit follower: Follower,
   passage: Passage,
@@ -109,7 +109,7 @@ pub inline fn Cabinet.rehearse_usual(
   }
 
   (center, lag) = (try follower.tracker.cross(), follower.tracker.lag)
-  pulses = try scan_usual(@artwork, @solid, center, passage, @delay, lag, edit is_settled)
+  pulses = try scan_by_tables(@artwork, @solid, center, passage, @delay, lag, edit is_settled)
   follower.follow(pulses, passage.is_tip_held())
 }
 
@@ -142,12 +142,13 @@ pub fn rehearsing_is_running(cabinet: Cabinet, start: Follower, passage: Passage
   real.run_frame(passage) == rehearsed and real.controller == follower.controller()
 }
 
-// So is the shortcut for a usual frame.
-pub fn usual_is_rehearsing(cabinet: Cabinet, start: Follower, passage: Passage) -> Bool {
+// So is the shortcut by the cross's tables.
+pub fn shortcut_is_rehearsing(cabinet: Cabinet, start: Follower, passage: Passage) -> Bool {
   claim result
 
   var quick = start, full = start, is_settled = true
-  frame = cabinet.rehearse_usual(edit quick, passage, edit is_settled) else return quick == start
+  frame =
+    cabinet.rehearse_by_tables(edit quick, passage, edit is_settled) else return quick == start
   cabinet.rehearse(edit full, passage) == (frame, is_settled) and quick == full
 }
 

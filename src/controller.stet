@@ -150,7 +150,7 @@ fn after_reading(start: Controller, reading: Reading) -> (Controller, Frame) {
   (controller, frame)
 }
 
-// A draft's shortcut for a usual frame gives the same controller and frame as reading it would.
+// A draft's shortcut for a tracked pen gives the same controller and frame as a full reading would.
 pub fn following_is_reading(start: Follower, pulses: Pulses, is_tip_held: Bool) -> Bool {
   claim result
 

@@ -1,5 +1,5 @@
-// Scans the usual frame, in which the pen is close to the cross. Tables settle most of its lines,
-// and light is worked out only for those where the ink could tip the balance.
+// Scans a frame in which the pen is close to the cross. Tables settle most of its lines, and light
+// is worked out only for those where the ink could tip the balance.
 import masks
 import ./artwork { Artwork }
 import ./cross_tables { Upright, flat_reach, reach, rows_above }
@@ -45,13 +45,13 @@ pub inline fn scan(
 
   [first, middle, last] = passage.spots else return none
   top = passage.first_line(0)
-  is_usual = 0 <= center.y - top < near_ms * lines_per_ms
+  is_in_reach = 0 <= center.y - top < near_ms * lines_per_ms
     and top + near_ms * lines_per_ms <= tube.bottom + 1
     and tube.left + upright_reach <= center.x <= tube.right - upright_reach
     and is_within(middle.point(), center.center(), reach - drift)
     and is_within(first.point(), middle.point(), drift)
     and is_within(last.point(), middle.point(), drift)
-  if not is_usual { return none }
+  if not is_in_reach { return none }
 
   is_solid = solid.is_around(middle.point().nearest_pixel())
   origin = (middle.y >> 3) - origin_rows

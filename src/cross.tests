@@ -3,7 +3,7 @@ import ./artwork { all_ink }
 import ./bench { right_lag, speckled, with_further_ink }
 import ./latch { Lag, Setting, latch_all }
 import ./pen { Pose }
-import ./scan { scan_usual }
+import ./scan { scan_by_tables }
 import ./sensor { Delay }
 import ./solid { solid_of }
 import ./whole_screen
@@ -30,7 +30,7 @@ fn check(
   spots = poses[first_ms..first_ms + 3].map(pose => Spot.of(pose.point))
   setting = Setting { lag, timed_line: center.y }
   var is_settled = true
-  pulses = scan_usual(
+  pulses = scan_by_tables(
     artwork,
     solid,
     center,

@@ -71,15 +71,20 @@ pub simd fn Draft.play(edit self, earlier: Cabinet, hand: Hand, first_frame: Int
     @sheet.set(index, frame, ms => @stretch.pen_at(index, ms))
     @note(earlier, index, before, proof_only(follower), frame.mark, is_settled)
     index += 1
-    if frame.contact is not some(:lost) { index = @play_usual(earlier, edit follower, index) }
+    if frame.contact is not some(:lost) { index = @play_by_tables(earlier, edit follower, index) }
   }
 
   @last_controller = follower
 }
 
-// Plays from `start` for as long as the frames are usual, and returns the one that it stopped
-// before.
-simd fn Draft.play_usual(edit self, earlier: Cabinet, edit follower: Follower, start: Int) -> Int {
+// Plays from `start` for as long as the cross's tables can track the pen, and returns the frame
+// that it stopped before.
+simd fn Draft.play_by_tables(
+  edit self,
+  earlier: Cabinet,
+  edit follower: Follower,
+  start: Int,
+) -> Int {
   proved require 0 < start <= @sheet.samples.size and @last_controller is none
   proved require @is_drafted(start, follower) and @has_sheet(0)
   proved require identical(@glass, earlier.artwork)
@@ -94,7 +99,7 @@ simd fn Draft.play_usual(edit self, earlier: Cabinet, edit follower: Follower, s
     passage = @stretch.short_passage(index) else break
     before = now
     var is_settled = true
-    frame = earlier.rehearse_usual(edit now, passage, edit is_settled) else break
+    frame = earlier.rehearse_by_tables(edit now, passage, edit is_settled) else break
     @sheet.set_tracked(index, passage, frame)
     @note(earlier, index, before, proof_only(now), frame.mark, is_settled)
     index += 1

@@ -23,7 +23,7 @@ pub fn Rows.add(edit self, sheet: Sheet) {
   while index < sheet.samples.size {
     number = sheet.first_frame + index
     end = min(index + frames_per_second - number % frames_per_second, sheet.samples.size)
-    if number >= frames_per_second { index = @add_usual(sheet, index, end) }
+    if number >= frames_per_second { index = @add_listed(sheet, index, end) }
     if index < end {
       @add_any(sheet, index)
       index += 1
@@ -32,7 +32,7 @@ pub fn Rows.add(edit self, sheet: Sheet) {
 }
 
 // Adds rows within one second, until one has a number that's not in the tables. Returns its index.
-fn Rows.add_usual(edit self, sheet: Sheet, start: Int, end: Int) -> Int {
+fn Rows.add_listed(edit self, sheet: Sheet, start: Int, end: Int) -> Int {
   number = sheet.first_frame + start
   seconds = Words.of("{number / frames_per_second}")
   first_fraction = number % frames_per_second - start

@@ -27,7 +27,7 @@ pub inline fn scan(
 
   if overlay is :cross(center)
       and setting.timed_line == center.y
-      and scan_usual(artwork, solid, center, passage, delay, setting.lag, edit is_settled)
+      and scan_by_tables(artwork, solid, center, passage, delay, setting.lag, edit is_settled)
         is some(pulses) {
     return pulses
   }
@@ -38,7 +38,7 @@ pub inline fn scan(
 }
 
 // The same for a cross whose flat arm is to be timed. It returns none unless the tables cover it.
-pub inline fn scan_usual(
+pub inline fn scan_by_tables(
   artwork: Artwork,
   solid: Solid,
   center: Pixel,

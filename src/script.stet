@@ -12,8 +12,8 @@ const max_operands = 5
 
 const word_ends = ascii_set_where(byte => byte.is_space() or byte == '#')
 
-// The most bytes that `add_usual_lines` looks at, for one line.
-const usual_line_room = 64
+// The most bytes that `add_simple_lines` looks at, for one line.
+const simple_line_room = 64
 
 table Command | operands: Str {
   move        | "X Y MS"
@@ -75,14 +75,13 @@ pub fn Script.add_line(edit self, line: [u8]) {
   @add_command(command, numbers[..count])
 }
 
-// Adds the lines at the start of `text`, for as long as they're of the usual kind: a command, then
-// short numbers with one space before each. It stops short of the end, and before a mistake, so
-// that `add_line` has only to take the next line. Returns the count of bytes and of lines that it
-// added.
-pub simd fn Script.add_usual_lines(edit self, text: [u8]) -> (Int, Int) {
+// Adds the lines at the start of `text`, for as long as they're simple: a command, then short
+// numbers with one space before each. It stops short of the end, and before a mistake, so that
+// `add_line` has only to take the next line. Returns the count of bytes and of lines that it added.
+pub simd fn Script.add_simple_lines(edit self, text: [u8]) -> (Int, Int) {
   var at = 0, lines = 0
-  while at + usual_line_room <= text.size {
-    at += @add_usual_line(text[at..][..usual_line_room]) else break
+  while at + simple_line_room <= text.size {
+    at += @add_simple_line(text[at..][..simple_line_room]) else break
     lines += 1
   }
 
@@ -90,14 +89,14 @@ pub simd fn Script.add_usual_lines(edit self, text: [u8]) -> (Int, Int) {
 }
 
 // Returns the size of the line, or none if it wasn't added.
-inline fn Script.add_usual_line(edit self, text: [u8]) -> Int? {
+inline fn Script.add_simple_line(edit self, text: [u8]) -> Int? {
   start = text.load_le64(0)
-  if starts_with(start, "move") { return @add_usual<3>(text, :move) }
-  if starts_with(start, "curve") { return @add_usual<5>(text, :curve) }
-  if starts_with(start, "arc") { return @add_usual<4>(text, :arc) }
-  if starts_with(start, "down") { return @add_usual<0>(text, :down) }
-  if starts_with(start, "up") { return @add_usual<0>(text, :up) }
-  if starts_with(start, "wait") { return @add_usual<1>(text, :wait) }
+  if starts_with(start, "move") { return @add_simple<3>(text, :move) }
+  if starts_with(start, "curve") { return @add_simple<5>(text, :curve) }
+  if starts_with(start, "arc") { return @add_simple<4>(text, :arc) }
+  if starts_with(start, "down") { return @add_simple<0>(text, :down) }
+  if starts_with(start, "up") { return @add_simple<0>(text, :up) }
+  if starts_with(start, "wait") { return @add_simple<1>(text, :wait) }
   none
 }
 
@@ -105,7 +104,7 @@ inline fn starts_with(bytes: u64, name: [u8]) -> Bool {
   bytes & ((u64(1) << (8 * name.size)) - 1) == name.load_le64_padded()
 }
 
-inline fn Script.add_usual<count>(edit self, text: [u8], command: Command) -> Int? {
+inline fn Script.add_simple<count>(edit self, text: [u8], command: Command) -> Int? {
   var at = command.name.size, numbers = [i32(0); count]
   for edit number in numbers { number = try short_number(text, edit at) }
   end = at

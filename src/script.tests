@@ -83,20 +83,20 @@ fn random_line(edit rng: random.Rng) -> List<u8> {
   bytes
 }
 
-test "a line that's taken as usual is read as any other would be" {
-  var rng = random.new(5), quick = Script(), plain = Script(), usual_lines = 0
+test "a line that's taken as simple is read as any other would be" {
+  var rng = random.new(5), quick = Script(), plain = Script(), simple_lines = 0
   for _ in 0..5000 {
     line = random_line(edit rng)
-    (bytes, lines) = quick.add_usual_lines(concat([line, "#".repeat(64)]))
+    (bytes, lines) = quick.add_simple_lines(concat([line, "#".repeat(64)]))
     if lines > 0 {
       end = line.find_where(byte => byte is '\r' | '\n') else panic("every line has an ending")
       plain.add_line(line[..end])
       expect lines == 1 and bytes == end + if line[end..].starts_with("\r\n") { 2 } else { 1 }
-      usual_lines += 1
+      simple_lines += 1
     }
 
     expect quick.pose == plain.pose and quick.hand.ms == plain.hand.ms
   }
 
-  expect motions_of(quick.hand) == motions_of(plain.hand) and usual_lines > 1000
+  expect motions_of(quick.hand) == motions_of(plain.hand) and simple_lines > 1000
 }

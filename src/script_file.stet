@@ -36,7 +36,7 @@ fn add_lines(take input: io.Reader, edit script: Script, edit line_number: Int) 
   while input.fill(1) > 0 {
     line_number += 1
     script.add_line(read_line(edit input))
-    (bytes, lines) = script.add_usual_lines(input.buffered())
+    (bytes, lines) = script.add_simple_lines(input.buffered())
     input.skip(bytes)
     line_number += lines
   }

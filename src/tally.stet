@@ -30,7 +30,7 @@ pub simd fn Tally.add(edit self, sheet: Sheet) {
   while index < sheet.samples.size {
     @add_any(sheet, index)
     index += 1
-    if @tracked_frames > 0 and not @is_lost { index = @add_usual(sheet.samples, index) }
+    if @tracked_frames > 0 and not @is_lost { index = @add_uneventful(sheet.samples, index) }
   }
 
   @frames += sheet.samples.size
@@ -57,7 +57,7 @@ const small_errors: List<F64> = List.filled_by(256, squared => F64(squared).sqrt
 
 // Adds frames on the cross that change no count of ink and set no record, and returns the first
 // that's not one. The errors are still summed in order, so the total is the same to its last bit.
-inline fn Tally.add_usual(edit self, samples: [Sample], start: Int) -> Int {
+inline fn Tally.add_uneventful(edit self, samples: [Sample], start: Int) -> Int {
   var index = start, total_error = @total_error
   (worst_error, ink) = (@worst_error, @ink)
   while index < samples.size {
