@@ -152,12 +152,14 @@ pub fn Draft.correct(edit self, edit cabinet: Cabinet) -> Int {
   @steps = proof_only([])
   last_controller = @last_controller.take() else {
     @drafted = proof_only([])
-    return @replay(edit cabinet, 0, frames, false)
+    return @play_until_in_step(edit cabinet, start: 0, at_least_to: frames)
   }
 
   spec first = cabinet
-  var next = @replay(edit cabinet, 0, 0, false), next_inking = 0
-  var work = next
+
+  // The draft's controller began without the pen, so its first frames can't be taken as they are.
+  var next = @play_until_in_step(edit cabinet, start: 0)
+  var work = next, next_inking = 0
   for index in 0..@doubts.size {
     invariant @is_corrected(next, cabinet)
       and @is_in_step(cabinet)
@@ -174,7 +176,7 @@ pub fn Draft.correct(edit self, edit cabinet: Cabinet) -> Int {
     }
 
     if next < end {
-      stop = @replay(edit cabinet, next, end, true)
+      stop = @play_until_in_step(edit cabinet, start: next, at_least_to: end)
       (next, work) = (stop, work + stop - next)
     }
   }
@@ -242,29 +244,28 @@ inline fn Draft.skip(
   next - first
 }
 
-// Plays from `start` to `end`, and on until the cabinet's controller is in step with the draft's.
-// Returns the frame that it stopped before.
-simd fn Draft.replay(
+// Has the real cabinet play from `start` until its controller is in step with the draft's, and
+// returns the frame that it stopped before. Only at the first frame do the two begin out of step.
+simd fn Draft.play_until_in_step(
   edit self,
   edit cabinet: Cabinet,
   start: Int,
-  end: Int,
-  starts_in_step: Bool,
+  at_least_to: Int = 0,
 ) -> Int {
   proved require @is_corrected(start, cabinet) and @last_controller is none
-  proved require not starts_in_step or @is_in_step(cabinet)
+  proved require start == 0 or @is_in_step(cabinet)
   claim @is_corrected(result, cabinet) and @is_in_step(cabinet)
   claim start <= result
-    and min(end, @sheet.samples.size) <= result
-    and (starts_in_step or result > 0 or @sheet.samples.is_empty())
+    and min(at_least_to, @sheet.samples.size) <= result
+    and (result > 0 or @sheet.samples.is_empty())
   claim identical(@steps, old @steps + @steps[start..])
     and is_run(@steps[start..], old cabinet, cabinet)
   claim @sheet.samples.size == old @sheet.samples.size
     and @sheet.first_frame == old @sheet.first_frame
 
-  var index = start, is_in_step = starts_in_step, had_same_sighting = false
+  var index = start, is_in_step = start > 0, had_same_sighting = false
   spec var played = List<Step>()
-  while index < @sheet.samples.size and (index < end or not is_in_step) {
+  while index < @sheet.samples.size and (index < at_least_to or not is_in_step) {
     invariant @is_corrected(index, cabinet)
     invariant identical(@steps, old @steps + played) and is_run(played, old cabinet, cabinet)
 
