@@ -5,8 +5,10 @@ import ./raster { Pixel, Point, tube }
 import ./sighting
 
 // A search flashes a small square, a large one, and then the whole screen.
-const near_reach = 40
-const wide_reach = 96
+const square_reaches = [40, 96]
+
+// By then, the cross and each of the squares have missed the pen.
+const misses_before_whole_screen = 1 + square_reaches.size
 
 // After that, the pen has probably been put down, and the screen flashes only once in this many
 // frames, which is under three times a second.
@@ -36,7 +38,9 @@ pub type Tracker {
 pub fn Tracker.new(lag: Lag, pen: Point) -> Tracker { Tracker { lag, last_seen: pen } }
 
 pub fn Tracker.searching(lag: Lag) -> Tracker {
-  Tracker { lag, last_seen: Point { x: 0, y: 0 }, missed_frames: 3 }
+  claim result.overlay() == :flash(tube)
+
+  Tracker { lag, last_seen: Point { x: 0, y: 0 }, missed_frames: misses_before_whole_screen }
 }
 
 pub spec fn Tracker.lags_behind(self, other: Tracker, dots: Int) -> Bool {
@@ -74,11 +78,12 @@ pub spec fn Tracker.has_just_seen_as(self, other: Tracker) -> Bool {
 pub inline fn Tracker.overlay(self) -> Overlay {
   match @missed_frames {
     0 => :cross(@expected())
-    1 => flash_around(@expected(), near_reach)
-    2 => flash_around(@expected(), wide_reach)
+    missed if missed < misses_before_whole_screen =>
+      flash_around(@expected(), square_reaches[missed - 1])
 
     // Someone who's pressing the pen shouldn't have to wait for a flash.
-    missed if @is_tip_held or (missed - 3) % idle_flash_frames == 0 => :flash(tube)
+    missed if @is_tip_held or (missed - misses_before_whole_screen) % idle_flash_frames == 0 =>
+      :flash(tube)
     else => :dark
   }
 }
