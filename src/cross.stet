@@ -10,6 +10,12 @@ import ./pen { Passage, Spot, near_ms, sight }
 import ./raster { Pixel, Point, fine, lines_per_ms, tube }
 import ./solid { Solid }
 
+// Shifting by these divides and rounds down, a little more quickly than `floor_div` does.
+const fine_shift = 3
+const lines_per_ms_shift = 4
+
+expect fine == 1 << fine_shift and lines_per_ms == 1 << lines_per_ms_shift
+
 // The pen's first and last spots can be this many steps from its middle one, each way. From there
 // it sees nothing that's outside the square which `Solid` has for the middle one.
 const drift = 22
@@ -54,7 +60,7 @@ pub inline fn scan(
   if not is_in_reach { return none }
 
   is_solid = solid.is_around(middle.point().nearest_pixel())
-  origin = (middle.y >> 3) - origin_rows
+  origin = (middle.y >> fine_shift) - origin_rows
   [first_band, middle_band, last_band] = bands[top - origin + farthest_top]
   rows = seen_from(first, center, origin, is_solid)
     .within(first_band)
@@ -70,7 +76,7 @@ pub inline fn scan(
     is_settled &= is_final
   }
 
-  spot = passage.spots[(center.y - top) >> 4]
+  spot = passage.spots[(center.y - top) >> lines_per_ms_shift]
   flat = try flat_pulse(artwork, center, spot, is_solid, edit is_settled)
   start = Pixel { x: spot.view().left, y: center.y }.dot()
   Burst {
@@ -85,7 +91,7 @@ inline fn is_within(point: Point, other: Point, steps: Int) -> Bool {
 }
 
 inline fn seen_from(spot: Spot, center: Pixel, origin: Int, is_solid: Bool) -> Upright {
-  lowered_by = (spot.y >> 3) - rows_above - origin
+  lowered_by = (spot.y >> fine_shift) - rows_above - origin
   cross_tables.upright(spot.x - center.x * fine, spot.y, is_solid, lowered_by)
 }
 
