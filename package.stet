@@ -6,7 +6,8 @@ limits src/main.stet
   may edit $--drawing, $--errors, $--film
 
   // The controller's modules can't reach the hand, the light or the sensor.
-  only src/agenda, src/main, src/player, src/placing, src/replay, src/script, src/script_file, src/stretch may use src/hand.stet
+  only src/agenda, src/main, src/player, src/replay, src/script, src/script_file, src/stretch may use src/hand.stet
+  only src/hand, src/placing, src/script, src/stretch may use src/motion.stet
   only src/main may use src/script_file.stet
   only src/stretch may use src/placing.stet
   only src/draft, src/replay may use src/stretch.stet

@@ -1,4 +1,5 @@
 import random
+import ./motion { pose_at }
 import ./plain
 
 const start = Pose { point: Point { x: 800, y: 0 } }

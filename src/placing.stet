@@ -4,7 +4,7 @@
 // middle of two steps that it might round the other way is left to `Motion.point_after`.
 import masks
 import math { pi }
-import ./hand { Motion }
+import ./motion { Motion }
 import ./pen { Spot, far }
 import ./raster { Point }
 

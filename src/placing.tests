@@ -1,5 +1,5 @@
 import random
-import ./hand { Shape }
+import ./motion { Shape }
 import ./pen { Pose }
 import ./plain
 

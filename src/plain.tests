@@ -1,7 +1,7 @@
 // Plain versions of what has been tuned, to compare the tuned ones with.
 import ./artwork { Artwork }
 import ./frame { Frame }
-import ./hand { Motion }
+import ./motion { Motion }
 import ./pen { Pose }
 import ./raster { Point }
 

@@ -1,6 +1,7 @@
 // Reads a script, which has one command on each line, into the hand's motions.
 import ./calibration { target }
-import ./hand { Hand, Motion, Shape }
+import ./hand { Hand }
+import ./motion { Motion, Shape }
 import ./pen { Pose }
 import ./raster { Pixel, Point, ms_per_frame }
 

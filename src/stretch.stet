@@ -7,7 +7,8 @@ part proofs/stretch
 
 import masks
 import cpu/simd512
-import ./hand { Hand, Motion, Timeline, pose_at }
+import ./hand { Hand, Timeline }
+import ./motion { Motion, pose_at }
 import ./pen { Passage, Pose, Spot, far, near_ms, nowhere, sight }
 import ./placing { block, place }
 import ./raster { Point, fine, first_y, lines_per_ms, ms_per_frame, tube }

@@ -1,4 +1,5 @@
-import ./hand { Shape, hand_of, in_whole_frames, random_motions }
+import ./hand { hand_of, in_whole_frames, random_motions }
+import ./motion { Shape }
 import ./pen { Pose }
 import ./plain
 
