@@ -1,5 +1,5 @@
 // The visitor's hand, which moves the pen through a list of motions, a millisecond at a time.
-part proofs/hand
+part motion_code, proofs/hand
 
 import ./clears { Clears }
 import ./motion { Motion, Shape }
@@ -11,14 +11,6 @@ const bookmark_ms = 16_000
 
 // A motion's place in a Hand's code, and what it takes from the motions before it.
 data Bookmark { at: Int, start: Int, point: Point }
-
-// A motion's code is a byte for its kind, then its time and its shape's numbers. Those have 16 bits
-// each, or if any is too long for that, 32 bits and 64. The kind's lowest two bits are the shape.
-const is_pressed_bit = 4
-const is_covered_bit = 8
-const is_long_bit = 16
-const number_counts = [0, 2, 4, 3]
-const longest_code = 5 + 8 * 4
 
 pub type Hand {
   code: List<u8> = [],  // There's room for the longest code from the start of every motion.
@@ -85,30 +77,9 @@ pub inline fn Hand.add(edit self, motion: Motion) {
   }
 
   @ms += motion.ms
-  (shape, numbers): (u8, [Int; 4]) = match motion.shape {
-    :rest => (0, [0, 0, 0, 0])
-    :line(to) => (1, [to.x, to.y, 0, 0])
-    :curve(bend, to) => (2, [to.x, to.y, bend.x, bend.y])
-    :arc(center, degrees) => (3, [center.x, center.y, degrees, 0])
-  }
-
-  kind = shape
-    | (is_pressed_bit * u8(motion.from.is_pressed))
-    | (is_covered_bit * u8(motion.from.is_covered))
   at = @code_size
   if @code.size < at + longest_code { @code.grow_to(at + 4096, 0) }
-  edit code = @code[at..][..longest_code]
-  if motion.ms <= u16.max_value() and numbers.all(number => i16.of(number) is not none) {
-    code[0] = kind
-    code.store_le16(1, u16(motion.ms))
-    for k in 0..4 { code.store_le16(3 + 2 * k, u16.wrap(numbers[k])) }
-    @code_size += 3 + 2 * number_counts[shape]
-  } else {
-    code[0] = kind | is_long_bit
-    code.store_le32(1, motion.ms)
-    for k in 0..4 { code.store_le64(5 + 8 * k, u64.wrap(numbers[k])) }
-    @code_size += 5 + 8 * number_counts[shape]
-  }
+  @code_size += pack(motion, edit @code[at..][..longest_code])
 
   // The earlier code is untouched, and the new code has the motion's switches.
   prove every k in 0..at { @code[k] == (old @code)[k] }
@@ -167,35 +138,9 @@ inline fn Hand.read(self, edit place: Bookmark) -> Motion {
     @timeline.agrees_with(result) and @is_place(place.at, place.start)
   }
 
-  code = @code[place.at..][..longest_code]
-  kind = code[0]
-  var numbers = [0; 4], ms = u32(0)
-  if kind & is_long_bit == 0 {
-    ms = code.load_le16(1)
-    for k in 0..4 { numbers[k] = i16.wrap(code.load_le16(3 + 2 * k)) }
-    place.at += 3 + 2 * number_counts[kind % 4]
-  } else {
-    ms = code.load_le32(1)
-    for k in 0..4 { numbers[k] = Int.wrap(code.load_le64(5 + 8 * k)) }
-    place.at += 5 + 8 * number_counts[kind % 4]
-  }
-
-  point = Point { x: numbers[0], y: numbers[1] }
-  shape: Shape = match kind % 4 {
-    0 => :rest
-    1 => :line(point)
-    2 => :curve(Point { x: numbers[2], y: numbers[3] }, point)
-    else => :arc(point, i32(numbers[2]))
-  }
-
-  from = Pose {
-    point: place.point,
-    is_pressed: kind & is_pressed_bit != 0,
-    is_covered: kind & is_covered_bit != 0,
-  }
-
-  motion = Motion { start: place.start, from, shape, ms }
-  place.start += ms
+  (motion, size) = unpack(@code[place.at..][..longest_code], place.start, place.point)
+  place.at += size
+  place.start += motion.ms
   place.point = motion.end().point
   motion
 }
