@@ -59,16 +59,17 @@ const small_errors: List<F64> = List.filled_by(256, squared => F64(squared).sqrt
 // that's not one. The errors are still summed in order, so the total is the same to its last bit.
 inline fn Tally.add_uneventful(edit self, samples: [Sample], start: Int) -> Int {
   var index = start, total_error = @total_error
-  (worst_error, ink) = (@worst_error, @ink)
+  worst_error = @worst_error
   while index < samples.size {
     sample = samples[index]
-    if sample.state is not :tracked or not ink.can_skip(sample) { break }
+    if sample.state is not :tracked or not @ink.can_skip(sample) { break }
     squared = sample.seen.point().squared_distance_to(sample.pen.point())
     if squared >= small_errors.size or small_errors[squared] > worst_error { break }
     total_error += small_errors[squared]
     index += 1
   }
 
+  if index == start { return start }
   @ink.skip_through(samples[index - 1])
   @total_error = total_error
   @tracked_frames += index - start
