@@ -126,6 +126,10 @@ pub inline fn Follower.read(edit self, reading: Reading) -> Frame {
 
 // The same if the cross has the pen. For any other frame, it returns none and changes nothing.
 pub inline fn Follower.follow(edit self, pulses: Pulses, is_tip_held: Bool) -> Frame? {
+  claim if result is some(frame) {
+    frame.overlay is :cross(_) and frame.contact is some(:tracked(_))
+  }
+
   overlay = @tracker.overlay()
   seen = try @tracker.follow(pulses, is_tip_held)
   decide(overlay, :tracked(seen), is_tip_held, edit @stroke_end)

@@ -108,7 +108,7 @@ pub inline fn Sheet.set(edit self, index: Int, frame: Frame, pen_at: fn(Int) -> 
 
 // The same for a frame on the cross, in which the pen was near the tube for all of its passage.
 pub inline fn Sheet.set_tracked(edit self, index: Int, passage: Passage, frame: Frame) {
-  require frame.overlay is :cross(_)
+  proved require frame.overlay is :cross(_) and frame.contact is some(:tracked(_))
   claim @samples == (old @samples).with_item_at(index, @samples[index])
     and @samples[index].records(frame)
 

@@ -7,6 +7,7 @@ spec fn Hand.is_place(self, at: Int, start: Int) -> Bool {
 }
 
 // If a motion's code starts here, it has the timeline's switches, and leads to the next motion.
+// This spells out the layout for itself, so that it can't share a slip with `Layout`.
 spec fn Hand.has_true_code(self, at: Int) -> Bool {
   opaque
   start = @starts.get(at) else return true
