@@ -126,8 +126,12 @@ pub inline fn Follower.read(edit self, reading: Reading) -> Frame {
 
 // The same if the cross has the pen. For any other frame, it returns none and changes nothing.
 pub inline fn Follower.follow(edit self, pulses: Pulses, is_tip_held: Bool) -> Frame? {
-  claim if result is some(frame) {
-    frame.overlay is :cross(_) and frame.contact is some(:tracked(_))
+  claim match result {
+    some(frame) => frame.overlay is :cross(_)
+      and frame.contact is some(:tracked(_))
+      and (@controller(), frame)
+        == after_reading((old self).controller(), Reading { pulses, is_tip_held })
+    none => self == old self
   }
 
   overlay = @tracker.overlay()
@@ -152,16 +156,6 @@ fn after_reading(start: Controller, reading: Reading) -> (Controller, Frame) {
   var controller = start
   frame = controller.read(reading)
   (controller, frame)
-}
-
-// A draft's shortcut for a tracked pen gives the same controller and frame as a full reading would.
-pub fn following_is_reading(start: Follower, pulses: Pulses, is_tip_held: Bool) -> Bool {
-  claim result
-
-  var follower = start
-  frame = follower.follow(pulses, is_tip_held) else return follower == start
-  (follower.controller(), frame)
-    == after_reading(start.controller(), Reading { pulses, is_tip_held })
 }
 
 // Two controllers with the same lag, which have the same two sightings in a row, are then alike.

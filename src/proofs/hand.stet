@@ -15,7 +15,7 @@ spec fn Hand.has_true_code(self, at: Int) -> Bool {
   kind = @code[at]
   is_long = kind & is_long_bit != 0
   end = start + if is_long { Int(@code.load_le32(at + 1)) } else { Int(@code.load_le16(at + 1)) }
-  count = ShapeTag.all[kind & shape_bits].numbers
+  count = [0, 2, 4, 3][kind % 4]
   next = at + if is_long { 5 + 8 * count } else { 3 + 2 * count }
   0 <= start and end <= @timeline.motions.size and @is_place(next, end) and every ms in start..end {
     @timeline.motions[ms].from.is_pressed == (kind & is_pressed_bit != 0)
