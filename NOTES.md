@@ -32,10 +32,7 @@ None.
   lag is only learned from a full view of it.
 - The hand moves once a millisecond, in eighths of a pixel. The tip's switch changes halfway through
   `down` and `up`.
-- The summary's errors cover frames on the cross, and compare with where the pen was as the beam
-  passed it. It lists only the first ten losses.
-- A pen that's never calibrated gives no drawing and no summary, but the table of frames and the
-  film are saved, and the explanation is printed alone.
+- A pen that's never calibrated gives no drawing and no summary, but its table of frames is saved.
 - `--from` and `--to` are compared as they're given, so `--from 15 --to 5` is refused, though both are
   in one frame. A slow film has all twenty milliseconds of its first and last frames.
 - A script that takes no time has no frames, so a film of it is refused with 2.
@@ -44,5 +41,5 @@ None.
 - A stroke that carries on over a wipe starts from the pixel where its last mark ended, so it inks that
   one pixel again.
 - A wipe after the script's last frame adds no frame, so no film shows it.
-- Several `clear`s before one frame make one wipe, and each is counted.
+- Several `clear`s before one frame make one wipe.
 - From 1,000, every count in the summary has commas. Times, places, the lag and the delay have none.
