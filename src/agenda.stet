@@ -4,7 +4,9 @@
 // written. Stretches are corrected and written in order, one at a time. A core that finishes a job
 // is usually given the same stretch's next, whose data is still in its cache.
 //
-// A wipe always comes between two stretches, so that within one, ink is only ever added.
+// A wipe always comes between two stretches, so that within one, ink is only ever added. Each
+// wipe costs about 7 µs. A glass that's often wiped is slower too, since it never fills, and so all
+// of its ink has to be drawn.
 import ./cabinet { Cabinet }
 import ./draft { Draft }
 import ./frame_table { Rows }

@@ -1,5 +1,6 @@
 // Runs the beam through the sixteen lines of one millisecond, side by side, with a line in each
-// lane.
+// lane. Light is calculated only in the 23 by 23 pixels around the pen, which hold all that it
+// sees.
 //
 // Lines depend on each other in two ways. One is the afterglow of the rows above, which is added up
 // first. The other is the photocell's level, which has settled long before the beam reaches the

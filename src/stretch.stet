@@ -13,6 +13,8 @@ import ./pen { Passage, Pose, Spot, far, near_ms, nowhere, sight }
 import ./placing { block, place }
 import ./raster { Point, fine, first_y, lines_per_ms, ms_per_frame, tube }
 
+// A stretch lasts up to 41 seconds. It's what one draft plays, and the most that a replay has to
+// play again to reach a frame.
 pub const max_frames = 2048
 
 // In one millisecond, the beam goes this far down, in a Point's steps.
